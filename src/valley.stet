@@ -1,0 +1,34 @@
+// What everyone knows about a season: the vineyards, the calendar and the ledger of loans.
+
+// This many rows and weeks fit on a terminal of 80 by 24.
+pub const max_vineyards = 8
+pub const last_week = 11
+
+// A vineyard, by its row on the timeline.
+pub type Place = Int where 0 <= it < max_vineyards
+pub type Week = Int where 1 <= it <= last_week
+
+// Days are counted from the Monday of week 1, and the season ends with the last sample.
+pub const last_day = 7 * (last_week - 1)
+pub type Day = Int where 0 <= it <= last_day
+
+// Leaf samples are picked on Mondays.
+pub fn sample_day(week: Week) -> Day { 7 * (week - 1) }
+
+pub data Sample { place: Place, week: Week }
+
+pub table Tool | letter: Str {
+  shears       | "S"
+  sprayer      | "P"
+  bins         | "B"
+  ladder       | "L"
+  cart         | "C"
+}
+
+pub data Loan { tool: Tool, lender: Place, borrower: Place, day: Day }
+
+// The season's loans, in order of date.
+pub type Ledger = List<Loan>
+  where every later in 0..it.size {
+    every earlier in 0..later { it[earlier].day <= it[later].day }
+  }
