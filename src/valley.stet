@@ -32,3 +32,23 @@ pub type Ledger = List<Loan>
   where every later in 0..it.size {
     every earlier in 0..later { it[earlier].day <= it[later].day }
   }
+
+// What the grower saw on the vines. Hardy vines never show spots, whether they have blight or not.
+pub type Signs = spots(Week) | no_spots | hardy
+
+pub data Vineyard { name: Text, signs: Signs }
+
+// The rules that differ from case to case. The player is shown all of them.
+pub data Rules {
+  weeks: Week,
+  // The blight began in this week or an earlier one.
+  latest_start: Week,
+  // Spots show between this many weeks after a vineyard's first positive sample.
+  min_delay: Week,
+  max_delay: Week,
+  tools: List<Tool>,
+  has_scrubbed_tool: Bool = false,
+}
+
+pub data Valley { rules: Rules, vineyards: List<Vineyard>, loans: Ledger }
+  where 1 <= vineyards.size <= max_vineyards

@@ -1,0 +1,160 @@
+// What can be deduced from the spots on the vines and from the lab's reports.
+import ./outbreak { Origin, Outbreak, spread }
+import ./valley { Place, Rules, Sample, Signs, Tool, Valley, Week }
+
+pub data Report { sample: Sample, is_positive: Bool }
+
+// What the evidence about one vineyard says of its samples. They're clean up to `clean_until`, and
+// positive from `positive_from` on. Either may lie outside the season.
+pub data Bounds { clean_until: Int, positive_from: Int }
+
+pub fn bounds_from_signs(rules: Rules, signs: Signs) -> Bounds {
+  match signs {
+    :spots(week) => Bounds {
+      clean_until: week - rules.max_delay - 1,
+      positive_from: week - rules.min_delay,
+    }
+    :no_spots => Bounds {
+      clean_until: rules.weeks - rules.max_delay,
+      positive_from: rules.weeks + 1,
+    }
+    :hardy => Bounds { clean_until: 0, positive_from: rules.weeks + 1 }
+  }
+}
+
+// Blight never clears, so a report also settles the samples on one side of it.
+pub fn bounds(valley: Valley, reports: [Report], place: Place) -> Bounds {
+  var known = bounds_from_signs(valley.rules, valley.vineyards[place].signs)
+  for report in reports {
+    if report.sample.place != place { continue }
+    if report.is_positive {
+      known.positive_from = min(known.positive_from, report.sample.week)
+    } else {
+      known.clean_until = max(known.clean_until, report.sample.week)
+    }
+  }
+
+  known
+}
+
+pub fn first_positive_week(outbreak: Outbreak, place: Place) -> Week? {
+  claim every week: Week {
+    outbreak.is_positive(Sample { place, week }) == (result is some(first) and first <= week)
+  }
+
+  day = try outbreak.caught_on[place]
+  day.ceil_div(7) + 1
+}
+
+// Returns whether a vineyard that first tested positive in that week could have shown these signs.
+pub fn could_show(rules: Rules, first_positive: Week?, signs: Signs) -> Bool {
+  match signs {
+    :spots(week) =>
+      first_positive is some(first) and rules.min_delay <= week - first <= rules.max_delay
+    :no_spots => if first_positive is some(first) {
+      first + rules.max_delay > rules.weeks
+    } else {
+      true
+    }
+    :hardy => true
+  }
+}
+
+pub fn fits_signs(valley: Valley, outbreak: Outbreak) -> Bool {
+  every place in 0..valley.vineyards.size {
+    could_show(valley.rules, first_positive_week(outbreak, place), valley.vineyards[place].signs)
+  }
+}
+
+pub fn fits_reports(outbreak: Outbreak, reports: [Report]) -> Bool {
+  reports.all(report => outbreak.is_positive(report.sample) == report.is_positive)
+}
+
+// The origins that the rules on the screen leave open.
+pub spec fn is_allowed(valley: Valley, origin: Origin) -> Bool {
+  origin.source < valley.vineyards.size
+    and origin.week <= valley.rules.latest_start
+    and match origin.scrubbed {
+      some(tool) => valley.rules.has_scrubbed_tool and valley.rules.tools.has(tool)
+      none => not valley.rules.has_scrubbed_tool
+    }
+}
+
+pub fn scrubbed_choices(rules: Rules) -> List<Tool?> {
+  if not rules.has_scrubbed_tool { return [none] }
+  rules.tools.map(tool => some(tool))
+}
+
+pub fn allowed_origins(valley: Valley) -> List<Origin> {
+  claim every origin: Origin { result.has(origin) == is_allowed(valley, origin) }
+
+  var origins = List<Origin>()
+  choices = scrubbed_choices(valley.rules)
+  for at, scrubbed in choices {
+    invariant every origin: Origin {
+      origins.has(origin) == (is_allowed(valley, origin) and choices[..at].has(origin.scrubbed))
+    }
+
+    origins.append(origins_with(valley, scrubbed))
+  }
+
+  origins
+}
+
+fn origins_with(valley: Valley, scrubbed: Tool?) -> List<Origin> {
+  claim every origin: Origin {
+    result.has(origin)
+      == (origin.scrubbed == scrubbed
+        and origin.source < valley.vineyards.size
+        and origin.week <= valley.rules.latest_start)
+  }
+
+  var origins = List<Origin>()
+  for source in 0..valley.vineyards.size {
+    invariant every origin: Origin {
+      origins.has(origin)
+        == (origin.scrubbed == scrubbed
+          and origin.source < source
+          and origin.week <= valley.rules.latest_start)
+    }
+
+    for week in 1..valley.rules.latest_start + 1 {
+      invariant every origin: Origin {
+        origins.has(origin)
+          == (origin.scrubbed == scrubbed
+            and (origin.source, origin.week) < (source, week)
+            and origin.week <= valley.rules.latest_start)
+      }
+
+      origins.push(Origin { source, week, scrubbed })
+    }
+  }
+
+  origins
+}
+
+// A *story* is an outbreak that the player can't rule out before the first test.
+pub fn stories(valley: Valley) -> List<Outbreak> {
+  claim every origin: Origin {
+    if is_allowed(valley, origin) and fits_signs(valley, spread(valley.loans, origin)) {
+      result.has(spread(valley.loans, origin))
+    }
+  }
+
+  claim every story in result {
+    is_allowed(valley, story.origin)
+      and story == spread(valley.loans, story.origin)
+      and fits_signs(valley, story)
+  }
+
+  allowed_origins(valley)
+    .map(origin => spread(valley.loans, origin))
+    .filter(story => fits_signs(valley, story))
+}
+
+// The vineyards in which one of these stories begins.
+pub fn suspects(candidates: [Outbreak]) -> List<Place> {
+  var places = List<Place>()
+  for story in candidates { places.push_unique(story.origin.source) }
+  places
+}
