@@ -52,3 +52,7 @@ pub data Rules {
 
 pub data Valley { rules: Rules, vineyards: List<Vineyard>, loans: Ledger }
   where 1 <= vineyards.size <= max_vineyards
+
+pub fn Valley.has_sample(self, sample: Sample) -> Bool {
+  sample.place < @vineyards.size and sample.week <= @rules.weeks
+}
