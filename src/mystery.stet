@@ -1,0 +1,135 @@
+// One case: its hidden outbreak, the lab and the accusation. The outbreak is private to this
+// module, which gives it out only as lab reports until the player has accused someone.
+import ./evidence { Report, fits_reports, fits_signs, is_allowed, stories, suspects }
+import ./outbreak { Origin, Outbreak, obeys_rules, spread }
+import ./solver { Plan, Tests, shortest_plan, wins }
+import ./valley { Place, Sample, Valley }
+
+pub type Mystery {
+  pub readonly valley: Valley,
+  pub readonly allowance: Tests,
+  // The most tests that `plan` ever takes.
+  pub readonly par: Tests,
+  pub readonly reports: List<Report> = [],
+  pub readonly accused: Place? = none,
+  plan: Plan,
+  truth: Outbreak,
+}
+  // The outbreak obeys the rules that the player is shown.
+  claim obeys_rules(@truth, @valley.loans)
+  claim is_allowed(@valley, @truth.origin) and fits_signs(@valley, @truth)
+
+  // One plan wins within the allowance, whichever outbreak lies behind what the player sees.
+  claim @par <= @allowance and wins(@plan, @valley, @truth, @par)
+  claim every origin: Origin {
+    if is_allowed(@valley, origin) and fits_signs(@valley, spread(@valley.loans, origin)) {
+      wins(@plan, @valley, spread(@valley.loans, origin), @par)
+    }
+  }
+
+  // The lab tells the truth, and keeps to the allowance.
+  claim every report in @reports {
+    report.is_positive
+      == (@truth.caught_on[report.sample.place] is some(day)
+        and day <= 7 * (report.sample.week - 1))
+  }
+  claim @reports.size <= @allowance
+
+  // Nothing that the player does changes the case, and an accusation is final.
+  claim every method {
+    @truth == old @truth and @valley == old @valley and @allowance == old @allowance
+  }
+  claim every method {
+    if (old @accused) is not none { @accused == old @accused and @reports == old @reports }
+  }
+
+pub type Refusal = case_closed | no_such_sample | already_tested | no_tests_left
+
+// `rivals` are the other vineyards that the player's evidence hadn't ruled out.
+pub type Verdict = proved | lucky(rivals: List<Place>) | wrong
+
+// What's revealed after the accusation. `sure_tests` are the ones that the plan would have made.
+pub data Solution { truth: Outbreak, verdict: Verdict, sure_tests: List<Report> }
+
+// Returns none if the origin doesn't fit the valley, or if the case could need a guess.
+pub fn Mystery.of(valley: Valley, origin: Origin, allowance: Tests) -> Mystery? {
+  claim if result is some(made) {
+    made.valley == valley
+      and made.truth.origin == origin
+      and made.allowance == allowance
+      and made.reports.is_empty()
+      and made.accused is none
+  }
+
+  candidates = stories(valley)
+  truth = try candidates.first_where(story => story.origin == origin)
+  (plan, par) = try shortest_plan(valley, candidates, allowance)
+  Mystery { valley, allowance, par, plan, truth }
+}
+
+pub fn Mystery.tests_left(self) -> Int { @allowance - @reports.size }
+
+pub fn Mystery.report_on(self, sample: Sample) -> Report? {
+  @reports.first_where(report => report.sample == sample)
+}
+
+pub fn Mystery.refusal(self, sample: Sample) -> Refusal? {
+  if @accused is not none { return :case_closed }
+  if not @valley.has_sample(sample) { return :no_such_sample }
+  if @report_on(sample) is not none { return :already_tested }
+  if @tests_left() == 0 { return :no_tests_left }
+  none
+}
+
+pub fn Mystery.send_to_lab(edit self, sample: Sample) -> Report {
+  claim succeeds
+    == ((old @accused) is none
+      and @valley.has_sample(sample)
+      and (old @reports).size < @allowance
+      and every earlier in old @reports { earlier.sample != sample })
+  claim if succeeds {
+    result.sample == sample and @reports == old @reports + [result]
+  }
+
+  claim if fails { @reports == old @reports }
+
+  if @refusal(sample) is some(reason) { fail reason }
+  report = Report { sample, is_positive: @truth.is_positive(sample) }
+  @reports.push(report)
+  report
+}
+
+pub fn Mystery.accuse(edit self, place: Place) {
+  require @accused is none and place < @valley.vineyards.size
+  claim @accused == place
+
+  @accused = place
+}
+
+pub fn Mystery.solution(self) -> Solution? {
+  claim (result is none) == (@accused is none)
+  claim if result is some(shown) {
+    shown.truth == @truth and (shown.verdict is :wrong) == (@accused != @truth.origin.source)
+  }
+
+  accused = try @accused
+  Solution { truth: @truth, verdict: @verdict(accused), sure_tests: @sure_tests() }
+}
+
+fn Mystery.verdict(self, accused: Place) -> Verdict {
+  if accused != @truth.origin.source { return :wrong }
+  remaining = stories(@valley).filter(story => fits_reports(story, @reports))
+  rivals = suspects(remaining).filter(place => place != accused)
+  if rivals.is_empty() { :proved } else { :lucky(rivals) }
+}
+
+fn Mystery.sure_tests(self) -> List<Report> {
+  var step = @plan, reports = List<Report>()
+  while step is :test(sample, if_positive, if_clean) {
+    is_positive = @truth.is_positive(sample)
+    reports.push(Report { sample, is_positive })
+    step = if is_positive { if_positive } else { if_clean }
+  }
+
+  reports
+}
