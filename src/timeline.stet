@@ -1,0 +1,117 @@
+// Draws the season, with a row for each vineyard and an arrow for each loan.
+import extra/tui { Frame, Style }
+import ./calendar
+import ./evidence { Report, bounds }
+import ./styles
+import ./valley { Day, Loan, Place, Sample, Valley, Week, sample_day }
+
+// What's drawn over the valley.
+pub data Overlay { reports: List<Report> = [], cursor: Sample? = none }
+
+const label_columns = 17
+const right_margin = 3
+const header_rows = 2
+const max_row_gap = 5
+
+// The timeline stretches to fill its frame.
+data Grid { week_columns: Int, top: Int, row_gap: Int }
+
+fn Grid.of(frame: Frame, season: Valley) -> Grid {
+  gaps = max(season.vineyards.size - 1, 1)
+  spare_rows = frame.rows - header_rows - 1
+  row_gap = min(spare_rows / gaps, max_row_gap)
+  Grid {
+    week_columns: (frame.columns - label_columns - right_margin) / max(season.rules.weeks - 1, 1),
+    top: (spare_rows - row_gap * gaps) / 2,
+    row_gap,
+  }
+}
+
+// Wednesday is a third of the way to the next Monday, and Friday is two thirds.
+fn Grid.column(self, day: Day) -> Int {
+  label_columns + day / 7 * @week_columns + day % 7 * @week_columns / 6
+}
+
+fn Grid.row(self, place: Place) -> Int { @top + header_rows + place * @row_gap }
+
+pub fn draw(edit frame: Frame, season: Valley, overlay: Overlay) {
+  grid = Grid.of(frame, season)
+  draw_header(edit frame, grid, season, overlay)
+  for place in 0..season.vineyards.size { draw_row(edit frame, grid, season, overlay, place) }
+  for loan in season.loans { draw_loan(edit frame, grid, loan) }
+  for place in 0..season.vineyards.size {
+    for week in 1..=season.rules.weeks {
+      draw_sample(edit frame, grid, season, overlay, Sample { place, week })
+    }
+  }
+}
+
+// The weeks in which the blight could have begun stand out.
+fn draw_header(edit frame: Frame, grid: Grid, season: Valley, overlay: Overlay) {
+  frame.put(label_columns - 7, grid.top, "Week", styles.faint)
+  for week in 1..=season.rules.weeks {
+    column = grid.column(sample_day(week))
+    style = if week <= season.rules.latest_start {
+      Style { ..styles.attention, underline: true }
+    } else {
+      styles.plain
+    }
+
+    frame.put(column, grid.top, "{week}", Style { ..style, reverse: overlay.cursor?.week == week })
+    date = calendar.column_date(week)
+    frame.put(column - (date.size - 1) / 2, grid.top + 1, date, styles.faint)
+  }
+}
+
+fn draw_row(edit frame: Frame, grid: Grid, season: Valley, overlay: Overlay, place: Place) {
+  vineyard = season.vineyards[place]
+  row = grid.row(place)
+  frame.put(2, row, vineyard.name, Style { reverse: overlay.cursor?.place == place })
+  if vineyard.signs is :hardy { frame.append(" ~", styles.attention) }
+  draw_line(
+    edit frame,
+    row,
+    label_columns,
+    grid.column(sample_day(season.rules.weeks)),
+    "─",
+    styles.faint,
+  )
+}
+
+fn draw_line(edit frame: Frame, row: Int, from: Int, to: Int, stroke: Str, style: Style) {
+  for column in from..=to { frame.put(column, row, stroke, style) }
+}
+
+// The tool's letter is at the lender, and the arrow's head is at the borrower.
+fn draw_loan(edit frame: Frame, grid: Grid, loan: Loan) {
+  column = grid.column(loan.day)
+  (from, to) = (grid.row(loan.lender), grid.row(loan.borrower))
+  style = Style { color: styles.tool_color(loan.tool) }
+  for row in min(from, to) + 1..max(from, to) { frame.put(column, row, "│", style) }
+  frame.put(column, from, loan.tool.letter, style)
+  frame.put(column, to, if to > from { "▼" } else { "▲" }, style)
+}
+
+fn draw_sample(edit frame: Frame, grid: Grid, season: Valley, overlay: Overlay, sample: Sample) {
+  (column, row) = (grid.column(sample_day(sample.week)), grid.row(sample.place))
+  (symbol, style) = sample_symbol(season, overlay, sample)
+  has_cursor = overlay.cursor == sample
+  if has_cursor {
+    frame.put(column - 1, row, "[ ]", Style { bold: true, reverse: true })
+  }
+
+  frame.put(
+    column,
+    row,
+    symbol,
+    if has_cursor { Style { bold: true, reverse: true } } else { style },
+  )
+}
+
+fn sample_symbol(season: Valley, overlay: Overlay, sample: Sample) -> (Str, Style) {
+  if season.vineyards[sample.place].signs == :spots(sample.week) { return ("*", styles.blight) }
+  known = bounds(season, overlay.reports, sample.place)
+  if sample.week >= known.positive_from { return ("●", styles.blight) }
+  if sample.week <= known.clean_until { return ("○", styles.clean) }
+  ("?", styles.plain)
+}
