@@ -1,6 +1,7 @@
 // The sentences below the timeline. They're made only from what the player may know.
 import ./calendar
 import ./evidence { Report, bounds }
+import ./mystery { Refusal }
 import ./valley { Rules, Sample, Valley, sample_day }
 
 pub fn sample_name(season: Valley, sample: Sample) -> Text {
@@ -37,4 +38,29 @@ pub fn start_weeks(rules: Rules) -> Text {
 pub fn rules_in_brief(rules: Rules) -> Text {
   scrubbed = if rules.has_scrubbed_tool { " One tool carried nothing." } else { "" }
   "The blight began {start_weeks(rules)}. Spots show {rules.min_delay} to {rules.max_delay} weeks after a vineyard's first positive sample.{scrubbed}"
+}
+
+pub fn about_report(season: Valley, report: Report) -> Text {
+  finding = if report.is_positive {
+    "POSITIVE. It had the blight by then"
+  } else {
+    "CLEAN. The blight hadn't reached it"
+  }
+
+  "The lab reports on {sample_name(season, report.sample)}: {finding}."
+}
+
+pub table about_refusal(reason: Refusal) -> Str {
+  :case_closed    => "This case is closed."
+  :no_such_sample => "There's no such sample."
+  :already_tested => "The lab has already tested this sample."
+  :no_tests_left  => "The lab will take no more samples. Press a on a vineyard to accuse it."
+}
+
+// A test that can only repeat what's known is allowed, but not without a warning.
+pub fn test_question(season: Valley, reports: [Report], sample: Sample) -> Text {
+  known = bounds(season, reports, sample.place)
+  is_unknown = known.clean_until < sample.week < known.positive_from
+  warning = if is_unknown { "" } else { " You already know what it will say." }
+  "Send the sample from {sample_name(season, sample)} to the lab?{warning}"
 }

@@ -7,6 +7,8 @@ pub const faint = Style { dim: true }
 pub const strong = Style { bold: true }
 pub const clean = Style { color: :green }
 pub const blight = Style { color: :red, bold: true }
+pub const lab_clean = Style { color: :green, bold: true, reverse: true }
+pub const lab_positive = Style { color: :red, bold: true, reverse: true }
 pub const attention = Style { color: :yellow, bold: true }
 
 pub table tool_color(tool: Tool) -> Color {

@@ -109,6 +109,10 @@ fn draw_sample(edit frame: Frame, grid: Grid, season: Valley, overlay: Overlay, 
 }
 
 fn sample_symbol(season: Valley, overlay: Overlay, sample: Sample) -> (Str, Style) {
+  if overlay.reports.first_where(report => report.sample == sample) is some(report) {
+    return if report.is_positive { ("+", styles.lab_positive) } else { ("-", styles.lab_clean) }
+  }
+
   if season.vineyards[sample.place].signs == :spots(sample.week) { return ("*", styles.blight) }
   known = bounds(season, overlay.reports, sample.place)
   if sample.week >= known.positive_from { return ("●", styles.blight) }

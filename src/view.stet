@@ -31,16 +31,50 @@ fn investigation(edit state: App) {
   board(state, Overlay { reports: state.game.reports, cursor: state.cursor })
   ui.column(height: :fixed(3), padding: (1, 0), () => {
     ui.label(captions.about_sample(season, state.game.reports, state.cursor), style: styles.strong)
-    ui.text(captions.rules_in_brief(season.rules))
+    caption(state)
   })
 
+  match state.mode {
+    :investigating => investigation_keys(edit state)
+    :confirming_test => if is_confirmed(edit state, "test it") { state.confirm_test() }
+  }
+}
+
+fn caption(state: App) {
+  season = state.game.valley
+  question: Text? = match state.mode {
+    :investigating => none
+    :confirming_test => captions.test_question(season, state.game.reports, state.cursor)
+  }
+
+  if question is some(text) { return ui.text(text, style: styles.attention) }
+  match state.notice {
+    some(:reported(report)) => ui.text(
+      captions.about_report(season, report),
+      style: if report.is_positive { styles.blight } else { styles.clean },
+    )
+    some(:refused(reason)) => ui.text(captions.about_refusal(reason), style: styles.attention)
+    none => ui.text(captions.rules_in_brief(season.rules))
+  }
+}
+
+// Only y confirms, so a key that's pressed twice or held down can't spend anything.
+fn is_confirmed(edit state: App, action: Str) -> Bool {
+  key_line([])
+  key_line([("y", action), ("n", "go back")])
+  if is_typed('n') or ui.is_pressed(:escape) { state.mode = :investigating }
+  is_typed('y')
+}
+
+fn investigation_keys(edit state: App) {
   key_line([("arrows", "move")])
-  key_line([("q", "quit")])
+  key_line([("Enter", "lab test"), ("q", "quit")])
 
   if ui.is_pressed(:up) or is_typed('k') { state.move_cursor(-1, 0) }
   if ui.is_pressed(:down) or is_typed('j') { state.move_cursor(1, 0) }
   if ui.is_pressed(:left) or is_typed('h') { state.move_cursor(0, -1) }
   if ui.is_pressed(:right) or is_typed('l') { state.move_cursor(0, 1) }
+  if ui.is_pressed(:enter) { state.ask_to_test() }
   if is_typed('q') { ui.quit() }
 }
 
@@ -59,7 +93,11 @@ fn board(state: App, overlay: Overlay) {
     ui.styled_text(tools, wraps: false, align: :right, width: :fill)
   })
 
-  ui.canvas((edit frame) => timeline.draw(edit frame, state.game.valley, overlay))
+  ui.canvas((edit frame) => {
+    timeline.draw(edit frame, state.game.valley, overlay)
+    frame.put(1, 1, "{state.game.tests_left().with_noun("test", "tests")} left", styles.attention)
+  })
+
   ui.canvas(height: :fixed(1), (edit frame) => draw_legend(edit frame))
 }
 
@@ -71,10 +109,12 @@ fn draw_legend(edit frame: tui.Frame) {
     ("●", styles.blight, "blighted"),
     ("?", styles.plain, "unknown"),
     ("*", styles.blight, "first spots"),
+    ("+", styles.lab_positive, ""),
+    ("-", styles.lab_clean, "lab"),
     ("~", styles.attention, "hardy"),
   ] {
     frame.append(symbol, style)
-    frame.append(" {meaning}  ", styles.faint)
+    frame.append(if meaning.is_empty() { "" } else { " {meaning}  " }, styles.faint)
   }
 }
 
@@ -85,5 +125,5 @@ fn key_line(keys: [(Str, Str)]) {
     runs.push(Run { text: " {action} ", style: styles.faint })
   }
 
-  ui.styled_text(runs, wraps: false)
+  ui.row(height: :fixed(1), () => ui.styled_text(runs, wraps: false))
 }

@@ -55,3 +55,21 @@ test "a small terminal is asked to grow, and any size can be drawn" (columns: u8
     expect screen.contains("Enlarge") == (columns < 80 or rows < 24)
   }
 }
+
+test "a lab test is sent only after y, and its result settles the samples on one side" {
+  expect screen_after("jl\r").contains("Send the sample from Birch, week 2 to the lab?")
+  expect screen_after("jl\r\r\rn").contains("2 tests left")
+  expect screen_after("jl\r\x1by").contains("2 tests left")
+
+  screen = screen_after("jl\ry")
+  expect screen.contains("Birch, week 2: POSITIVE") and screen.contains("1 test left")
+  expect row_of(screen, "Birch").starts_with("Birch          ?──▼─────[+]─S──────●")
+  expect row_of(screen_after("ll\ry"), "Ash").starts_with("Ash            ○──S──────○────────[-]")
+}
+
+test "the lab says why it refuses, and warns of a wasted test" {
+  expect screen_after("\ry\r").contains("already tested")
+  expect screen_after("\ryl\ryl\r").contains("no more samples")
+  expect screen_after("llll\r").contains("You already know")
+  expect not screen_after("ll\r").contains("You already know")
+}
