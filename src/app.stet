@@ -4,13 +4,16 @@ import ./evidence { Report }
 import ./generator
 import ./levels { CaseNumber }
 import ./mystery { Mystery, Refusal }
-import ./valley { Sample }
+import ./valley { Loan, Sample, sample_day, week_of }
 
 // Whatever can't be undone is asked about first.
 pub type Mode = investigating | confirming_test
 
 // The answer to the last key, which stays until the cursor moves.
-pub type Notice = reported(Report) | refused(Refusal)
+pub type Notice = reported(Report) | refused(Refusal) | no_earlier_loan | no_later_loan
+
+// What's highlighted. `tool` has the loan that the player has followed it to.
+pub type Lens = off | tool(Loan)
 
 pub data App {
   seed: Int,
@@ -18,6 +21,7 @@ pub data App {
   game: Mystery,
   cursor: Sample = Sample { place: 0, week: 1 },
   mode: Mode = :investigating,
+  lens: Lens = :off,
   notice: Notice? = none,
 }
 
@@ -50,4 +54,55 @@ pub fn App.confirm_test(edit self) {
   }
 
   @notice = :reported(report)
+}
+
+pub fn App.set_lens(edit self, lens: Lens) {
+  @lens = lens
+  @notice = none
+}
+
+// Picks up the next tool, at its loan that's nearest to the cursor's week.
+pub fn App.follow_next_tool(edit self) {
+  tools = @game.valley.rules.tools
+  next = if @lens is :tool(current) and tools.find(current.tool) is some(at) { at + 1 } else { 0 }
+  tool = tools.get(next) else return @set_lens(:off)
+  today = sample_day(@cursor.week)
+  loan = @game.valley.loans
+      .filter(loan => loan.tool == tool)
+      .min_by(loan => (loan.day - today).abs())
+    else panic("every tool is lent")
+  @set_lens(:tool(loan))
+}
+
+// Steps to the followed tool's previous loan, and puts the cursor on the lender's sample before it.
+// With no tool in hand, it picks up the last one that came to the cursor's vineyard.
+pub fn App.follow_back(edit self) {
+  found = @game.valley.loans.last_where(loan => match @lens {
+    :tool(current) => loan.tool == current.tool and loan.day < current.day
+    else => loan.borrower == @cursor.place and loan.day < sample_day(@cursor.week)
+  })
+
+  loan = found else {
+    @notice = :no_earlier_loan
+    return
+  }
+
+  @cursor = Sample { place: loan.lender, week: week_of(loan.day) }
+  @set_lens(:tool(loan))
+}
+
+// The same, toward the next borrower.
+pub fn App.follow_on(edit self) {
+  found = @game.valley.loans.first_where(loan => match @lens {
+    :tool(current) => loan.tool == current.tool and loan.day > current.day
+    else => loan.lender == @cursor.place and loan.day > sample_day(@cursor.week)
+  })
+
+  loan = found else {
+    @notice = :no_later_loan
+    return
+  }
+
+  @cursor = Sample { place: loan.borrower, week: week_of(loan.day) + 1 }
+  @set_lens(:tool(loan))
 }

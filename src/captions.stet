@@ -2,7 +2,7 @@
 import ./calendar
 import ./evidence { Report, bounds }
 import ./mystery { Refusal }
-import ./valley { Rules, Sample, Valley, sample_day }
+import ./valley { Loan, Rules, Sample, Valley, sample_day, week_of }
 
 pub fn sample_name(season: Valley, sample: Sample) -> Text {
   "{season.vineyards[sample.place].name}, week {sample.week}"
@@ -63,4 +63,11 @@ pub fn test_question(season: Valley, reports: [Report], sample: Sample) -> Text 
   is_unknown = known.clean_until < sample.week < known.positive_from
   warning = if is_unknown { "" } else { " You already know what it will say." }
   "Send the sample from {sample_name(season, sample)} to the lab?{warning}"
+}
+
+pub fn about_loan(season: Valley, loan: Loan) -> Text {
+  (lender, borrower) = (season.vineyards[loan.lender].name, season.vineyards[loan.borrower].name)
+  count = season.loans.count(other => other.tool == loan.tool)
+  number = season.loans.count(other => other.tool == loan.tool and other.day <= loan.day)
+  "Following the {loan.tool.name}, loan {number} of {count}: from {lender} to {borrower} on {calendar.date(loan.day)}, after the samples of week {week_of(loan.day)}."
 }

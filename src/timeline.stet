@@ -1,12 +1,20 @@
 // Draws the season, with a row for each vineyard and an arrow for each loan.
-import extra/tui { Frame, Style }
+import extra/tui { Color, Frame, Style }
 import ./calendar
 import ./evidence { Report, bounds }
 import ./styles
+import ./trails { Trail }
 import ./valley { Day, Loan, Place, Sample, Valley, Week, sample_day }
 
 // What's drawn over the valley.
-pub data Overlay { reports: List<Report> = [], cursor: Sample? = none }
+pub data Overlay {
+  reports: List<Report> = [],
+  cursor: Sample? = none,
+  highlight: Highlight? = none,
+}
+
+// A trail is drawn in heavy lines, and the other loans fade. `focus` is one loan that stands out.
+pub data Highlight { trail: Trail, color: Color, focus: Loan? = none }
 
 const label_columns = 17
 const right_margin = 3
@@ -38,7 +46,20 @@ pub fn draw(edit frame: Frame, season: Valley, overlay: Overlay) {
   grid = Grid.of(frame, season)
   draw_header(edit frame, grid, season, overlay)
   for place in 0..season.vineyards.size { draw_row(edit frame, grid, season, overlay, place) }
-  for loan in season.loans { draw_loan(edit frame, grid, loan) }
+  if overlay.highlight is some(lit) {
+    for span in lit.trail.spans {
+      draw_line(
+        edit frame,
+        grid.row(span.place),
+        grid.column(span.from),
+        grid.column(span.to),
+        "━",
+        Style { color: lit.color, bold: true },
+      )
+    }
+  }
+
+  for loan in season.loans { draw_loan(edit frame, grid, overlay.highlight, loan) }
   for place in 0..season.vineyards.size {
     for week in 1..=season.rules.weeks {
       draw_sample(edit frame, grid, season, overlay, Sample { place, week })
@@ -83,11 +104,17 @@ fn draw_line(edit frame: Frame, row: Int, from: Int, to: Int, stroke: Str, style
 }
 
 // The tool's letter is at the lender, and the arrow's head is at the borrower.
-fn draw_loan(edit frame: Frame, grid: Grid, loan: Loan) {
+fn draw_loan(edit frame: Frame, grid: Grid, highlight: Highlight?, loan: Loan) {
   column = grid.column(loan.day)
   (from, to) = (grid.row(loan.lender), grid.row(loan.borrower))
-  style = Style { color: styles.tool_color(loan.tool) }
-  for row in min(from, to) + 1..max(from, to) { frame.put(column, row, "│", style) }
+  (stroke, style) = match highlight {
+    none => ("│", Style { color: styles.tool_color(loan.tool) })
+    some(lit) if lit.trail.loans.has(loan) =>
+      ("┃", Style { color: lit.color, bold: true, reverse: lit.focus == loan })
+    some(_) => ("│", styles.faint)
+  }
+
+  for row in min(from, to) + 1..max(from, to) { frame.put(column, row, stroke, style) }
   frame.put(column, from, loan.tool.letter, style)
   frame.put(column, to, if to > from { "▼" } else { "▲" }, style)
 }

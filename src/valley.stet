@@ -15,6 +15,9 @@ pub type Day = Int where 0 <= it <= last_day
 // Leaf samples are picked on Mondays.
 pub fn sample_day(week: Week) -> Day { 7 * (week - 1) }
 
+// The week whose Monday is this day, or the last one before it.
+pub fn week_of(day: Day) -> Week { day / 7 + 1 }
+
 pub data Sample { place: Place, week: Week }
 
 pub table Tool | letter: Str {

@@ -5,7 +5,8 @@ import ./app { App }
 import ./captions
 import ./levels { level_for }
 import ./styles
-import ./timeline { Overlay }
+import ./timeline { Highlight, Overlay }
+import ./trails
 
 const min_columns = 80
 const min_rows = 24
@@ -28,7 +29,12 @@ fn is_typed(char: Char) -> Bool { ui.is_pressed(:char(char)) }
 
 fn investigation(edit state: App) {
   season = state.game.valley
-  board(state, Overlay { reports: state.game.reports, cursor: state.cursor })
+  board(state, Overlay {
+    reports: state.game.reports,
+    cursor: state.cursor,
+    highlight: highlight(state),
+  })
+
   ui.column(height: :fixed(3), padding: (1, 0), () => {
     ui.label(captions.about_sample(season, state.game.reports, state.cursor), style: styles.strong)
     caption(state)
@@ -37,6 +43,26 @@ fn investigation(edit state: App) {
   match state.mode {
     :investigating => investigation_keys(edit state)
     :confirming_test => if is_confirmed(edit state, "test it") { state.confirm_test() }
+  }
+}
+
+fn highlight(state: App) -> Highlight? {
+  season = state.game.valley
+  match state.lens {
+    :off => none
+    :tool(loan) => Highlight {
+      trail: trails.route(season, loan.tool),
+      color: styles.tool_color(loan.tool),
+      focus: loan,
+    }
+  }
+}
+
+fn lens_caption(state: App) -> Text {
+  season = state.game.valley
+  match state.lens {
+    :off => captions.rules_in_brief(season.rules)
+    :tool(loan) => captions.about_loan(season, loan)
   }
 }
 
@@ -54,7 +80,9 @@ fn caption(state: App) {
       style: if report.is_positive { styles.blight } else { styles.clean },
     )
     some(:refused(reason)) => ui.text(captions.about_refusal(reason), style: styles.attention)
-    none => ui.text(captions.rules_in_brief(season.rules))
+    some(:no_earlier_loan) => ui.text("There's no earlier loan to follow.", style: styles.attention)
+    some(:no_later_loan) => ui.text("There's no later loan to follow.", style: styles.attention)
+    none => ui.text(lens_caption(state))
   }
 }
 
@@ -67,13 +95,17 @@ fn is_confirmed(edit state: App, action: Str) -> Bool {
 }
 
 fn investigation_keys(edit state: App) {
-  key_line([("arrows", "move")])
+  key_line([("arrows", "move"), ("t", "tool"), ("[ ]", "follow it"), ("Esc", "clear")])
   key_line([("Enter", "lab test"), ("q", "quit")])
 
   if ui.is_pressed(:up) or is_typed('k') { state.move_cursor(-1, 0) }
   if ui.is_pressed(:down) or is_typed('j') { state.move_cursor(1, 0) }
   if ui.is_pressed(:left) or is_typed('h') { state.move_cursor(0, -1) }
   if ui.is_pressed(:right) or is_typed('l') { state.move_cursor(0, 1) }
+  if is_typed('t') { state.follow_next_tool() }
+  if is_typed('[') or is_typed(',') { state.follow_back() }
+  if is_typed(']') or is_typed('.') { state.follow_on() }
+  if ui.is_pressed(:escape) { state.set_lens(:off) }
   if ui.is_pressed(:enter) { state.ask_to_test() }
   if is_typed('q') { ui.quit() }
 }

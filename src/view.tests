@@ -73,3 +73,25 @@ test "the lab says why it refuses, and warns of a wasted test" {
   expect screen_after("llll\r").contains("You already know")
   expect not screen_after("ll\r").contains("You already know")
 }
+
+test "t lights up each tool's route in turn, and then none" {
+  expect row_of(screen_after("t"), "Birch")
+    .starts_with("Birch          ?──▼━━━━━━?━━S──────?──┃──▼━━━●")
+  expect screen_after("tt")
+    .contains("Following the bins, loan 1 of 1: from Cedar to Dale on Fri Jun 4")
+  expect screen_after("ttt") == screen_after("") and screen_after("t\x1b") == screen_after("")
+}
+
+test "] follows a tool from borrower to borrower" {
+  expect screen_after("]").contains("Birch, week 2 (")
+  expect screen_after("]]").contains("Cedar, week 3 (")
+  expect screen_after("]]]").contains("loan 3 of 4: from Cedar to Ash on Wed May 19")
+  expect screen_after("]]]]]").contains("no later loan")
+}
+
+test "[ follows the last tool that came to a vineyard back to its lenders" {
+  expect screen_after("lll[").contains("Cedar, week 3 (")
+  expect screen_after("lll[[").contains("Birch, week 2 (")
+  expect screen_after("lll[[[").contains("Ash, week 1 (")
+  expect screen_after("ll[").contains("no earlier loan")
+}
