@@ -4,7 +4,7 @@ import ./evidence { Report }
 import ./generator
 import ./levels { CaseNumber }
 import ./mystery { Mystery, Refusal }
-import ./valley { Loan, Sample, sample_day, week_of }
+import ./valley { Loan, Sample, Tool, sample_day, week_of }
 
 // Whatever can't be undone is asked about first.
 pub type Mode = investigating | confirming_test
@@ -12,8 +12,9 @@ pub type Mode = investigating | confirming_test
 // The answer to the last key, which stays until the cursor moves.
 pub type Notice = reported(Report) | refused(Refusal) | no_earlier_loan | no_later_loan
 
-// What's highlighted. `tool` has the loan that the player has followed it to.
-pub type Lens = off | tool(Loan)
+// What's highlighted. `tool` has the loan that the player has followed it to. The last two
+// look from the cursor, and move with it.
+pub type Lens = off | tool(Loan) | back | forward
 
 pub data App {
   seed: Int,
@@ -22,6 +23,8 @@ pub data App {
   cursor: Sample = Sample { place: 0, week: 1 },
   mode: Mode = :investigating,
   lens: Lens = :off,
+  // The tool that the player supposes was scrubbed, in a case where one was.
+  supposed_scrubbed: Tool? = none,
   notice: Notice? = none,
 }
 
@@ -61,11 +64,25 @@ pub fn App.set_lens(edit self, lens: Lens) {
   @notice = none
 }
 
+pub fn App.toggle_lens(edit self, lens: Lens) {
+  @set_lens(if @lens == lens { :off } else { lens })
+}
+
+// Goes through the valley's tools in turn, with none before the first and after the last.
+fn App.tool_after(self, current: Tool?) -> Tool? {
+  tools = @game.valley.rules.tools
+  tools.get(if current is some(tool) and tools.find(tool) is some(at) { at + 1 } else { 0 })
+}
+
+pub fn App.suppose_next_scrubbed(edit self) {
+  @notice = none
+  if @game.valley.rules.has_scrubbed_tool { @supposed_scrubbed = @tool_after(@supposed_scrubbed) }
+}
+
 // Picks up the next tool, at its loan that's nearest to the cursor's week.
 pub fn App.follow_next_tool(edit self) {
-  tools = @game.valley.rules.tools
-  next = if @lens is :tool(current) and tools.find(current.tool) is some(at) { at + 1 } else { 0 }
-  tool = tools.get(next) else return @set_lens(:off)
+  followed: Tool? = if @lens is :tool(current) { current.tool } else { none }
+  tool = @tool_after(followed) else return @set_lens(:off)
   today = sample_day(@cursor.week)
   loan = @game.valley.loans
       .filter(loan => loan.tool == tool)

@@ -1,21 +1,19 @@
 // The sentences below the timeline. They're made only from what the player may know.
 import ./calendar
-import ./evidence { Report, bounds }
+import ./evidence { Report, contradiction, known_result }
 import ./mystery { Refusal }
-import ./valley { Loan, Rules, Sample, Valley, sample_day, week_of }
+import ./outbreak { Origin, spread }
+import ./valley { Loan, Rules, Sample, Tool, Valley, sample_day, week_of }
 
 pub fn sample_name(season: Valley, sample: Sample) -> Text {
   "{season.vineyards[sample.place].name}, week {sample.week}"
 }
 
 pub fn about_sample(season: Valley, reports: [Report], sample: Sample) -> Text {
-  known = bounds(season, reports, sample.place)
-  state = if sample.week >= known.positive_from {
-    "blighted"
-  } else if sample.week <= known.clean_until {
-    "clean"
-  } else {
-    "unknown"
+  state = match known_result(season, reports, sample) {
+    some(true) => "blighted"
+    some(false) => "clean"
+    none => "unknown"
   }
 
   signs = match season.vineyards[sample.place].signs {
@@ -59,8 +57,7 @@ pub table about_refusal(reason: Refusal) -> Str {
 
 // A test that can only repeat what's known is allowed, but not without a warning.
 pub fn test_question(season: Valley, reports: [Report], sample: Sample) -> Text {
-  known = bounds(season, reports, sample.place)
-  is_unknown = known.clean_until < sample.week < known.positive_from
+  is_unknown = known_result(season, reports, sample) is none
   warning = if is_unknown { "" } else { " You already know what it will say." }
   "Send the sample from {sample_name(season, sample)} to the lab?{warning}"
 }
@@ -70,4 +67,49 @@ pub fn about_loan(season: Valley, loan: Loan) -> Text {
   count = season.loans.count(other => other.tool == loan.tool)
   number = season.loans.count(other => other.tool == loan.tool and other.day <= loan.day)
   "Following the {loan.tool.name}, loan {number} of {count}: from {lender} to {borrower} on {calendar.date(loan.day)}, after the samples of week {week_of(loan.day)}."
+}
+
+pub fn looking_back(rules: Rules, scrubbed: Tool?) -> Text {
+  if scrubbed is some(tool) {
+    return "With the {tool.name} scrubbed, it's positive if the blight began on a heavy line, and clean if not."
+  }
+
+  if rules.has_scrubbed_tool {
+    return "It's clean unless the blight began on a heavy line. Press x to leave out a tool."
+  }
+
+  "This sample is positive if the blight began on a heavy line, and clean if not."
+}
+
+// Says how an outbreak that began at this sample would square with the evidence.
+pub fn looking_forward(season: Valley, reports: [Report], start: Sample, scrubbed: Tool?) -> Text {
+  if start.week > season.rules.latest_start {
+    return "Blight here could spread along the heavy lines. But it can't have begun this late: it began {start_weeks(season.rules)}."
+  }
+
+  origin = Origin { source: start.place, week: start.week, scrubbed }
+  if season.rules.has_scrubbed_tool and scrubbed is none {
+    fitting = season.rules.tools.filter(
+      tool => contradiction(season, reports, spread(season.loans, Origin {
+        ..origin,
+        scrubbed: tool,
+      })) is none
+    )
+    if fitting.is_empty() {
+      return "Suppose it began here. That's RULED OUT, whichever tool was scrubbed. Press x to see why."
+    }
+
+    return "Suppose it began here. That FITS the evidence if the scrubbed tool was the {fitting.map(tool => tool.name).join(" or ")}. Press x to try each."
+  }
+
+  supposing = if scrubbed is some(tool) {
+    "Suppose it began here, with the {tool.name} scrubbed."
+  } else {
+    "Suppose it began here."
+  }
+
+  known = contradiction(season, reports, spread(season.loans, origin))
+    else return "{supposing} That FITS all the evidence so far."
+  (would_be, was) = if known.is_positive { ("clean", "blighted") } else { ("blighted", "clean") }
+  "{supposing} That's RULED OUT: {sample_name(season, known.sample)} would be {would_be}, but it was {was}."
 }

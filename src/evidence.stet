@@ -37,6 +37,28 @@ pub fn bounds(valley: Valley, reports: [Report], place: Place) -> Bounds {
   known
 }
 
+// Returns whether the sample is positive, or none if the vineyard's own evidence doesn't say.
+pub fn known_result(valley: Valley, reports: [Report], sample: Sample) -> Bool? {
+  known = bounds(valley, reports, sample.place)
+  if sample.week >= known.positive_from {
+    true
+  } else if sample.week <= known.clean_until {
+    false
+  } else {
+    none
+  }
+}
+
+// Returns a known result that this story gets wrong.
+pub fn contradiction(valley: Valley, reports: [Report], story: Outbreak) -> Report? {
+  for sample in valley.samples() {
+    is_positive = known_result(valley, reports, sample) else continue
+    if story.is_positive(sample) != is_positive { return Report { sample, is_positive } }
+  }
+
+  none
+}
+
 pub fn first_positive_week(outbreak: Outbreak, place: Place) -> Week? {
   claim every week: Week {
     outbreak.is_positive(Sample { place, week }) == (result is some(first) and first <= week)

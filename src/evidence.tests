@@ -1,4 +1,5 @@
 import ./fixtures { small_valley }
+import ./generator { generate }
 
 test "the spots leave three suspects in the small valley" {
   expect suspects(stories(small_valley())) == [0, 1, 2]
@@ -50,6 +51,19 @@ test "the bounds say just what the rule for spots does" {
     expect could_show(rules, none, signs) == (known.positive_from > 7)
     for first in 1..=7 {
       expect could_show(rules, first, signs) == (known.clean_until < first <= known.positive_from)
+    }
+  }
+}
+
+test "a story is contradicted just when it doesn't fit the spots or the reports" {
+  var game = generate(0, each(1..=6))
+  season = game.valley
+  for place in 0..3 {
+    _ = game.send_to_lab(Sample { place, week: 3 })
+    for origin in allowed_origins(season) {
+      story = spread(season.loans, origin)
+      fits = fits_signs(season, story) and fits_reports(story, game.reports)
+      expect (contradiction(season, game.reports, story) is none) == fits
     }
   }
 }

@@ -1,13 +1,15 @@
 // Draws the season, with a row for each vineyard and an arrow for each loan.
 import extra/tui { Color, Frame, Style }
 import ./calendar
-import ./evidence { Report, bounds }
+import ./evidence { Report, known_result }
 import ./styles
 import ./trails { Trail }
 import ./valley { Day, Loan, Place, Sample, Valley, Week, sample_day }
 
 // What's drawn over the valley.
 pub data Overlay {
+  // A few words for the top left corner.
+  corner: Text,
   reports: List<Report> = [],
   cursor: Sample? = none,
   highlight: Highlight? = none,
@@ -60,15 +62,12 @@ pub fn draw(edit frame: Frame, season: Valley, overlay: Overlay) {
   }
 
   for loan in season.loans { draw_loan(edit frame, grid, overlay.highlight, loan) }
-  for place in 0..season.vineyards.size {
-    for week in 1..=season.rules.weeks {
-      draw_sample(edit frame, grid, season, overlay, Sample { place, week })
-    }
-  }
+  for sample in season.samples() { draw_sample(edit frame, grid, season, overlay, sample) }
 }
 
 // The weeks in which the blight could have begun stand out.
 fn draw_header(edit frame: Frame, grid: Grid, season: Valley, overlay: Overlay) {
+  frame.put(1, grid.top + 1, overlay.corner, styles.attention)
   frame.put(label_columns - 7, grid.top, "Week", styles.faint)
   for week in 1..=season.rules.weeks {
     column = grid.column(sample_day(week))
@@ -89,14 +88,7 @@ fn draw_row(edit frame: Frame, grid: Grid, season: Valley, overlay: Overlay, pla
   row = grid.row(place)
   frame.put(2, row, vineyard.name, Style { reverse: overlay.cursor?.place == place })
   if vineyard.signs is :hardy { frame.append(" ~", styles.attention) }
-  draw_line(
-    edit frame,
-    row,
-    label_columns,
-    grid.column(sample_day(season.rules.weeks)),
-    "─",
-    styles.faint,
-  )
+  draw_line(edit frame, row, label_columns, grid.column(season.end()), "─", styles.faint)
 }
 
 fn draw_line(edit frame: Frame, row: Int, from: Int, to: Int, stroke: Str, style: Style) {
@@ -141,8 +133,9 @@ fn sample_symbol(season: Valley, overlay: Overlay, sample: Sample) -> (Str, Styl
   }
 
   if season.vineyards[sample.place].signs == :spots(sample.week) { return ("*", styles.blight) }
-  known = bounds(season, overlay.reports, sample.place)
-  if sample.week >= known.positive_from { return ("●", styles.blight) }
-  if sample.week <= known.clean_until { return ("○", styles.clean) }
-  ("?", styles.plain)
+  match known_result(season, overlay.reports, sample) {
+    some(true) => ("●", styles.blight)
+    some(false) => ("○", styles.clean)
+    none => ("?", styles.plain)
+  }
 }

@@ -1,5 +1,6 @@
 // The parts of the timeline that light up.
-import ./valley { Day, Loan, Place, Tool, Valley, sample_day }
+import ./outbreak { Outbreak }
+import ./valley { Day, Loan, Place, Sample, Tool, Valley, max_vineyards, sample_day }
 
 // A stretch of one vineyard's row, including both ends.
 pub data Span { place: Place, from: Day, to: Day }
@@ -15,7 +16,48 @@ pub fn route(season: Valley, tool: Tool) -> Trail {
   }
 
   if trail.loans.last() is some(last) {
-    trail.spans.push(Span { place: last.borrower, from, to: sample_day(season.rules.weeks) })
+    trail.spans.push(Span { place: last.borrower, from, to: season.end() })
+  }
+
+  trail
+}
+
+pub fn Trail.covers(self, sample: Sample) -> Bool {
+  @spans.any(span => span.place == sample.place and span.from <= sample_day(sample.week) <= span.to)
+}
+
+// Every place and time from which blight would reach this sample, and the loans that would bring
+// it.
+pub fn upstream(season: Valley, sample: Sample, scrubbed: Tool?) -> Trail {
+  // Going back through the ledger, a vineyard's first loan that leads here is its last chance.
+  var last_chance: [Day?; max_vineyards] = [none; max_vineyards], trail = Trail {}
+  last_chance[sample.place] = sample_day(sample.week)
+  for _, loan in reverse season.loans {
+    if scrubbed != loan.tool and last_chance[loan.borrower] is some(day) and loan.day < day {
+      trail.loans.push(loan)
+      if last_chance[loan.lender] is none { last_chance[loan.lender] = loan.day }
+    }
+  }
+
+  for place, chance in last_chance {
+    if chance is some(to) { trail.spans.push(Span { place, from: 0, to }) }
+  }
+
+  trail
+}
+
+// An outbreak as far as this day, with the loan that brought it to each vineyard.
+pub fn downstream(season: Valley, story: Outbreak, today: Day) -> Trail {
+  var trail = Trail {
+    loans: season.loans.filter(
+      loan => loan.day <= today
+        and story.is_carried_by(loan)
+        and story.caught_on[loan.borrower] == loan.day
+    ),
+  }
+
+  for place, caught in story.caught_on {
+    if caught is some(from) and from <= today { trail.spans.push(Span { place, from, to: today }) }
   }
 
   trail

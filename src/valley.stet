@@ -56,6 +56,14 @@ pub data Rules {
 pub data Valley { rules: Rules, vineyards: List<Vineyard>, loans: Ledger }
   where 1 <= vineyards.size <= max_vineyards
 
+pub fn Valley.end(self) -> Day { sample_day(@rules.weeks) }
+
+// Every sample that the growers have kept.
+pub fn Valley.samples(self) -> List<Sample> {
+  weeks = @rules.weeks
+  List.filled_by(@vineyards.size * weeks, at => Sample { place: at / weeks, week: at % weeks + 1 })
+}
+
 pub fn Valley.has_sample(self, sample: Sample) -> Bool {
   sample.place < @vineyards.size and sample.week <= @rules.weeks
 }

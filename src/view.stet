@@ -4,6 +4,7 @@ import extra/tui { Run, Style }
 import ./app { App }
 import ./captions
 import ./levels { level_for }
+import ./outbreak { Origin, spread }
 import ./styles
 import ./timeline { Highlight, Overlay }
 import ./trails
@@ -30,6 +31,7 @@ fn is_typed(char: Char) -> Bool { ui.is_pressed(:char(char)) }
 fn investigation(edit state: App) {
   season = state.game.valley
   board(state, Overlay {
+    corner: "{state.game.tests_left().with_noun("test", "tests")} left",
     reports: state.game.reports,
     cursor: state.cursor,
     highlight: highlight(state),
@@ -55,6 +57,22 @@ fn highlight(state: App) -> Highlight? {
       color: styles.tool_color(loan.tool),
       focus: loan,
     }
+    :back => Highlight {
+      trail: trails.upstream(season, state.cursor, state.supposed_scrubbed),
+      color: :yellow,
+    }
+    :forward => {
+      origin = Origin {
+        source: state.cursor.place,
+        week: state.cursor.week,
+        scrubbed: state.supposed_scrubbed,
+      }
+
+      Highlight {
+        trail: trails.downstream(season, spread(season.loans, origin), season.end()),
+        color: :magenta,
+      }
+    }
   }
 }
 
@@ -63,6 +81,9 @@ fn lens_caption(state: App) -> Text {
   match state.lens {
     :off => captions.rules_in_brief(season.rules)
     :tool(loan) => captions.about_loan(season, loan)
+    :back => captions.looking_back(season.rules, state.supposed_scrubbed)
+    :forward =>
+      captions.looking_forward(season, state.game.reports, state.cursor, state.supposed_scrubbed)
   }
 }
 
@@ -95,13 +116,25 @@ fn is_confirmed(edit state: App, action: Str) -> Bool {
 }
 
 fn investigation_keys(edit state: App) {
-  key_line([("arrows", "move"), ("t", "tool"), ("[ ]", "follow it"), ("Esc", "clear")])
-  key_line([("Enter", "lab test"), ("q", "quit")])
+  var actions: List<(Str, Str)> = [("Enter", "lab test"), ("q", "quit")]
+  if state.game.valley.rules.has_scrubbed_tool { actions.insert(0, ("x", "scrubbed tool")) }
+  key_line([
+    ("arrows", "move"),
+    ("b", "look back"),
+    ("f", "look forward"),
+    ("t", "tool"),
+    ("[ ]", "follow it"),
+    ("Esc", "clear"),
+  ])
+  key_line(actions)
 
   if ui.is_pressed(:up) or is_typed('k') { state.move_cursor(-1, 0) }
   if ui.is_pressed(:down) or is_typed('j') { state.move_cursor(1, 0) }
   if ui.is_pressed(:left) or is_typed('h') { state.move_cursor(0, -1) }
   if ui.is_pressed(:right) or is_typed('l') { state.move_cursor(0, 1) }
+  if is_typed('b') { state.toggle_lens(:back) }
+  if is_typed('f') { state.toggle_lens(:forward) }
+  if is_typed('x') { state.suppose_next_scrubbed() }
   if is_typed('t') { state.follow_next_tool() }
   if is_typed('[') or is_typed(',') { state.follow_back() }
   if is_typed(']') or is_typed('.') { state.follow_on() }
@@ -114,9 +147,12 @@ fn investigation_keys(edit state: App) {
 fn board(state: App, overlay: Overlay) {
   var tools = List<Run>()
   for tool in state.game.valley.rules.tools {
+    // The tool that's supposed to have been scrubbed is crossed out.
+    is_scrubbed = state.supposed_scrubbed == tool
+    tools.push(Run { text: "  " })
     tools.push(Run {
-      text: "  {tool.letter} {tool.name}",
-      style: Style { color: styles.tool_color(tool) },
+      text: "{if is_scrubbed { "×" } else { tool.letter }} {tool.name}",
+      style: Style { color: styles.tool_color(tool), strike: is_scrubbed },
     })
   }
 
@@ -125,11 +161,7 @@ fn board(state: App, overlay: Overlay) {
     ui.styled_text(tools, wraps: false, align: :right, width: :fill)
   })
 
-  ui.canvas((edit frame) => {
-    timeline.draw(edit frame, state.game.valley, overlay)
-    frame.put(1, 1, "{state.game.tests_left().with_noun("test", "tests")} left", styles.attention)
-  })
-
+  ui.canvas((edit frame) => timeline.draw(edit frame, state.game.valley, overlay))
   ui.canvas(height: :fixed(1), (edit frame) => draw_legend(edit frame))
 }
 

@@ -26,6 +26,9 @@ fn screen_after(keys: Str) -> Text {
   type_into(edit state, keys)
 }
 
+// The text below the legend, with its line breaks taken out.
+fn caption_of(screen: Str) -> Text { screen.lines()[19..].map(line => line.trim()).join(" ") }
+
 fn row_of(screen: Str, name: Str) -> Text {
   line =
     screen.lines().first_where(line => line.contains(" {name}  ")) else panic("no row for {name}")
@@ -38,7 +41,7 @@ test "each vineyard has a row with its loans and what's known of its samples" {
     == "Ash           [?]─S──────?─────────?──▲──S───●─────────●─────────*─────────●"
   expect row_of(screen, "Dale")
     == "Dale           ○─────────○─────────?─────────?─────────?─────▼───?─────────?"
-  expect screen.contains("May 3") and screen.contains("Jun 7")
+  expect screen.contains(" 2 tests left  May 3") and screen.contains("Jun 7")
 }
 
 test "arrows and letters move the cursor, which stops at the edges" {
@@ -94,4 +97,36 @@ test "[ follows the last tool that came to a vineyard back to its lenders" {
   expect screen_after("lll[[").contains("Birch, week 2 (")
   expect screen_after("lll[[[").contains("Ash, week 1 (")
   expect screen_after("ll[").contains("no earlier loan")
+}
+
+test "b lights up all that could have infected a sample, and moves with the cursor" {
+  screen = screen_after("bjjll")
+  expect row_of(screen, "Ash").starts_with("Ash            ?━━S──────?──")
+  expect row_of(screen, "Birch").starts_with("Birch          ?━━▼━━━━━━?━━S──────?")
+  expect not row_of(screen, "Dale").contains("━")
+  expect screen_after("bb") == screen_after("")
+}
+
+test "f says whether the blight could have begun at the cursor" {
+  expect screen_after("f").contains("FITS all the evidence")
+  expect screen_after("f\ryk").contains("RULED OUT: Ash, week 1 would be blighted")
+  expect screen_after("fjjj").contains("RULED OUT: Ash, week 4 would be clean")
+  expect caption_of(screen_after("fl")).contains("can't have begun this late")
+}
+
+test "x tries each tool as the scrubbed one, in a case that has one" {
+  expect screen_after("fx") == screen_after("f")
+
+  var season = small_valley()
+  season.rules.has_scrubbed_tool = true
+  origin = Origin { source: 1, week: 1, scrubbed: :bins }
+  var state = App {
+    ..small_case(1),
+    game: Mystery.of(season, origin, 2) else panic("it's solvable"),
+  }
+
+  expect caption_of(type_into(edit state, "f")).contains("if the scrubbed tool was the bins.")
+  expect type_into(edit state, "x").contains("with the shears scrubbed. That's RULED OUT")
+  expect type_into(edit state, "x").contains("with the bins scrubbed. That FITS")
+  expect type_into(edit state, "xjjj").contains("whichever tool was scrubbed")
 }
