@@ -4,6 +4,7 @@ import ./evidence { Report }
 import ./generator
 import ./levels { CaseNumber }
 import ./mystery { Mystery, Refusal }
+import ./notebook { Notebook }
 import ./valley { Loan, Sample, Tool, sample_day, week_of }
 
 // Whatever can't be undone is asked about first.
@@ -22,6 +23,7 @@ pub data App {
   game: Mystery,
   cursor: Sample = Sample { place: 0, week: 1 },
   mode: Mode = :investigating,
+  notes: Notebook = Notebook {},
   lens: Lens = :off,
   // The tool that the player supposes was scrubbed, in a case where one was.
   supposed_scrubbed: Tool? = none,

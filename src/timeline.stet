@@ -2,6 +2,7 @@
 import extra/tui { Color, Frame, Style }
 import ./calendar
 import ./evidence { Report, known_result }
+import ./notebook { Notebook }
 import ./styles
 import ./trails { Trail }
 import ./valley { Day, Loan, Place, Sample, Valley, Week, sample_day }
@@ -11,6 +12,7 @@ pub data Overlay {
   // A few words for the top left corner.
   corner: Text,
   reports: List<Report> = [],
+  notes: Notebook = Notebook {},
   cursor: Sample? = none,
   highlight: Highlight? = none,
 }
@@ -86,7 +88,14 @@ fn draw_header(edit frame: Frame, grid: Grid, season: Valley, overlay: Overlay) 
 fn draw_row(edit frame: Frame, grid: Grid, season: Valley, overlay: Overlay, place: Place) {
   vineyard = season.vineyards[place]
   row = grid.row(place)
-  frame.put(2, row, vineyard.name, Style { reverse: overlay.cursor?.place == place })
+  (mark, style) = match overlay.notes.marks[place] {
+    :unmarked => (" ", styles.plain)
+    :suspect => ("!", styles.attention)
+    :cleared => ("×", styles.faint)
+  }
+
+  frame.put(0, row, mark, style)
+  frame.put(2, row, vineyard.name, Style { ..style, reverse: overlay.cursor?.place == place })
   if vineyard.signs is :hardy { frame.append(" ~", styles.attention) }
   draw_line(edit frame, row, label_columns, grid.column(season.end()), "─", styles.faint)
 }
@@ -114,17 +123,14 @@ fn draw_loan(edit frame: Frame, grid: Grid, highlight: Highlight?, loan: Loan) {
 fn draw_sample(edit frame: Frame, grid: Grid, season: Valley, overlay: Overlay, sample: Sample) {
   (column, row) = (grid.column(sample_day(sample.week)), grid.row(sample.place))
   (symbol, style) = sample_symbol(season, overlay, sample)
-  has_cursor = overlay.cursor == sample
-  if has_cursor {
-    frame.put(column - 1, row, "[ ]", Style { bold: true, reverse: true })
+  has_ring = overlay.notes.rings.has(sample)
+  if overlay.cursor == sample {
+    framed = if has_ring { "({symbol})" } else { "[{symbol}]" }
+    return frame.put(column - 1, row, framed, Style { bold: true, reverse: true })
   }
 
-  frame.put(
-    column,
-    row,
-    symbol,
-    if has_cursor { Style { bold: true, reverse: true } } else { style },
-  )
+  if has_ring { frame.put(column - 1, row, "( )", styles.attention) }
+  frame.put(column, row, symbol, style)
 }
 
 fn sample_symbol(season: Valley, overlay: Overlay, sample: Sample) -> (Str, Style) {

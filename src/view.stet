@@ -33,6 +33,7 @@ fn investigation(edit state: App) {
   board(state, Overlay {
     corner: "{state.game.tests_left().with_noun("test", "tests")} left",
     reports: state.game.reports,
+    notes: state.notes,
     cursor: state.cursor,
     highlight: highlight(state),
   })
@@ -81,7 +82,10 @@ fn lens_caption(state: App) -> Text {
   match state.lens {
     :off => captions.rules_in_brief(season.rules)
     :tool(loan) => captions.about_loan(season, loan)
-    :back => captions.looking_back(season.rules, state.supposed_scrubbed)
+    :back => {
+      tally = state.notes.tally(trails.upstream(season, state.cursor, state.supposed_scrubbed))
+      "{captions.looking_back(season.rules, state.supposed_scrubbed)} {tally}"
+    }
     :forward =>
       captions.looking_forward(season, state.game.reports, state.cursor, state.supposed_scrubbed)
   }
@@ -116,8 +120,13 @@ fn is_confirmed(edit state: App, action: Str) -> Bool {
 }
 
 fn investigation_keys(edit state: App) {
-  var actions: List<(Str, Str)> = [("Enter", "lab test"), ("q", "quit")]
-  if state.game.valley.rules.has_scrubbed_tool { actions.insert(0, ("x", "scrubbed tool")) }
+  var actions: List<(Str, Str)> = [
+    ("s", "suspect"),
+    ("o", "ring"),
+    ("Enter", "lab test"),
+    ("q", "quit"),
+  ]
+  if state.game.valley.rules.has_scrubbed_tool { actions.insert(0, ("x", "scrubbed")) }
   key_line([
     ("arrows", "move"),
     ("b", "look back"),
@@ -135,6 +144,8 @@ fn investigation_keys(edit state: App) {
   if is_typed('b') { state.toggle_lens(:back) }
   if is_typed('f') { state.toggle_lens(:forward) }
   if is_typed('x') { state.suppose_next_scrubbed() }
+  if is_typed('s') { state.notes.cycle_mark(state.cursor.place) }
+  if is_typed('o') { state.notes.toggle_ring(state.cursor) }
   if is_typed('t') { state.follow_next_tool() }
   if is_typed('[') or is_typed(',') { state.follow_back() }
   if is_typed(']') or is_typed('.') { state.follow_on() }

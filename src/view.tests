@@ -130,3 +130,19 @@ test "x tries each tool as the scrubbed one, in a case that has one" {
   expect type_into(edit state, "x").contains("with the bins scrubbed. That FITS")
   expect type_into(edit state, "xjjj").contains("whichever tool was scrubbed")
 }
+
+test "s marks a vineyard as a suspect, then as cleared, and then not at all" {
+  expect row_of(screen_after("js"), "Birch").starts_with("! Birch")
+  expect row_of(screen_after("jss"), "Birch").starts_with("× Birch")
+  expect screen_after("jsss") == screen_after("j")
+}
+
+test "o rings a sample, and rubs the ring out" {
+  expect row_of(screen_after("ol"), "Ash").starts_with("Ash           (?)─S─────[?]")
+  expect screen_after("oo") == screen_after("")
+}
+
+test "looking back counts the suspects or rings that a test would divide" {
+  expect caption_of(screen_after("sjsjsklb")).contains("Suspects on heavy lines: 2 of 3.")
+  expect caption_of(screen_after("solojb")).contains("Rings on heavy lines: 1 of 2.")
+}
