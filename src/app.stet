@@ -2,13 +2,17 @@
 // nothing about the screen.
 import ./evidence { Report }
 import ./generator
-import ./levels { CaseNumber }
+import ./levels { CaseNumber, last_case }
 import ./mystery { Mystery, Refusal }
 import ./notebook { Notebook }
-import ./valley { Loan, Sample, Tool, sample_day, week_of }
+import ./valley { Day, Loan, Sample, Tool, sample_day, week_of }
 
 // Whatever can't be undone is asked about first.
-pub type Mode = investigating | confirming_test
+pub type Mode =
+  | investigating
+  | confirming_test
+  | confirming_accusation
+  | replay(today: Day, is_playing: Bool)
 
 // The answer to the last key, which stays until the cursor moves.
 pub type Notice = reported(Report) | refused(Refusal) | no_earlier_loan | no_later_loan
@@ -124,4 +128,27 @@ pub fn App.follow_on(edit self) {
 
   @cursor = Sample { place: loan.borrower, week: week_of(loan.day) + 1 }
   @set_lens(:tool(loan))
+}
+
+pub fn App.confirm_accusation(edit self) {
+  @game.accuse(@cursor.place)
+  @show_day(0, is_playing: true)
+}
+
+// The replay stops at either end of the season.
+pub fn App.show_day(edit self, day: Int, is_playing: Bool) {
+  end = @game.valley.end()
+  @mode = :replay(day.clamp(0, end), is_playing and day < end)
+}
+
+// Returns the seed and number of the case to play next, which is this one until it's closed. A
+// right accusation leads to a harder case, and a wrong one to a new valley of the same kind.
+pub fn App.next_case(self) -> (Int, CaseNumber) {
+  solution = @game.solution() else return (@seed, @number)
+  (@seed +% 1, if solution.verdict is :wrong { @number } else { min(@number + 1, last_case) })
+}
+
+pub fn App.open_next_case(edit self) {
+  (seed, number) = @next_case()
+  self = App.new(seed, number)
 }

@@ -3,7 +3,7 @@ import ./calendar
 import ./evidence { Report, contradiction, known_result }
 import ./mystery { Refusal }
 import ./outbreak { Origin, spread }
-import ./valley { Loan, Rules, Sample, Tool, Valley, sample_day, week_of }
+import ./valley { Loan, Place, Rules, Sample, Tool, Valley, sample_day, week_of }
 
 pub fn sample_name(season: Valley, sample: Sample) -> Text {
   "{season.vineyards[sample.place].name}, week {sample.week}"
@@ -60,6 +60,10 @@ pub fn test_question(season: Valley, reports: [Report], sample: Sample) -> Text 
   is_unknown = known_result(season, reports, sample) is none
   warning = if is_unknown { "" } else { " You already know what it will say." }
   "Send the sample from {sample_name(season, sample)} to the lab?{warning}"
+}
+
+pub fn accusation_question(season: Valley, place: Place) -> Text {
+  "Accuse {season.vineyards[place].name} of starting the blight? You get only one accusation."
 }
 
 pub fn about_loan(season: Valley, loan: Loan) -> Text {

@@ -3,6 +3,7 @@ import extra/tui { Color, Frame, Style }
 import ./calendar
 import ./evidence { Report, known_result }
 import ./notebook { Notebook }
+import ./outbreak { Outbreak }
 import ./styles
 import ./trails { Trail }
 import ./valley { Day, Loan, Place, Sample, Valley, Week, sample_day }
@@ -13,9 +14,13 @@ pub data Overlay {
   corner: Text,
   reports: List<Report> = [],
   notes: Notebook = Notebook {},
+  // In a replay, the samples up to `today` show the truth.
+  replay: Replay? = none,
   cursor: Sample? = none,
   highlight: Highlight? = none,
 }
+
+pub data Replay { truth: Outbreak, today: Day }
 
 // A trail is drawn in heavy lines, and the other loans fade. `focus` is one loan that stands out.
 pub data Highlight { trail: Trail, color: Color, focus: Loan? = none }
@@ -49,6 +54,12 @@ fn Grid.row(self, place: Place) -> Int { @top + header_rows + place * @row_gap }
 pub fn draw(edit frame: Frame, season: Valley, overlay: Overlay) {
   grid = Grid.of(frame, season)
   draw_header(edit frame, grid, season, overlay)
+  if overlay.replay is some(replay) and replay.today < season.end() {
+    for row in grid.row(0)..grid.row(season.vineyards.size - 1) {
+      frame.put(grid.column(replay.today), row, "┊", styles.strong)
+    }
+  }
+
   for place in 0..season.vineyards.size { draw_row(edit frame, grid, season, overlay, place) }
   if overlay.highlight is some(lit) {
     for span in lit.trail.spans {
@@ -139,7 +150,12 @@ fn sample_symbol(season: Valley, overlay: Overlay, sample: Sample) -> (Str, Styl
   }
 
   if season.vineyards[sample.place].signs == :spots(sample.week) { return ("*", styles.blight) }
-  match known_result(season, overlay.reports, sample) {
+  result: Bool? = match overlay.replay {
+    some(replay) if sample_day(sample.week) <= replay.today => replay.truth.is_positive(sample)
+    else => known_result(season, overlay.reports, sample)
+  }
+
+  match result {
     some(true) => ("●", styles.blight)
     some(false) => ("○", styles.clean)
     none => ("?", styles.plain)

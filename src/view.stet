@@ -2,15 +2,20 @@
 import extra/term_ui as ui
 import extra/tui { Run, Style }
 import ./app { App }
+import ./calendar
 import ./captions
-import ./levels { level_for }
+import ./debrief
+import ./levels { last_case, level_for }
+import ./mystery { Solution }
 import ./outbreak { Origin, spread }
 import ./styles
-import ./timeline { Highlight, Overlay }
+import ./timeline { Highlight, Overlay, Replay }
 import ./trails
+import ./valley { Day }
 
 const min_columns = 80
 const min_rows = 24
+const time_per_day = 140ms
 
 // This runs again after every key or timer, so it changes the state only inside a handler.
 pub fn show(edit state: App) {
@@ -20,15 +25,31 @@ pub fn show(edit state: App) {
         "The valley needs a terminal of {min_columns} by {min_rows}, and this is {columns} by {rows}. Enlarge it, or press q to quit."
       )
       if is_typed('q') { ui.quit() }
-    } else {
-      investigation(edit state)
+      return
+    }
+
+    match state.mode {
+      :investigating => {
+        desk(state, none)
+        investigation_keys(edit state)
+      }
+      :confirming_test => {
+        desk(state, captions.test_question(state.game.valley, state.game.reports, state.cursor))
+        if is_confirmed(edit state, "test it") { state.confirm_test() }
+      }
+      :confirming_accusation => {
+        desk(state, captions.accusation_question(state.game.valley, state.cursor.place))
+        if is_confirmed(edit state, "accuse") { state.confirm_accusation() }
+      }
+      :replay(today, is_playing) => replay(edit state, today, is_playing)
     }
   })
 }
 
 fn is_typed(char: Char) -> Bool { ui.is_pressed(:char(char)) }
 
-fn investigation(edit state: App) {
+// The board, with either a question or a caption below it.
+fn desk(state: App, question: Str?) {
   season = state.game.valley
   board(state, Overlay {
     corner: "{state.game.tests_left().with_noun("test", "tests")} left",
@@ -40,13 +61,8 @@ fn investigation(edit state: App) {
 
   ui.column(height: :fixed(3), padding: (1, 0), () => {
     ui.label(captions.about_sample(season, state.game.reports, state.cursor), style: styles.strong)
-    caption(state)
+    if question is some(text) { ui.text(text, style: styles.attention) } else { caption(state) }
   })
-
-  match state.mode {
-    :investigating => investigation_keys(edit state)
-    :confirming_test => if is_confirmed(edit state, "test it") { state.confirm_test() }
-  }
 }
 
 fn highlight(state: App) -> Highlight? {
@@ -93,12 +109,6 @@ fn lens_caption(state: App) -> Text {
 
 fn caption(state: App) {
   season = state.game.valley
-  question: Text? = match state.mode {
-    :investigating => none
-    :confirming_test => captions.test_question(season, state.game.reports, state.cursor)
-  }
-
-  if question is some(text) { return ui.text(text, style: styles.attention) }
   match state.notice {
     some(:reported(report)) => ui.text(
       captions.about_report(season, report),
@@ -124,6 +134,7 @@ fn investigation_keys(edit state: App) {
     ("s", "suspect"),
     ("o", "ring"),
     ("Enter", "lab test"),
+    ("a", "accuse"),
     ("q", "quit"),
   ]
   if state.game.valley.rules.has_scrubbed_tool { actions.insert(0, ("x", "scrubbed")) }
@@ -151,7 +162,73 @@ fn investigation_keys(edit state: App) {
   if is_typed(']') or is_typed('.') { state.follow_on() }
   if ui.is_pressed(:escape) { state.set_lens(:off) }
   if ui.is_pressed(:enter) { state.ask_to_test() }
+  if is_typed('a') { state.mode = :confirming_accusation }
   if is_typed('q') { ui.quit() }
+}
+
+fn replay(edit state: App, today: Day, is_playing: Bool) {
+  solution = state.game.solution() else panic("a replay follows an accusation")
+  end = state.game.valley.end()
+  trail = trails.downstream(state.game.valley, solution.truth, today)
+  board(state, Overlay {
+    corner: calendar.date(today),
+    reports: state.game.reports,
+    notes: state.notes,
+    replay: Replay { truth: solution.truth, today },
+    highlight: Highlight { trail, color: :red },
+  })
+
+  ui.column(height: :fixed(4), padding: (1, 0), () => narration(state, solution, today))
+
+  if today == end {
+    is_harder = solution.verdict is not :wrong and state.number < last_case
+    key_line([
+      ("n", if is_harder { "next case" } else { "another valley" }),
+      ("r", "replay"),
+      ("arrows", "step"),
+      ("q", "quit"),
+    ])
+    if is_typed('n') { state.open_next_case() }
+  } else {
+    key_line([
+      ("Space", if is_playing { "pause" } else { "play" }),
+      ("arrows", "step"),
+      ("Enter", "skip to the verdict"),
+      ("q", "quit"),
+    ])
+  }
+
+  if is_playing and ui.every("replay", time_per_day) { state.show_day(today + 1, is_playing: true) }
+  if is_typed(' ') { state.show_day(today, is_playing: not is_playing) }
+  if is_typed('r') { state.show_day(0, is_playing: true) }
+  if ui.is_pressed(:left) or is_typed('h') { state.show_day(today - 1, is_playing: false) }
+  if ui.is_pressed(:right) or is_typed('l') { state.show_day(today + 1, is_playing: false) }
+  if ui.is_pressed(:enter) { state.show_day(end, is_playing: false) }
+  if is_typed('q') { ui.quit() }
+}
+
+// The latest infections while the season runs, and the verdict at its end.
+fn narration(state: App, solution: Solution, today: Day) {
+  season = state.game.valley
+  accused = state.game.accused else panic("a solution follows an accusation")
+  if today < season.end() {
+    ui.label(
+      "You accused {season.vineyards[accused].name}. This is what really happened.",
+      style: styles.strong,
+    )
+    for line in debrief.events(season, solution.truth, today).last_items(3) { ui.label(line) }
+    return
+  }
+
+  style = match solution.verdict {
+    :proved => Style { ..styles.clean, bold: true }
+    :lucky(_) => styles.attention
+    :wrong => styles.blight
+  }
+
+  ui.label(debrief.verdict(season, accused, solution), style: style)
+  ui.label(debrief.origin(season, solution.truth))
+  ui.text(debrief.sure_way(season, solution))
 }
 
 // The title, the timeline and its legend.

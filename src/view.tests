@@ -146,3 +146,50 @@ test "looking back counts the suspects or rings that a test would divide" {
   expect caption_of(screen_after("sjsjsklb")).contains("Suspects on heavy lines: 2 of 3.")
   expect caption_of(screen_after("solojb")).contains("Rings on heavy lines: 1 of 2.")
 }
+
+test "an accusation is made only after y" {
+  expect screen_after("ja").contains("Accuse Birch of starting the blight?")
+  expect screen_after("jaaan") == screen_after("j")
+}
+
+test "the true outbreak replays by itself, a day at a time, and ends in the verdict" {
+  var state = small_case(1), session = ui.Session.new((80, 24))
+  session.send_keys("ay")
+  var screen = render(edit session, edit state)
+  expect screen.contains("Mon May 3: the blight appears at Birch.")
+    and not screen.contains("catches")
+  for day in 1..=42 {
+    session.advance(time_per_day)
+    screen = render(edit session, edit state)
+    expect screen.contains("Wed May 12: Cedar catches it from Birch, on the shears.")
+      == (9 <= day < 42)
+    expect screen.contains("WRONG. You accused Ash") == (day == 42)
+  }
+
+  expect row_of(screen, "Ash")
+    == "Ash            ○──S──────○─────────○──▲━━S━━━●━━━━━━━━━●━━━━━━━━━*━━━━━━━━━●"
+  expect screen.contains("It began at Birch in week 1.")
+  expect screen.contains("One sure way to find it: Ash, week 1 (-), then Birch, week 1 (+).")
+}
+
+test "the replay can be stepped, skipped and started again" {
+  expect screen_after("aylllh").contains(" Wed May 5 ")
+  expect screen_after("ayh").contains(" Mon May 3 ") and screen_after("ay ").contains("Space play")
+  expect screen_after("ay\rr") == screen_after("ay")
+}
+
+test "the verdict says whether the player knew or guessed" {
+  expect screen_after("j\ryay\r").contains("SOLVED. You accused Birch")
+  expect screen_after("\ryjay\r").contains("RIGHT, BY LUCK. Your evidence still allowed Cedar.")
+  expect screen_after("jay\r").contains("still allowed 2 other vineyards.")
+}
+
+test "a win leads to a harder case, and a loss to a new valley" {
+  expect screen_after("jay\rn").contains("Case 2: Good Neighbors")
+  lost = screen_after("ay\rn")
+  expect lost.contains("Case 1: First Spots") and not lost.contains("Birch")
+
+  var state = App { ..small_case(1), seed: Int.max_value(), number: 6 }
+  _ = type_into(edit state, "jsay\rn")
+  expect state == App.new(Int.min_value(), 6)
+}
