@@ -9,9 +9,11 @@ import ./valley { Day, Loan, Sample, Tool, sample_day, week_of }
 
 // Whatever can't be undone is asked about first.
 pub type Mode =
+  | briefing
   | investigating
   | confirming_test
   | confirming_accusation
+  | confirming_quit
   | replay(today: Day, is_playing: Bool)
 
 // The answer to the last key, which stays until the cursor moves.
@@ -26,7 +28,7 @@ pub data App {
   number: CaseNumber,
   game: Mystery,
   cursor: Sample = Sample { place: 0, week: 1 },
-  mode: Mode = :investigating,
+  mode: Mode = :briefing,
   notes: Notebook = Notebook {},
   lens: Lens = :off,
   // The tool that the player supposes was scrubbed, in a case where one was.
@@ -37,6 +39,8 @@ pub data App {
 pub fn App.new(seed: Int, number: CaseNumber) -> App {
   App { seed, number, game: generator.generate(seed, number) }
 }
+
+pub fn App.has_work(self) -> Bool { not @game.reports.is_empty() or @notes != Notebook {} }
 
 // The cursor stops at the edges.
 pub fn App.move_cursor(edit self, rows: Int, weeks: Int) {

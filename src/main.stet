@@ -45,6 +45,8 @@ fn main() -> u8 {
     return io.report(1, "blight: can't use the terminal: {e}")
   }
 
+  (seed, number) = app.next_case()
+  Console.print("To carry on from case {number}, run the game with --case {number} --seed {seed}")
   match ending {
     :quit => 0
     :interrupted => 130  // as a shell reports Ctrl-C

@@ -36,3 +36,16 @@ test "it says so if there's no terminal" {
   Terminal.attached = false
   expect main() == 1 and Log.lines.any(line => line.contains("can't use the terminal"))
 }
+
+test "the options choose the case, and it says how to come back to it" {
+  run_as_written()
+  Env.arguments = ["--case", "3", "--seed", "42"]
+  Stdin.after(1s, "q")
+  expect main() == 0 and Stdout.out.contains("A Late Spring")
+  expect Stdout.out.contains("--case 3 --seed 42")
+}
+
+test "there are six cases" {
+  Env.arguments = ["--case", each("0", "7", "one")]
+  expect main() == 2
+}

@@ -2,6 +2,7 @@
 import extra/term_ui as ui
 import extra/tui { Run, Style }
 import ./app { App }
+import ./briefing
 import ./calendar
 import ./captions
 import ./debrief
@@ -29,6 +30,15 @@ pub fn show(edit state: App) {
     }
 
     match state.mode {
+      :briefing => {
+        briefing.show(state.number, state.game)
+        key_line([("Space", "go to the valley"), ("q", "quit")])
+        if is_typed(' ') or is_typed('?') or ui.is_pressed(:enter) or ui.is_pressed(:escape) {
+          state.mode = :investigating
+        }
+
+        if is_typed('q') { ask_to_quit(edit state) }
+      }
       :investigating => {
         desk(state, none)
         investigation_keys(edit state)
@@ -40,6 +50,10 @@ pub fn show(edit state: App) {
       :confirming_accusation => {
         desk(state, captions.accusation_question(state.game.valley, state.cursor.place))
         if is_confirmed(edit state, "accuse") { state.confirm_accusation() }
+      }
+      :confirming_quit => {
+        desk(state, "Leave this case? Your marks and lab reports won't be kept.")
+        if is_confirmed(edit state, "quit") { ui.quit() }
       }
       :replay(today, is_playing) => replay(edit state, today, is_playing)
     }
@@ -135,6 +149,7 @@ fn investigation_keys(edit state: App) {
     ("o", "ring"),
     ("Enter", "lab test"),
     ("a", "accuse"),
+    ("?", "rules"),
     ("q", "quit"),
   ]
   if state.game.valley.rules.has_scrubbed_tool { actions.insert(0, ("x", "scrubbed")) }
@@ -163,7 +178,13 @@ fn investigation_keys(edit state: App) {
   if ui.is_pressed(:escape) { state.set_lens(:off) }
   if ui.is_pressed(:enter) { state.ask_to_test() }
   if is_typed('a') { state.mode = :confirming_accusation }
-  if is_typed('q') { ui.quit() }
+  if is_typed('?') { state.mode = :briefing }
+  if is_typed('q') { ask_to_quit(edit state) }
+}
+
+// There's no need to ask if nothing would be lost.
+fn ask_to_quit(edit state: App) {
+  if state.has_work() { state.mode = :confirming_quit } else { ui.quit() }
 }
 
 fn replay(edit state: App, today: Day, is_playing: Bool) {

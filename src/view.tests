@@ -6,7 +6,7 @@ import ./valley { Place }
 
 fn small_case(source: Place) -> App {
   game = Mystery.of(small_valley(), Origin { source, week: 1 }, 2) else panic("it's solvable")
-  App { seed: 1, number: 1, game }
+  App { seed: 1, number: 1, game, mode: :investigating }
 }
 
 fn render(edit session: ui.Session, edit state: App) -> Text {
@@ -192,4 +192,30 @@ test "a win leads to a harder case, and a loss to a new valley" {
   var state = App { ..small_case(1), seed: Int.max_value(), number: 6 }
   _ = type_into(edit state, "jsay\rn")
   expect state == App.new(Int.min_value(), 6)
+}
+
+test "each case opens with all of its rules, which fit on the smallest screen" {
+  number = each(1..=6)
+  var state = App.new(0, number)
+  screen = type_into(edit state, "")
+  expect screen.contains("travels no other way") and screen.contains("You get one try.")
+  expect screen.contains("takes only {state.game.allowance}.") and not screen.contains("…")
+  expect screen.contains("hardy vines (~)") == (number is 4 | 6)
+  expect screen.contains("always scrubbed") == (number is 5 | 6)
+
+  desk_screen = type_into(edit state, " ")
+  expect desk_screen.contains("q quit") and not desk_screen.contains("…")
+  expect type_into(edit state, "?") == screen
+}
+
+fn quits_after(keys: Str) -> Bool {
+  var state = small_case(1), session = ui.Session.new((80, 24))
+  session.send_keys(keys)
+  _ = render(edit session, edit state)
+  session.has_quit()
+}
+
+test "q asks first only if there's work to lose" {
+  expect quits_after("jq") and quits_after("?q") and quits_after("sayq")
+  expect not quits_after("sq") and not quits_after("\ry?qn") and quits_after("\ryqy")
 }

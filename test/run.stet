@@ -29,6 +29,8 @@ fn main() {
   :started(child) = exec.start(program, options) else panic("it didn't start")
   terminal = Exec.stream(child, :input) else panic("it has no terminal")
   var screen = tui.Pane.new(80, 24, 0)
+  wait_for(terminal, edit screen, "How it spreads")
+  terminal.add(" ".bytes)
   wait_for(terminal, edit screen, "week 1 (Mon May 3)")
   terminal.add("l".bytes)
   wait_for(terminal, edit screen, "week 2 (Mon May 10)")

@@ -1,0 +1,60 @@
+// The page that opens each case. It has every rule that the outbreak obeys.
+import extra/term_ui as ui
+import ./captions { start_weeks }
+import ./levels { CaseNumber, level_for }
+import ./mystery { Mystery }
+import ./styles
+import ./valley { Valley }
+
+pub fn show(number: CaseNumber, game: Mystery) {
+  level = level_for(number)
+  ui.column(width: :at_most(100), height: :fill, padding: (1, 0), () => {
+    ui.label("TRACE THE VINEYARD BLIGHT   Case {number}: {level.title}", style: styles.attention)
+    ui.text(level.twist)
+    heading("How it spreads")
+    for rule in spreading_rules(game.valley) { entry("•", 2, rule) }
+    heading("Name the vineyard where it began. Reasoning is always enough.")
+    entry("S ▼", 6, "A loan runs from its tool's letter, at the lender, to the arrow's head.")
+    entry("t [ ]", 6, "Pick a tool, and follow it back or on from borrower to borrower.")
+    entry("f", 6, "Look forward: could it have begun at the cursor, and where would it go?")
+    entry("s o", 6, "Mark a vineyard as suspect or cleared, or ring a possible start.")
+    entry("b", 6, "Look back: who could have infected the sample at the cursor?")
+    if game.valley.rules.has_scrubbed_tool {
+      entry("x", 6, "Suppose that a tool was the scrubbed one, when you look forward or back.")
+    }
+
+    entry("Enter", 6, "Test a sample. The lab is never wrong, but takes only {game.allowance}.")
+    entry("a", 6, "Accuse the vineyard at the cursor. You get one try.")
+  })
+}
+
+fn spreading_rules(season: Valley) -> List<Text> {
+  rules = season.rules
+  var lines: List<Text> = [
+    "It began at one vineyard {start_weeks(rules)}, in time for Monday's leaf sample.",
+    "A vineyard that has it keeps it, and every tool that it lends on a later day infects the borrower at once. The blight travels no other way.",
+    "Spots show {rules.min_delay} to {rules.max_delay} weeks after a vineyard's first positive sample, unless the season ends first.",
+  ]
+
+  if season.vineyards.any(vineyard => vineyard.signs is :hardy) {
+    lines.push("But hardy vines (~) never show spots, even with the blight.")
+  }
+
+  if rules.has_scrubbed_tool {
+    lines.push("And just one of the tools was always scrubbed, so it infected nobody.")
+  }
+
+  lines
+}
+
+fn heading(title: Str) {
+  ui.label(" ")
+  ui.label(title, style: styles.strong)
+}
+
+fn entry(lead: Str, lead_columns: Size, text: Str) {
+  ui.row(() => {
+    ui.label(lead, style: styles.attention, width: :fixed(lead_columns))
+    ui.text(text, width: :fill)
+  })
+}
