@@ -64,19 +64,25 @@ fn propose(level: Level, edit rng: Rng) -> Mystery? {
 
     origin = pick_origin(stories(proposed), edit rng)
     made = Mystery.of(proposed, origin, level.allowance) else continue
-    if made.par >= level.min_par { return made }
+    if made.par == level.par { return made }
   }
 
   none
 }
 
 // How far a season is from making a good case. It needs enough suspects, spots across the valley,
-// and every tool going round.
+// and every tool and vineyard taking part.
 fn shortfall(level: Level, proposed: Valley) -> Int {
   missing_suspects = level.min_suspects - suspects(stories(proposed)).size
   missing_spots = proposed.vineyards.count(vineyard => vineyard.signs is :no_spots) - 1
   idle_tools = level.rules.tools.count(tool => proposed.loans.count(loan => loan.tool == tool) < 3)
-  max(missing_suspects, 0) + max(missing_spots, 0) + idle_tools
+  var dealings = List.filled(level.vineyards, 0)
+  for loan in proposed.loans {
+    dealings[loan.lender] += 1
+    dealings[loan.borrower] += 1
+  }
+
+  max(missing_suspects, 0) + max(missing_spots, 0) + idle_tools + dealings.count(count => count < 2)
 }
 
 // The truth is drawn afresh from the stories, with each suspect as likely as the next, so that

@@ -79,8 +79,12 @@ test "a case is as hard as its level says, and its tools go from borrower to bor
   game = generate(each(-1, Int.max_value()), number)
   level = level_for(number)
   expect suspects(stories(game.valley)).size >= level.min_suspects
-  expect level.min_par <= game.par <= game.allowance
+  expect level.par == game.par and game.par <= game.allowance
   expect game.valley.vineyards.count(vineyard => vineyard.signs is :hardy) == level.hardy_vineyards
+
+  for place in 0..level.vineyards {
+    expect game.valley.loans.count(loan => loan.lender == place or loan.borrower == place) >= 2
+  }
 
   var holders = Map<Tool, Place>(), busy = Set<(Int, Int)>()
   for loan in game.valley.loans {

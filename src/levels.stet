@@ -12,9 +12,10 @@ pub data Level {
   rules: Rules,
   vineyards: Size,
   hardy_vineyards: Size = 0,
-  // The spots have to leave at least this many suspects, and this many tests' worth of doubt.
+  // The spots have to leave at least this many suspects.
   min_suspects: Size,
-  min_par: Tests,
+  // The best plan takes this many tests at worst. The rest of the allowance is spare.
+  par: Tests,
   allowance: Tests,
 }
 
@@ -31,7 +32,7 @@ const levels: List<Level> = [
     },
     vineyards: 5,
     min_suspects: 4,
-    min_par: 2,
+    par: 2,
     allowance: 3,
   },
   Level {
@@ -46,7 +47,7 @@ const levels: List<Level> = [
     },
     vineyards: 6,
     min_suspects: 5,
-    min_par: 3,
+    par: 3,
     allowance: 3,
   },
   Level {
@@ -61,7 +62,7 @@ const levels: List<Level> = [
     },
     vineyards: 7,
     min_suspects: 5,
-    min_par: 3,
+    par: 3,
     allowance: 4,
   },
   Level {
@@ -77,7 +78,7 @@ const levels: List<Level> = [
     vineyards: 7,
     hardy_vineyards: 2,
     min_suspects: 6,
-    min_par: 3,
+    par: 3,
     allowance: 3,
   },
   Level {
@@ -93,7 +94,7 @@ const levels: List<Level> = [
     },
     vineyards: 8,
     min_suspects: 6,
-    min_par: 3,
+    par: 3,
     allowance: 4,
   },
   Level {
@@ -110,7 +111,7 @@ const levels: List<Level> = [
     vineyards: 8,
     hardy_vineyards: 2,
     min_suspects: 7,
-    min_par: 4,
+    par: 4,
     allowance: 4,
   },
 ]
