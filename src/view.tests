@@ -1,7 +1,9 @@
 // A Session runs the view with no terminal.
+import ./evidence { stories }
 import ./fixtures { small_valley }
 import ./mystery { Mystery }
 import ./outbreak { Origin }
+import ./solver { shortest_plan }
 import ./valley { Place }
 
 fn small_case(source: Place) -> App {
@@ -218,4 +220,78 @@ fn quits_after(keys: Str) -> Bool {
 test "q asks first only if there's work to lose" {
   expect quits_after("jq") and quits_after("?q") and quits_after("sayq")
   expect not quits_after("sq") and not quits_after("\ry?qn") and quits_after("\ryqy")
+}
+
+// The keys that can be pressed before an accusation, and the Enter and y that make a test.
+const desk_keys: List<Text> = [
+  "h", "j", "k", "l", "b", "f", "x", "t", "[", "]", "s", "o", "\x1b", "?", "\r", "\ry", "n",
+]
+
+const hardest_case = App.new(3, 6)
+
+fn with_truth(story: u8) -> App {
+  season = hardest_case.game.valley
+  candidates = stories(season)
+  origin = candidates[story % candidates.size].origin
+  game = Mystery.of(season, origin, 4) else panic("it's solvable")
+  App { ..hardest_case, game, mode: :investigating }
+}
+
+fn styled_screen(edit state: App, keys: Str) -> List<List<Run>> {
+  var session = ui.Session.new((80, 24))
+  session.send_keys(keys, uses_alt: false)
+  session.render((edit provider) => with ui.View = edit provider { show(edit state) }).runs()
+}
+
+test "two outbreaks look the same until a lab report tells them apart" (
+  a: u8,
+  b: u8,
+  choices: [u8; 24],
+) {
+  var first = with_truth(a), second = with_truth(b)
+  for choice in choices {
+    keys = desk_keys[choice % desk_keys.size]
+    is_same = styled_screen(edit first, keys) == styled_screen(edit second, keys)
+    if first.game.reports != second.game.reports { return }
+    expect is_same
+  }
+}
+
+test "no keys change the outbreak, or make a caption that doesn't fit" (
+  story: u8,
+  choices: [u8; 40],
+) {
+  var state = with_truth(story), untouched = with_truth(story).game
+  keys = desk_keys.filter(key => key != "n") + ["a", "y", " ", "r"]
+  for choice in choices {
+    expect not type_into(edit state, keys[choice % keys.size]).contains("…")
+  }
+
+  if state.game.accused is none { state.game.accuse(0) }
+  untouched.accuse(0)
+  expect state.game.solution()?.truth == untouched.solution()?.truth
+}
+
+fn keys_to(place: Place, week: Int) -> Text {
+  "k".repeat(8) + "h".repeat(11) + "j".repeat(place) + "l".repeat(week - 1)
+}
+
+test "all six cases can be solved from the keyboard, by what the screen reports" {
+  var state = App.new(each(10, 20), 1)
+  for number in 1..=6 {
+    expect type_into(edit state, " ").contains("Case {number}:")
+    season = state.game.valley
+    (plan, _) =
+      shortest_plan(season, stories(season), state.game.allowance) else panic("it has no plan")
+    var step = plan
+    while step is :test(sample, if_positive, if_clean) {
+      screen = type_into(edit state, "{keys_to(sample.place, sample.week)}\ry")
+      step = if screen.contains("POSITIVE") { if_positive } else { if_clean }
+    }
+
+    :accuse(place) = step else panic("a plan ends in an accusation")
+    verdict = type_into(edit state, "{keys_to(place, 1)}ay\r")
+    expect verdict.contains("SOLVED") and not verdict.contains("…")
+    _ = type_into(edit state, "n")
+  }
 }
