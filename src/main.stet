@@ -12,7 +12,7 @@ import ./view
 
 // Trace the Vineyard Blight: follow a season of loans back to the vineyard where it began.
 data Options {
-  case: CaseNumber = 1,  // begin at this case, from 1 to 6
+  case: CaseNumber = 1,  // begin at this case
   seed: Int?,            // the same seed and case give the same valley
 }
 
