@@ -14,3 +14,16 @@
 4. The outbreak is fixed before I play. Nothing that I do changes it, and it's the one that's replayed.
 5. I get the tests that I was promised and no more, and one accusation.
 6. The screen never misleads me, and gives nothing away before I accuse.
+
+## Other rules
+- Samples are picked on Mondays, and tools are lent on Wednesdays and Fridays, by whoever borrowed
+  them last. Every vineyard takes part in at least two loans, and every tool in at least three.
+- Every vineyard that the spots leave as a suspect is equally likely to be the source.
+- A sample is drawn as clean or blighted only when that vineyard's own spots or lab reports say so.
+  Reasoning across loans is left to the player.
+- A sample can't be tested twice. One whose result is already known can be, after a warning.
+- A right accusation leads to the next case, and a wrong one to a new valley at the same level.
+  Case 6 repeats with new valleys.
+- The verdict comes at the end of the replay, with tests that would have found the source.
+- `q` asks first if the player has marks or lab reports to lose, unless the terminal is too small to
+  show the question. Ctrl-C never asks.
