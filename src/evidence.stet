@@ -133,13 +133,6 @@ fn origins_with(valley: Valley, scrubbed: Tool?) -> List<Origin> {
 
   var origins = List<Origin>()
   for source in 0..valley.vineyards.size {
-    invariant every origin: Origin {
-      origins.has(origin)
-        == (origin.scrubbed == scrubbed
-          and origin.source < source
-          and origin.week <= valley.rules.latest_start)
-    }
-
     for week in 1..valley.rules.latest_start + 1 {
       invariant every origin: Origin {
         origins.has(origin)

@@ -71,6 +71,7 @@ pub fn spread(loans: Ledger, origin: Origin) -> Outbreak {
   var outbreak = Outbreak { origin, caught_on: [none; max_vineyards] }
   outbreak.caught_on[origin.source] = sample_day(origin.week)
   for at, loan in loans {
+    // The ledger is in order of date, so one pass is enough: the rules hold of the loans so far.
     invariant outbreak.origin == origin and obeys_rules(outbreak, loans[..at])
 
     if outbreak.is_carried_by(loan) and outbreak.caught_on[loan.borrower] is none {
