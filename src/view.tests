@@ -227,7 +227,7 @@ const desk_keys: List<Text> = [
   "h", "j", "k", "l", "b", "f", "x", "t", "[", "]", "s", "o", "\x1b", "?", "\r", "\ry", "n",
 ]
 
-const hardest_case = App.new(3, 6)
+const hardest_case = App.new(0, 6)
 
 fn with_truth(story: u8) -> App {
   season = hardest_case.game.valley
