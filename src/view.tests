@@ -1,6 +1,7 @@
 // A Session runs the view with no terminal.
 import ./evidence { stories }
 import ./fixtures { small_valley }
+import ./levels { CaseNumber }
 import ./mystery { Mystery }
 import ./outbreak { Origin }
 import ./solver { shortest_plan }
@@ -184,6 +185,53 @@ test "the verdict says whether the player knew or guessed" {
   expect screen_after("j\ryay\r").contains("SOLVED. You accused Birch")
   expect screen_after("\ryjay\r").contains("RIGHT, BY LUCK. Your evidence still allowed Cedar.")
   expect screen_after("jay\r").contains("still allowed 2 other vineyards.")
+}
+
+// The screen after these keys in a generated case, once Space has closed its rules.
+fn case_after(number: CaseNumber, seed: Int, keys: Str) -> Text {
+  var state = App.new(seed, number)
+  type_into(edit state, " {keys}")
+}
+
+fn top_line(screen: Str) -> Text { screen.lines()[0].trim() }
+
+test "the replay crosses out the tool that was scrubbed, and not the one that was supposed" {
+  var state = App.new(77, 6)
+  verdict = type_into(edit state, " xay\r")
+  expect top_line(verdict).ends_with("S shears  P sprayer  B bins  L ladder  × cart")
+  expect verdict.contains("It began at Bellefont in week 2. The cart carried nothing.")
+
+  earlier = type_into(edit state, "\x1b[D".repeat(40))
+  expect earlier.contains("Wed Jun 2: Greystone catches it from Larkrise, on the shears.")
+  expect top_line(earlier) == top_line(verdict)
+
+  restarted = type_into(edit state, "r")
+  expect restarted.contains(" Mon May 3 ") and top_line(restarted) == top_line(verdict)
+}
+
+test "the verdict is the same for a player who supposed nothing" {
+  expect case_after(6, 77, "ay\r") == case_after(6, 77, "xay\r")
+}
+
+test "the scrubbed tool is crossed out after a wrong accusation too" {
+  verdict = case_after(5, 3, "xxay\r")
+  expect top_line(verdict).ends_with("S shears  P sprayer  × bins  L ladder")
+  expect verdict.contains("WRONG. You accused Ashcombe")
+  expect verdict.contains("The bins carried nothing.")
+}
+
+test "only the supposed tool is crossed out until the accusation is confirmed" {
+  screen = case_after(5, 3, each("xxa", "xxan"))
+  expect top_line(screen).ends_with("S shears  × sprayer  B bins  L ladder")
+}
+
+test "the next case begins with nothing crossed out" {
+  screen = case_after(6, 77, "xay\rn ")
+  expect top_line(screen).ends_with("S shears  P sprayer  B bins  L ladder  C cart")
+}
+
+test "the replay crosses out nothing in a case with no scrubbed tool" {
+  expect top_line(case_after(4, 77, "xay\r")).ends_with("S shears  P sprayer  B bins  L ladder")
 }
 
 test "a win leads to a harder case, and a loss to a new valley" {
