@@ -5,7 +5,7 @@ import ./levels { CaseNumber }
 import ./mystery { Mystery }
 import ./outbreak { Origin }
 import ./solver { shortest_plan }
-import ./valley { Place }
+import ./valley { Place, Tool }
 
 fn small_case(source: Place) -> App {
   game = Mystery.of(small_valley(), Origin { source, week: 1 }, 2) else panic("it's solvable")
@@ -181,6 +181,12 @@ test "the replay can be stepped, skipped and started again" {
   expect screen_after("ay\rr") == screen_after("ay")
 }
 
+test "marks and rings stay on the replay" {
+  screen = screen_after(each("sojssay", "sojssay\r"))
+  expect row_of(screen, "Ash").starts_with("! Ash           (○)")
+  expect row_of(screen, "Birch").starts_with("× Birch")
+}
+
 test "the verdict says whether the player knew or guessed" {
   expect screen_after("j\ryay\r").contains("SOLVED. You accused Birch")
   expect screen_after("\ryjay\r").contains("RIGHT, BY LUCK. Your evidence still allowed Cedar.")
@@ -322,6 +328,55 @@ test "no keys change the outbreak, or make a caption that doesn't fit" (
 
 fn keys_to(place: Place, week: Int) -> Text {
   "k".repeat(8) + "h".repeat(11) + "j".repeat(place) + "l".repeat(week - 1)
+}
+
+// The tools on the top line that have a × for their letter. Just those are struck through.
+fn crossed_out_tools(screen: List<List<Run>>) -> List<Tool> {
+  marked = Tool.all.filter(tool => screen[0].any(run => run.text.contains("× {tool.name}")))
+  struck =
+    Tool.all.filter(tool => screen[0].any(run => run.style.strike and run.text.contains(tool.name)))
+  expect marked == struck
+  marked
+}
+
+test "each day of a replay crosses out the scrubbed tool, and shows no supposition or highlight" (
+  number: CaseNumber,
+  seed: u8,
+  suppositions: u8,
+  choices: [u8; 12],
+  accused: u8,
+) {
+  fresh = App.new(seed, number)
+  season = fresh.game.valley
+  var player = copy fresh
+  keys = choices[..].map(choice => desk_keys[choice % desk_keys.size]).join("")
+
+  // Space closes the rules, and n declines a question that the keys left open.
+  _ = type_into(edit player, " {"x".repeat(suppositions % 6)}{keys} n")
+
+  // This one has the same lab reports, marks and rings, and has done nothing else.
+  var plain = App { ..fresh, game: player.game, notes: player.notes, mode: :investigating }
+  accusation = "{keys_to(accused % season.vineyards.size, 1)}ay"
+  for day in 0..=season.end() {
+    step = if day == 0 { accusation } else { "l" }
+    screen = styled_screen(edit player, step)
+    solution = player.game.solution() else panic("the accusation was confirmed")
+    expect player.mode is :replay(today, _) and today == day
+    expect crossed_out_tools(screen)
+      == Tool.all.filter(tool => solution.truth.origin.scrubbed == tool)
+    expect screen == styled_screen(edit plain, step)
+  }
+}
+
+test "the question before an accusation doesn't give away the scrubbed tool" (
+  a: u8,
+  b: u8,
+  suppositions: u8,
+) {
+  var first = with_truth(a), second = with_truth(b)
+  for keys in ["{"x".repeat(suppositions % 6)}a", "n"] {
+    expect styled_screen(edit first, keys) == styled_screen(edit second, keys)
+  }
 }
 
 test "all six cases can be solved from the keyboard, by what the screen reports" {
