@@ -13,7 +13,9 @@
 3. The lab tells the truth about the place and week that I asked for.
 4. The outbreak is fixed before I play. Nothing that I do changes it, and it's the one that's replayed.
 5. I get the tests that I was promised and no more, and one accusation.
-6. The screen never misleads me, and gives nothing away before I accuse.
+6. The screen never misleads me, and gives nothing away before I accuse, such as which tool was
+   scrubbed.
+7. What the replay shows of the outbreak is true, whatever I supposed or highlighted before I accused.
 
 ## Other rules
 - Samples are picked on Mondays, and tools are lent on Wednesdays and Fridays, by whoever borrowed
@@ -24,6 +26,10 @@
 - A sample can't be tested twice. One whose result is already known can be, after a warning.
 - A right accusation leads to the next case, and a wrong one to a new valley at the same level.
   Case 6 repeats with new valleys.
+- Until the accusation is confirmed, the top line crosses out only the tool that the player supposes
+  was scrubbed. From then on, win or lose, it crosses out only the one that really was, if any.
+  Each case begins with none crossed out.
+- The player's marks and rings stay on the replay.
 - The verdict comes at the end of the replay, with tests that would have found the source.
 - `q` asks first if the player has marks or lab reports to lose, unless the terminal is too small to
   show the question. Ctrl-C never asks.

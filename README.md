@@ -72,4 +72,5 @@ tool that carried nothing, and at last all of those with no test to spare.
 - That the generator always finds a case, and that it's as hard as its level says.
 - Telling a lucky accusation from a reasoned one.
 - All that's on the screen: the highlights and captions agree with the rules, the replay shows the
-  outbreak, and two outbreaks look the same until a lab report tells them apart.
+  outbreak and its scrubbed tool whatever you supposed or highlighted, and two outbreaks look the same
+  until a lab report tells them apart.

@@ -12,7 +12,7 @@ import ./outbreak { Origin, spread }
 import ./styles
 import ./timeline { Highlight, Overlay, Replay }
 import ./trails
-import ./valley { Day }
+import ./valley { Day, Tool }
 
 const min_columns = 80
 const min_rows = 24
@@ -65,7 +65,7 @@ fn is_typed(char: Char) -> Bool { ui.is_pressed(:char(char)) }
 // The board, with either a question or a caption below it.
 fn desk(state: App, question: Str?) {
   season = state.game.valley
-  board(state, Overlay {
+  board(state, crossed_out: state.supposed_scrubbed, overlay: Overlay {
     corner: "{state.game.tests_left().with_noun("test", "tests")} left",
     reports: state.game.reports,
     notes: state.notes,
@@ -191,7 +191,7 @@ fn replay(edit state: App, today: Day, is_playing: Bool) {
   solution = state.game.solution() else panic("a replay follows an accusation")
   end = state.game.valley.end()
   trail = trails.downstream(state.game.valley, solution.truth, today)
-  board(state, Overlay {
+  board(state, crossed_out: solution.truth.origin.scrubbed, overlay: Overlay {
     corner: calendar.date(today),
     reports: state.game.reports,
     notes: state.notes,
@@ -252,12 +252,12 @@ fn narration(state: App, solution: Solution, today: Day) {
   ui.text(debrief.sure_way(season, solution))
 }
 
-// The title, the timeline and its legend.
-fn board(state: App, overlay: Overlay) {
+// The title, the timeline and its legend. `crossed_out` is the tool to show as the scrubbed one,
+// which is the player's supposition at the desk, and the truth in a replay.
+fn board(state: App, crossed_out: Tool?, overlay: Overlay) {
   var tools = List<Run>()
   for tool in state.game.valley.rules.tools {
-    // The tool that's supposed to have been scrubbed is crossed out.
-    is_scrubbed = state.supposed_scrubbed == tool
+    is_scrubbed = crossed_out == tool
     tools.push(Run { text: "  " })
     tools.push(Run {
       text: "{if is_scrubbed { "×" } else { tool.letter }} {tool.name}",
