@@ -1,5 +1,5 @@
 // What can be deduced from the spots on the vines and from the lab's reports.
-import ./outbreak { Origin, Outbreak, spread }
+import ./outbreak { Origin, Outbreak, had_blight_by, spread }
 import ./valley { Place, Rules, Sample, Signs, Tool, Valley, Week }
 
 pub data Report { sample: Sample, is_positive: Bool }
@@ -68,6 +68,31 @@ pub fn first_positive_week(outbreak: Outbreak, place: Place) -> Week? {
   day.ceil_div(7) + 1
 }
 
+pub spec fn is_first_positive(outbreak: Outbreak, place: Place, week: Int) -> Bool {
+  had_blight_by(outbreak, place, week) and not had_blight_by(outbreak, place, week - 1)
+}
+
+// The rule for spots, as the rules page words it. It calls none of the code that it judges, so keep
+// it apart from `could_show` and `bounds_from_signs`.
+pub spec fn explains_signs(rules: Rules, outbreak: Outbreak, place: Place, signs: Signs) -> Bool {
+  match signs {
+    :spots(week) => any first in week - rules.max_delay..=week - rules.min_delay {
+      is_first_positive(outbreak, place, first)
+    }
+    // Either it stayed clean, or the season could have ended first.
+    :no_spots => every first in 1..=rules.weeks - rules.max_delay {
+      not is_first_positive(outbreak, place, first)
+    }
+    :hardy => true
+  }
+}
+
+pub spec fn obeys_delay(valley: Valley, outbreak: Outbreak) -> Bool {
+  every place in 0..valley.vineyards.size {
+    explains_signs(valley.rules, outbreak, place, valley.vineyards[place].signs)
+  }
+}
+
 // Returns whether a vineyard that first tested positive in that week could have shown these signs.
 pub fn could_show(rules: Rules, first_positive: Week?, signs: Signs) -> Bool {
   match signs {
@@ -83,6 +108,8 @@ pub fn could_show(rules: Rules, first_positive: Week?, signs: Signs) -> Bool {
 }
 
 pub fn fits_signs(valley: Valley, outbreak: Outbreak) -> Bool {
+  claim result == obeys_delay(valley, outbreak)
+
   every place in 0..valley.vineyards.size {
     could_show(valley.rules, first_positive_week(outbreak, place), valley.vineyards[place].signs)
   }
@@ -151,7 +178,7 @@ fn origins_with(valley: Valley, scrubbed: Tool?) -> List<Origin> {
 // A *story* is an outbreak that the player can't rule out before the first test.
 pub fn stories(valley: Valley) -> List<Outbreak> {
   claim every origin: Origin {
-    if is_allowed(valley, origin) and fits_signs(valley, spread(valley.loans, origin)) {
+    if is_allowed(valley, origin) and obeys_delay(valley, spread(valley.loans, origin)) {
       result.has(spread(valley.loans, origin))
     }
   }
@@ -159,7 +186,7 @@ pub fn stories(valley: Valley) -> List<Outbreak> {
   claim every story in result {
     is_allowed(valley, story.origin)
       and story == spread(valley.loans, story.origin)
-      and fits_signs(valley, story)
+      and obeys_delay(valley, story)
   }
 
   allowed_origins(valley)

@@ -1,6 +1,6 @@
 // One case: its hidden outbreak, the lab and the accusation. The outbreak is private to this
 // module, which gives it out only as lab reports until the player has accused someone.
-import ./evidence { Report, fits_reports, fits_signs, is_allowed, stories, suspects }
+import ./evidence { Report, fits_reports, is_allowed, obeys_delay, stories, suspects }
 import ./outbreak { Origin, Outbreak, obeys_rules, spread }
 import ./solver { Plan, Tests, shortest_plan, wins }
 import ./valley { Place, Sample, Valley }
@@ -17,12 +17,12 @@ pub type Mystery {
 }
   // The outbreak obeys the rules that the player is shown.
   claim obeys_rules(@truth, @valley.loans)
-  claim is_allowed(@valley, @truth.origin) and fits_signs(@valley, @truth)
+  claim is_allowed(@valley, @truth.origin) and obeys_delay(@valley, @truth)
 
   // One plan wins within the allowance, whichever outbreak lies behind what the player sees.
   claim @par <= @allowance and wins(@plan, @valley, @truth, @par)
   claim every origin: Origin {
-    if is_allowed(@valley, origin) and fits_signs(@valley, spread(@valley.loans, origin)) {
+    if is_allowed(@valley, origin) and obeys_delay(@valley, spread(@valley.loans, origin)) {
       wins(@plan, @valley, spread(@valley.loans, origin), @par)
     }
   }

@@ -14,12 +14,19 @@ pub fn Outbreak.has_blight(self, place: Place, day: Int) -> Bool {
 }
 
 pub fn Outbreak.is_positive(self, sample: Sample) -> Bool {
+  claim result == had_blight_by(self, sample.place, sample.week)
+
   @has_blight(sample.place, sample_day(sample.week))
 }
 
 // Returns whether this loan left its lender with blight on the tool.
 pub fn Outbreak.is_carried_by(self, loan: Loan) -> Bool {
   @origin.scrubbed != loan.tool and @has_blight(loan.lender, loan.day - 1)
+}
+
+// The vineyard had it in time for that week's Monday. The week may lie outside the season.
+pub spec fn had_blight_by(outbreak: Outbreak, place: Place, week: Int) -> Bool {
+  outbreak.caught_on[place] is some(day) and day <= 7 * (week - 1)
 }
 
 pub spec fn is_tainted(outbreak: Outbreak, loan: Loan) -> Bool {
