@@ -1,5 +1,5 @@
 // What can be deduced from the spots on the vines and from the lab's reports.
-import ./outbreak { Origin, Outbreak, had_blight_by, spread }
+import ./outbreak { Origin, Outbreak, had_blight_by, obeys_rules, rules_settle_outbreak, spread }
 import ./valley { Place, Rules, Sample, Signs, Tool, Valley, Week }
 
 pub data Report { sample: Sample, is_positive: Bool }
@@ -176,17 +176,19 @@ fn origins_with(valley: Valley, scrubbed: Tool?) -> List<Origin> {
 }
 
 // A *story* is an outbreak that the player can't rule out before the first test.
-pub fn stories(valley: Valley) -> List<Outbreak> {
-  claim every origin: Origin {
-    if is_allowed(valley, origin) and obeys_delay(valley, spread(valley.loans, origin)) {
-      result.has(spread(valley.loans, origin))
-    }
-  }
+pub spec fn is_story(valley: Valley, outbreak: Outbreak) -> Bool {
+  is_allowed(valley, outbreak.origin)
+    and obeys_rules(outbreak, valley.loans)
+    and obeys_delay(valley, outbreak)
+}
 
-  claim every story in result {
-    is_allowed(valley, story.origin)
-      and story == spread(valley.loans, story.origin)
-      and obeys_delay(valley, story)
+pub fn stories(valley: Valley) -> List<Outbreak> {
+  claim every outbreak: Outbreak { result.has(outbreak) == is_story(valley, outbreak) }
+
+  prove every outbreak: Outbreak {
+    if obeys_rules(outbreak, valley.loans) { outbreak == spread(valley.loans, outbreak.origin) }
+  } by {
+    rules_settle_outbreak(outbreak, spread(valley.loans, outbreak.origin), valley.loans)
   }
 
   allowed_origins(valley)

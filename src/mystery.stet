@@ -1,7 +1,7 @@
 // One case: its hidden outbreak, the lab and the accusation. The outbreak is private to this
 // module, which gives it out only as lab reports until the player has accused someone.
-import ./evidence { Report, fits_reports, is_allowed, obeys_delay, stories, suspects }
-import ./outbreak { Origin, Outbreak, obeys_rules, spread }
+import ./evidence { Report, fits_reports, is_allowed, is_story, obeys_delay, stories, suspects }
+import ./outbreak { Origin, Outbreak, obeys_rules }
 import ./solver { Plan, Tests, shortest_plan, wins }
 import ./valley { Place, Sample, Valley }
 
@@ -21,10 +21,8 @@ pub type Mystery {
 
   // One plan wins within the allowance, whichever outbreak lies behind what the player sees.
   claim @par <= @allowance and wins(@plan, @valley, @truth, @par)
-  claim every origin: Origin {
-    if is_allowed(@valley, origin) and obeys_delay(@valley, spread(@valley.loans, origin)) {
-      wins(@plan, @valley, spread(@valley.loans, origin), @par)
-    }
+  claim every story: Outbreak {
+    if is_story(@valley, story) { wins(@plan, @valley, story, @par) }
   }
 
   // The lab tells the truth, and keeps to the allowance.

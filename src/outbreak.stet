@@ -1,6 +1,8 @@
 // How blight spreads. An origin and a ledger settle the whole outbreak, with nothing left to
 // chance.
-import ./valley { Day, Ledger, Loan, Place, Sample, Tool, Week, max_vineyards, sample_day }
+import ./valley {
+  Day, Ledger, Loan, Place, Sample, Tool, Week, last_day, max_vineyards, sample_day,
+}
 
 // All that's hidden from the player. The blight appears at `source` in time for that week's sample.
 // A `scrubbed` tool was cleaned before each of its loans, so it carries nothing.
@@ -87,4 +89,25 @@ pub fn spread(loans: Ledger, origin: Origin) -> Outbreak {
   }
 
   outbreak
+}
+
+// The rules leave nothing to chance: an origin has just one outbreak that obeys them. So what's
+// proved of each outbreak that `spread` makes holds of any that the player could imagine.
+pub proof fn rules_settle_outbreak(a: Outbreak, b: Outbreak, loans: [Loan]) {
+  require a.origin == b.origin and obeys_rules(a, loans) and obeys_rules(b, loans)
+  claim a == b
+
+  agree_until(a, b, loans, last_day)
+  prove every place in 0..max_vineyards { a.caught_on[place] == b.caught_on[place] }
+}
+
+proof fn agree_until(a: Outbreak, b: Outbreak, loans: [Loan], today: Int) {
+  require a.origin == b.origin and obeys_rules(a, loans) and obeys_rules(b, loans)
+  claim every place in 0..max_vineyards {
+    if a.has_blight(place, today) or b.has_blight(place, today) {
+      a.caught_on[place] == b.caught_on[place]
+    }
+  }
+
+  if today >= 0 { agree_until(a, b, loans, today - 1) }
 }
