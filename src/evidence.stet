@@ -115,7 +115,15 @@ pub fn fits_signs(valley: Valley, outbreak: Outbreak) -> Bool {
   }
 }
 
+pub spec fn explains_reports(outbreak: Outbreak, reports: [Report]) -> Bool {
+  every report in reports {
+    report.is_positive == had_blight_by(outbreak, report.sample.place, report.sample.week)
+  }
+}
+
 pub fn fits_reports(outbreak: Outbreak, reports: [Report]) -> Bool {
+  claim result == explains_reports(outbreak, reports)
+
   reports.all(report => outbreak.is_positive(report.sample) == report.is_positive)
 }
 
@@ -196,9 +204,39 @@ pub fn stories(valley: Valley) -> List<Outbreak> {
     .filter(story => fits_signs(valley, story))
 }
 
+// A story that the lab's reports haven't ruled out either.
+pub spec fn is_possible(valley: Valley, reports: [Report], outbreak: Outbreak) -> Bool {
+  is_story(valley, outbreak) and explains_reports(outbreak, reports)
+}
+
+pub spec fn could_be_source(valley: Valley, reports: [Report], place: Place) -> Bool {
+  any outbreak: Outbreak {
+    is_possible(valley, reports, outbreak) and outbreak.origin.source == place
+  }
+}
+
+// The spots and these reports leave this vineyard as the source, and no other.
+pub spec fn leaves_only(valley: Valley, reports: [Report], source: Place) -> Bool {
+  every place: Place { could_be_source(valley, reports, place) == (place == source) }
+}
+
 // The vineyards in which one of these stories begins.
 pub fn suspects(candidates: [Outbreak]) -> List<Place> {
+  claim every place: Place {
+    result.has(place) == any story in candidates { story.origin.source == place }
+  }
+
+  claim every place in result { result.count_of(place) == 1 }
+
   var places = List<Place>()
   for story in candidates { places.push_unique(story.origin.source) }
   places
+}
+
+// The vineyards that the spots and these reports haven't cleared.
+pub fn suspects_after(valley: Valley, reports: [Report]) -> List<Place> {
+  claim every place: Place { result.has(place) == could_be_source(valley, reports, place) }
+  claim every place in result { result.count_of(place) == 1 }
+
+  suspects(stories(valley).filter(story => fits_reports(story, reports)))
 }

@@ -1,6 +1,8 @@
 // One case: its hidden outbreak, the lab and the accusation. The outbreak is private to this
 // module, which gives it out only as lab reports until the player has accused someone.
-import ./evidence { Report, fits_reports, is_allowed, is_story, obeys_delay, stories, suspects }
+import ./evidence {
+  Report, could_be_source, is_allowed, is_story, leaves_only, obeys_delay, stories, suspects_after,
+}
 import ./outbreak { Origin, Outbreak, obeys_rules }
 import ./solver { Plan, Tests, shortest_plan, wins }
 import ./valley { Place, Sample, Valley }
@@ -110,14 +112,26 @@ pub fn Mystery.solution(self) -> Solution? {
     shown.truth == @truth and (shown.verdict is :wrong) == (@accused != @truth.origin.source)
   }
 
+  // It's solved just when the player's own evidence leaves the accused and nobody else.
+  claim if result is some(shown) and @accused is some(named) {
+    (shown.verdict is :proved) == leaves_only(@valley, @reports, named)
+  }
+
+  // A lucky player's rivals are the other vineyards that were still possible, each named once.
+  claim if result is some(shown) and shown.verdict is :lucky(rivals) {
+    every place: Place {
+      rivals.count_of(place)
+        == if @accused != place and could_be_source(@valley, @reports, place) { 1 } else { 0 }
+    }
+  }
+
   accused = try @accused
   Solution { truth: @truth, verdict: @verdict(accused), sure_tests: @sure_tests() }
 }
 
 fn Mystery.verdict(self, accused: Place) -> Verdict {
   if accused != @truth.origin.source { return :wrong }
-  remaining = stories(@valley).filter(story => fits_reports(story, @reports))
-  rivals = suspects(remaining).filter(place => place != accused)
+  rivals = suspects_after(@valley, @reports).filter(place => place != accused)
   if rivals.is_empty() { :proved } else { :lucky(rivals) }
 }
 
