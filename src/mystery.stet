@@ -1,10 +1,11 @@
 // One case: its hidden outbreak, the lab and the accusation. The outbreak is private to this
 // module, which gives it out only as lab reports until the player has accused someone.
 import ./evidence {
-  Report, could_be_source, is_allowed, is_story, leaves_only, obeys_delay, stories, suspects_after,
+  Report, could_be_source, explains_reports, is_allowed, is_possible, is_story, leaves_only,
+  obeys_delay, stories, suspects_after,
 }
 import ./outbreak { Origin, Outbreak, obeys_rules }
-import ./solver { Plan, Tests, shortest_plan, wins }
+import ./solver { Plan, Tests, reports_along, shortest_plan, wins }
 import ./valley { Place, Sample, Valley }
 
 pub type Mystery {
@@ -125,6 +126,17 @@ pub fn Mystery.solution(self) -> Solution? {
     }
   }
 
+  // The "one sure way" is true reports on real samples, within the allowance, that leave only the
+  // source. They're the plan's own tests, so it takes no hindsight to choose them.
+  claim if result is some(shown) {
+    shown.sure_tests.size <= @allowance
+      and shown.sure_tests.all(report => @valley.has_sample(report.sample))
+      and explains_reports(@truth, shown.sure_tests)
+      and leaves_only(@valley, shown.sure_tests, @truth.origin.source)
+  }
+
+  claim if result is some(shown) { shown.sure_tests == reports_along(@plan, @truth) }
+
   accused = try @accused
   Solution { truth: @truth, verdict: @verdict(accused), sure_tests: @sure_tests() }
 }
@@ -138,6 +150,15 @@ fn Mystery.verdict(self, accused: Place) -> Verdict {
 fn Mystery.sure_tests(self) -> List<Report> {
   var step = @plan, reports = List<Report>()
   while step is :test(sample, if_positive, if_clean) {
+    invariant reports + reports_along(step, @truth) == reports_along(@plan, @truth)
+    invariant reports.size <= @par and explains_reports(@truth, reports)
+    invariant every report in reports { @valley.has_sample(report.sample) }
+
+    // What's left of the plan wins against each story that the reports so far leave.
+    invariant every story: Outbreak {
+      if is_possible(@valley, reports, story) { wins(step, @valley, story, @par - reports.size) }
+    }
+
     is_positive = @truth.is_positive(sample)
     reports.push(Report { sample, is_positive })
     step = if is_positive { if_positive } else { if_clean }

@@ -1,6 +1,6 @@
 // Finds a way to name the source for certain. It sees only what the player does.
-import ./evidence { suspects }
-import ./outbreak { Outbreak }
+import ./evidence { Report, suspects }
+import ./outbreak { Outbreak, had_blight_by }
 import ./valley { Place, Sample, Valley }
 
 // A plan tests a sample and goes on by its result, until it can accuse someone.
@@ -21,6 +21,14 @@ pub spec fn wins(plan: Plan, valley: Valley, story: Outbreak, tests: Int) -> Boo
         wins(if_clean, valley, story, tests - 1)
       }
   }
+}
+
+// The reports that come back to someone who follows the plan, if this story is the true one.
+pub spec fn reports_along(plan: Plan, story: Outbreak) -> [Report] {
+  :test(sample, if_positive, if_clean) = plan else return []
+  is_positive = had_blight_by(story, sample.place, sample.week)
+  [Report { sample, is_positive }]
+    + reports_along(if is_positive { if_positive } else { if_clean }, story)
 }
 
 // Returns a plan that wins whichever of the stories is true, or none if that takes more tests.
