@@ -8,6 +8,11 @@ pub data Report { sample: Sample, is_positive: Bool }
 // positive from `positive_from` on. Either may lie outside the season.
 pub data Bounds { clean_until: Int, positive_from: Int }
 
+spec fn keeps_within(rules: Rules, outbreak: Outbreak, place: Place, known: Bounds) -> Bool {
+  not had_blight_by(outbreak, place, known.clean_until)
+    and (known.positive_from > rules.weeks or had_blight_by(outbreak, place, known.positive_from))
+}
+
 pub fn bounds_from_signs(rules: Rules, signs: Signs) -> Bounds {
   match signs {
     :spots(week) => Bounds {
@@ -26,6 +31,12 @@ pub fn bounds_from_signs(rules: Rules, signs: Signs) -> Bounds {
 pub fn bounds(valley: Valley, reports: [Report], place: Place) -> Bounds {
   var known = bounds_from_signs(valley.rules, valley.vineyards[place].signs)
   for report in reports {
+    invariant every outbreak: Outbreak {
+      if is_possible(valley, reports, outbreak) {
+        keeps_within(valley.rules, outbreak, place, known)
+      }
+    }
+
     if report.sample.place != place { continue }
     if report.is_positive {
       known.positive_from = min(known.positive_from, report.sample.week)
@@ -39,6 +50,15 @@ pub fn bounds(valley: Valley, reports: [Report], place: Place) -> Bounds {
 
 // Returns whether the sample is positive, or none if the vineyard's own evidence doesn't say.
 pub fn known_result(valley: Valley, reports: [Report], sample: Sample) -> Bool? {
+  // A sample is never called clean or blighted while some possible outbreak has it the other way.
+  claim if result is some(is_positive) and valley.has_sample(sample) {
+    every outbreak: Outbreak {
+      if is_possible(valley, reports, outbreak) {
+        is_positive == had_blight_by(outbreak, sample.place, sample.week)
+      }
+    }
+  }
+
   known = bounds(valley, reports, sample.place)
   if sample.week >= known.positive_from {
     true
@@ -51,6 +71,9 @@ pub fn known_result(valley: Valley, reports: [Report], sample: Sample) -> Bool? 
 
 // Returns a known result that this story gets wrong.
 pub fn contradiction(valley: Valley, reports: [Report], story: Outbreak) -> Report? {
+  // An outbreak that's still possible, such as the true one, is never ruled out.
+  claim if is_possible(valley, reports, story) { result is none }
+
   for sample in valley.samples() {
     is_positive = known_result(valley, reports, sample) else continue
     if story.is_positive(sample) != is_positive { return Report { sample, is_positive } }
