@@ -166,3 +166,33 @@ fn Mystery.sure_tests(self) -> List<Report> {
 
   reports
 }
+
+// These two cases differ in nothing but their hidden outbreaks.
+pub spec fn are_twins(a: Mystery, b: Mystery) -> Bool {
+  a.valley == b.valley
+    and a.allowance == b.allowance
+    and a.par == b.par
+    and a.plan == b.plan
+    and a.reports == b.reports
+    and a.accused == b.accused
+}
+
+// A valley is accepted with each of its stories as the truth, or with none. So the generator's
+// retries favor no suspect, and neither the par nor the plan can hint at the source.
+pub proof fn truth_does_not_shape_case(valley: Valley, a: Outbreak, b: Outbreak, allowance: Tests) {
+  require is_story(valley, a) and is_story(valley, b)
+  claim match (Mystery.of(valley, a.origin, allowance), Mystery.of(valley, b.origin, allowance)) {
+    (some(first), some(second)) => are_twins(first, second)
+    (none, none) => true
+    else => false
+  }
+}
+
+// Until the accusation, only a lab report can tell twins apart.
+pub proof fn twins_answer_alike(a: Mystery, b: Mystery, sample: Sample) {
+  require are_twins(a, b) and a.accused is none
+  claim a.tests_left() == b.tests_left()
+    and a.refusal(sample) == b.refusal(sample)
+    and a.report_on(sample) == b.report_on(sample)
+    and a.solution() == b.solution()
+}
