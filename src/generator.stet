@@ -4,7 +4,7 @@ import random { Rng }
 import ./evidence { allowed_origins, first_positive_week, stories, suspects }
 import ./levels { CaseNumber, Level, level_for }
 import ./mystery { Mystery }
-import ./outbreak { Origin, Outbreak, spread }
+import ./outbreak { Origin, spread }
 import ./valley { Ledger, Loan, Place, Rules, Valley, Vineyard, sample_day }
 
 const names: List<Text> = [
@@ -50,6 +50,9 @@ pub fn generate(seed: Int, number: CaseNumber) -> Mystery {
 // In most random seasons the spots give the source away. So this changes a draft a little at a
 // time, and keeps each change that leaves it no worse.
 fn propose(level: Level, edit rng: Rng) -> Mystery? {
+  // The truth is always a fresh draw, and never the example that the spots were made from.
+  claim before Mystery.of(season, truth, _) { last pick_origin(season, _) returned truth }
+
   empty = empty_valley(level, edit rng)
   origins = allowed_origins(empty)
   var draft = random_draft(level, origins, edit rng)
@@ -62,7 +65,7 @@ fn propose(level: Level, edit rng: Rng) -> Mystery? {
     (draft, least) = (changed, missing)
     if missing > 0 { continue }
 
-    origin = pick_origin(stories(proposed), edit rng)
+    origin = pick_origin(proposed, edit rng)
     made = Mystery.of(proposed, origin, level.allowance) else continue
     if made.par == level.par { return made }
   }
@@ -87,7 +90,8 @@ fn shortfall(level: Level, proposed: Valley) -> Int {
 
 // The truth is drawn afresh from the stories, with each suspect as likely as the next, so that
 // knowing this generator's habits is no help.
-fn pick_origin(candidates: [Outbreak], edit rng: Rng) -> Origin {
+fn pick_origin(season: Valley, edit rng: Rng) -> Origin {
+  candidates = stories(season)
   source = rng.choice(suspects(candidates)) else panic("a valley fits the outbreak that made it")
   from_source = candidates.filter(story => story.origin.source == source)
   from_source[rng.below(from_source.size)].origin

@@ -1,3 +1,4 @@
+import ./fixtures { small_valley }
 import ./solver { Plan, shortest_plan }
 import ./valley { Sample, Tool }
 
@@ -106,19 +107,60 @@ test "a seed repeats its case, and another seed gives another" {
   expect generate(7, 2).valley != generate(8, 2).valley
 }
 
+fn first_spots(vineyard: Vineyard) -> Int {
+  if vineyard.signs is :spots(week) { week } else { 99 }
+}
+
 test "the first vineyard to show spots is often innocent" {
   var innocent = 0
   for seed in 0..20 {
     var game = generate(seed, 1)
-    first = game.valley.vineyards.find_min_by(vineyard => if vineyard.signs is :spots(week) {
-      week
-    } else {
-      99
-    })
-
+    first = game.valley.vineyards.find_min_by(first_spots)
     game.accuse(first else panic("there are vineyards"))
     if game.solution()?.verdict == :wrong { innocent += 1 }
   }
 
   expect innocent >= 10
+}
+
+// Returns whether something that has this chance in each try came up about as often as it should,
+// which is within four standard deviations. The seeds are fixed, so no run is unlucky.
+fn is_fair_count(count: Int, tries: Int, one_in: Int) -> Bool {
+  (count * one_in - tries).pow(2) <= 16 * tries * (one_in - 1)
+}
+
+test "each suspect is drawn as often as the next, however many stories begin there" {
+  var season = small_valley(), rng = random.new(1)
+  season.rules.latest_start = 3
+  sources = stories(season).map(story => story.origin.source)
+  expect sources == [0, 1, 1, 2, 2, 2]
+
+  drawn = List.filled_by(3000, _ => pick_origin(season, edit rng))
+  for place in 0..3 {
+    expect is_fair_count(drawn.count(origin => origin.source == place), drawn.size, one_in: 3)
+  }
+
+  expect stories(season).all(story => drawn.has(story.origin))
+}
+
+test "no rule of thumb finds the source of generated cases more or less often than chance" {
+  var by_row = [0; 4], first_to_show = 0, busiest = 0, cases = 0
+  for seed in 0..300 {
+    var game = generate(seed, 1)
+    season = game.valley
+    places = suspects(stories(season))
+    if places.size != by_row.size { continue }
+    game.accuse(0)
+    source = (game.solution() else panic("it's closed")).truth.origin.source
+    cases += 1
+    by_row[places.find(source) else panic("the source is a suspect")] += 1
+    if places.min_by(place => first_spots(season.vineyards[place])) == source { first_to_show += 1 }
+    if places.max_by(place => season.loans.count(loan => loan.lender == place)) == source {
+      busiest += 1
+    }
+  }
+
+  expect cases >= 250
+  for hits in by_row { expect is_fair_count(hits, cases, one_in: 4) }
+  expect is_fair_count(first_to_show, cases, one_in: 4) and is_fair_count(busiest, cases, one_in: 4)
 }
