@@ -1,6 +1,6 @@
-// A Session runs the view with no terminal.
 import ./evidence { stories }
 import ./fixtures { small_valley }
+import ./keyboard { desk_keys, keys_to, render, styled_screen, type_into }
 import ./levels { CaseNumber }
 import ./mystery { Mystery }
 import ./outbreak { Origin }
@@ -10,17 +10,6 @@ import ./valley { Place, Tool }
 fn small_case(source: Place) -> App {
   game = Mystery.of(small_valley(), Origin { source, week: 1 }, 2) else panic("it's solvable")
   App { seed: 1, number: 1, game, mode: :investigating }
-}
-
-fn render(edit session: ui.Session, edit state: App) -> Text {
-  session.render((edit provider) => with ui.View = edit provider { show(edit state) }).text()
-}
-
-fn type_into(edit state: App, keys: Str) -> Text {
-  var session = ui.Session.new((80, 24))
-  _ = render(edit session, edit state)
-  session.send_keys(keys, uses_alt: false)
-  render(edit session, edit state)
 }
 
 // The screen after these keys, in the small valley with Birch as the source.
@@ -276,11 +265,6 @@ test "q asks first only if there's work to lose" {
   expect not quits_after("sq") and not quits_after("\ry?qn") and quits_after("\ryqy")
 }
 
-// The keys that can be pressed before an accusation, and the Enter and y that make a test.
-const desk_keys: List<Text> = [
-  "h", "j", "k", "l", "b", "f", "x", "t", "[", "]", "s", "o", "\x1b", "?", "\r", "\ry", "n",
-]
-
 const hardest_case = App.new(0, 6)
 
 fn with_truth(story: u8) -> App {
@@ -289,12 +273,6 @@ fn with_truth(story: u8) -> App {
   origin = candidates[story % candidates.size].origin
   game = Mystery.of(season, origin, 4) else panic("it's solvable")
   App { ..hardest_case, game, mode: :investigating }
-}
-
-fn styled_screen(edit state: App, keys: Str) -> List<List<Run>> {
-  var session = ui.Session.new((80, 24))
-  session.send_keys(keys, uses_alt: false)
-  session.render((edit provider) => with ui.View = edit provider { show(edit state) }).runs()
 }
 
 test "two outbreaks look the same until a lab report tells them apart" (
@@ -324,10 +302,6 @@ test "no keys change the outbreak, or make a caption that doesn't fit" (
   if state.game.accused is none { state.game.accuse(0) }
   untouched.accuse(0)
   expect state.game.solution()?.truth == untouched.solution()?.truth
-}
-
-fn keys_to(place: Place, week: Int) -> Text {
-  "k".repeat(8) + "h".repeat(11) + "j".repeat(place) + "l".repeat(week - 1)
 }
 
 // The tools on the top line that have a × for their letter. Just those are struck through.

@@ -1,0 +1,32 @@
+// Plays the game in a Session, which runs the view with no terminal.
+import extra/term_ui as ui
+import extra/tui { Run }
+import ./app { App }
+import ./valley { Place }
+import ./view
+
+// The keys that can be pressed before an accusation, and the Enter and y that make a test.
+pub const desk_keys: List<Text> = [
+  "h", "j", "k", "l", "b", "f", "x", "t", "[", "]", "s", "o", "\x1b", "?", "\r", "\ry", "n",
+]
+
+pub fn keys_to(place: Place, week: Int) -> Text {
+  "k".repeat(8) + "h".repeat(11) + "j".repeat(place) + "l".repeat(week - 1)
+}
+
+pub fn render(edit session: ui.Session, edit state: App) -> Text {
+  session.render((edit provider) => with ui.View = edit provider { view.show(edit state) }).text()
+}
+
+pub fn type_into(edit state: App, keys: Str, size: (Int, Int) = (80, 24)) -> Text {
+  var session = ui.Session.new(size)
+  _ = render(edit session, edit state)
+  session.send_keys(keys, uses_alt: false)
+  render(edit session, edit state)
+}
+
+pub fn styled_screen(edit state: App, keys: Str) -> List<List<Run>> {
+  var session = ui.Session.new((80, 24))
+  session.send_keys(keys, uses_alt: false)
+  session.render((edit provider) => with ui.View = edit provider { view.show(edit state) }).runs()
+}
