@@ -1,45 +1,10 @@
 import ./fixtures { small_valley }
+import ./model { Story, possible_stories }
 import ./solver { Plan, shortest_plan }
 import ./valley { Sample, Tool }
 
-// A model from the rules on the help page alone. It walks the season a day at a time, and returns
-// the first positive week of each vineyard, or 0.
-fn model_weeks(season: Valley, source: Int, start: Int, scrubbed: Tool?) -> List<Int> {
-  var sick = Set<Int>(), first_weeks = List.filled(season.vineyards.size, 0)
-  for week in 1..=season.rules.weeks {
-    if week == start { sick.add(source) }
-    for place in sick {
-      if first_weeks[place] == 0 { first_weeks[place] = week }
-    }
-
-    for loan in season.loans {
-      if loan.day / 7 + 1 == week and sick.has(loan.lender) and scrubbed != loan.tool {
-        sick.add(loan.borrower)
-      }
-    }
-  }
-
-  first_weeks
-}
-
-fn model_fits(season: Valley, first_weeks: [Int]) -> Bool {
-  for place, vineyard in season.vineyards {
-    var is_explained = vineyard.signs is :hardy
-    for delay in season.rules.min_delay..=season.rules.max_delay {
-      shows = first_weeks[place] > 0 and first_weeks[place] + delay <= season.rules.weeks
-      if vineyard.signs == (if shows { :spots(first_weeks[place] + delay) } else { :no_spots }) {
-        is_explained = true
-      }
-    }
-
-    if not is_explained { return false }
-  }
-
-  true
-}
-
 // Plays the plan against the real lab, and checks each report against the model.
-fn play(take game: Mystery, plan: Plan, first_weeks: [Int]) -> Mystery {
+fn play(take game: Mystery, plan: Plan, truth: Story) -> Mystery {
   match plan {
     :accuse(place) => {
       game.accuse(place)
@@ -47,8 +12,8 @@ fn play(take game: Mystery, plan: Plan, first_weeks: [Int]) -> Mystery {
     }
     :test(sample, if_positive, if_clean) => {
       report = game.send_to_lab(sample)
-      expect report.is_positive == (0 < first_weeks[sample.place] <= sample.week)
-      play(game, if report.is_positive { if_positive } else { if_clean }, first_weeks)
+      expect report.is_positive == truth.is_positive(sample)
+      play(game, if report.is_positive { if_positive } else { if_clean }, truth)
     }
   }
 }
@@ -57,22 +22,13 @@ test "one plan proves the source of every outbreak that the model can fit to a c
   game = generate(each(0..4), each(1..=6))
   season = game.valley
   (plan, _) = shortest_plan(season, stories(season), game.allowance) else panic("it has no plan")
-  var choices: List<Tool?> = [none], fitting = 0
-  if season.rules.has_scrubbed_tool { choices = season.rules.tools.map(tool => some(tool)) }
-  for scrubbed in choices {
-    for source in 0..season.vineyards.size {
-      for week in 1..=season.rules.latest_start {
-        first_weeks = model_weeks(season, source, week, scrubbed)
-        if not model_fits(season, first_weeks) { continue }
-        fitting += 1
-        other = Mystery.of(season, Origin { source, week, scrubbed }, game.allowance)
-          else panic("it was refused")
-        expect play(other, plan, first_weeks).solution()?.verdict == :proved
-      }
-    }
+  fitting = possible_stories(season, [])
+  for story in fitting {
+    other = Mystery.of(season, story.origin, game.allowance) else panic("it was refused")
+    expect play(other, plan, story).solution()?.verdict == :proved
   }
 
-  expect fitting == stories(season).size
+  expect fitting.size == stories(season).size
 }
 
 test "a case is as hard as its level says, and its tools go from borrower to borrower" {
@@ -87,10 +43,14 @@ test "a case is as hard as its level says, and its tools go from borrower to bor
     expect game.valley.loans.count(loan => loan.lender == place or loan.borrower == place) >= 2
   }
 
+  for tool in level.rules.tools {
+    expect game.valley.loans.count(loan => loan.tool == tool) >= 3
+  }
+
   var holders = Map<Tool, Place>(), busy = Set<(Int, Int)>()
   for loan in game.valley.loans {
     expect loan.lender != loan.borrower and loan.borrower < level.vineyards
-    expect loan.day % 7 != 0 and loan.day < sample_day(level.rules.weeks)
+    expect loan.day % 7 is 2 | 4 and loan.day < sample_day(level.rules.weeks)
     if holders.get(loan.tool) is some(holder) { expect holder == loan.lender }
     holders[loan.tool] = loan.borrower
 

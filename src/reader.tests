@@ -1,4 +1,5 @@
 // Reads a case off the screen's text, as a player would. It uses none of the code that draws it.
+import ./valley { Loan, Sample, Tool }
 
 // The words on these lines, with one space between each and the next.
 pub fn flowed(screen: Str) -> Text { screen.words().list().join(" ") }
@@ -55,4 +56,108 @@ pub fn read_rules_page(screen: Str) -> RulesPage {
     has_scrubbed_tool: text.contains("just one of the tools was always scrubbed"),
     allowance: number(between(text, "but takes only ", ".")),
   }
+}
+
+// `line` counts from the top of the screen.
+pub data Row { name: Text, is_hardy: Bool, line: Int }
+
+// The timeline. `mondays` has the column of each week's number, and `tools` is the top line's key
+// to the letters.
+pub data Board {
+  cells: List<List<Char>>,
+  tools: List<(Char, Tool)>,
+  mondays: List<Int>,
+  rows: List<Row>,
+}
+
+fn text_of(cells: [Char]) -> Text { cells.map(cell => "{cell}").join("") }
+
+pub fn read_board(screen: Str) -> Board {
+  lines = screen.lines()
+  header = lines.find_where(line => line.trim().starts_with("Week ")) else panic("it has no weeks")
+  legend = lines.find_where(line => line.starts_with("══")) else panic("it has no legend")
+  width = lines[legend].char_count()
+  cells =
+    lines[..legend].map(line => line.char_list() + List.filled(width - line.char_count(), ' '))
+
+  var mondays = List<Int>()
+  for column in 1..width {
+    if cells[header][column].is_digit() and cells[header][column - 1] == ' ' {
+      mondays.push(column)
+    }
+  }
+
+  expect lines[header].words().list()[1..].map(word => number(word)) == through(1, mondays.size)
+
+  var rows = List<Row>()
+  for line in header + 2..legend {
+    label = text_of(cells[line][2..mondays[0] - 1])
+    if label.is_blank() { continue }
+    rows.push(Row { name: label.trim().trim_suffix(" ~"), is_hardy: label.contains("~"), line })
+  }
+
+  var tools = List<(Char, Tool)>()
+  words = lines[0].words().list()
+  for at in 1..words.size {
+    if Tool.from_name(words[at]) is some(tool) { tools.push((words[at - 1].char_list()[0], tool)) }
+  }
+
+  Board { cells, tools, mondays, rows }
+}
+
+pub fn Board.symbol(self, sample: Sample) -> Char {
+  @cells[@rows[sample.place].line][@mondays[sample.week - 1]]
+}
+
+// A loan, and whether it's drawn in a heavy line.
+pub data Arrow { loan: Loan, is_heavy: Bool }
+
+// Follows each arrow from its head back to its letter. They're listed by day, from the top down.
+pub fn Board.arrows(self) -> List<Arrow> {
+  var arrows = List<Arrow>(), unread = copy @cells
+  for column in @mondays[0]..@cells[0].size {
+    for borrower, row in @rows {
+      head = @cells[row.line][column]
+      if head is not '▼' | '▲' { continue }
+      step = if head == '▼' { -1 } else { 1 }
+      stroke = @cells[row.line + step][column]
+      expect stroke is '│' | '┃'
+      var line = row.line + step
+      while @cells[line][column] == stroke { line += step }
+      loan = Loan {
+        tool: @tool_at(line, column),
+        lender: @rows.find_where(other => other.line == line) else panic("a tail is off its row"),
+        borrower,
+        day: @day_at(column),
+      }
+
+      arrows.push(Arrow { loan, is_heavy: stroke == '┃' })
+      for read_line in min(line, row.line)..=max(line, row.line) { unread[read_line][column] = ' ' }
+    }
+  }
+
+  // No letter or stroke is left over, which a player might take for another loan.
+  for line in unread[@rows[0].line..] {
+    expect not line[@mondays[0]..].any(cell => cell is 'A'..='Z' | '│' | '┃' | '▼' | '▲')
+  }
+
+  arrows
+}
+
+// A tool that's crossed out has no letter on the top line, but it's the only one that hasn't.
+fn Board.tool_at(self, line: Int, column: Int) -> Tool {
+  letter = @cells[line][column]
+  expect letter is 'A'..='Z'
+  entry = @tools.first_where(entry => entry.0 == letter)
+    else @tools.first_where(entry => entry.0 == '×')
+    else panic("no tool has the letter {letter}")
+  entry.1
+}
+
+// Wednesday is nearer to the Monday before it, and Friday to the one after.
+fn Board.day_at(self, column: Int) -> Int {
+  week = @mondays.count(monday => monday < column)
+  (since, until) = (column - @mondays[week - 1], @mondays[week] - column)
+  expect since != until and until > 0
+  7 * (week - 1) + if since < until { 2 } else { 4 }
 }

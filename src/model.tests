@@ -1,0 +1,79 @@
+// A slow model of the game, from the rules page alone. It calls none of the game's own rules.
+import ./evidence { Report }
+import ./outbreak { Origin }
+import ./valley { Loan, Rules, Sample, Signs, Tool, Valley }
+
+// `first_weeks` has the first positive week of each vineyard, or 0. `carriers` are the loans that
+// brought the blight to a vineyard.
+pub data Story { origin: Origin, first_weeks: List<Int>, carriers: List<Loan> }
+
+// Walks the season a week at a time.
+pub fn story_from(season: Valley, origin: Origin) -> Story {
+  var sick = Set<Int>()
+  var story = Story { origin, first_weeks: List.filled(season.vineyards.size, 0), carriers: [] }
+  for week in 1..=season.rules.weeks {
+    if week == origin.week { sick.add(origin.source) }
+    for place in sick {
+      if story.first_weeks[place] == 0 { story.first_weeks[place] = week }
+    }
+
+    for loan in season.loans {
+      if loan.day / 7 + 1 == week and sick.has(loan.lender) and origin.scrubbed != loan.tool {
+        if not sick.has(loan.borrower) { story.carriers.push(loan) }
+        sick.add(loan.borrower)
+      }
+    }
+  }
+
+  story
+}
+
+pub fn Story.is_positive(self, sample: Sample) -> Bool {
+  0 < @first_weeks[sample.place] <= sample.week
+}
+
+fn can_show(rules: Rules, first_week: Int, signs: Signs) -> Bool {
+  for delay in rules.min_delay..=rules.max_delay {
+    shows = first_week > 0 and first_week + delay <= rules.weeks
+    if signs == (if shows { :spots(first_week + delay) } else { :no_spots }) { return true }
+  }
+
+  signs is :hardy
+}
+
+// Every story that fits the spots and these reports.
+pub fn possible_stories(season: Valley, reports: [Report]) -> List<Story> {
+  var choices: List<Tool?> = [none], found = List<Story>()
+  if season.rules.has_scrubbed_tool { choices = season.rules.tools.map(tool => some(tool)) }
+  for scrubbed in choices {
+    for source in 0..season.vineyards.size {
+      for week in 1..=season.rules.latest_start {
+        found.push(story_from(season, Origin { source, week, scrubbed }))
+      }
+    }
+  }
+
+  for place, vineyard in season.vineyards {
+    found.retain(story => can_show(season.rules, story.first_weeks[place], vineyard.signs))
+  }
+
+  for report in reports {
+    found.retain(story => story.is_positive(report.sample) == report.is_positive)
+  }
+
+  found
+}
+
+// The sample's result, if that vineyard's own spots and reports settle it.
+pub fn own_result(season: Valley, reports: [Report], sample: Sample) -> Bool? {
+  own_reports = reports.filter(report => report.sample.place == sample.place)
+  var results = Set<Bool>()
+  for first in 0..=season.rules.weeks {
+    if can_show(season.rules, first, season.vineyards[sample.place].signs)
+        and own_reports.all(report => report.is_positive == (0 < first <= report.sample.week)) {
+      results.add(0 < first <= sample.week)
+    }
+  }
+
+  if results.size == 1 { results.has(true) } else { none }
+}

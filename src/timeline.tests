@@ -1,0 +1,93 @@
+// The player reasons from the drawing alone, so these tests read generated cases back from it.
+import ./app { App }
+import ./keyboard { desk_keys, keys_to, type_into }
+import ./levels { CaseNumber }
+import ./model { own_result, story_from }
+import ./reader { Board, read_board }
+
+type Columns = Int where 80 <= it <= 200
+type Lines = Int where 24 <= it <= 60
+
+fn in_drawn_order(loans: [Loan]) -> List<Loan> {
+  loans.sorted_by(loan => (loan.day, loan.borrower))
+}
+
+fn check_rows_and_arrows(board: Board, season: Valley) {
+  expect board.mondays.size == season.rules.weeks
+  expect board.tools.map(entry => entry.1) == season.rules.tools
+  expect board.rows.map(row => row.name) == season.vineyards.map(vineyard => vineyard.name)
+  expect board.rows.map(row => row.is_hardy)
+    == season.vineyards.map(vineyard => vineyard.signs is :hardy)
+  expect board.arrows().map(arrow => arrow.loan) == in_drawn_order(season.loans)
+}
+
+// What the legend says to draw for a sample whose result is known to be this.
+fn legend_symbol(season: Valley, reports: [Report], sample: Sample, result: Bool?) -> Char {
+  if reports.has(Report { sample, is_positive: true }) { return '+' }
+  if reports.has(Report { sample, is_positive: false }) { return '-' }
+  if season.vineyards[sample.place].signs == :spots(sample.week) { return '*' }
+  match result {
+    some(true) => '●'
+    some(false) => '○'
+    none => '?'
+  }
+}
+
+fn check_desk(screen: Str, state: App) {
+  (board, season, reports) = (read_board(screen), state.game.valley, state.game.reports)
+  check_rows_and_arrows(board, season)
+  for sample in season.samples() {
+    expect board.symbol(sample)
+      == legend_symbol(season, reports, sample, own_result(season, reports, sample))
+  }
+
+  expect screen.contains(" {state.game.allowance - reports.size} test")
+}
+
+test "the arrows are the loans and the symbols are the evidence, whatever the size and the keys" (
+  number: CaseNumber,
+  seed: Int,
+  size: (Columns, Lines),
+  steps: [(u8, u8, u8); 8],
+) {
+  var state = App.new(seed, number)
+  check_desk(type_into(edit state, " "), state)
+  for (place, week, choice) in steps {
+    // Space and n lead back to the desk from the rules or a question.
+    keys = "{keys_to(place % 8, week % 11 + 1)}{desk_keys[choice % desk_keys.size]} n"
+    check_desk(type_into(edit state, keys, size), state)
+  }
+}
+
+test "a lab report on any sample redraws just what it settles" {
+  fresh = App.new(0, each(1, 4))
+  for sample in fresh.game.valley.samples() {
+    var state = copy fresh
+    screen = type_into(edit state, " {keys_to(sample.place, sample.week)}\ry")
+    expect state.game.reports.map(report => report.sample) == [sample]
+    check_desk(screen, state)
+  }
+}
+
+test "each day of a replay draws the true outbreak as far as that day" (
+  number: CaseNumber,
+  seed: Int,
+  tested: (u8, u8),
+) {
+  var state = App.new(seed, number)
+  _ = type_into(edit state, " {keys_to(tested.0 % 8, tested.1 % 11 + 1)}\ryay")
+  (season, reports) = (copy state.game.valley, copy state.game.reports)
+  truth = story_from(season, (state.game.solution() else panic("it's closed")).truth.origin)
+  for today in 0..=season.end() {
+    board = read_board(type_into(edit state, if today == 0 { "h" } else { "l" }))
+    check_rows_and_arrows(board, season)
+    expect board.arrows().filter(arrow => arrow.is_heavy).map(arrow => arrow.loan)
+      == in_drawn_order(truth.carriers.filter(loan => loan.day <= today))
+
+    for sample in season.samples() {
+      is_past = 7 * (sample.week - 1) <= today
+      result = if is_past { truth.is_positive(sample) } else { own_result(season, reports, sample) }
+      expect board.symbol(sample) == legend_symbol(season, reports, sample, result)
+    }
+  }
+}
