@@ -1,4 +1,5 @@
 // A slow model of the game, from the rules page alone. It calls none of the game's own rules.
+import time
 import ./evidence { Report }
 import ./outbreak { Origin }
 import ./valley { Loan, Rules, Sample, Signs, Tool, Valley }
@@ -76,4 +77,12 @@ pub fn own_result(season: Valley, reports: [Report], sample: Sample) -> Bool? {
   }
 
   if results.size == 1 { results.has(true) } else { none }
+}
+
+// A day of the season, as in "Wed May 5", by the real calendar of a year whose May 3 is a Monday.
+pub fn date_of(day: Int) -> Text {
+  first_monday = time.parse("2027-05-03T12:00:00Z") else panic("it's a valid time")
+  date = time.date(first_monday + 24h * day)
+  weekday = ["Mon", "Tue", "Wed", "Thu", "Fri", "Sat", "Sun"][day % 7]
+  "{weekday} {["May", "Jun", "Jul"][date.month - 5]} {date.day}"
 }

@@ -161,3 +161,16 @@ fn Board.day_at(self, column: Int) -> Int {
   expect since != until and until > 0
   7 * (week - 1) + if since < until { 2 } else { 4 }
 }
+
+// The sentences between the legend and the keys, with their line breaks taken out.
+pub fn read_caption(screen: Str) -> Text {
+  lines = screen.lines()
+  legend = lines.find_where(line => line.starts_with("══")) else panic("it has no legend")
+  flowed(lines[legend + 1..][..3].join(" "))
+}
+
+// Whether the row is drawn heavy at this sample. The cursor's brackets hide that.
+pub fn Board.is_on_heavy_line(self, sample: Sample) -> Bool {
+  (line, column) = (@cells[@rows[sample.place].line], @mondays[sample.week - 1])
+  line[column - 1] == '━' or line[column + 1] == '━'
+}

@@ -1,0 +1,159 @@
+// Checks the captions and highlights of generated cases against the model, by what's on the screen.
+import ./app { App }
+import ./keyboard { keys_to, type_into }
+import ./levels { CaseNumber }
+import ./model { date_of, own_result, possible_stories, story_from }
+import ./reader { between, number, read_board, read_caption }
+
+// A case at its desk, after up to two lab tests and some presses of x.
+data Scene { number: CaseNumber, seed: Int, tested: [(u8, u8); 2], suppositions: u8 }
+
+fn Scene.open(self) -> App {
+  var state = App.new(@seed, @number)
+  _ = type_into(edit state, " {"x".repeat(@suppositions % 6)}")
+  for (place, week) in @tested {
+    _ = type_into(edit state, "{keys_to(place % 8, week % 11 + 1)}\ry")
+  }
+
+  state
+}
+
+fn go_to(edit state: App, sample: Sample) -> Text {
+  (down, right) = (sample.place - state.cursor.place, sample.week - state.cursor.week)
+  rows = (if down < 0 { "k" } else { "j" }).repeat(down.abs())
+  weeks = (if right < 0 { "h" } else { "l" }).repeat(right.abs())
+  type_into(edit state, rows + weeks)
+}
+
+// The samples on heavy lines have to be just these, apart from the one under the cursor.
+fn check_heavy_lines(screen: Str, state: App, is_expected: fn(Sample) -> Bool) {
+  board = read_board(screen)
+  for sample in state.game.valley.samples() {
+    if sample != state.cursor { expect board.is_on_heavy_line(sample) == is_expected(sample) }
+  }
+}
+
+test "each sample's caption gives its place, date and spots, and only what's known of it" (
+  scene: Scene,
+) {
+  var state = scene.open()
+  (season, reports) = (copy state.game.valley, copy state.game.reports)
+  for sample in season.samples() {
+    vineyard = season.vineyards[sample.place]
+    result = own_result(season, reports, sample)
+    word = if result == true { "blighted" } else if result == false { "clean" } else { "unknown" }
+    signs = match vineyard.signs {
+      :spots(week) => "Spots showed in week {week}."
+      :no_spots => "No spots all season."
+      :hardy => "Hardy: never shows spots."
+    }
+
+    expect read_caption(go_to(edit state, sample)).starts_with(
+      "{vineyard.name}, week {sample.week} ({date_of(7 * (sample.week - 1))}): {word}. {signs}"
+    )
+  }
+}
+
+test "the lab's question and its report name the sample, and the report is true" {
+  fresh = App.new(1, each(2, 6))
+  season = fresh.game.valley
+  var closed = copy fresh.game
+  closed.accuse(0)
+  truth = story_from(season, (closed.solution() else panic("it's closed")).truth.origin)
+  for sample in season.samples() {
+    var state = copy fresh
+    name = "{season.vineyards[sample.place].name}, week {sample.week}"
+    question = read_caption(type_into(edit state, " {keys_to(sample.place, sample.week)}\r"))
+    expect question.contains("Send the sample from {name} to the lab?")
+    expect question.contains("You already know") == (own_result(season, [], sample) is not none)
+
+    finding = between(read_caption(type_into(edit state, "y")), "The lab reports on {name}: ", ".")
+    expect finding == if truth.is_positive(sample) { "POSITIVE" } else { "CLEAN" }
+  }
+}
+
+test "looking forward says that a start fits just when it does, and draws its outbreak" (
+  scene: Scene,
+) {
+  var state = scene.open()
+  (season, reports) = (copy state.game.valley, copy state.game.reports)
+  supposed = state.supposed_scrubbed
+  possible = possible_stories(season, reports).map(story => story.origin)
+  _ = type_into(edit state, "f")
+  for start in season.samples().filter(sample => sample.week <= season.rules.latest_start) {
+    screen = go_to(edit state, start)
+    caption = read_caption(screen)
+    story = story_from(season, Origin { source: start.place, week: start.week, scrubbed: supposed })
+    check_heavy_lines(screen, state, sample => story.is_positive(sample))
+
+    fitting = possible.filter(origin => origin.source == start.place and origin.week == start.week)
+    is_open = season.rules.has_scrubbed_tool and supposed is none
+    fits = if is_open { not fitting.is_empty() } else { fitting.has(story.origin) }
+    expect caption.contains("That FITS") == fits and caption.contains("RULED OUT") == not fits
+    if supposed is some(tool) { expect caption.contains("with the {tool.name} scrubbed.") }
+    if is_open and fits {
+      expect between(caption, "the scrubbed tool was the ", ".")
+        == fitting.filter_map(origin => origin.scrubbed?.name).join(" or ")
+    }
+
+    if not is_open and not fits {
+      // The reason that it gives is a sample which this outbreak really gets wrong.
+      name = between(caption, "RULED OUT: ", ", week ")
+      place = season.vineyards.find_where(vineyard => vineyard.name == name) else panic("{name}?")
+      cited = Sample { place, week: number(between(caption, "OUT: {name}, week ", " ")) }
+      would_be = story.is_positive(cited)
+      expect own_result(season, reports, cited) == not would_be
+      expect caption.ends_with(
+        if would_be {
+          "would be blighted, but it was clean."
+        } else {
+          "would be clean, but it was blighted."
+        }
+      )
+    }
+  }
+}
+
+test "looking back draws just the starts that would make the sample positive" (
+  scene: Scene,
+  cursors: [u8; 6],
+) {
+  var state = scene.open()
+  season = copy state.game.valley
+  (samples, supposed) = (season.samples(), state.supposed_scrubbed)
+  _ = type_into(edit state, "b")
+  for cursor in cursors {
+    sample = samples[cursor % samples.size]
+    screen = go_to(edit state, sample)
+    check_heavy_lines(screen, state, start => {
+      origin = Origin { source: start.place, week: start.week, scrubbed: supposed }
+      story_from(season, origin).is_positive(sample)
+    })
+
+    // While any tool could be the scrubbed one, a heavy line doesn't promise a positive.
+    if state.notice is not none { continue }
+    caption = read_caption(screen)
+    is_open = season.rules.has_scrubbed_tool and supposed is none
+    expect caption.contains("positive if the blight began on a heavy line") == not is_open
+    expect caption.contains("It's clean unless the blight began on a heavy line") == is_open
+    if supposed is some(tool) { expect caption.contains("With the {tool.name} scrubbed,") }
+  }
+}
+
+test "following a tool names each of its loans in turn, and draws them heavy" {
+  fresh = App.new(each(0..3), each(1..=6))
+  season = fresh.game.valley
+  for position, tool in season.rules.tools {
+    var state = copy fresh
+    loans = season.loans.filter(loan => loan.tool == tool)
+    for at, loan in loans {
+      screen = type_into(edit state, if at == 0 { " {"t".repeat(position + 1)}" } else { "]" })
+      (lender, borrower) = (season.vineyards[loan.lender], season.vineyards[loan.borrower])
+      expect read_caption(screen).ends_with(
+        "Following the {tool.name}, loan {at + 1} of {loans.size}: from {lender.name} to {borrower.name} on {date_of(loan.day)}, after the samples of week {loan.day / 7 + 1}."
+      )
+      expect read_board(screen).arrows().filter(arrow => arrow.is_heavy).map(arrow => arrow.loan)
+        == loans
+    }
+  }
+}
