@@ -3,7 +3,7 @@ import ./app { App }
 import ./keyboard { keys_to, type_into }
 import ./levels { CaseNumber }
 import ./model { date_of, own_result, possible_stories, story_from }
-import ./reader { between, number, read_board, read_caption }
+import ./reader { between, read_board, read_caption }
 
 // A case at its desk, after up to two lab tests and some presses of x.
 data Scene { number: CaseNumber, seed: Int, tested: [(u8, u8); 2], suppositions: u8 }
@@ -98,9 +98,7 @@ test "looking forward says that a start fits just when it does, and draws its ou
 
     if not is_open and not fits {
       // The reason that it gives is a sample which this outbreak really gets wrong.
-      name = between(caption, "RULED OUT: ", ", week ")
-      place = season.vineyards.find_where(vineyard => vineyard.name == name) else panic("{name}?")
-      cited = Sample { place, week: number(between(caption, "OUT: {name}, week ", " ")) }
+      cited = read_board(screen).sample_named(between(caption, "RULED OUT: ", " would be"))
       would_be = story.is_positive(cited)
       expect own_result(season, reports, cited) == not would_be
       expect caption.ends_with(

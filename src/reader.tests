@@ -166,7 +166,17 @@ fn Board.day_at(self, column: Int) -> Int {
 pub fn read_caption(screen: Str) -> Text {
   lines = screen.lines()
   legend = lines.find_where(line => line.starts_with("══")) else panic("it has no legend")
-  flowed(lines[legend + 1..][..3].join(" "))
+
+  // A replay has a line more for them than the desk has, and a line less of keys.
+  end = lines.size - if lines[lines.size - 2].contains("arrows move") { 2 } else { 1 }
+  flowed(lines[legend + 1..end].join(" "))
+}
+
+// Reads "Ash, week 2".
+pub fn Board.sample_named(self, text: Str) -> Sample {
+  (name, some(week)) = text.cut_text(", week ") else panic("{text} isn't a sample")
+  place = @rows.find_where(row => row.name == name) else panic("{name} has no row")
+  Sample { place, week: number(week) }
 }
 
 // Whether the row is drawn heavy at this sample. The cursor's brackets hide that.
