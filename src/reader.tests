@@ -1,5 +1,5 @@
 // Reads a case off the screen's text, as a player would. It uses none of the code that draws it.
-import ./valley { Loan, Sample, Tool }
+import ./valley { Loan, Rules, Sample, Signs, Tool, Valley, Vineyard }
 
 // The words on these lines, with one space between each and the next.
 pub fn flowed(screen: Str) -> Text { screen.words().list().join(" ") }
@@ -183,4 +183,28 @@ pub fn Board.sample_named(self, text: Str) -> Sample {
 pub fn Board.is_on_heavy_line(self, sample: Sample) -> Bool {
   (line, column) = (@cells[@rows[sample.place].line], @mondays[sample.week - 1])
   line[column - 1] == '━' or line[column + 1] == '━'
+}
+
+// All that the rules page and an untouched desk say about a case.
+pub fn read_valley(page: RulesPage, board: Board) -> Valley {
+  var vineyards = List<Vineyard>()
+  for place, row in board.rows {
+    var signs: Signs = if row.is_hardy { :hardy } else { :no_spots }
+    for week in 1..=board.mondays.size {
+      if board.symbol(Sample { place, week }) == '*' { signs = :spots(week) }
+    }
+
+    vineyards.push(Vineyard { name: row.name, signs })
+  }
+
+  rules = Rules {
+    weeks: board.mondays.size,
+    latest_start: page.start_weeks.max() else panic("it began in some week"),
+    min_delay: page.delay.0,
+    max_delay: page.delay.1,
+    tools: board.tools.map(entry => entry.1),
+    has_scrubbed_tool: page.has_scrubbed_tool,
+  }
+
+  Valley { rules, vineyards, loans: board.arrows().map(arrow => arrow.loan) }
 }

@@ -4,6 +4,7 @@ import ./keyboard { desk_keys, keys_to, render, styled_screen, type_into }
 import ./levels { CaseNumber }
 import ./mystery { Mystery }
 import ./outbreak { Origin }
+import ./reader { read_board, read_rules_page, read_valley }
 import ./solver { shortest_plan }
 import ./valley { Place, Tool }
 
@@ -371,4 +372,19 @@ test "all six cases can be solved from the keyboard, by what the screen reports"
     expect verdict.contains("SOLVED") and not verdict.contains("…")
     _ = type_into(edit state, "n")
   }
+}
+
+test "a player who has only the screen can always solve the case" (number: CaseNumber, seed: Int) {
+  var state = App.new(seed, number)
+  page = read_rules_page(type_into(edit state, ""))
+  season = read_valley(page, read_board(type_into(edit state, " ")))
+  (plan, _) = shortest_plan(season, stories(season), page.allowance) else panic("it has no plan")
+  var step = plan
+  while step is :test(sample, if_positive, if_clean) {
+    board = read_board(type_into(edit state, "{keys_to(sample.place, sample.week)}\ry"))
+    step = if board.symbol(sample) == '+' { if_positive } else { if_clean }
+  }
+
+  :accuse(place) = step else panic("a plan ends in an accusation")
+  expect type_into(edit state, "{keys_to(place, 1)}ay\r").contains("SOLVED")
 }
