@@ -2,7 +2,7 @@
 import ./app { App }
 import ./keyboard { keys_to, type_into }
 import ./levels { CaseNumber }
-import ./model { date_of, own_result, possible_stories, story_from }
+import ./model { date_of, own_result, possible_stories, story_from, truth_of }
 import ./reader { between, read_board, read_caption }
 
 // A case at its desk, after up to two lab tests and some presses of x.
@@ -57,9 +57,7 @@ test "each sample's caption gives its place, date and spots, and only what's kno
 test "the lab's question and its report name the sample, and the report is true" {
   fresh = App.new(1, each(2, 6))
   season = fresh.game.valley
-  var closed = copy fresh.game
-  closed.accuse(0)
-  truth = story_from(season, (closed.solution() else panic("it's closed")).truth.origin)
+  truth = truth_of(fresh.game)
   for sample in season.samples() {
     var state = copy fresh
     name = "{season.vineyards[sample.place].name}, week {sample.week}"

@@ -3,14 +3,8 @@ import ./app { App }
 import ./evidence { Report }
 import ./keyboard { keys_to, type_into }
 import ./levels { CaseNumber }
-import ./model { Story, date_of, possible_stories, story_from }
+import ./model { Story, date_of, possible_stories, truth_of }
 import ./reader { between, read_board, read_caption }
-
-fn truth_of(state: App) -> Story {
-  var closed = copy state.game
-  closed.accuse(0)
-  story_from(closed.valley, (closed.solution() else panic("it's closed")).truth.origin)
-}
 
 fn sources_left(season: Valley, reports: [Report]) -> Set<Place> {
   Set.of(possible_stories(season, reports).map(story => story.origin.source))
@@ -34,7 +28,7 @@ test "the verdict on each vineyard says just what the player's evidence had left
   tested: [(u8, u8); 4],
 ) {
   var state = App.new(seed, number)
-  (season, truth) = (copy state.game.valley, truth_of(state))
+  (season, truth) = (copy state.game.valley, truth_of(state.game))
   _ = type_into(edit state, " ")
 
   // The early weeks' samples are the ones that tell most.
@@ -65,7 +59,7 @@ test "the sure way on the screen gets those results from the lab, and solves the
 ) {
   var guesser = App.new(seed, number)
   var follower = copy guesser
-  (season, truth) = (copy guesser.game.valley, truth_of(guesser))
+  (season, truth) = (copy guesser.game.valley, truth_of(guesser.game))
   sure_way = read_sure_way(type_into(edit guesser, " ay\r"))
 
   _ = type_into(edit follower, " ")
@@ -81,7 +75,7 @@ test "the sure way on the screen gets those results from the lab, and solves the
 
 test "the replay tells each infection on its day, and ends with the true origin" {
   var state = App.new(each(0..3), each(1..=6))
-  (season, truth) = (copy state.game.valley, truth_of(state))
+  (season, truth) = (copy state.game.valley, truth_of(state.game))
   names = season.vineyards.map(vineyard => vineyard.name)
   start = 7 * (truth.origin.week - 1)
   var told = List<Text>()

@@ -1,5 +1,5 @@
 import ./fixtures { small_valley }
-import ./model { Story, possible_stories }
+import ./model { Story, possible_stories, truth_of }
 import ./solver { Plan, shortest_plan }
 import ./valley { Sample, Tool }
 
@@ -106,12 +106,11 @@ test "each suspect is drawn as often as the next, however many stories begin the
 test "no rule of thumb finds the source of generated cases more or less often than chance" {
   var by_row = [0; 4], first_to_show = 0, busiest = 0, cases = 0
   for seed in 0..300 {
-    var game = generate(seed, 1)
+    game = generate(seed, 1)
     season = game.valley
     places = suspects(stories(season))
     if places.size != by_row.size { continue }
-    game.accuse(0)
-    source = (game.solution() else panic("it's closed")).truth.origin.source
+    source = truth_of(game).origin.source
     cases += 1
     by_row[places.find(source) else panic("the source is a suspect")] += 1
     if places.min_by(place => first_spots(season.vineyards[place])) == source { first_to_show += 1 }

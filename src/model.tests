@@ -1,6 +1,7 @@
 // A slow model of the game, from the rules page alone. It calls none of the game's own rules.
 import time
 import ./evidence { Report }
+import ./mystery { Mystery }
 import ./outbreak { Origin }
 import ./valley { Loan, Rules, Sample, Signs, Tool, Valley }
 
@@ -27,6 +28,12 @@ pub fn story_from(season: Valley, origin: Origin) -> Story {
   }
 
   story
+}
+
+// Learns the hidden origin by making an accusation in a copy of the case.
+pub fn truth_of(take game: Mystery) -> Story {
+  if game.accused is none { game.accuse(0) }
+  story_from(game.valley, (game.solution() else panic("it's closed")).truth.origin)
 }
 
 pub fn Story.is_positive(self, sample: Sample) -> Bool {

@@ -2,7 +2,7 @@
 import ./app { App }
 import ./keyboard { desk_keys, keys_to, type_into }
 import ./levels { CaseNumber }
-import ./model { own_result, story_from }
+import ./model { own_result, truth_of }
 import ./reader { Board, read_board }
 
 type Columns = Int where 80 <= it <= 200
@@ -77,7 +77,7 @@ test "each day of a replay draws the true outbreak as far as that day" (
   var state = App.new(seed, number)
   _ = type_into(edit state, " {keys_to(tested.0 % 8, tested.1 % 11 + 1)}\ryay")
   (season, reports) = (copy state.game.valley, copy state.game.reports)
-  truth = story_from(season, (state.game.solution() else panic("it's closed")).truth.origin)
+  truth = truth_of(state.game)
   for today in 0..=season.end() {
     board = read_board(type_into(edit state, if today == 0 { "h" } else { "l" }))
     check_rows_and_arrows(board, season)
