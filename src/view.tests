@@ -266,6 +266,34 @@ test "q asks first only if there's work to lose" {
   expect not quits_after("sq") and not quits_after("\ry?qn") and quits_after("\ryqy")
 }
 
+test "a terminal that's too small takes only q, which doesn't ask" {
+  var state = small_case(1), session = ui.Session.new(each((79, 24), (80, 23)))
+  _ = type_into(edit state, "s")
+  before = copy state
+  session.send_keys("j\ryay")
+  _ = render(edit session, edit state)
+  expect state == before and not session.has_quit()
+
+  session.send_keys("q")
+  _ = render(edit session, edit state)
+  expect session.has_quit()
+}
+
+test "no keys reopen a case, or get more from the lab than it promised" (choices: [u8; 40]) {
+  var state = small_case(1)
+  keys = desk_keys.filter(key => key != "n") + ["l\ry", "j\ry", "ay", "y", " ", "r"]
+  for choice in choices {
+    before = copy state.game
+    screen = type_into(edit state, keys[choice % keys.size])
+    expect state.game.reports.first_items(before.reports.size) == before.reports
+    expect state.game.reports.size <= 2
+    expect before.accused is none or state.game == before
+    expect screen.contains("You accused")
+      or screen.contains("BY LUCK")
+      or state.game.accused is none
+  }
+}
+
 const hardest_case = App.new(0, 6)
 
 fn with_truth(story: u8) -> App {
