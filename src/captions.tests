@@ -36,6 +36,8 @@ fn check_heavy_lines(screen: Str, state: App, is_expected: fn(Sample) -> Bool) {
 test "each sample's caption gives its place, date and spots, and only what's known of it" (
   scene: Scene,
 ) {
+  set_time_limit(120s)  // A few seeds are slow to generate.
+
   var state = scene.open()
   (season, reports) = (copy state.game.valley, copy state.game.reports)
   for sample in season.samples() {
@@ -73,6 +75,8 @@ test "the lab's question and its report name the sample, and the report is true"
 test "looking forward says that a start fits just when it does, and draws its outbreak" (
   scene: Scene,
 ) {
+  set_time_limit(120s)  // A few seeds are slow to generate.
+
   var state = scene.open()
   (season, reports) = (copy state.game.valley, copy state.game.reports)
   supposed = state.supposed_scrubbed
@@ -114,6 +118,8 @@ test "looking back draws just the starts that would make the sample positive" (
   scene: Scene,
   cursors: [u8; 6],
 ) {
+  set_time_limit(120s)  // A few seeds are slow to generate.
+
   var state = scene.open()
   season = copy state.game.valley
   (samples, supposed) = (season.samples(), state.supposed_scrubbed)

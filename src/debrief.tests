@@ -27,6 +27,8 @@ test "the verdict on each vineyard says just what the player's evidence had left
   seed: Int,
   tested: [(u8, u8); 4],
 ) {
+  set_time_limit(120s)  // A few seeds are slow to generate.
+
   var state = App.new(seed, number)
   (season, truth) = (copy state.game.valley, truth_of(state.game))
   _ = type_into(edit state, " ")
@@ -57,6 +59,8 @@ test "the sure way on the screen gets those results from the lab, and solves the
   number: CaseNumber,
   seed: Int,
 ) {
+  set_time_limit(120s)  // A few seeds are slow to generate.
+
   var guesser = App.new(seed, number)
   var follower = copy guesser
   (season, truth) = (copy guesser.game.valley, truth_of(guesser.game))

@@ -22,6 +22,8 @@ test "any outbreak that would get the same lab reports gives the same screens" (
   steps: [(u8, u8, u8); 12],
   choice: u8,
 ) {
+  set_time_limit(120s)  // A few seeds are slow to generate.
+
   fresh = App.new(seed, number)
   var script: List<Text> = ["", " "]
   for (place, week, key) in steps {

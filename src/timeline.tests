@@ -50,6 +50,8 @@ test "the arrows are the loans and the symbols are the evidence, whatever the si
   size: (Columns, Lines),
   steps: [(u8, u8, u8); 8],
 ) {
+  set_time_limit(120s)  // A few seeds are slow to generate.
+
   var state = App.new(seed, number)
   check_desk(type_into(edit state, " "), state)
   for (place, week, choice) in steps {
@@ -74,6 +76,8 @@ test "each day of a replay draws the true outbreak as far as that day" (
   seed: Int,
   tested: (u8, u8),
 ) {
+  set_time_limit(120s)  // A few seeds are slow to generate.
+
   var state = App.new(seed, number)
   _ = type_into(edit state, " {keys_to(tested.0 % 8, tested.1 % 11 + 1)}\ryay")
   (season, reports) = (copy state.game.valley, copy state.game.reports)

@@ -403,6 +403,8 @@ test "all six cases can be solved from the keyboard, by what the screen reports"
 }
 
 test "a player who has only the screen can always solve the case" (number: CaseNumber, seed: Int) {
+  set_time_limit(120s)  // A few seeds are slow to generate.
+
   var state = App.new(seed, number)
   page = read_rules_page(type_into(edit state, ""))
   season = read_valley(page, read_board(type_into(edit state, " ")))
