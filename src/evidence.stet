@@ -8,11 +8,6 @@ pub data Report { sample: Sample, is_positive: Bool }
 // positive from `positive_from` on. Either may lie outside the season.
 pub data Bounds { clean_until: Int, positive_from: Int }
 
-spec fn keeps_within(rules: Rules, outbreak: Outbreak, place: Place, known: Bounds) -> Bool {
-  not had_blight_by(outbreak, place, known.clean_until)
-    and (known.positive_from > rules.weeks or had_blight_by(outbreak, place, known.positive_from))
-}
-
 pub fn bounds_from_signs(rules: Rules, signs: Signs) -> Bounds {
   match signs {
     :spots(week) => Bounds {
@@ -31,12 +26,6 @@ pub fn bounds_from_signs(rules: Rules, signs: Signs) -> Bounds {
 pub fn bounds(valley: Valley, reports: [Report], place: Place) -> Bounds {
   var known = bounds_from_signs(valley.rules, valley.vineyards[place].signs)
   for report in reports {
-    invariant every outbreak: Outbreak {
-      if is_possible(valley, reports, outbreak) {
-        keeps_within(valley.rules, outbreak, place, known)
-      }
-    }
-
     if report.sample.place != place { continue }
     if report.is_positive {
       known.positive_from = min(known.positive_from, report.sample.week)

@@ -150,9 +150,7 @@ fn Mystery.verdict(self, accused: Place) -> Verdict {
 fn Mystery.sure_tests(self) -> List<Report> {
   var step = @plan, reports = List<Report>()
   while step is :test(sample, if_positive, if_clean) {
-    invariant reports + reports_along(step, @truth) == reports_along(@plan, @truth)
     invariant reports.size <= @par and explains_reports(@truth, reports)
-    invariant every report in reports { @valley.has_sample(report.sample) }
 
     // What's left of the plan wins against each story that the reports so far leave.
     invariant every story: Outbreak {

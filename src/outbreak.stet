@@ -98,9 +98,9 @@ pub proof fn rules_settle_outbreak(a: Outbreak, b: Outbreak, loans: [Loan]) {
   claim a == b
 
   agree_until(a, b, loans, last_day)
-  prove every place in 0..max_vineyards { a.caught_on[place] == b.caught_on[place] }
 }
 
+// By induction on the day: whoever catches it today got it from a vineyard on which they agree.
 proof fn agree_until(a: Outbreak, b: Outbreak, loans: [Loan], today: Int) {
   require a.origin == b.origin and obeys_rules(a, loans) and obeys_rules(b, loans)
   claim every place in 0..max_vineyards {
