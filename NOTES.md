@@ -23,6 +23,8 @@
 - Every vineyard that the spots leave as a suspect is equally likely to be the source.
 - A sample is drawn as clean or blighted only when that vineyard's own spots or lab reports say so.
   Reasoning across loans is left to the player.
+- A lab report takes the place of its sample's symbol, even the `*` for first spots. The caption
+  still gives that week.
 - A sample can't be tested twice. One whose result is already known can be, after a warning.
 - A right accusation leads to the next case, and a wrong one to a new valley at the same level.
   Case 6 repeats with new valleys.

@@ -57,20 +57,42 @@ The six cases bring more suspects, an unknown starting week, hardy vines that ne
 tool that carried nothing, and at last all of those with no test to spare.
 
 ## What's proved
-- The hidden outbreak obeys the rules. Everyone but the source catches the blight on a loan from a
-  vineyard that had it on an earlier day, and every such loan passes it on, unless its tool was the
-  scrubbed one.
-- Every case has one plan of tests, within the allowance, that names the source of whichever outbreak
-  lies behind the loans and spots. A case is only made once that plan has been found.
+These hold of every case that's made. They're about the case and its deductions, and stop short of
+the words and the drawing on the screen.
+
+- The hidden outbreak obeys the case's rules. It begins in one of the starting weeks. Everyone but
+  the source catches the blight on a loan from a vineyard that had it on an earlier day, and every
+  such loan passes it on, unless its tool was the scrubbed one.
+- Spots show within the delay after a vineyard's first positive sample. A vineyard that has none is
+  hardy, stayed clean, or caught it so late that the season could end first.
+- Every case has one plan of tests, within the allowance, that names the source of any outbreak that
+  obeys those rules and fits the spots. A case is only made once that plan has been found.
 - Each lab report is true of its place and week. The lab takes any new sample until the tests run
   out or you accuse someone, and none after that.
-- No test or accusation changes the outbreak, and an accusation is final. The outbreak is handed to
-  the replay only after it, and you're told that you're wrong just when you named another vineyard.
+- No test or accusation changes the outbreak, and an accusation is final. A case hands over its
+  outbreak only after one, and the verdict is WRONG just when you named another vineyard.
+- The verdict is SOLVED just when the spots and your lab reports leave the accused and nobody else.
+  If you were lucky, its rivals are just the other vineyards that were still possible.
+- The "one sure way" is that plan's own tests, with their true results. There are no more of them
+  than the allowance, and they leave only the source.
+- A sample counts as known to be clean or blighted only if it's so in every outbreak that's still
+  possible. The check behind `f` never rules out such an outbreak.
+- Whether a valley is accepted, its plan, and the lab's refusals don't depend on which of the
+  outbreaks that fit is the true one. The truth is drawn once the valley is finished.
 
 ## What's only tested
-- The rule for when spots show, which the proofs take as written. It's compared with a separate model.
-- That the generator always finds a case, and that it's as hard as its level says.
-- Telling a lucky accusation from a reasoned one.
-- All that's on the screen: the highlights and captions agree with the rules, the replay shows the
-  outbreak and its scrubbed tool whatever you supposed or highlighted, and two outbreaks look the same
-  until a lab report tells them apart.
+- That the generator always finds a case, that it's as hard as its level says, and that its draw
+  makes each suspect as likely as the next.
+- That `f` says a start FITS only if it does, and that a sample is shown as known whenever its own
+  vineyard's evidence settles it.
+- That the sure way never asks for one sample twice, so the lab would take all of it.
+- All that's on the screen. Tests read the rules page, the arrows, the symbols, the highlights, the
+  captions, the replay and the verdict back from generated cases of every level. They compare them
+  with the case and with a separate, slow model, and solve cases from the screen alone.
+- That the screen gives nothing away. Two outbreaks in one valley look the same, in text and color,
+  until a lab report tells them apart. The replay is the same whatever you supposed or highlighted.
+- That the keys reach the lab and the accusation as they should, and that none reopens a closed case.
+
+## What's checked as it runs
+- The loans are in order of date, every place, week and day is in range, and an accusation is the
+  case's first and names one of its vineyards. A bug that broke one of these would panic.
