@@ -100,6 +100,13 @@ test "b lights up all that could have infected a sample, and moves with the curs
   expect screen_after("bb") == screen_after("")
 }
 
+test "b in week 1, where no line is heavy, says that the blight could have begun at the cursor" {
+  screen = screen_after("jb")
+  expect not screen.contains("━") and screen_after("jb\ry").contains("Birch, week 1: POSITIVE")
+  expect caption_of(screen).contains("positive if the blight began here")
+  expect not screen.contains("heavy line")
+}
+
 test "f says whether the blight could have begun at the cursor" {
   expect screen_after("f").contains("FITS all the evidence")
   expect screen_after("f\ryk").contains("RULED OUT: Ash, week 1 would be blighted")
