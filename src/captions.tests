@@ -25,12 +25,9 @@ fn go_to(edit state: App, sample: Sample) -> Text {
   type_into(edit state, rows + weeks)
 }
 
-// The samples on heavy lines have to be just these, apart from the one under the cursor.
-fn check_heavy_lines(screen: Str, state: App, is_expected: fn(Sample) -> Bool) {
+fn on_heavy_lines(screen: Str, state: App) -> List<Sample> {
   board = read_board(screen)
-  for sample in state.game.valley.samples() {
-    if sample != state.cursor { expect board.is_on_heavy_line(sample) == is_expected(sample) }
-  }
+  state.game.valley.samples().filter(sample => board.is_on_heavy_line(sample, state.cursor))
 }
 
 test "each sample's caption gives its place, date and spots, and only what's known of it" (
@@ -86,7 +83,8 @@ test "looking forward says that a start fits just when it does, and draws its ou
     screen = go_to(edit state, start)
     caption = read_caption(screen)
     story = story_from(season, Origin { source: start.place, week: start.week, scrubbed: supposed })
-    check_heavy_lines(screen, state, sample => story.is_positive(sample))
+    expect on_heavy_lines(screen, state)
+      == season.samples().filter(sample => story.is_positive(sample))
 
     fitting = possible.filter(origin => origin.source == start.place and origin.week == start.week)
     is_open = season.rules.has_scrubbed_tool and supposed is none
@@ -114,9 +112,9 @@ test "looking forward says that a start fits just when it does, and draws its ou
   }
 }
 
-test "looking back draws just the starts that would make the sample positive" (
+test "looking back points to just the starts that would make the sample positive" (
   scene: Scene,
-  cursors: [u8; 6],
+  places: [u8; 11],
 ) {
   set_time_limit(120s)  // A few seeds are slow to generate.
 
@@ -124,17 +122,25 @@ test "looking back draws just the starts that would make the sample positive" (
   season = copy state.game.valley
   (samples, supposed) = (season.samples(), state.supposed_scrubbed)
   _ = type_into(edit state, "b")
-  for cursor in cursors {
-    sample = samples[cursor % samples.size]
+  for week in 1..=season.rules.weeks {
+    sample = Sample { place: places[week - 1] % season.vineyards.size, week }
     screen = go_to(edit state, sample)
-    check_heavy_lines(screen, state, start => {
+    caption = read_caption(screen)
+    starts = samples.filter(start => {
       origin = Origin { source: start.place, week: start.week, scrubbed: supposed }
       story_from(season, origin).is_positive(sample)
     })
 
+    // The caption points either to the cursor alone or to the heavy lines.
+    heavy = on_heavy_lines(screen, state)
+    if caption.contains("positive if the blight began here") {
+      expect starts == [sample] and heavy.is_empty()
+      continue
+    }
+
+    expect heavy == starts
+
     // While any tool could be the scrubbed one, a heavy line doesn't promise a positive.
-    if state.notice is not none { continue }
-    caption = read_caption(screen)
     is_open = season.rules.has_scrubbed_tool and supposed is none
     expect caption.contains("positive if the blight began on a heavy line") == not is_open
     expect caption.contains("It's clean unless the blight began on a heavy line") == is_open

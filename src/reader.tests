@@ -179,10 +179,12 @@ pub fn Board.sample_named(self, text: Str) -> Sample {
   Sample { place, week: number(week) }
 }
 
-// Whether the row is drawn heavy at this sample. The cursor's brackets hide that.
-pub fn Board.is_on_heavy_line(self, sample: Sample) -> Bool {
+// Whether the row is drawn heavy at this sample. The cursor's brackets hide the cells beside it, so
+// there it's enough that a heavy line runs up to them.
+pub fn Board.is_on_heavy_line(self, sample: Sample, cursor: Sample) -> Bool {
   (line, column) = (@cells[@rows[sample.place].line], @mondays[sample.week - 1])
-  line[column - 1] == '━' or line[column + 1] == '━'
+  reach = if sample == cursor { 3 } else { 1 }
+  line[column - reach..].first_items(2 * reach + 1).has('━')
 }
 
 // All that the rules page and an untouched desk say about a case.
