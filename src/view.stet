@@ -112,10 +112,7 @@ fn lens_caption(state: App) -> Text {
   match state.lens {
     :off => captions.rules_in_brief(season.rules)
     :tool(loan) => captions.about_loan(season, loan)
-    :back => {
-      tally = state.notes.tally(trails.upstream(season, state.cursor, state.supposed_scrubbed))
-      "{captions.looking_back(season.rules, state.supposed_scrubbed)} {tally}"
-    }
+    :back => captions.looking_back(season, state.notes, state.cursor, state.supposed_scrubbed)
     :forward =>
       captions.looking_forward(season, state.game.reports, state.cursor, state.supposed_scrubbed)
   }
