@@ -196,6 +196,13 @@ fn case_after(number: CaseNumber, seed: Int, keys: Str) -> Text {
   type_into(edit state, " {keys}")
 }
 
+test "a ring doesn't hide a heavy line that ends on the next Wednesday" {
+  screen = case_after(3, 0, "jojojlb")
+  expect caption_of(screen).contains("Rings on heavy lines: 1 of 2.")
+  expect row_of(screen, "Elderfield").starts_with("Elderfield    ┫?┣P─")
+  expect row_of(screen, "Hare Leap").starts_with("Hare Leap     (○)┃─")
+}
+
 fn top_line(screen: Str) -> Text { screen.lines()[0].trim() }
 
 test "the replay crosses out the tool that was scrubbed, and not the one that was supposed" {
