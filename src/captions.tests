@@ -3,16 +3,28 @@ import ./app { App }
 import ./keyboard { keys_to, type_into }
 import ./levels { CaseNumber }
 import ./model { date_of, own_result, possible_stories, story_from, truth_of }
-import ./reader { between, read_board, read_caption }
+import ./reader { between, read_board, read_caption, through }
 
-// A case at its desk, after up to two lab tests and some presses of x.
-data Scene { number: CaseNumber, seed: Int, tested: [(u8, u8); 2], suppositions: u8 }
+// A case at its desk, after up to two lab tests, some presses of x, and some rings and marks.
+data Scene {
+  number: CaseNumber,
+  seed: Int,
+  tested: [(u8, u8); 2],
+  suppositions: u8,
+  noted: [(u8, u8); 7],
+  uses_rings: Bool,
+}
 
 fn Scene.open(self) -> App {
   var state = App.new(@seed, @number)
   _ = type_into(edit state, " {"x".repeat(@suppositions % 6)}")
   for (place, week) in @tested {
     _ = type_into(edit state, "{keys_to(place % 8, week % 11 + 1)}\ry")
+  }
+
+  for (place, week) in @noted {
+    keys = if @uses_rings { "so" } else { "s" }
+    _ = type_into(edit state, "{keys_to(place % 8, week % 4 + 1)}{keys}")
   }
 
   state
@@ -112,6 +124,17 @@ test "looking forward says that a start fits just when it does, and draws its ou
   }
 }
 
+// Counts the rings that are among these starts, or the suspects if nothing is ringed.
+fn tally_of(notes: Notebook, starts: [Sample]) -> Text {
+  if not notes.rings.is_empty() {
+    return "Rings on heavy lines: {notes.rings.count(ring => starts.has(ring))} of {notes.rings.size}."
+  }
+
+  suspects = through(0, notes.marks.size - 1).filter(place => notes.marks[place] is :suspect)
+  reached = suspects.count(place => starts.any(start => start.place == place))
+  if suspects.is_empty() { "" } else { "Suspects on heavy lines: {reached} of {suspects.size}." }
+}
+
 test "looking back points to just the starts that would make the sample positive" (
   scene: Scene,
   places: [u8; 11],
@@ -139,6 +162,7 @@ test "looking back points to just the starts that would make the sample positive
     }
 
     expect heavy == starts
+    expect caption.ends_with(tally_of(state.notes, starts))
 
     // While any tool could be the scrubbed one, a heavy line doesn't promise a positive.
     is_open = season.rules.has_scrubbed_tool and supposed is none

@@ -184,7 +184,7 @@ pub fn Board.sample_named(self, text: Str) -> Sample {
 pub fn Board.is_on_heavy_line(self, sample: Sample, cursor: Sample) -> Bool {
   (line, column) = (@cells[@rows[sample.place].line], @mondays[sample.week - 1])
   reach = if sample == cursor { 3 } else { 1 }
-  line[column - reach..].first_items(2 * reach + 1).has('━')
+  line[column - reach..].first_items(2 * reach + 1).any(cell => cell is '━' | '┫' | '┣')
 }
 
 // All that the rules page and an untouched desk say about a case.
