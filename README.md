@@ -51,7 +51,7 @@ Each case opens with its rules and the keys, and `?` brings them back.
 | Esc, `q` | Clear the highlight, or quit |
 
 If you're stuck, use `f` to find the starts that fit, and ring them. Then use `b` to find a sample that
-about half of them reach, and test it.
+about half of them reach, and test it. A ring looks like `(?)`, or like `┫?┣` when it's on a heavy line.
 
 The six cases bring more suspects, an unknown starting week, hardy vines that never show spots, a
 tool that carried nothing, and at last all of those with no test to spare.

@@ -140,7 +140,12 @@ fn draw_sample(edit frame: Frame, grid: Grid, season: Valley, overlay: Overlay, 
     return frame.put(column - 1, row, framed, Style { bold: true, reverse: true })
   }
 
-  if has_ring { frame.put(column - 1, row, "( )", styles.attention) }
+  if has_ring {
+    // A ring may cover all that there is of a heavy line, so it has to show the line itself.
+    is_on_trail = overlay.highlight is some(lit) and lit.trail.covers(sample)
+    frame.put(column - 1, row, if is_on_trail { "┫ ┣" } else { "( )" }, styles.attention)
+  }
+
   frame.put(column, row, symbol, style)
 }
 
