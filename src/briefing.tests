@@ -68,6 +68,17 @@ test "so does a case with any other rules" (
   check_shown_rules(App { seed: 0, number: 1, game })
 }
 
+test "case 3 doesn't say that week 1 clears nobody, where that's just what solves it" {
+  var state = App.new(2, 3)
+  page = flowed(type_into(edit state, ""))
+  _ = type_into(edit state, " {keys_to(2, 2)}\ry")
+  var guesser = copy state
+  expect type_into(edit guesser, "ay\r").contains("Your evidence still allowed Bellefont.")
+  expect type_into(edit state, "{keys_to(1, 1)}\ry").contains("Bellefont, week 1: CLEAN")
+  expect type_into(edit state, "jay\r").contains("SOLVED. You accused Crow Hill")
+  expect not page.contains("no longer clears anyone")
+}
+
 test "what a level's introduction promises is so" {
   Level { twist, rules, hardy_vineyards, par, allowance, .. } = level_for(each(1..=6))
   expect not twist.contains("a test to spare") or allowance == par + 1
