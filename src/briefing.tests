@@ -1,12 +1,13 @@
 import ./app { App }
+import ./evidence { Report }
 import ./keyboard { keys_to, styled_screen, type_into }
-import ./levels { Level }
+import ./model { possible_stories, truth_of }
 import ./outbreak { Origin }
 import ./reader {
   RulesPage, between, flowed, number, read_delay, read_rules_page, read_weeks, through,
 }
 import ./solver { Tests }
-import ./valley { Rules, Vineyard, Week }
+import ./valley { Place, Rules, Sample, Vineyard, Week }
 
 // The rules page, and each reminder of it at the desk, has to give this case's own numbers.
 fn check_shown_rules(take state: App) {
@@ -79,10 +80,66 @@ test "case 3 doesn't say that week 1 clears nobody, where that's just what solve
   expect not page.contains("no longer clears anyone")
 }
 
-test "what a level's introduction promises is so" {
-  Level { twist, rules, hardy_vineyards, par, allowance, .. } = level_for(each(1..=6))
-  expect not twist.contains("a test to spare") or allowance == par + 1
-  expect not twist.contains("no test to spare") or allowance == par
-  expect not twist.contains("Two vineyards grow hardy vines") or hardy_vineyards == 2
-  expect not twist.contains("scrubbed") or rules.has_scrubbed_tool
+fn suspects_in(season: Valley, reports: [Report]) -> Set<Place> {
+  Set.of(possible_stories(season, reports).map(story => story.origin.source))
+}
+
+fn is_cleared_by_week_1(season: Valley, place: Place) -> Bool {
+  report = Report { sample: Sample { place, week: 1 }, is_positive: false }
+  not suspects_in(season, [report]).has(place)
+}
+
+// Some sample is reached by half of the suspects, give or take one.
+fn can_be_halved(season: Valley) -> Bool {
+  stories = possible_stories(season, [])
+  season.samples().any(
+    sample => (2 * stories.count(story => story.is_positive(sample)) - stories.size).abs() <= 2
+  )
+}
+
+fn is_first_to_show_innocent(game: Mystery) -> Bool {
+  weeks = game.valley.vineyards.map(one => if one.signs is :spots(week) { week } else { 99 })
+  weeks.min() != weeks[truth_of(game).origin.source]
+}
+
+// What a sentence of an introduction says of its level's cases. One that says what may happen needs
+// a case in which it does.
+fn is_true_of(sentence: Str, games: [Mystery]) -> Bool {
+  rules = games[0].valley.rules
+  has_two_hardy =
+    games.all(game => game.valley.vineyards.count(vineyard => vineyard.signs is :hardy) == 2)
+  match sentence {
+    "A small valley, and a test to spare" => games.all(game => game.allowance == game.par + 1)
+    "The first vineyard to show spots needn't be the first that had the blight" =>
+      games.any(is_first_to_show_innocent)
+    "There are too many suspects to test one by one" =>
+      games.all(game => suspects_in(game.valley, []).size - 1 > game.allowance)
+    "Look for a sample that about half of them could have reached" =>
+      games.all(game => can_be_halved(game.valley))
+    "Nobody knows just when it began, so a clean sample in week 1 no longer clears anyone" =>
+      games.all(
+        game => not suspects_in(game.valley, [])
+          .any(place => is_cleared_by_week_1(game.valley, place))
+      )
+    "Two vineyards grow hardy vines, which catch and pass on the blight without ever showing a spot" =>
+      has_two_hardy
+    "One tool was scrubbed before every loan and carried nothing, but nobody remembers which" =>
+      rules.has_scrubbed_tool
+    "A late start, hardy vines and a scrubbed tool, all at once, and no test to spare" =>
+      rules.latest_start > 1
+        and has_two_hardy
+        and rules.has_scrubbed_tool
+        and games.all(game => game.allowance == game.par)
+    else => panic("nothing checks this sentence: {sentence}")
+  }
+}
+
+test "every sentence of a level's introduction is true of its cases" {
+  set_time_limit(120s)  // A few seeds are slow to generate.
+
+  case = each(1..=6)
+  games = List.filled_by(8, seed => App.new(seed, case).game)
+  for sentence in level_for(case).twist.trim_suffix(".").split_text(". ") {
+    expect is_true_of(sentence, games)
+  }
 }
