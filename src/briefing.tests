@@ -1,5 +1,4 @@
 import ./app { App }
-import ./evidence { Report }
 import ./keyboard { keys_to, styled_screen, type_into }
 import ./model { possible_stories, truth_of }
 import ./outbreak { Origin }
@@ -7,7 +6,7 @@ import ./reader {
   RulesPage, between, flowed, number, read_delay, read_rules_page, read_weeks, through,
 }
 import ./solver { Tests }
-import ./valley { Place, Rules, Sample, Vineyard, Week }
+import ./valley { Rules, Vineyard, Week }
 
 // The rules page, and each reminder of it at the desk, has to give this case's own numbers.
 fn check_shown_rules(take state: App) {
@@ -80,13 +79,8 @@ test "case 3 doesn't say that week 1 clears nobody, where that's just what solve
   expect not page.contains("no longer clears anyone")
 }
 
-fn suspects_in(season: Valley, reports: [Report]) -> Set<Place> {
-  Set.of(possible_stories(season, reports).map(story => story.origin.source))
-}
-
-fn is_cleared_by_week_1(season: Valley, place: Place) -> Bool {
-  report = Report { sample: Sample { place, week: 1 }, is_positive: false }
-  not suspects_in(season, [report]).has(place)
+fn count_suspects(season: Valley) -> Int {
+  Set.of(possible_stories(season, []).map(story => story.origin.source)).size
 }
 
 // Some sample is reached by half of the suspects, give or take one.
@@ -113,14 +107,11 @@ fn is_true_of(sentence: Str, games: [Mystery]) -> Bool {
     "The first vineyard to show spots needn't be the first that had the blight" =>
       games.any(is_first_to_show_innocent)
     "There are too many suspects to test one by one" =>
-      games.all(game => suspects_in(game.valley, []).size - 1 > game.allowance)
+      games.all(game => count_suspects(game.valley) - 1 > game.allowance)
     "Look for a sample that about half of them could have reached" =>
       games.all(game => can_be_halved(game.valley))
-    "Nobody knows just when it began, so a clean sample in week 1 no longer clears anyone" =>
-      games.all(
-        game => not suspects_in(game.valley, [])
-          .any(place => is_cleared_by_week_1(game.valley, place))
-      )
+    "Nobody knows just when it began, so a vineyard that was clean in week 1 may still be the source" =>
+      games.any(game => truth_of(game).origin.week > 1)
     "Two vineyards grow hardy vines, which catch and pass on the blight without ever showing a spot" =>
       has_two_hardy
     "One tool was scrubbed before every loan and carried nothing, but nobody remembers which" =>

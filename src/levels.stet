@@ -52,7 +52,7 @@ const levels: List<Level> = [
   },
   Level {
     title: "A Late Spring",
-    twist: "Nobody knows just when it began, so a clean sample in week 1 no longer clears anyone.",
+    twist: "Nobody knows just when it began, so a vineyard that was clean in week 1 may still be the source.",
     rules: Rules {
       weeks: 10,
       latest_start: 3,
