@@ -36,6 +36,11 @@ pub type Mystery {
   }
   claim @reports.size <= @allowance
 
+  // A test that's been spent is never handed back, and its report stays.
+  claim every method {
+    @reports.size >= (old @reports).size and @reports[..(old @reports).size] == old @reports
+  }
+
   // Nothing that the player does changes the case, and an accusation is final.
   claim every method {
     @truth == old @truth and @valley == old @valley and @allowance == old @allowance
@@ -93,6 +98,7 @@ pub fn Mystery.send_to_lab(edit self, sample: Sample) -> Report {
   }
 
   claim if fails { @reports == old @reports }
+  claim @accused == old @accused
 
   if @refusal(sample) is some(reason) { fail reason }
   report = Report { sample, is_positive: @truth.is_positive(sample) }
@@ -102,7 +108,7 @@ pub fn Mystery.send_to_lab(edit self, sample: Sample) -> Report {
 
 pub fn Mystery.accuse(edit self, place: Place) {
   require @accused is none and place < @valley.vineyards.size
-  claim @accused == place
+  claim @accused == place and @reports == old @reports
 
   @accused = place
 }
