@@ -7,7 +7,7 @@ import ./calendar
 import ./captions
 import ./debrief
 import ./levels { last_case, level_for }
-import ./mystery { Solution }
+import ./mystery { Mystery, Solution }
 import ./outbreak { Origin, spread }
 import ./styles
 import ./timeline { Highlight, Overlay, Replay }
@@ -20,6 +20,11 @@ const time_per_day = 140ms
 
 // This runs again after every key or timer, so it changes the state only inside a handler.
 pub fn show(edit state: App) {
+  // Nothing asks the lab or accuses until the player says y. That covers a copy of the case too, so
+  // the screen can't use one to peek at the truth.
+  claim before Mystery.send_to_lab(_, _) { last is_confirmed returned true }
+  claim before Mystery.accuse(_, _) { last is_confirmed returned true }
+
   ui.with_size((columns, rows) => {
     if columns < min_columns or rows < min_rows {
       ui.text(
