@@ -5,6 +5,15 @@
   prints the options that reopen the same case from its start.
 - The spec doesn't say what a right accusation is worth if it was a guess. It counts as a win, and
   the verdict says that it was lucky.
+- Should leaving an open case give a new valley? The printed options reopen the same outbreak with
+  all of its tests, so a player can quit and come back for more than the allowance.
+- Should `q` ask first on a terminal that's too small? It quits at once, and the marks and lab reports
+  are lost. The alternative is a bare question that fits any size.
+- Should the lab refuse a sample whose result is known? It takes one after a warning, which can
+  leave too few tests to be sure. On a first-spots sample, the report also hides the `*`.
+- In cases 5 and 6, what should `f` draw before a tool is supposed? It draws the spread as if none
+  was scrubbed, so the heavy lines may cross clean samples while the caption says FITS and names the
+  tools for which it does. The alternative is to draw the first of those.
 
 ## Rules that must always hold
 1. I can always find the source by reasoning, within the tests that I'm allowed. I never have to guess.
@@ -25,6 +34,8 @@
   Reasoning across loans is left to the player.
 - A lab report takes the place of its sample's symbol, even the `*` for first spots. The caption
   still gives that week.
+- Looking back counts the rings on heavy lines, or the suspects if there are no rings. From week 1
+  there's no heavy line, so the caption points to the cursor and counts nothing.
 - A sample can't be tested twice. One whose result is already known can be, after a warning.
 - A right accusation leads to the next case, and a wrong one to a new valley at the same level.
   Case 6 repeats with new valleys.

@@ -51,7 +51,8 @@ Each case opens with its rules and the keys, and `?` brings them back.
 | Esc, `q` | Clear the highlight, or quit |
 
 If you're stuck, use `f` to find the starts that fit, and ring them. Then use `b` to find a sample that
-about half of them reach, and test it. A ring looks like `(?)`, or like `┫?┣` when it's on a heavy line.
+about half of them reach, and test it. A ring looks like `(?)`, or like `┫?┣` when it's on a heavy
+line and the cursor is elsewhere.
 
 The six cases bring more suspects, an unknown starting week, hardy vines that never show spots, a
 tool that carried nothing, and at last all of those with no test to spare.
@@ -68,9 +69,11 @@ the words and the drawing on the screen.
 - Every case has one plan of tests, within the allowance, that names the source of any outbreak that
   obeys those rules and fits the spots. A case is only made once that plan has been found.
 - Each lab report is true of its place and week. The lab takes any new sample until the tests run
-  out or you accuse someone, and none after that.
+  out or you accuse someone, and none after that. No report is lost, and no test is handed back.
 - No test or accusation changes the outbreak, and an accusation is final. A case hands over its
   outbreak only after one, and the verdict is WRONG just when you named another vineyard.
+- The screen asks the lab or accuses only after its question is confirmed, so it can't peek at the
+  outbreak that way. Which keys confirm it is only tested.
 - The verdict is SOLVED just when the spots and your lab reports leave the accused and nobody else.
   If you were lucky, its rivals are just the other vineyards that were still possible.
 - The "one sure way" is that plan's own tests, with their true results. There are no more of them
@@ -88,7 +91,8 @@ the words and the drawing on the screen.
 - That the sure way never asks for one sample twice, so the lab would take all of it.
 - All that's on the screen. Tests read the rules page, the arrows, the symbols, the highlights, the
   captions, the replay and the verdict back from generated cases of every level. They compare them
-  with the case and with a separate, slow model, and solve cases from the screen alone.
+  with the case and with a separate, slow model, and solve cases from the screen alone. Each
+  sentence of a level's introduction is checked against eight of its cases.
 - That the screen gives nothing away. Two outbreaks in one valley look the same, in text and color,
   until a lab report tells them apart. The replay is the same whatever you supposed or highlighted.
 - That the keys reach the lab and the accusation as they should, and that none reopens a closed case.
