@@ -4,7 +4,7 @@ import ./keyboard { desk_keys, keys_to, render, styled_screen, type_into }
 import ./levels { CaseNumber }
 import ./mystery { Mystery }
 import ./outbreak { Origin }
-import ./reader { read_board, read_rules_page, read_valley }
+import ./reader { read_board, read_caption, read_rules_page, read_valley }
 import ./solver { shortest_plan }
 import ./valley { Place, Tool }
 
@@ -204,6 +204,50 @@ test "a ring doesn't hide a heavy line that ends on the next Wednesday" {
 }
 
 fn top_line(screen: Str) -> Text { screen.lines()[0].trim() }
+
+// Moves to a vineyard's sample, and types these keys there.
+fn type_at(edit state: App, name: Str, week: Int, keys: Str) -> Text {
+  place = state.game.valley.vineyards.find_where(vineyard => vineyard.name == name)
+    else panic("there's no {name}")
+  type_into(edit state, "{keys_to(place, week)}{keys}")
+}
+
+fn at_desk(number: CaseNumber, seed: Int) -> App {
+  App { ..App.new(seed, number), mode: :investigating }
+}
+
+test "f draws a start that fits with the tool that makes it fit, and supposes nothing" {
+  var state = at_desk(5, 15)
+  screen = type_at(edit state, "Stillwater", 1, "f")
+  expect not row_of(screen, "Underhill").contains("━")
+  expect read_caption(screen).ends_with("was the bins (drawn). Press x to try each.")
+  expect not top_line(screen).contains("×")
+
+  expect type_into(edit state, "x").contains("with the shears scrubbed. That's RULED OUT")
+  supposed = type_into(edit state, "xx")
+  expect supposed.contains("with the bins scrubbed. That FITS")
+  expect read_board(supposed).cells[1..] == read_board(screen).cells[1..]
+}
+
+test "f draws the next tool that fits once a lab report rules out the first" {
+  var state = at_desk(6, 1)
+  before = type_at(edit state, "Old Quarry", 1, "f")
+  board = read_board(before)
+  expect read_caption(before).contains("the shears (drawn) or bins")
+  expect board.is_on_heavy_line(board.sample_named("Quince End, week 10"), state.cursor)
+
+  expect type_at(edit state, "Quince End", 10, "\ry").contains("Quince End, week 10: CLEAN")
+  after = type_at(edit state, "Old Quarry", 1, "")
+  expect read_caption(after).contains("the bins (drawn)")
+  expect not row_of(after, "Quince End").contains("━")
+}
+
+test "f has room to list all five tools" {
+  var state = at_desk(6, 21)
+  expect read_caption(type_at(edit state, "Hare Leap", 1, "f")).ends_with(
+    "Suppose it began here. That FITS the evidence if the scrubbed tool was the shears (drawn) or sprayer or bins or ladder or cart. Press x to try each."
+  )
+}
 
 test "the replay crosses out the tool that was scrubbed, and not the one that was supposed" {
   var state = App.new(77, 6)
