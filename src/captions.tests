@@ -124,6 +124,29 @@ test "looking forward says that a start fits just when it does, and draws its ou
   }
 }
 
+// This asks no model what should be drawn. The screen has to agree with itself.
+test "an outbreak that FITS is drawn over every blighted sample, and no clean one" (scene: Scene) {
+  set_time_limit(120s)  // A few seeds are slow to generate.
+
+  // Few scenes are drawn, so each is tried at every level.
+  var state = Scene { ..scene, number: each(1..=6) }.open()
+  season = copy state.game.valley
+  _ = type_into(edit state, "f")
+  for start in season.samples().filter(sample => sample.week <= season.rules.latest_start) {
+    _ = go_to(edit state, start)
+
+    // That's each tool supposed, and none.
+    for _ in 0..=season.rules.tools.size {
+      screen = type_into(edit state, "x")
+      if not screen.contains("FITS") { continue }
+      board = read_board(screen)
+      for sample in season.samples().filter(sample => board.symbol(sample) != '?') {
+        expect board.is_on_heavy_line(sample, start) == (board.symbol(sample) is '●' | '*' | '+')
+      }
+    }
+  }
+}
+
 // Counts the rings that are among these starts, or the suspects if nothing is ringed.
 fn tally_of(notes: Notebook, starts: [Sample]) -> Text {
   if not notes.rings.is_empty() {
