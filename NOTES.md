@@ -11,9 +11,6 @@
   are lost. The alternative is a bare question that fits any size.
 - Should the lab refuse a sample whose result is known? It takes one after a warning, which can
   leave too few tests to be sure. On a first-spots sample, the report also hides the `*`.
-- In cases 5 and 6, what should `f` draw before a tool is supposed? It draws the spread as if none
-  was scrubbed, so the heavy lines may cross clean samples while the caption says FITS and names the
-  tools for which it does. The alternative is to draw the first of those.
 
 ## Rules that must always hold
 1. I can always find the source by reasoning, within the tests that I'm allowed. I never have to guess.
@@ -25,6 +22,8 @@
 6. The screen never misleads me, and gives nothing away before I accuse, such as which tool was
    scrubbed.
 7. What the replay shows of the outbreak is true, whatever I supposed or highlighted before I accused.
+8. Whenever `f` says FITS, the outbreak that it draws agrees with every sample that's shown as clean
+   or blighted.
 
 ## Other rules
 - Samples are picked on Mondays, and tools are lent on Wednesdays and Fridays, by whoever borrowed
@@ -36,6 +35,9 @@
   still gives that week.
 - Looking back counts the rings on heavy lines, or the suspects if there are no rings. From week 1
   there's no heavy line, so the caption points to the cursor and counts nothing.
+- In cases 5 and 6 with no tool supposed, `f` draws a start that fits with the first tool that its
+  caption lists as the scrubbed one, and puts "(drawn)" after that name. That supposes nothing for
+  the top line, `x` or `b`. A start that's ruled out or too late is drawn with no tool scrubbed.
 - A sample can't be tested twice. One whose result is already known can be, after a warning.
 - A right accusation leads to the next case, and a wrong one to a new valley at the same level.
   Case 6 repeats with new valleys.

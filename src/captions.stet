@@ -1,6 +1,6 @@
 // The sentences below the timeline. They're made only from what the player may know.
 import ./calendar
-import ./evidence { Report, contradiction, known_result }
+import ./evidence { Report, contradiction, fitting_tools, known_result }
 import ./mystery { Refusal }
 import ./notebook { Notebook }
 import ./outbreak { Origin, spread }
@@ -105,19 +105,14 @@ pub fn looking_forward(season: Valley, reports: [Report], start: Sample, scrubbe
     return "Blight here could spread along the heavy lines. But it can't have begun this late: it began {start_weeks(season.rules)}."
   }
 
-  origin = Origin { source: start.place, week: start.week, scrubbed }
   if season.rules.has_scrubbed_tool and scrubbed is none {
-    fitting = season.rules.tools.filter(
-      tool => contradiction(season, reports, spread(season.loans, Origin {
-        ..origin,
-        scrubbed: tool,
-      })) is none
-    )
-    if fitting.is_empty() {
+    var names: List<Text> = fitting_tools(season, reports, start).map(tool => tool.name)
+    if names.is_empty() {
       return "Suppose it began here. That's RULED OUT, whichever tool was scrubbed. Press x to see why."
     }
 
-    return "Suppose it began here. That FITS the evidence if the scrubbed tool was the {fitting.map(tool => tool.name).join(" or ")}. Press x to try each."
+    names[0] += " (drawn)"
+    return "Suppose it began here. That FITS the evidence if the scrubbed tool was the {names.join(" or ")}. Press x to try each."
   }
 
   supposing = if scrubbed is some(tool) {
@@ -126,6 +121,7 @@ pub fn looking_forward(season: Valley, reports: [Report], start: Sample, scrubbe
     "Suppose it began here."
   }
 
+  origin = Origin { source: start.place, week: start.week, scrubbed }
   known = contradiction(season, reports, spread(season.loans, origin))
     else return "{supposing} That FITS all the evidence so far."
   (would_be, was) = if known.is_positive { ("clean", "blighted") } else { ("blighted", "clean") }

@@ -94,18 +94,21 @@ test "looking forward says that a start fits just when it does, and draws its ou
   for start in season.samples().filter(sample => sample.week <= season.rules.latest_start) {
     screen = go_to(edit state, start)
     caption = read_caption(screen)
-    story = story_from(season, Origin { source: start.place, week: start.week, scrubbed: supposed })
+    fitting = possible.filter(origin => origin.source == start.place and origin.week == start.week)
+    is_open = season.rules.has_scrubbed_tool and supposed is none
+    scrubbed = if is_open and fitting.first() is some(first) { first.scrubbed } else { supposed }
+    story = story_from(season, Origin { source: start.place, week: start.week, scrubbed })
     expect on_heavy_lines(screen, state)
       == season.samples().filter(sample => story.is_positive(sample))
 
-    fitting = possible.filter(origin => origin.source == start.place and origin.week == start.week)
-    is_open = season.rules.has_scrubbed_tool and supposed is none
     fits = if is_open { not fitting.is_empty() } else { fitting.has(story.origin) }
     expect caption.contains("That FITS") == fits and caption.contains("RULED OUT") == not fits
     if supposed is some(tool) { expect caption.contains("with the {tool.name} scrubbed.") }
+    expect caption.contains("(drawn)") == (is_open and fits)
     if is_open and fits {
-      expect between(caption, "the scrubbed tool was the ", ".")
-        == fitting.filter_map(origin => origin.scrubbed?.name).join(" or ")
+      tools = fitting.filter_map(origin => origin.scrubbed)
+      names = tools.map(tool => "{tool.name}{if scrubbed == tool { " (drawn)" } else { "" }}")
+      expect between(caption, "the scrubbed tool was the ", ".") == names.join(" or ")
     }
 
     if not is_open and not fits {
@@ -121,6 +124,19 @@ test "looking forward says that a start fits just when it does, and draws its ou
         }
       )
     }
+  }
+}
+
+test "a start that's too late is drawn with no tool scrubbed, even if one would suit the samples" {
+  var state = App.new(each(0..4), each(5, 6))
+  season = copy state.game.valley
+  _ = type_into(edit state, " f")
+  for start in season.samples().filter(sample => sample.week > season.rules.latest_start) {
+    screen = go_to(edit state, start)
+    story = story_from(season, Origin { source: start.place, week: start.week })
+    expect read_caption(screen).contains("can't have begun this late")
+    expect on_heavy_lines(screen, state).filter(sample => sample != start)
+      == season.samples().filter(sample => story.is_positive(sample) and sample != start)
   }
 }
 

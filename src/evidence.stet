@@ -71,6 +71,15 @@ pub fn contradiction(valley: Valley, reports: [Report], story: Outbreak) -> Repo
   none
 }
 
+// The tools that could have been the scrubbed one, if the blight began at this sample.
+pub fn fitting_tools(valley: Valley, reports: [Report], start: Sample) -> List<Tool> {
+  if not valley.rules.has_scrubbed_tool or start.week > valley.rules.latest_start { return [] }
+  valley.rules.tools.filter(tool => {
+    origin = Origin { source: start.place, week: start.week, scrubbed: tool }
+    contradiction(valley, reports, spread(valley.loans, origin)) is none
+  })
+}
+
 pub fn first_positive_week(outbreak: Outbreak, place: Place) -> Week? {
   claim every week: Week {
     outbreak.is_positive(Sample { place, week }) == (result is some(first) and first <= week)

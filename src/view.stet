@@ -6,6 +6,7 @@ import ./briefing
 import ./calendar
 import ./captions
 import ./debrief
+import ./evidence { fitting_tools }
 import ./levels { last_case, level_for }
 import ./mystery { Mystery, Solution }
 import ./outbreak { Origin, spread }
@@ -98,12 +99,10 @@ fn highlight(state: App) -> Highlight? {
       color: :yellow,
     }
     :forward => {
-      origin = Origin {
-        source: state.cursor.place,
-        week: state.cursor.week,
-        scrubbed: state.supposed_scrubbed,
-      }
-
+      // Until a tool is supposed, this draws the first one that the caption says would fit.
+      scrubbed =
+        state.supposed_scrubbed else fitting_tools(season, state.game.reports, state.cursor).first()
+      origin = Origin { source: state.cursor.place, week: state.cursor.week, scrubbed }
       Highlight {
         trail: trails.downstream(season, spread(season.loans, origin), season.end()),
         color: :magenta,

@@ -23,8 +23,9 @@ fn screen_after(keys: Str) -> Text {
 fn caption_of(screen: Str) -> Text { screen.lines()[19..].map(line => line.trim()).join(" ") }
 
 fn row_of(screen: Str, name: Str) -> Text {
-  line =
-    screen.lines().first_where(line => line.contains(" {name}  ")) else panic("no row for {name}")
+  line = screen.lines()
+      .first_where(line => line.contains(" {name}  ") or line.contains(" {name} ~"))
+    else panic("no row for {name}")
   line.trim()
 }
 
@@ -125,7 +126,8 @@ test "x tries each tool as the scrubbed one, in a case that has one" {
     game: Mystery.of(season, origin, 2) else panic("it's solvable"),
   }
 
-  expect caption_of(type_into(edit state, "f")).contains("if the scrubbed tool was the bins.")
+  expect caption_of(type_into(edit state, "f"))
+    .contains("if the scrubbed tool was the bins (drawn).")
   expect type_into(edit state, "x").contains("with the shears scrubbed. That's RULED OUT")
   expect type_into(edit state, "x").contains("with the bins scrubbed. That FITS")
   expect type_into(edit state, "xjjj").contains("whichever tool was scrubbed")
