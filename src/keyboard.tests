@@ -25,6 +25,21 @@ pub fn type_into(edit state: App, keys: Str, size: (Int, Int) = (80, 24)) -> Tex
   render(edit session, edit state)
 }
 
+// A game on a terminal that can be resized between keys.
+pub data Sitting { state: App, session: ui.Session = ui.Session.new((80, 24)) }
+
+pub fn Sitting.press(edit self, keys: Str) -> Text {
+  @session.send_keys(keys, uses_alt: false)
+  render(edit @session, edit @state)
+}
+
+pub fn Sitting.resize(edit self, size: (Int, Int)) -> Text {
+  @session.resize(size)
+  render(edit @session, edit @state)
+}
+
+pub fn Sitting.has_quit(self) -> Bool { @session.has_quit() }
+
 pub fn styled_screen(edit state: App, keys: Str) -> List<List<Run>> {
   var session = ui.Session.new((80, 24))
   session.send_keys(keys, uses_alt: false)

@@ -1,6 +1,6 @@
 import ./evidence { stories }
 import ./fixtures { small_valley }
-import ./keyboard { desk_keys, keys_to, render, styled_screen, type_into }
+import ./keyboard { Sitting, desk_keys, keys_to, render, styled_screen, type_into }
 import ./levels { CaseNumber }
 import ./mystery { Mystery }
 import ./outbreak { Origin }
@@ -326,17 +326,68 @@ test "q asks first only if there's work to lose" {
   expect not quits_after("sq") and not quits_after("\ry?qn") and quits_after("\ryqy")
 }
 
-test "a terminal that's too small takes only q, which doesn't ask" {
-  var state = small_case(1), session = ui.Session.new(each((79, 24), (80, 23)))
-  _ = type_into(edit state, "s")
-  before = copy state
-  session.send_keys("j\ryay")
-  _ = render(edit session, edit state)
-  expect state == before and not session.has_quit()
+test "q asks on a terminal that's too small, and the question outlasts a resize" {
+  var player = Sitting { state: at_desk(1, 1) }
+  expect player.press("jjjj\ry").contains("Underhill, week 1: POSITIVE")
+  notice = player.resize((70, 20))
+  question = player.press("q")
+  expect not player.has_quit()
+  expect question.trim() == "Quit? y/n"
+  expect player.press(each("n", "\x1b")) == notice and notice.contains("this is 70 by 20")
 
-  session.send_keys("q")
-  _ = render(edit session, edit state)
-  expect session.has_quit()
+  _ = player.press("q")
+  screen = player.resize((80, 24))
+  expect row_of(screen, "Underhill").contains("[+]")
+  expect screen.contains("2 tests left") and screen.contains("Leave this case?")
+  expect player.resize((70, 20)) == question and not player.has_quit()
+  _ = player.press("y")
+  expect player.has_quit()
+}
+
+test "as much of the question shows as fits" {
+  var player = Sitting { state: small_case(1) }
+  _ = player.press("s")
+  columns = each(1..=10)
+  _ = player.resize((columns, each(1, 2, 30)))
+  expect player.press("q").trim() == "Quit? y/n".first_bytes(columns).trim()
+}
+
+test "a small terminal can't confirm a test or an accusation, and q replaces that question" {
+  var player = Sitting { state: at_desk(1, 1) }
+  fresh = copy player.state.game
+  desk_screen = player.press("jjjjs")
+  question = player.press(each("a", "\r"))
+  notice = player.resize((70, 20))
+  expect player.press("y") == notice and player.resize((80, 24)) == question
+
+  _ = player.resize((70, 20))
+  expect player.press("q").trim() == "Quit? y/n"
+  if each(true, false) {
+    _ = player.press("y")
+    expect player.has_quit()
+  } else {
+    expect player.press("n") == notice and player.resize((80, 24)) == desk_screen
+  }
+
+  expect player.state.game == fresh and player.state.next_case() == (1, 1)
+}
+
+test "q quits a small terminal at once if there's nothing to lose, or the case is closed" {
+  var player = Sitting { state: at_desk(1, 1) }
+  _ = player.press(each("", "?", "a", "jjjj\r", "jjjjsay"))
+  _ = player.resize((70, 20))
+  _ = player.press("q")
+  expect player.has_quit()
+}
+
+test "the notice about size takes only q" {
+  var player = Sitting { state: small_case(1) }
+  _ = player.press("s")
+  before = copy player.state
+  _ = player.resize(each((79, 24), (80, 23)))
+  _ = player.press("j\ryay")
+  expect player.state == before and not player.has_quit()
+  expect player.press("q").trim() == "Quit? y/n"
 }
 
 test "no keys reopen a case, or get more from the lab than it promised" (choices: [u8; 40]) {
