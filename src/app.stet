@@ -40,7 +40,15 @@ pub fn App.new(seed: Int, number: CaseNumber) -> App {
   App { seed, number, game: generator.generate(seed, number) }
 }
 
-pub fn App.has_work(self) -> Bool { not @game.reports.is_empty() or @notes != Notebook {} }
+pub fn App.has_work_to_lose(self) -> Bool {
+  claim result
+    == (@game.accused is none
+      and (@game.reports.size > 0
+        or @notes.rings.size > 0
+        or any mark in @notes.marks { mark is not :unmarked }))
+
+  @game.accused is none and (not @game.reports.is_empty() or @notes != Notebook {})
+}
 
 // The cursor stops at the edges.
 pub fn App.move_cursor(edit self, rows: Int, weeks: Int) {

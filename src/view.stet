@@ -26,6 +26,11 @@ pub fn show(edit state: App) {
   claim before Mystery.send_to_lab(_, _) { last is_confirmed returned true }
   claim before Mystery.accuse(_, _) { last is_confirmed returned true }
 
+  // Nor does it quit until they say y, unless they have nothing to lose.
+  claim before ui.quit() {
+    last is_confirmed returned true or last App.has_work_to_lose returned false
+  }
+
   ui.with_size((columns, rows) => {
     if columns < min_columns or rows < min_rows {
       ui.text(
@@ -185,7 +190,7 @@ fn investigation_keys(edit state: App) {
 
 // There's no need to ask if nothing would be lost.
 fn ask_to_quit(edit state: App) {
-  if state.has_work() { state.mode = :confirming_quit } else { ui.quit() }
+  if state.has_work_to_lose() { state.mode = :confirming_quit } else { ui.quit() }
 }
 
 fn replay(edit state: App, today: Day, is_playing: Bool) {
@@ -226,7 +231,7 @@ fn replay(edit state: App, today: Day, is_playing: Bool) {
   if ui.is_pressed(:left) or is_typed('h') { state.show_day(today - 1, is_playing: false) }
   if ui.is_pressed(:right) or is_typed('l') { state.show_day(today + 1, is_playing: false) }
   if ui.is_pressed(:enter) { state.show_day(end, is_playing: false) }
-  if is_typed('q') { ui.quit() }
+  if is_typed('q') { ask_to_quit(edit state) }
 }
 
 // The latest infections while the season runs, and the verdict at its end.

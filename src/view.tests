@@ -390,6 +390,45 @@ test "the notice about size takes only q" {
   expect player.press("q").trim() == "Quit? y/n"
 }
 
+fn asks_to_quit(screen: Str) -> Bool {
+  screen.contains("Leave this case?") or screen.starts_with("Q")
+}
+
+test "no keys or resizes lose an open case's work, except y to the question" (
+  steps: [(u8, u8); 40],
+) {
+  sizes = [(80, 24), (80, 24), (120, 40), (79, 24), (80, 23), (70, 20), (1, 1)]
+  keys = ["q", "q", "y", "n", "\x1b", "s", "o", "\r", "a", "?", "j", "l"]
+  var player = Sitting { state: small_case(1) }, is_asking = false
+  for (size_choice, key_choice) in steps {
+    (size, key) = (sizes[size_choice % sizes.size], keys[key_choice % keys.size])
+    expect asks_to_quit(player.resize(size)) == is_asking
+
+    (game, notes) = (copy player.state.game, copy player.state.notes)
+    is_blank = game.reports.is_empty()
+      and notes.rings.is_empty()
+      and notes.marks.all(mark => mark is :unmarked)
+    can_lose_work = game.accused is none and not is_blank
+    screen = player.press(key)
+    if player.has_quit() {
+      expect if can_lose_work { is_asking and key == "y" } else { key == "q" }
+      (player, is_asking) = (Sitting { state: small_case(1) }, false)
+      continue
+    }
+
+    if size.0 < 80 or size.1 < 24 {
+      expect player.state.game == game and player.state.notes == notes
+      if key == "q" { expect can_lose_work and asks_to_quit(screen) }
+    }
+
+    if is_asking {
+      expect key != "y" and asks_to_quit(screen) == (key is not "n" | "\x1b")
+    }
+
+    is_asking = asks_to_quit(screen)
+  }
+}
+
 test "no keys reopen a case, or get more from the lab than it promised" (choices: [u8; 40]) {
   var state = small_case(1)
   keys = desk_keys.filter(key => key != "n") + ["l\ry", "j\ry", "ay", "y", " ", "r"]
