@@ -7,8 +7,9 @@
   the verdict says that it was lucky.
 - Should leaving an open case give a new valley? The printed options reopen the same outbreak with
   all of its tests, so a player can quit and come back for more than the allowance.
-- Should `q` ask first on a terminal that's too small? It quits at once, and the marks and lab reports
-  are lost. The alternative is a bare question that fits any size.
+- Should `q` work at full size while a test or an accusation is being asked about? It does nothing
+  there, and the keys on show are `y` and `n`. Only on a terminal that's too small does it replace
+  that question.
 - Should the lab refuse a sample whose result is known? It takes one after a warning, which can
   leave too few tests to be sure. On a first-spots sample, the report also hides the `*`.
 
@@ -24,6 +25,7 @@
 7. What the replay shows of the outbreak is true, whatever I supposed or highlighted before I accused.
 8. Whenever `f` says FITS, the outbreak that it draws agrees with every sample that's shown as clean
    or blighted.
+9. `q` never loses an open case's marks, rings or lab reports without asking, at any size.
 
 ## Other rules
 - Samples are picked on Mondays, and tools are lent on Wednesdays and Fridays, by whoever borrowed
@@ -46,5 +48,9 @@
   Each case begins with none crossed out.
 - The player's marks and rings stay on the replay.
 - The verdict comes at the end of the replay, with tests that would have found the source.
-- `q` asks first if the player has marks or lab reports to lose, unless the terminal is too small to
-  show the question. Ctrl-C never asks.
+- `q` asks first only if an open case has marks, rings or lab reports. Ctrl-C never asks.
+- On a terminal that's too small, that question is "Quit? y/n", on one line that's cut at the edge,
+  in place of the notice about size. `y` quits, and `n` or Esc goes back to the notice. It stays open
+  through a resize, in the wording for the new size.
+- A question about a test or an accusation can't be answered while the terminal is too small. It comes
+  back when there's room, unless the question about quitting has replaced it.

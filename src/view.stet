@@ -32,13 +32,7 @@ pub fn show(edit state: App) {
   }
 
   ui.with_size((columns, rows) => {
-    if columns < min_columns or rows < min_rows {
-      ui.text(
-        "The valley needs a terminal of {min_columns} by {min_rows}, and this is {columns} by {rows}. Enlarge it, or press q to quit."
-      )
-      if is_typed('q') { ui.quit() }
-      return
-    }
+    if columns < min_columns or rows < min_rows { return too_small(edit state, columns, rows) }
 
     match state.mode {
       :briefing => {
@@ -55,16 +49,20 @@ pub fn show(edit state: App) {
         investigation_keys(edit state)
       }
       :confirming_test => {
-        desk(state, captions.test_question(state.game.valley, state.game.reports, state.cursor))
-        if is_confirmed(edit state, "test it") { state.confirm_test() }
+        ask(
+          state,
+          captions.test_question(state.game.valley, state.game.reports, state.cursor),
+          "test it",
+        )
+        if is_confirmed(edit state) { state.confirm_test() }
       }
       :confirming_accusation => {
-        desk(state, captions.accusation_question(state.game.valley, state.cursor.place))
-        if is_confirmed(edit state, "accuse") { state.confirm_accusation() }
+        ask(state, captions.accusation_question(state.game.valley, state.cursor.place), "accuse")
+        if is_confirmed(edit state) { state.confirm_accusation() }
       }
       :confirming_quit => {
-        desk(state, "Leave this case? Your marks and lab reports won't be kept.")
-        if is_confirmed(edit state, "quit") { ui.quit() }
+        ask(state, "Leave this case? Your marks and lab reports won't be kept.", "quit")
+        if is_confirmed(edit state) { ui.quit() }
       }
       :replay(today, is_playing) => replay(edit state, today, is_playing)
     }
@@ -72,6 +70,21 @@ pub fn show(edit state: App) {
 }
 
 fn is_typed(char: Char) -> Bool { ui.is_pressed(:char(char)) }
+
+// A question about a test or an accusation waits until there's room to read it.
+fn too_small(edit state: App, columns: Int, rows: Int) {
+  if state.mode is :confirming_quit {
+    // Unlike a label, a canvas gives up none of a narrow line to an ellipsis.
+    ui.canvas((edit frame) => frame.put(0, 0, "Quit? y/n", styles.attention))
+    if is_confirmed(edit state) { ui.quit() }
+    return
+  }
+
+  ui.text(
+    "The valley needs a terminal of {min_columns} by {min_rows}, and this is {columns} by {rows}. Enlarge it, or press q to quit."
+  )
+  if is_typed('q') { ask_to_quit(edit state) }
+}
 
 // The board, with either a question or a caption below it.
 fn desk(state: App, question: Str?) {
@@ -141,10 +154,14 @@ fn caption(state: App) {
   }
 }
 
-// Only y confirms, so a key that's pressed twice or held down can't spend anything.
-fn is_confirmed(edit state: App, action: Str) -> Bool {
+fn ask(state: App, question: Str, action: Str) {
+  desk(state, question)
   key_line([])
   key_line([("y", action), ("n", "go back")])
+}
+
+// Only y confirms, so a key that's pressed twice or held down can't spend anything.
+fn is_confirmed(edit state: App) -> Bool {
   if is_typed('n') or ui.is_pressed(:escape) { state.mode = :investigating }
   is_typed('y')
 }

@@ -372,6 +372,13 @@ test "a small terminal can't confirm a test or an accusation, and q replaces tha
   expect player.state.game == fresh and player.state.next_case() == (1, 1)
 }
 
+test "nor can a y that comes before the shrunken screen is drawn" {
+  var player = Sitting { state: small_case(1) }
+  _ = player.press(each("a", "\r"))
+  player.session.resize((70, 20))
+  expect player.press("y").contains("Enlarge") and player.state.game == small_case(1).game
+}
+
 test "q quits a small terminal at once if there's nothing to lose, or the case is closed" {
   var player = Sitting { state: at_desk(1, 1) }
   _ = player.press(each("", "?", "a", "jjjj\r", "jjjjsay"))

@@ -5,6 +5,7 @@ import os
 import pty
 import re
 import select
+import signal
 import struct
 import subprocess
 import termios
@@ -29,17 +30,25 @@ def wait_for(keyboard, text):
             os.write(keyboard, REDRAW)
 
 
-def play(number, steps, last_words):
-    """Each step types its keys and then waits for some text."""
+def resize(terminal, columns, rows):
+    fcntl.ioctl(terminal, termios.TIOCSWINSZ, struct.pack("4H", rows, columns, 0, 0))
+
+
+def play(number, steps, last_words, last_key="q"):
+    """Each step types its keys, or resizes to its (columns, rows), and then waits for some text."""
     keyboard, terminal = pty.openpty()
-    fcntl.ioctl(terminal, termios.TIOCSWINSZ, struct.pack("4H", 24, 80, 0, 0))
+    resize(terminal, 80, 24)
     command = [os.environ["PROGRAM"], "--seed", "1", "--case", str(number)]
     program = subprocess.Popen(command, stdin=terminal, stdout=terminal)
     try:
-        for keys, text in steps:
-            os.write(keyboard, keys.encode())
+        for action, text in steps:
+            if isinstance(action, str):
+                os.write(keyboard, action.encode())
+            else:
+                resize(terminal, *action)
+                program.send_signal(signal.SIGWINCH)
             wait_for(keyboard, text)
-        os.write(keyboard, b"q")
+        os.write(keyboard, last_key.encode())
         wait_for(keyboard, last_words)
         assert program.wait(30) == 0
     finally:
@@ -58,3 +67,23 @@ play(1, [
 
 # The largest valley.
 play(6, [("", "The Whole Valley"), (" b", "4 tests left"), ("ay\r", "One sure way")], "--case 6 --seed 2")
+
+# Quitting with a report to lose, as the terminal shrinks and grows.
+play(1, [
+    ("", "How it spreads"),
+    (" jjjj\ry", "Underhill, week 1: POSITIVE"),
+    ((70, 20), "this is 70 by 20"),
+    ("q", "Quit? y/n"),
+    ("n", "this is 70 by 20"),
+    ("q", "Quit? y/n"),
+    ((80, 24), "Leave this case?"),
+    ((70, 20), "Quit? y/n"),
+], "--case 1 --seed 1", last_key="y")
+
+# Neither y accuses Underhill, which would lead to case 2.
+play(1, [
+    ("", "How it spreads"),
+    (" jjjjsa", "Accuse Underhill"),
+    ((70, 20), "this is 70 by 20"),
+    ("yq", "Quit? y/n"),
+], "--case 1 --seed 1", last_key="y")
