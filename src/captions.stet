@@ -55,13 +55,11 @@ pub table about_refusal(reason: Refusal) -> Str {
   :no_such_sample => "There's no such sample."
   :already_tested => "The lab has already tested this sample."
   :no_tests_left  => "The lab will take no more samples. Press a on a vineyard to accuse it."
+  :already_known  => "You already know what this sample would say."
 }
 
-// A test that can only repeat what's known is allowed, but not without a warning.
-pub fn test_question(season: Valley, reports: [Report], sample: Sample) -> Text {
-  is_unknown = known_result(season, reports, sample) is none
-  warning = if is_unknown { "" } else { " You already know what it will say." }
-  "Send the sample from {sample_name(season, sample)} to the lab?{warning}"
+pub fn test_question(season: Valley, sample: Sample) -> Text {
+  "Send the sample from {sample_name(season, sample)} to the lab?"
 }
 
 pub fn accusation_question(season: Valley, place: Place) -> Text {

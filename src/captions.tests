@@ -65,7 +65,7 @@ test "each sample's caption gives its place, date and spots, and only what's kno
   }
 }
 
-test "the lab's question and its report name the sample, and the report is true" {
+test "the lab takes just the unknown samples, names each one, and reports on it truly" {
   fresh = App.new(1, each(2, 6))
   season = fresh.game.valley
   truth = truth_of(fresh.game)
@@ -73,8 +73,10 @@ test "the lab's question and its report name the sample, and the report is true"
     var state = copy fresh
     name = "{season.vineyards[sample.place].name}, week {sample.week}"
     question = read_caption(type_into(edit state, " {keys_to(sample.place, sample.week)}\r"))
-    expect question.contains("Send the sample from {name} to the lab?")
-    expect question.contains("You already know") == (own_result(season, [], sample) is not none)
+    is_known = own_result(season, [], sample) is not none
+    expect question.contains("Send the sample from {name} to the lab?") == not is_known
+    expect question.contains("You already know") == is_known
+    if is_known { continue }
 
     finding = between(read_caption(type_into(edit state, "y")), "The lab reports on {name}: ", ".")
     expect finding == if truth.is_positive(sample) { "POSITIVE" } else { "CLEAN" }

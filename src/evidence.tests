@@ -58,8 +58,9 @@ test "the bounds say just what the rule for spots does" {
 test "a story is contradicted just when it doesn't fit the spots or the reports" {
   var game = generate(0, each(1..=6))
   season = game.valley
-  for place in 0..3 {
-    _ = game.send_to_lab(Sample { place, week: 3 })
+  for _ in 0..3 {
+    unknown = season.samples().filter(sample => known_result(season, game.reports, sample) is none)
+    _ = game.send_to_lab(unknown[unknown.size / 2])
     for origin in allowed_origins(season) {
       story = spread(season.loans, origin)
       fits = fits_signs(season, story) and fits_reports(story, game.reports)

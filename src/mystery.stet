@@ -1,8 +1,8 @@
 // One case: its hidden outbreak, the lab and the accusation. The outbreak is private to this
 // module, which gives it out only as lab reports until the player has accused someone.
 import ./evidence {
-  Report, could_be_source, explains_reports, is_allowed, is_possible, is_story, leaves_only,
-  obeys_delay, stories, suspects_after,
+  Report, could_be_source, explains_reports, is_allowed, is_possible, is_story, known_result,
+  leaves_only, obeys_delay, stories, suspects_after,
 }
 import ./outbreak { Origin, Outbreak, obeys_rules }
 import ./solver { Plan, Tests, reports_along, shortest_plan, wins }
@@ -49,7 +49,7 @@ pub type Mystery {
     if (old @accused) is not none { @accused == old @accused and @reports == old @reports }
   }
 
-pub type Refusal = case_closed | no_such_sample | already_tested | no_tests_left
+pub type Refusal = case_closed | no_such_sample | already_tested | no_tests_left | already_known
 
 // `rivals` are the other vineyards that the player's evidence hadn't ruled out.
 pub type Verdict = proved | lucky(rivals: List<Place>) | wrong
@@ -84,6 +84,7 @@ pub fn Mystery.refusal(self, sample: Sample) -> Refusal? {
   if not @valley.has_sample(sample) { return :no_such_sample }
   if @report_on(sample) is not none { return :already_tested }
   if @tests_left() == 0 { return :no_tests_left }
+  if known_result(@valley, @reports, sample) is not none { return :already_known }
   none
 }
 
@@ -92,6 +93,7 @@ pub fn Mystery.send_to_lab(edit self, sample: Sample) -> Report {
     == ((old @accused) is none
       and @valley.has_sample(sample)
       and (old @reports).size < @allowance
+      and known_result(@valley, old @reports, sample) is none
       and every earlier in old @reports { earlier.sample != sample })
   claim if succeeds {
     result.sample == sample and @reports == old @reports + [result]

@@ -19,7 +19,7 @@ test "nor is one whose outbreak breaks the rules or doesn't fit the spots" {
 test "the lab reports on the sample that it's sent, until the tests run out" {
   var game = small_case()
   expect not game.send_to_lab(at(0, 3)).is_positive
-  expect game.send_to_lab(at(0, 4)).is_positive
+  expect game.send_to_lab(at(1, 2)).is_positive
   expect game.send_to_lab(at(1, 1)) fails :no_tests_left
 }
 
@@ -27,6 +27,7 @@ test "a refused sample costs no test" {
   var game = small_case()
   _ = game.send_to_lab(at(0, 3))
   expect game.send_to_lab(at(0, 3)) fails :already_tested
+  expect game.send_to_lab(at(0, each(2, 4, 6))) fails :already_known
   expect game.send_to_lab(at(4, 3)) fails :no_such_sample
   expect game.send_to_lab(at(0, 8)) fails :no_such_sample
   game.accuse(0)

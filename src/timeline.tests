@@ -61,13 +61,22 @@ test "the arrows are the loans and the symbols are the evidence, whatever the si
   }
 }
 
-test "a lab report on any sample redraws just what it settles" {
-  fresh = App.new(0, each(1, 4))
-  for sample in fresh.game.valley.samples() {
-    var state = copy fresh
-    screen = type_into(edit state, " {keys_to(sample.place, sample.week)}\ry")
-    expect state.game.reports.map(report => report.sample) == [sample]
-    check_desk(screen, state)
+test "a test is spent on any ? and nothing else, and its report redraws just what it settles" {
+  var state = App.new(0, each(1, 4))
+  samples = state.game.valley.samples()
+  var board = read_board(type_into(edit state, " "))
+  while state.game.tests_left() > 0 {
+    unknown = samples.filter(sample => board.symbol(sample) == '?')
+    for sample in samples {
+      var tester = copy state
+      screen = type_into(edit tester, "{keys_to(sample.place, sample.week)}\ry")
+      spent = tester.game.reports[state.game.reports.size..].map(report => report.sample)
+      expect spent == unknown.filter(other => other == sample)
+      check_desk(screen, tester)
+    }
+
+    next = unknown[unknown.size / 2]
+    board = read_board(type_into(edit state, "{keys_to(next.place, next.week)}\ry"))
   }
 }
 

@@ -49,11 +49,7 @@ pub fn show(edit state: App) {
         investigation_keys(edit state)
       }
       :confirming_test => {
-        ask(
-          state,
-          captions.test_question(state.game.valley, state.game.reports, state.cursor),
-          "test it",
-        )
+        ask(state, captions.test_question(state.game.valley, state.cursor), "test it")
         if is_confirmed(edit state) { state.confirm_test() }
       }
       :confirming_accusation => {

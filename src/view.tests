@@ -64,7 +64,7 @@ test "a lab test is sent only after y, and its result settles the samples on one
   expect row_of(screen_after("ll\ry"), "Ash").starts_with("Ash            ○──S──────○────────[-]")
 }
 
-test "the lab says why it refuses, and warns of a wasted test" {
+test "the lab says why it refuses" {
   expect screen_after("\ry\r").contains("already tested")
   expect screen_after("\ryl\ryl\r").contains("no more samples")
   expect screen_after("llll\r").contains("You already know")
@@ -249,6 +249,37 @@ test "f has room to list all five tools" {
   expect read_caption(type_at(edit state, "Hare Leap", 1, "f")).ends_with(
     "Suppose it began here. That FITS the evidence if the scrubbed tool was the shears (drawn) or sprayer or bins or ladder or cart. Press x to try each."
   )
+}
+
+const already_known = "You already know what this sample would say."
+
+test "the lab refuses a sample that's drawn as clean, blighted or first spots" {
+  var state = at_desk(1, 1)
+  for (name, week, symbol) in [
+    ("Elderfield", 1, '○'),
+    ("Greystone", 3, '●'),
+    ("Greystone", 5, '*'),
+  ] {
+    screen = type_at(edit state, name, week, "\r")
+    expect read_caption(screen).ends_with(already_known) and type_into(edit state, "y") == screen
+    board = read_board(screen)
+    expect board.symbol(board.sample_named("{name}, week {week}")) == symbol
+    expect screen.contains("3 tests left")
+  }
+}
+
+test "it refuses one that a report has settled too, but gives its other reasons first" {
+  var state = at_desk(1, 1)
+  expect type_at(edit state, "Underhill", 1, "\ry").contains("Underhill, week 1: POSITIVE")
+  expect type_into(edit state, "\r").contains("The lab has already tested this sample.")
+  settled = type_at(edit state, "Underhill", 2, "\r")
+  expect row_of(settled, "Underhill").contains("[●]") and settled.contains(already_known)
+
+  // The source is known by now, so both of these could be worked out from the loans.
+  expect type_at(edit state, "Elderfield", 4, "\ry").contains("Elderfield, week 4: CLEAN")
+  expect type_at(edit state, "Elderfield", 8, "\ry").contains("Elderfield, week 8: POSITIVE")
+  expect type_at(edit state, "Underhill", 2, "\r")
+    .contains("The lab will take no more samples. Press a on a vineyard to accuse it.")
 }
 
 test "the replay crosses out the tool that was scrubbed, and not the one that was supposed" {
