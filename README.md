@@ -46,7 +46,7 @@ Each case opens with its rules and the keys, and `?` brings them back.
 | `f` | Look forward: could it have begun here, and whom would it infect? |
 | `x` | In cases 5 and 6, suppose that a tool was the scrubbed one |
 | `s`, `o` | Mark a vineyard as suspect or cleared, or ring a possible start |
-| Enter, then `y` | Send this sample to the lab |
+| Enter, then `y` | Send this sample to the lab, if it's a `?` |
 | `a`, then `y` | Accuse this vineyard |
 | Esc, `q` | Clear the highlight, or quit |
 
@@ -68,16 +68,21 @@ the words and the drawing on the screen.
   hardy, stayed clean, or caught it so late that the season could end first.
 - Every case has one plan of tests, within the allowance, that names the source of any outbreak that
   obeys those rules and fits the spots. A case is only made once that plan has been found.
-- Each lab report is true of its place and week. The lab takes any new sample until the tests run
-  out or you accuse someone, and none after that. No report is lost, and no test is handed back.
+- Each lab report is true of its place and week. The lab takes any sample whose result isn't known,
+  until the tests run out or you accuse someone, and takes no other. No test is spent on a sample
+  with first spots. No report is lost, and no test is handed back.
 - No test or accusation changes the outbreak, and an accusation is final. A case hands over its
   outbreak only after one, and the verdict is WRONG just when you named another vineyard.
 - The screen asks the lab or accuses only after its question is confirmed, so it can't peek at the
   outbreak that way. Which keys confirm it is only tested.
+- At any size, the screen quits only after a question is confirmed, or after it finds that the case
+  is closed or has no marks, rings or reports. Which question and which keys are only tested. Ctrl-C
+  never asks.
 - The verdict is SOLVED just when the spots and your lab reports leave the accused and nobody else.
   If you were lucky, its rivals are just the other vineyards that were still possible.
 - The "one sure way" is that plan's own tests, with their true results. There are no more of them
-  than the allowance, and they leave only the source.
+  than the allowance, and they leave only the source. Each is still untested and unknown after those
+  before it, so the lab would take them all, in that order, from the start of the case.
 - A sample counts as known to be clean or blighted only if it's so in every outbreak that's still
   possible. The check behind `f` never rules out such an outbreak.
 - Whether a valley is accepted, its plan, and the lab's refusals don't depend on which of the
@@ -88,7 +93,8 @@ the words and the drawing on the screen.
   makes each suspect as likely as the next.
 - That `f` says a start FITS only if it does, and that a sample is shown as known whenever its own
   vineyard's evidence settles it.
-- That the sure way never asks for one sample twice, so the lab would take all of it.
+- That an outbreak which FITS is drawn over every sample that's shown as blighted, and no clean one.
+- That the samples which the lab counts as unknown are just those drawn as `?`.
 - All that's on the screen. Tests read the rules page, the arrows, the symbols, the highlights, the
   captions, the replay and the verdict back from generated cases of every level. They compare them
   with the case and with a separate, slow model, and solve cases from the screen alone. Each

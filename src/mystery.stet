@@ -5,7 +5,7 @@ import ./evidence {
   leaves_only, obeys_delay, stories, suspects_after,
 }
 import ./outbreak { Origin, Outbreak, obeys_rules }
-import ./solver { Plan, Tests, reports_along, shortest_plan, wins }
+import ./solver { Plan, Tests, reports_along, shortest_plan, wastes_no_test, wins }
 import ./valley { Place, Sample, Valley }
 
 pub type Mystery {
@@ -28,6 +28,8 @@ pub type Mystery {
     if is_story(@valley, story) { wins(@plan, @valley, story, @par) }
   }
 
+  claim wastes_no_test(@plan, stories(@valley))
+
   // The lab tells the truth, and keeps to the allowance.
   claim every report in @reports {
     report.is_positive
@@ -35,6 +37,13 @@ pub type Mystery {
         and day <= 7 * (report.sample.week - 1))
   }
   claim @reports.size <= @allowance
+
+  // No test is spent on a result that was known, and no report covers a vineyard's first spots.
+  claim are_all_news(@valley, @reports)
+  claim every report in @reports {
+    @valley.has_sample(report.sample)
+      and @valley.vineyards[report.sample.place].signs != :spots(report.sample.week)
+  }
 
   // A test that's been spent is never handed back, and its report stays.
   claim every method {
@@ -48,6 +57,14 @@ pub type Mystery {
   claim every method {
     if (old @accused) is not none { @accused == old @accused and @reports == old @reports }
   }
+
+// Each of these samples was still untested and unknown after the reports before it.
+spec fn are_all_news(valley: Valley, reports: List<Report>) -> Bool {
+  every at, report in reports {
+    known_result(valley, reports[..at], report.sample) is none
+      and every earlier in reports[..at] { earlier.sample != report.sample }
+  }
+}
 
 pub type Refusal = case_closed | no_such_sample | already_tested | no_tests_left | already_known
 
@@ -145,6 +162,9 @@ pub fn Mystery.solution(self) -> Solution? {
 
   claim if result is some(shown) { shown.sure_tests == reports_along(@plan, @truth) }
 
+  // The lab would take them all, in that order, from the start of the case.
+  claim if result is some(shown) { are_all_news(@valley, shown.sure_tests) }
+
   accused = try @accused
   Solution { truth: @truth, verdict: @verdict(accused), sure_tests: @sure_tests() }
 }
@@ -157,6 +177,7 @@ fn Mystery.verdict(self, accused: Place) -> Verdict {
 
 fn Mystery.sure_tests(self) -> List<Report> {
   var step = @plan, reports = List<Report>()
+  spec var left = stories(@valley)
   while step is :test(sample, if_positive, if_clean) {
     invariant reports.size <= @par and explains_reports(@truth, reports)
 
@@ -165,7 +186,17 @@ fn Mystery.sure_tests(self) -> List<Report> {
       if is_possible(@valley, reports, story) { wins(step, @valley, story, @par - reports.size) }
     }
 
+    // Those stories disagree about the next sample, so its result can't be known.
+    invariant wastes_no_test(step, left) and are_all_news(@valley, reports)
+    invariant every story in left { is_possible(@valley, reports, story) }
+
     is_positive = @truth.is_positive(sample)
+    spec left = if is_positive {
+      left.filter(story => story.is_positive(sample))
+    } else {
+      left.filter(story => not story.is_positive(sample))
+    }
+
     reports.push(Report { sample, is_positive })
     step = if is_positive { if_positive } else { if_clean }
   }

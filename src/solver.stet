@@ -23,6 +23,15 @@ pub spec fn wins(plan: Plan, valley: Valley, story: Outbreak, tests: Int) -> Boo
   }
 }
 
+// Each test could go either way, among the stories that the tests before it leave.
+pub spec fn wastes_no_test(plan: Plan, stories: [Outbreak]) -> Bool {
+  :test(sample, if_positive, if_clean) = plan else return true
+  stories.any(story => story.is_positive(sample))
+    and stories.any(story => not story.is_positive(sample))
+    and wastes_no_test(if_positive, stories.filter(story => story.is_positive(sample)))
+    and wastes_no_test(if_clean, stories.filter(story => not story.is_positive(sample)))
+}
+
 // The reports that come back to someone who follows the plan, if this story is the true one.
 pub spec fn reports_along(plan: Plan, story: Outbreak) -> [Report] {
   :test(sample, if_positive, if_clean) = plan else return []
@@ -36,6 +45,8 @@ pub fn solve(valley: Valley, stories: [Outbreak], tests: Tests) -> Plan? {
   claim if result is some(plan) {
     every story in stories { wins(plan, valley, story, tests) }
   }
+
+  claim if result is some(plan) { wastes_no_test(plan, stories) }
 
   source = (try stories.first()).origin.source
   if stories.all(story => story.origin.source == source) { return :accuse(source) }
@@ -58,6 +69,9 @@ pub fn solve(valley: Valley, stories: [Outbreak], tests: Tests) -> Plan? {
 // many stories as the previous week's tells nothing more, and is left out.
 fn telling_samples(valley: Valley, stories: [Outbreak]) -> List<Sample> {
   claim every sample in result { valley.has_sample(sample) }
+  claim every sample in result {
+    0 < stories.count(story => story.is_positive(sample)) < stories.size
+  }
 
   var samples = List<Sample>()
   for place in 0..valley.vineyards.size {
@@ -78,6 +92,8 @@ pub fn shortest_plan(valley: Valley, stories: [Outbreak], allowance: Tests) -> (
   claim if result is some((plan, tests)) {
     tests <= allowance and every story in stories { wins(plan, valley, story, tests) }
   }
+
+  claim if result is some((plan, _)) { wastes_no_test(plan, stories) }
 
   for tests in 0..allowance + 1 {
     if solve(valley, stories, tests) is some(plan) { return (plan, tests) }
