@@ -68,9 +68,9 @@ the words and the drawing on the screen.
   hardy, stayed clean, or caught it so late that the season could end first.
 - Every case has one plan of tests, within the allowance, that names the source of any outbreak that
   obeys those rules and fits the spots. A case is only made once that plan has been found.
-- Each lab report is true of its place and week. The lab takes any sample whose result isn't known,
-  until the tests run out or you accuse someone, and takes no other. No test is spent on a sample
-  with first spots. No report is lost, and no test is handed back.
+- Each lab report is true of its place and week. The lab takes any new sample whose result isn't
+  known, until the tests run out or you accuse someone, and takes no other. No test is spent on a
+  sample with first spots. No report is lost, and no test is handed back.
 - No test or accusation changes the outbreak, and an accusation is final. A case hands over its
   outbreak only after one, and the verdict is WRONG just when you named another vineyard.
 - The screen asks the lab or accuses only after its question is confirmed, so it can't peek at the

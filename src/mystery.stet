@@ -28,6 +28,7 @@ pub type Mystery {
     if is_story(@valley, story) { wins(@plan, @valley, story, @par) }
   }
 
+  // Each of its tests tells the player something.
   claim wastes_no_test(@plan, stories(@valley))
 
   // The lab tells the truth, and keeps to the allowance.
