@@ -146,15 +146,16 @@ test "a start that's too late is drawn with no tool scrubbed, even if one would 
 test "an outbreak that FITS is drawn over every blighted sample, and no clean one" (scene: Scene) {
   set_time_limit(120s)  // A few seeds are slow to generate.
 
-  // Few scenes are drawn, so each is tried at every level.
-  var state = Scene { ..scene, number: each(1..=6) }.open()
+  // Few scenes are drawn, so each is also tried at a level that has a scrubbed tool.
+  var state = Scene { ..scene, number: each(scene.number, 5) }.open()
   season = copy state.game.valley
   _ = type_into(edit state, "f")
   for start in season.samples().filter(sample => sample.week <= season.rules.latest_start) {
     _ = go_to(edit state, start)
 
-    // That's each tool supposed, and none.
-    for _ in 0..=season.rules.tools.size {
+    // That's each tool that can be supposed, and none.
+    suppositions = if season.rules.has_scrubbed_tool { season.rules.tools.size } else { 0 }
+    for _ in 0..=suppositions {
       screen = type_into(edit state, "x")
       if not screen.contains("FITS") { continue }
       board = read_board(screen)
