@@ -1,9 +1,9 @@
 # Notes
 
 ## Open questions
-- Should `q` work at full size while a test or an accusation is being asked about? It does nothing
-  there, and the keys on show are `y` and `n`. Only on a terminal that's too small does it replace
-  that question.
+- Should the count from `g` outlast a key that asks for another caption? The ticket says that it stays
+  until the cursor moves. Like a lab report, it also gives way to `b`, `f`, `t`, `x`, Esc and an arrow
+  at the edge, or else `g` and then `b` would show no forecast.
 
 ## Rules that must always hold
 1. I can always find the source by reasoning, within the tests that I'm allowed. I never have to guess.
@@ -20,6 +20,12 @@
 9. `q` never loses an open case's marks, rings or lab reports without asking, at any size.
 10. No test is ever spent on a result that the board already shows, and the lab would take every test
     of the "one sure way", in its order, from the start of the case.
+11. Until I accuse, rings and forecasts tell me nothing that I couldn't work out from the board, and
+    the true start is never struck out.
+12. After `g`, with no tool supposed, the forecast for the result that comes back is exactly how many
+    sources are then possible.
+13. No grade depends on that test's result or later ones, and the debrief never misses or invents a
+    sure way.
 
 ## Other rules
 - Samples are picked on Mondays, and tools are lent on Wednesdays and Fridays, by whoever borrowed
@@ -27,8 +33,17 @@
 - Every vineyard that the spots leave as a suspect is equally likely to be the source.
 - A sample is drawn as clean or blighted only when that vineyard's own spots or lab reports say so.
   Reasoning across loans is left to the player.
-- Looking back counts the rings on heavy lines, or the suspects if there are no rings. From week 1
-  there's no heavy line, so the caption points to the cursor and counts nothing.
+- An outbreak *fits* if it obeys the case's rules, the spots and the reports so far. In cases 5 and 6,
+  each scrubbed tool makes a separate outbreak.
+- `g` rings every start of an outbreak that fits, whatever tool is supposed. It's free, removes no ring
+  and changes no mark. Its caption counts all of those starts, even ones that were ringed already.
+- A ring where no outbreak that fits begins is struck out, as `×?×`, even under the cursor. Supposing a
+  tool strikes out nothing. On any heavy line, with the cursor elsewhere, a struck ring isn't drawn.
+  It's still a ring, for `o`, `q` and the forecast.
+- Looking back gives a forecast on any sample. It takes the outbreaks that fit, begin at a ring and have
+  the supposed tool scrubbed, if one is supposed. For each result, it counts the different sources of
+  those that would give it. With no rings it uses the marked suspects, and with neither there's none.
+- From week 1 there's no heavy line to look back along, so the caption points to the cursor.
 - In cases 5 and 6 with no tool supposed, `f` draws a start that fits with the first tool that its
   caption lists as the scrubbed one, and puts "(drawn)" after that name. That supposes nothing for
   the top line, `x` or `b`. A start that's ruled out or too late is drawn with no tool scrubbed.
@@ -43,9 +58,21 @@
 - Until the accusation is confirmed, the top line crosses out only the tool that the player supposes
   was scrubbed. From then on, win or lose, it crosses out only the one that really was, if any.
   Each case begins with none crossed out.
-- The player's marks and rings stay on the replay.
+- The player's marks and rings stay on the replay, where rings are struck out by the player's own
+  evidence, and not by the truth.
 - The verdict comes at the end of the replay, with tests that would have found the source.
-- `q` asks first only if an open case has marks, rings or lab reports. Ctrl-C never asks.
+- At the verdict, and only there, `d` opens the debrief. `d` or Esc goes back, and `n` and `q` work as
+  at the verdict. It lists each test with its result, the possible sources before and after it, and a
+  grade. Rings, marks and suppositions play no part.
+- There's a *sure way* if some plan, within the tests left, names the source of every outbreak that
+  fits. A test's grade is the first that applies: NOT NEEDED if only one source was possible, TOO LATE
+  if there was no sure way, WASTED if only one result was possible, RISKY if some result would have left
+  no sure way, and otherwise SAFE.
+- After WASTED or RISKY, "Try" names the test that would have been SAFE in its place, in the row nearest
+  the top and then the earliest week. So does a last line, "You could still have made sure.", if the
+  accusation came with several sources possible and a sure way left.
+- `q` asks first only if an open case has marks, rings or lab reports. Ctrl-C never asks. At full size,
+  `q` does nothing while a test or an accusation is being asked about.
 - On a terminal that's too small, that question is "Quit? y/n", on one line that's cut at the edge,
   in place of the notice about size. `y` quits, and `n` or Esc goes back to the notice. It stays open
   through a resize, in the wording for the new size.
