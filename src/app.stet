@@ -1,6 +1,6 @@
 // The inspector's desk: the open case, and all that the player can do to it. This module knows
 // nothing about the screen.
-import ./evidence { Report }
+import ./evidence { Report, starts_after, suspects_after }
 import ./generator
 import ./levels { CaseNumber, last_case }
 import ./mystery { Mystery, Refusal }
@@ -17,7 +17,12 @@ pub type Mode =
   | replay(today: Day, is_playing: Bool)
 
 // The answer to the last key, which stays until the cursor moves.
-pub type Notice = reported(Report) | refused(Refusal) | no_earlier_loan | no_later_loan
+pub type Notice =
+  | reported(Report)
+  | refused(Refusal)
+  | ringed(starts: Size, vineyards: Size)
+  | no_earlier_loan
+  | no_later_loan
 
 // What's highlighted. `tool` has the loan that the player has followed it to. The last two
 // look from the cursor, and move with it.
@@ -75,6 +80,12 @@ pub fn App.confirm_test(edit self) {
   }
 
   @notice = :reported(report)
+}
+
+pub fn App.ring_fitting_starts(edit self) {
+  starts = starts_after(@game.valley, @game.reports)
+  @notes.add_rings(starts)
+  @notice = :ringed(starts.size, suspects_after(@game.valley, @game.reports).size)
 }
 
 pub fn App.set_lens(edit self, lens: Lens) {

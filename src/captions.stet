@@ -58,6 +58,10 @@ pub table about_refusal(reason: Refusal) -> Str {
   :already_known  => "You already know what this sample would say."
 }
 
+pub fn about_rings(starts: Int, vineyards: Int) -> Text {
+  "Ringed {starts.with_noun("start", "starts")} in {vineyards.with_noun("vineyard", "vineyards")}."
+}
+
 pub fn test_question(season: Valley, sample: Sample) -> Text {
   "Send the sample from {sample_name(season, sample)} to the lab?"
 }

@@ -166,6 +166,25 @@ test "an outbreak that FITS is drawn over every blighted sample, and no clean on
   }
 }
 
+test "g adds a ring at just the starts that fit, counts them, and changes nothing else" (
+  scene: Scene,
+) {
+  set_time_limit(120s)  // A few seeds are slow to generate.
+
+  before = scene.open()
+  origins = possible_stories(before.game.valley, before.game.reports).map(story => story.origin)
+  starts = Set.of(origins.map(origin => Sample { place: origin.source, week: origin.week }))
+  sources = Set.of(origins.map(origin => origin.source))
+
+  var state = copy before
+  caption = read_caption(type_into(edit state, "g"))
+  expect between(caption, "Ringed ", " start") == "{starts.size}"
+  expect between(caption.cut_text("Ringed ").1 else "", " in ", " vineyard") == "{sources.size}"
+  expect Set.of(state.notes.rings) == starts.union(Set.of(before.notes.rings))
+  expect state.notes.marks == before.notes.marks
+  expect App { ..state, notes: before.notes, notice: before.notice } == before
+}
+
 // Counts the rings that are among these starts, or the suspects if nothing is ringed.
 fn tally_of(notes: Notebook, starts: [Sample]) -> Text {
   if not notes.rings.is_empty() {

@@ -254,10 +254,22 @@ pub fn suspects(candidates: [Outbreak]) -> List<Place> {
   places
 }
 
+// The outbreaks that fit the spots and these reports.
+pub fn stories_after(valley: Valley, reports: [Report]) -> List<Outbreak> {
+  stories(valley).filter(story => fits_reports(story, reports))
+}
+
+// The samples at which one of those begins.
+pub fn starts_after(valley: Valley, reports: [Report]) -> List<Sample> {
+  var starts = List<Sample>()
+  for story in stories_after(valley, reports) { starts.push_unique(story.origin.start()) }
+  starts
+}
+
 // The vineyards that the spots and these reports haven't cleared.
 pub fn suspects_after(valley: Valley, reports: [Report]) -> List<Place> {
   claim every place: Place { result.has(place) == could_be_source(valley, reports, place) }
   claim every place in result { result.count_of(place) == 1 }
 
-  suspects(stories(valley).filter(story => fits_reports(story, reports)))
+  suspects(stories_after(valley, reports))
 }

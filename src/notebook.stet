@@ -22,6 +22,10 @@ pub fn Notebook.toggle_ring(edit self, sample: Sample) {
   if @rings.has(sample) { @rings.retain(ring => ring != sample) } else { @rings.push(sample) }
 }
 
+pub fn Notebook.add_rings(edit self, samples: [Sample]) {
+  for sample in samples { @rings.push_unique(sample) }
+}
+
 // Says how a trail divides the rings, or the suspects if there are none. A good test halves them.
 pub fn Notebook.tally(self, trail: Trail) -> Text {
   if not @rings.is_empty() {

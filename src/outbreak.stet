@@ -8,6 +8,8 @@ import ./valley {
 // A `scrubbed` tool was cleaned before each of its loans, so it carries nothing.
 pub data Origin { source: Place, week: Week, scrubbed: Tool? = none }
 
+pub fn Origin.start(self) -> Sample { Sample { place: @source, week: @week } }
+
 // `caught_on` has the day on which each vineyard caught the blight, if it did.
 pub data Outbreak { origin: Origin, caught_on: [Day?; max_vineyards] }
 

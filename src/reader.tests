@@ -210,3 +210,9 @@ pub fn read_valley(page: RulesPage, board: Board) -> Valley {
 
   Valley { rules, vineyards, loans: board.arrows().map(arrow => arrow.loan) }
 }
+
+// The sample's symbol, with the cell on either side of it.
+pub fn Board.framed(self, sample: Sample) -> Text {
+  column = @mondays[sample.week - 1]
+  text_of(@cells[@rows[sample.place].line][column - 1..column + 2])
+}

@@ -48,7 +48,9 @@ test "nothing sets the true start or the scrubbed tool apart, with any highlight
   (season, truth) = (fresh.game.valley, truth_of(fresh.game).origin)
   var script: List<Text> = ["", " ", keys_to(truth.source, truth.week)]
   for _ in 0..=season.rules.tools.size {
-    script.extend(["f", "b", "\x1b", "s", "o", "\r", "n", "a", "n", "q", "n", "?", " ", "x"])
+    script.extend([
+      "f", "b", "\x1b", "s", "o", "g", "b", "\r", "n", "a", "n", "q", "n", "?", " ", "x",
+    ])
   }
 
   for _ in season.rules.tools { script.push("t") }

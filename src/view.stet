@@ -144,6 +144,7 @@ fn caption(state: App) {
       style: if report.is_positive { styles.blight } else { styles.clean },
     )
     some(:refused(reason)) => ui.text(captions.about_refusal(reason), style: styles.attention)
+    some(:ringed(starts, vineyards)) => ui.text(captions.about_rings(starts, vineyards))
     some(:no_earlier_loan) => ui.text("There's no earlier loan to follow.", style: styles.attention)
     some(:no_later_loan) => ui.text("There's no later loan to follow.", style: styles.attention)
     none => ui.text(lens_caption(state))
@@ -163,15 +164,18 @@ fn is_confirmed(edit state: App) -> Bool {
 }
 
 fn investigation_keys(edit state: App) {
+  has_scrubbed_tool = state.game.valley.rules.has_scrubbed_tool
   var actions: List<(Str, Str)> = [
     ("s", "suspect"),
     ("o", "ring"),
+    // With x, the line takes all 80 columns.
+    ("g", if has_scrubbed_tool { "all" } else { "ring all" }),
     ("Enter", "lab test"),
     ("a", "accuse"),
     ("?", "rules"),
     ("q", "quit"),
   ]
-  if state.game.valley.rules.has_scrubbed_tool { actions.insert(0, ("x", "scrubbed")) }
+  if has_scrubbed_tool { actions.insert(0, ("x", "scrubbed")) }
   key_line([
     ("arrows", "move"),
     ("b", "look back"),
@@ -191,6 +195,7 @@ fn investigation_keys(edit state: App) {
   if is_typed('x') { state.suppose_next_scrubbed() }
   if is_typed('s') { state.notes.cycle_mark(state.cursor.place) }
   if is_typed('o') { state.notes.toggle_ring(state.cursor) }
+  if is_typed('g') { state.ring_fitting_starts() }
   if is_typed('t') { state.follow_next_tool() }
   if is_typed('[') or is_typed(',') { state.follow_back() }
   if is_typed(']') or is_typed('.') { state.follow_on() }
@@ -313,8 +318,12 @@ fn draw_legend(edit frame: tui.Frame) {
 fn key_line(keys: [(Str, Str)]) {
   var runs = List<Run>()
   for (key, action) in keys {
-    runs.push(Run { text: " {key}", style: styles.strong })
-    runs.push(Run { text: " {action} ", style: styles.faint })
+    runs.push(Run {
+      text: if runs.is_empty() { " {key}" } else { "  {key}" },
+      style: styles.strong,
+    })
+
+    runs.push(Run { text: " {action}", style: styles.faint })
   }
 
   ui.row(height: :fixed(1), () => ui.styled_text(runs, wraps: false))

@@ -6,7 +6,7 @@ import ./mystery { Mystery }
 import ./outbreak { Origin }
 import ./reader { read_board, read_caption, read_rules_page, read_valley }
 import ./solver { shortest_plan }
-import ./valley { Place, Tool }
+import ./valley { Place, Sample, Tool }
 
 fn small_case(source: Place) -> App {
   game = Mystery.of(small_valley(), Origin { source, week: 1 }, 2) else panic("it's solvable")
@@ -251,6 +251,45 @@ test "f has room to list all five tools" {
   )
 }
 
+// How each vineyard's sample of this week is drawn, from the top down.
+fn column_of(screen: Str, week: Int) -> List<Text> {
+  board = read_board(screen)
+  List.filled_by(board.rows.size, place => board.framed(Sample { place, week }))
+}
+
+test "g rings the starts that fit, and counts them until the cursor moves" {
+  var state = at_desk(1, 1)
+  screen = type_at(edit state, "Elderfield", 2, "g")
+  expect read_caption(screen).ends_with("Ringed 4 starts in 4 vineyards.")
+  expect column_of(screen, 1) == [" ○─", "(?)", "(?)", "(?)", "(?)"]
+  expect screen.contains("3 tests left") and type_into(edit state, "g") == screen
+  expect type_into(edit state, "so").contains("Ringed 4 starts")
+  expect not type_into(edit state, each("l", "b")).contains("Ringed 4 starts")
+}
+
+test "g counts each start once, whichever tools suit it and whatever is supposed" {
+  screen = case_after(6, 1, each("g", "xg", "xxxg"))
+  expect read_caption(screen).ends_with("Ringed 13 starts in 7 vineyards.")
+}
+
+test "g counts just the starts that the reports have left" {
+  expect read_caption(case_after(1, 1, "gjjjj\ryg")).ends_with("Ringed 1 start in 1 vineyard.")
+}
+
+test "g is on the rules page, and among the desk's keys" {
+  var state = App.new(0, each(1..=6))
+  expect type_into(edit state, "").contains(" g     Ring all starts that fit the evidence.")
+  expect type_into(edit state, " ")
+    .lines()[23]
+    .ends_with(
+      if state.number < 5 {
+        " s suspect  o ring  g ring all  Enter lab test  a accuse  ? rules  q quit"
+      } else {
+        " x scrubbed  s suspect  o ring  g all  Enter lab test  a accuse  ? rules  q quit"
+      }
+    )
+}
+
 const already_known = "You already know what this sample would say."
 
 test "the lab refuses a sample that's drawn as clean, blighted or first spots" {
@@ -357,6 +396,11 @@ test "q asks first only if there's work to lose" {
   expect not quits_after("sq") and not quits_after("\ry?qn") and quits_after("\ryqy")
 }
 
+test "at full size, q does nothing while a test or an accusation is being asked about" {
+  keys = each("a", "\r", "sa", "s\r")
+  expect not quits_after("{keys}q") and screen_after("{keys}q") == screen_after(keys)
+}
+
 test "q asks on a terminal that's too small, and the question outlasts a resize" {
   var player = Sitting { state: at_desk(1, 1) }
   expect player.press("jjjj\ry").contains("Underhill, week 1: POSITIVE")
@@ -436,7 +480,7 @@ test "no keys or resizes lose an open case's work, except y to the question" (
   steps: [(u8, u8); 40],
 ) {
   sizes = [(80, 24), (80, 24), (120, 40), (79, 24), (80, 23), (70, 20), (1, 1)]
-  keys = ["q", "q", "y", "n", "\x1b", "s", "o", "\r", "a", "?", "j", "l"]
+  keys = ["q", "q", "y", "n", "\x1b", "s", "o", "g", "\r", "a", "?", "j", "l"]
   var player = Sitting { state: small_case(1) }, is_asking = false
   for (size_choice, key_choice) in steps {
     (size, key) = (sizes[size_choice % sizes.size], keys[key_choice % keys.size])
