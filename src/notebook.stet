@@ -1,6 +1,7 @@
-// The player's own marks. The game never checks them, and they have no effect on the case.
+// The player's own marks. They have no effect on the case.
+import ./evidence { Report, starts_after }
 import ./trails { Trail }
-import ./valley { Place, Sample, max_vineyards }
+import ./valley { Place, Sample, Valley, max_vineyards }
 
 pub type Mark = unmarked | suspect | cleared
 
@@ -24,6 +25,12 @@ pub fn Notebook.toggle_ring(edit self, sample: Sample) {
 
 pub fn Notebook.add_rings(edit self, samples: [Sample]) {
   for sample in samples { @rings.push_unique(sample) }
+}
+
+// The rings at which no outbreak that fits begins.
+pub fn Notebook.struck_rings(self, valley: Valley, reports: [Report]) -> List<Sample> {
+  starts = starts_after(valley, reports)
+  @rings.filter(ring => not starts.has(ring))
 }
 
 // Says how a trail divides the rings, or the suspects if there are none. A good test halves them.

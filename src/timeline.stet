@@ -75,7 +75,11 @@ pub fn draw(edit frame: Frame, season: Valley, overlay: Overlay) {
   }
 
   for loan in season.loans { draw_loan(edit frame, grid, overlay.highlight, loan) }
-  for sample in season.samples() { draw_sample(edit frame, grid, season, overlay, sample) }
+
+  struck = overlay.notes.struck_rings(season, overlay.reports)
+  for sample in season.samples() {
+    draw_sample(edit frame, grid, season, overlay, sample, is_struck: struck.has(sample))
+  }
 }
 
 // The weeks in which the blight could have begun stand out.
@@ -131,18 +135,28 @@ fn draw_loan(edit frame: Frame, grid: Grid, highlight: Highlight?, loan: Loan) {
   frame.put(column, to, if to > from { "▼" } else { "▲" }, style)
 }
 
-fn draw_sample(edit frame: Frame, grid: Grid, season: Valley, overlay: Overlay, sample: Sample) {
+fn draw_sample(
+  edit frame: Frame,
+  grid: Grid,
+  season: Valley,
+  overlay: Overlay,
+  sample: Sample,
+  is_struck: Bool,
+) {
   (column, row) = (grid.column(sample_day(sample.week)), grid.row(sample.place))
   (symbol, style) = sample_symbol(season, overlay, sample)
   has_ring = overlay.notes.rings.has(sample)
   if overlay.cursor == sample {
-    framed = if has_ring { "({symbol})" } else { "[{symbol}]" }
+    framed = if is_struck { "×{symbol}×" } else if has_ring { "({symbol})" } else { "[{symbol}]" }
     return frame.put(column - 1, row, framed, Style { bold: true, reverse: true })
   }
 
-  if has_ring {
-    // A ring may cover all that there is of a heavy line, so it has to show the line itself.
-    is_on_trail = overlay.highlight is some(lit) and lit.trail.covers(sample)
+  // A ring may cover all that there is of a heavy line, so it has to show the line itself, or give
+  // way to it.
+  is_on_trail = overlay.highlight is some(lit) and lit.trail.covers(sample)
+  if is_struck {
+    if not is_on_trail { frame.put(column - 1, row, "× ×", styles.faint) }
+  } else if has_ring {
     frame.put(column - 1, row, if is_on_trail { "┫ ┣" } else { "( )" }, styles.attention)
   }
 

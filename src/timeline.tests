@@ -2,7 +2,8 @@
 import ./app { App }
 import ./keyboard { desk_keys, keys_to, type_into }
 import ./levels { CaseNumber }
-import ./model { own_result, truth_of }
+import ./model { own_result, possible_stories, story_from, truth_of }
+import ./outbreak { Origin }
 import ./reader { Board, read_board }
 
 type Columns = Int where 80 <= it <= 200
@@ -103,4 +104,56 @@ test "each day of a replay draws the true outbreak as far as that day" (
       expect board.symbol(sample) == legend_symbol(season, reports, sample, result)
     }
   }
+}
+
+// The cells beside each sample show its ring. `heavy` has the samples that are on a heavy line.
+fn check_rings(screen: Str, state: App, cursor: Sample?, heavy: [Sample]) {
+  board = read_board(screen)
+  origins = possible_stories(state.game.valley, state.game.reports).map(story => story.origin)
+  for sample in state.game.valley.samples() {
+    [left, _, right] = board.framed(sample).char_list()[..] else panic("it takes three cells")
+    fits = origins.any(origin => origin.source == sample.place and origin.week == sample.week)
+    is_on_line = heavy.has(sample) and cursor != sample
+    if not state.notes.rings.has(sample) {
+      expect left is not '(' | '┫' | '×' and right is not ')' | '┣' | '×'
+    } else if fits {
+      expect "{left}{right}" == if is_on_line { "┫┣" } else { "()" }
+    } else if is_on_line {
+      expect left is ' ' | '─' | '━' and right is ' ' | '─' | '━' and (left == '━' or right == '━')
+    } else {
+      expect "{left}{right}" == "××"
+    }
+  }
+
+  truth = truth_of(state.game).origin
+  expect not board.framed(Sample { place: truth.source, week: truth.week }).contains("×")
+}
+
+test "just the rings where nothing that fits begins are struck out, at the desk and in the replay" (
+  number: CaseNumber,
+  seed: Int,
+  steps: [(u8, u8); 5],
+) {
+  set_time_limit(120s)  // A few seeds are slow to generate.
+
+  var state = App.new(seed, number)
+  season = copy state.game.valley
+  _ = type_into(edit state, " g")
+  for (place, week) in steps {
+    // The early weeks' samples are the ones that tell most.
+    screen = type_into(edit state, "{keys_to(place % 8, week % 5 + 1)}o\ryx")
+    check_rings(screen, state, state.cursor, [])
+
+    reaching = season.samples().filter(start => {
+      origin = Origin { source: start.place, week: start.week, scrubbed: state.supposed_scrubbed }
+      story_from(season, origin).is_positive(state.cursor)
+    })
+
+    check_rings(type_into(edit state, "b"), state, state.cursor, reaching)
+    _ = type_into(edit state, "b")
+  }
+
+  truth = truth_of(state.game)
+  blighted = season.samples().filter(sample => truth.is_positive(sample))
+  check_rings(type_into(edit state, "ay\r"), state, none, blighted)
 }

@@ -202,7 +202,7 @@ test "a ring doesn't hide a heavy line that ends on the next Wednesday" {
   screen = case_after(3, 0, "jojojlb")
   expect caption_of(screen).contains("Rings on heavy lines: 1 of 2.")
   expect row_of(screen, "Elderfield").starts_with("Elderfield    ┫?┣P─")
-  expect row_of(screen, "Hare Leap").starts_with("Hare Leap     (○)┃─")
+  expect row_of(screen, "Hare Leap").starts_with("Hare Leap     ×○×┃─")
 }
 
 fn top_line(screen: Str) -> Text { screen.lines()[0].trim() }
@@ -276,9 +276,10 @@ test "g counts just the starts that the reports have left" {
   expect read_caption(case_after(1, 1, "gjjjj\ryg")).ends_with("Ringed 1 start in 1 vineyard.")
 }
 
-test "g is on the rules page, and among the desk's keys" {
+test "g and ×?× are on the rules page, and g is among the desk's keys" {
   var state = App.new(0, each(1..=6))
-  expect type_into(edit state, "").contains(" g     Ring all starts that fit the evidence.")
+  expect type_into(edit state, "")
+    .contains(" g     Ring all starts that fit the evidence. ×?× is a ring that's ruled out.")
   expect type_into(edit state, " ")
     .lines()[23]
     .ends_with(
@@ -288,6 +289,53 @@ test "g is on the rules page, and among the desk's keys" {
         " x scrubbed  s suspect  o ring  g all  Enter lab test  a accuse  ? rules  q quit"
       }
     )
+}
+
+test "a report strikes out the rings that it rules out, and a heavy line hides those" {
+  var state = at_desk(1, 1)
+  expect type_at(edit state, "Underhill", 2, "g\ry").contains("Underhill, week 2: POSITIVE")
+  expect column_of(type_into(edit state, "\x1b"), 1) == [" ○─", "×?×", "×?×", "(?)", "(?)"]
+  expect column_of(type_at(edit state, "Greystone", 2, "b"), 1)
+    == [" ○─", " ?━", " ?━", "┫?┣", "┫?┣"]
+}
+
+test "a ring is struck out at once, even under the cursor, and is still a ring" {
+  var player = Sitting { state: at_desk(1, 1) }
+  fresh = player.press("")
+  expect column_of(player.press(each("o", "of")), 1)[0] == "×○×"
+  expect player.press("q").contains("Leave this case?")
+  expect player.press("no\x1b") == fresh
+}
+
+fn struck_rings(screen: Str, state: App) -> List<Sample> {
+  board = read_board(screen)
+  state.game.valley.samples().filter(sample => board.framed(sample).starts_with("×"))
+}
+
+test "only the evidence strikes out a ring, and never a supposition" {
+  var state = at_desk(6, 1)
+  for keys in ["g", "x", "x", "x"] {
+    expect struck_rings(type_into(edit state, keys), state).is_empty()
+  }
+
+  expect type_at(edit state, "Quince End", 10, "\ry").contains("Quince End, week 10: CLEAN")
+  screen = type_into(edit state, "\x1b")
+  board = read_board(screen)
+  ruled_out = [1, 2][..].map(week => board.sample_named("Quince End, week {week}"))
+  expect struck_rings(screen, state) == ruled_out
+  expect ruled_out.all(sample => board.framed(sample) == "×○×")
+
+  again = type_into(edit state, "xg")
+  expect top_line(again).contains("× ladder") and struck_rings(again, state) == ruled_out
+  expect read_caption(again).ends_with("Ringed 11 starts in 6 vineyards.")
+}
+
+test "the replay strikes out rings by the player's evidence, and not by the truth" {
+  var state = at_desk(1, 1)
+  expect column_of(type_at(edit state, "Underhill", 2, "og\ryay"), 1)
+    == [" ○─", "×○×", "×○×", "(○)", "┫●┣"]
+  expect column_of(type_into(edit state, ""), 2)[4] == "×+×"
+  expect column_of(type_into(edit state, "\r"), 2)[4] == "━+━"
 }
 
 const already_known = "You already know what this sample would say."
