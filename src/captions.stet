@@ -4,7 +4,6 @@ import ./evidence { Report, contradiction, fitting_tools, known_result }
 import ./mystery { Refusal }
 import ./notebook { Notebook }
 import ./outbreak { Origin, spread }
-import ./trails
 import ./valley { Loan, Place, Rules, Sample, Tool, Valley, sample_day, week_of }
 
 pub fn sample_name(season: Valley, sample: Sample) -> Text {
@@ -77,19 +76,26 @@ pub fn about_loan(season: Valley, loan: Loan) -> Text {
   "Following the {loan.tool.name}, loan {number} of {count}: from {lender} to {borrower} on {calendar.date(loan.day)}, after the samples of week {week_of(loan.day)}."
 }
 
-// Says which starts would make this sample positive, and how many of the player's marks are among
-// them.
-pub fn looking_back(season: Valley, notes: Notebook, sample: Sample, scrubbed: Tool?) -> Text {
+// Says which starts would make this sample positive, and what each result would leave.
+pub fn looking_back(
+  season: Valley,
+  reports: [Report],
+  notes: Notebook,
+  sample: Sample,
+  scrubbed: Tool?,
+) -> Text {
+  starts = about_starts(season.rules, sample, scrubbed)
+  forecast = notes.forecast(season, reports, sample, scrubbed) else return starts
+  counted = if forecast.is_of_rings { "Ringed vineyards" } else { "Suspects" }
+  "{starts} {counted} left: {forecast.if_positive} if positive, {forecast.if_clean} if clean."
+}
+
+fn about_starts(rules: Rules, sample: Sample, scrubbed: Tool?) -> Text {
   // There's no heavy line to point to, since the cursor covers the only such start.
   if sample.week == 1 {
     return "No loan comes before this sample. It's positive if the blight began here, and clean if not."
   }
 
-  tally = notes.tally(trails.upstream(season, sample, scrubbed))
-  "{about_heavy_lines(season.rules, scrubbed)} {tally}"
-}
-
-fn about_heavy_lines(rules: Rules, scrubbed: Tool?) -> Text {
   if scrubbed is some(tool) {
     return "With the {tool.name} scrubbed, it's positive if the blight began on a heavy line, and clean if not."
   }

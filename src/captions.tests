@@ -185,18 +185,38 @@ test "g adds a ring at just the starts that fit, counts them, and changes nothin
   expect App { ..state, notes: before.notes, notice: before.notice } == before
 }
 
-// Counts the rings that are among these starts, or the suspects if nothing is ringed.
-fn tally_of(notes: Notebook, starts: [Sample]) -> Text {
-  if not notes.rings.is_empty() {
-    return "Rings on heavy lines: {notes.rings.count(ring => starts.has(ring))} of {notes.rings.size}."
+// The forecast in the ticket's words, or none if there are no rings or suspects.
+fn forecast_of(state: App, sample: Sample) -> Text? {
+  (rings, marks) = (state.notes.rings, state.notes.marks)
+  var stories = possible_stories(state.game.valley, state.game.reports)
+  if state.supposed_scrubbed is some(tool) {
+    stories.retain(story => story.origin.scrubbed == tool)
   }
 
-  suspects = through(0, notes.marks.size - 1).filter(place => notes.marks[place] is :suspect)
-  reached = suspects.count(place => starts.any(start => start.place == place))
-  if suspects.is_empty() { "" } else { "Suspects on heavy lines: {reached} of {suspects.size}." }
+  if rings.is_empty() {
+    if marks.all(mark => mark is not :suspect) { return none }
+    stories.retain(story => marks[story.origin.source] is :suspect)
+  } else {
+    stories.retain(story => rings.has(Sample {
+      place: story.origin.source,
+      week: story.origin.week,
+    }))
+  }
+
+  var positive = Set<Int>(), clean = Set<Int>()
+  for story in stories {
+    if story.is_positive(sample) {
+      positive.add(story.origin.source)
+    } else {
+      clean.add(story.origin.source)
+    }
+  }
+
+  counted = if rings.is_empty() { "Suspects" } else { "Ringed vineyards" }
+  "{counted} left: {positive.size} if positive, {clean.size} if clean."
 }
 
-test "looking back points to just the starts that would make the sample positive" (
+test "looking back points to just the starts that would make the sample positive, and forecasts" (
   scene: Scene,
   places: [u8; 11],
 ) {
@@ -215,6 +235,12 @@ test "looking back points to just the starts that would make the sample positive
       story_from(season, origin).is_positive(sample)
     })
 
+    if forecast_of(state, sample) is some(forecast) {
+      expect caption.ends_with(". {forecast}")
+    } else {
+      expect not caption.contains(" left:")
+    }
+
     // The caption points either to the cursor alone or to the heavy lines.
     heavy = on_heavy_lines(screen, state)
     if caption.contains("positive if the blight began here") {
@@ -223,13 +249,40 @@ test "looking back points to just the starts that would make the sample positive
     }
 
     expect heavy == starts
-    expect caption.ends_with(tally_of(state.notes, starts))
 
     // While any tool could be the scrubbed one, a heavy line doesn't promise a positive.
     is_open = season.rules.has_scrubbed_tool and supposed is none
     expect caption.contains("positive if the blight began on a heavy line") == not is_open
     expect caption.contains("It's clean unless the blight began on a heavy line") == is_open
     if supposed is some(tool) { expect caption.contains("With the {tool.name} scrubbed,") }
+  }
+}
+
+test "after g, the forecast for the result that comes back is how many sources are then possible" (
+  number: CaseNumber,
+  seed: Int,
+  choices: [u8; 4],
+) {
+  set_time_limit(120s)  // A few seeds are slow to generate.
+
+  var state = App.new(seed, number)
+  season = copy state.game.valley
+  _ = type_into(edit state, " gb")
+
+  // One g at the start serves for every test, since reports only ever rule starts out.
+  for choice in choices[..state.game.allowance] {
+    unknown =
+      season.samples().filter(sample => own_result(season, state.game.reports, sample) is none)
+    sample = unknown[choice % unknown.size]
+    forecast = read_caption(type_into(edit state, keys_to(sample.place, sample.week)))
+    promised = if type_into(edit state, "\ry").contains("POSITIVE") {
+      between(forecast, "Ringed vineyards left: ", " if positive")
+    } else {
+      between(forecast, " if positive, ", " if clean.")
+    }
+
+    sources = Set.of(possible_stories(season, state.game.reports).map(story => story.origin.source))
+    expect promised == "{sources.size}"
   }
 }
 

@@ -1,7 +1,6 @@
 // The player's own marks. They have no effect on the case.
-import ./evidence { Report, starts_after }
-import ./trails { Trail }
-import ./valley { Place, Sample, Valley, max_vineyards }
+import ./evidence { Report, starts_after, stories_after, suspects }
+import ./valley { Place, Sample, Tool, Valley, max_vineyards }
 
 pub type Mark = unmarked | suspect | cleared
 
@@ -33,13 +32,35 @@ pub fn Notebook.struck_rings(self, valley: Valley, reports: [Report]) -> List<Sa
   @rings.filter(ring => not starts.has(ring))
 }
 
-// Says how a trail divides the rings, or the suspects if there are none. A good test halves them.
-pub fn Notebook.tally(self, trail: Trail) -> Text {
-  if not @rings.is_empty() {
-    return "Rings on heavy lines: {@rings.count(ring => trail.covers(ring))} of {@rings.size}."
-  }
+// How many of the player's candidates each result of a test would leave. A good test halves them.
+pub data Forecast { is_of_rings: Bool, if_positive: Size, if_clean: Size }
 
-  suspects = @marks.count(mark => mark is :suspect)
-  reached = trail.spans.count(span => @marks[span.place] is :suspect)
-  if suspects == 0 { "" } else { "Suspects on heavy lines: {reached} of {suspects}." }
+// The candidates are the outbreaks that fit and begin at a ring, or at a suspect if there are no
+// rings. If a tool is supposed, they have it scrubbed. Returns none if there's neither.
+pub fn Notebook.forecast(
+  self,
+  valley: Valley,
+  reports: [Report],
+  sample: Sample,
+  supposed: Tool?,
+) -> Forecast? {
+  is_of_rings = not @rings.is_empty()
+  if not is_of_rings and not @marks.has(:suspect) { return none }
+
+  candidates = stories_after(valley, reports).filter(story => {
+    origin = story.origin
+    is_noted = if is_of_rings {
+      @rings.has(origin.start())
+    } else {
+      @marks[origin.source] is :suspect
+    }
+
+    is_noted and (supposed is none or origin.scrubbed == supposed)
+  })
+
+  Forecast {
+    is_of_rings,
+    if_positive: suspects(candidates.filter(story => story.is_positive(sample))).size,
+    if_clean: suspects(candidates.filter(story => not story.is_positive(sample))).size,
+  }
 }

@@ -130,7 +130,9 @@ fn lens_caption(state: App) -> Text {
   match state.lens {
     :off => captions.rules_in_brief(season.rules)
     :tool(loan) => captions.about_loan(season, loan)
-    :back => captions.looking_back(season, state.notes, state.cursor, state.supposed_scrubbed)
+    :back => captions.looking_back(
+      season, state.game.reports, state.notes, state.cursor, state.supposed_scrubbed,
+    )
     :forward =>
       captions.looking_forward(season, state.game.reports, state.cursor, state.supposed_scrubbed)
   }

@@ -144,9 +144,10 @@ test "o rings a sample, and rubs the ring out" {
   expect screen_after("oo") == screen_after("")
 }
 
-test "looking back counts the suspects or rings that a test would divide" {
-  expect caption_of(screen_after("sjsjsklb")).contains("Suspects on heavy lines: 2 of 3.")
-  expect caption_of(screen_after("solojb")).contains("Rings on heavy lines: 1 of 2.")
+test "looking back forecasts the suspects or ringed vineyards that each result would leave" {
+  expect caption_of(screen_after("sjsjsklb")).contains("Suspects left: 2 if positive, 1 if clean.")
+  expect caption_of(screen_after("solojb"))
+    .contains("Ringed vineyards left: 1 if positive, 0 if clean.")
 }
 
 test "an accusation is made only after y" {
@@ -200,7 +201,7 @@ fn case_after(number: CaseNumber, seed: Int, keys: Str) -> Text {
 
 test "a ring doesn't hide a heavy line that ends on the next Wednesday" {
   screen = case_after(3, 0, "jojojlb")
-  expect caption_of(screen).contains("Rings on heavy lines: 1 of 2.")
+  expect caption_of(screen).contains("Ringed vineyards left: 1 if positive, 0 if clean.")
   expect row_of(screen, "Elderfield").starts_with("Elderfield    ┫?┣P─")
   expect row_of(screen, "Hare Leap").starts_with("Hare Leap     ×○×┃─")
 }
@@ -336,6 +337,54 @@ test "the replay strikes out rings by the player's evidence, and not by the trut
     == [" ○─", "×○×", "×○×", "(○)", "┫●┣"]
   expect column_of(type_into(edit state, ""), 2)[4] == "×+×"
   expect column_of(type_into(edit state, "\r"), 2)[4] == "━+━"
+}
+
+fn forecast_at(edit state: App, name: Str, week: Int, keys: Str = "") -> Text {
+  caption = read_caption(type_at(edit state, name, week, keys))
+  caption.split_text(". ").last() else panic("a caption has sentences")
+}
+
+test "the forecast counts ringed vineyards, in week 1 too, and follows the reports" {
+  var state = at_desk(1, 1)
+  expect forecast_at(edit state, "Underhill", 2, "gb")
+    == "Ringed vineyards left: 2 if positive, 2 if clean."
+  expect forecast_at(edit state, "Underhill", 1)
+    == "Ringed vineyards left: 1 if positive, 3 if clean."
+  _ = type_at(edit state, "Underhill", 2, "\ry\x1b")
+  expect forecast_at(edit state, "Greystone", 2, "b")
+    == "Ringed vineyards left: 2 if positive, 0 if clean."
+}
+
+test "it counts suspects until there's a ring, even a struck one, and needs one or the other" {
+  var state = at_desk(1, 1)
+  expect not forecast_at(edit state, "Underhill", 2, "b").contains("left")
+  expect not forecast_at(edit state, "Nightjar", 1, "ss").contains("left")
+  _ = type_into(edit state, "s")
+  for name in ["Elderfield", "Greystone", "Stillwater", "Underhill"] {
+    _ = type_at(edit state, name, 1, "s")
+  }
+
+  expect forecast_at(edit state, "Underhill", 2) == "Suspects left: 2 if positive, 1 if clean."
+  expect forecast_at(edit state, "Elderfield", 5) == "Suspects left: 3 if positive, 0 if clean."
+  expect column_of(type_at(edit state, "Elderfield", 1, "o"), 1)[0] == "×○×"
+  expect forecast_at(edit state, "Underhill", 2)
+    == "Ringed vineyards left: 0 if positive, 0 if clean."
+}
+
+test "a vineyard can count on both sides, and a supposed tool narrows the forecast" {
+  var state = at_desk(6, 1)
+  for (keys, positive, clean) in [("gb", 7, 6), ("x", 7, 0), ("x", 3, 0), ("x", 0, 6)] {
+    expect forecast_at(edit state, "Quince End", 10, keys)
+      == "Ringed vineyards left: {positive} if positive, {clean} if clean."
+  }
+}
+
+test "the forecast fits beside every wording of looking back" {
+  var state = at_desk(each(1, 6), 1)
+  _ = type_into(edit state, each("gb", "glb", "sb", "slb"))
+  for _ in 0..6 {
+    expect read_caption(type_into(edit state, "x")).ends_with(" if clean.")
+  }
 }
 
 const already_known = "You already know what this sample would say."
