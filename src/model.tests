@@ -93,3 +93,48 @@ pub fn date_of(day: Int) -> Text {
   weekday = ["Mon", "Tue", "Wed", "Thu", "Fri", "Sat", "Sun"][day % 7]
   "{weekday} {["May", "Jun", "Jul"][date.month - 5]} {date.day}"
 }
+
+pub fn count_sources(stories: [Story]) -> Int {
+  Set.of(stories.map(story => story.origin.source)).size
+}
+
+// The stories in which the sample is positive, and those in which it's clean.
+pub fn split_by(stories: [Story], sample: Sample) -> (List<Story>, List<Story>) {
+  (
+    stories.filter(story => story.is_positive(sample)),
+    stories.filter(story => not story.is_positive(sample)),
+  )
+}
+
+// Remembers its answers, since many orders of tests leave the same stories.
+pub data Planner { season: Valley, answers: Map<(List<Origin>, Int), Bool> = Map() }
+
+// Tries every sample, with none of the solver's shortcuts.
+pub fn Planner.has_sure_way(edit self, stories: [Story], tests: Int) -> Bool {
+  if count_sources(stories) <= 1 { return true }
+  key = (stories.map(story => story.origin), tests)
+  if @answers.get(key) is some(answer) { return answer }
+  answer = @first_safe_test(stories, tests) is not none
+  @answers[key] = answer
+  answer
+}
+
+pub fn Planner.is_safe(edit self, stories: [Story], sample: Sample, tests: Int) -> Bool {
+  (positive, clean) = split_by(stories, sample)
+  tests > 0
+    and not positive.is_empty()
+    and not clean.is_empty()
+    and @has_sure_way(positive, tests - 1)
+    and @has_sure_way(clean, tests - 1)
+}
+
+pub fn Planner.first_safe_test(edit self, stories: [Story], tests: Int) -> Sample? {
+  if tests == 0 { return none }
+  for place in 0..@season.vineyards.size {
+    for week in 1..=@season.rules.weeks {
+      if @is_safe(stories, Sample { place, week }, tests) { return Sample { place, week } }
+    }
+  }
+
+  none
+}

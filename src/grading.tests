@@ -1,0 +1,77 @@
+import ./fixtures { small_valley }
+import ./generator { generate }
+import ./levels { CaseNumber }
+import ./model { Planner, Story, count_sources, possible_stories, split_by }
+
+const ash = Sample { place: 0, week: 1 }
+const birch = Sample { place: 1, week: 1 }
+const dale = Sample { place: 3, week: 7 }
+
+test "a test gets the first grade that applies" {
+  small = small_valley()
+  expect grade(small, [Report { sample: ash, is_positive: true }], dale, 1) == :not_needed
+  expect grade(small, [], each(ash, dale), 1) == :too_late
+  expect grade(small, [], dale, each(2, 3)) == :wasted(ash)
+  expect grade(small, [], birch, 2) == :safe
+}
+
+test "a sure way is missed only with several sources possible and enough tests left" {
+  small = small_valley()
+  expect review(small, [], 2) == Review { tests: [], missed: ash }
+  expect review(small, [], each(0, 1)).missed is none
+  expect review(small, [Report { sample: ash, is_positive: false }], 2).missed == birch
+  expect review(small, [Report { sample: ash, is_positive: true }], 2).missed is none
+}
+
+// The grades in the ticket's words.
+fn model_grade(edit planner: Planner, stories: [Story], sample: Sample, tests: Int) -> Grade {
+  if count_sources(stories) == 1 { return :not_needed }
+  if not planner.has_sure_way(stories, tests) { return :too_late }
+  better = planner.first_safe_test(stories, tests) else panic("a sure way begins with a safe test")
+  (positive, clean) = split_by(stories, sample)
+  if positive.is_empty() or clean.is_empty() { return :wasted(better) }
+  if [positive, clean].any(left => not planner.has_sure_way(left, tests - 1)) {
+    return :risky(better)
+  }
+
+  :safe
+}
+
+test "every sample gets the model's grade, and each review agrees, as a case is played" (
+  number: CaseNumber,
+  seed: Int,
+  choices: [u8; 4],
+) {
+  set_time_limit(120s)  // A few seeds are slow to generate.
+
+  var game = generate(seed, number)
+  season = copy game.valley
+  var planner = Planner { season }, graded = List<GradedTest>()
+  loop {
+    (stories, tests) = (possible_stories(season, game.reports), game.tests_left())
+    missed = if count_sources(stories) > 1 { planner.first_safe_test(stories, tests) } else { none }
+    expect review(season, game.reports, game.allowance) == Review { tests: graded, missed }
+    if tests == 0 { return }
+
+    samples = season.samples().filter(sample => game.refusal(sample) is none)
+    grades = samples.map(sample => model_grade(edit planner, stories, sample, tests))
+    expect samples.map(sample => grade(season, game.reports, sample, tests)) == grades
+
+    // Most samples lose the case, so half of the tests are safe ones, to reach the later grades.
+    choice = choices[tests - 1]
+    safe = samples.filter(sample => planner.is_safe(stories, sample, tests))
+    sample = if choice % 2 == 0 and not safe.is_empty() {
+      safe[choice / 2 % safe.size]
+    } else {
+      samples[choice / 2 % samples.size]
+    }
+
+    report = game.send_to_lab(sample)
+    graded.push(GradedTest {
+      report,
+      sources_before: count_sources(stories),
+      sources_after: count_sources(possible_stories(season, game.reports)),
+      grade: model_grade(edit planner, stories, sample, tests),
+    })
+  }
+}
