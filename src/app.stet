@@ -2,6 +2,7 @@
 // nothing about the screen.
 import ./evidence { Report, starts_after, suspects_after }
 import ./generator
+import ./grading { Review, review }
 import ./levels { CaseNumber, last_case }
 import ./mystery { Mystery, Refusal }
 import ./notebook { Notebook }
@@ -15,6 +16,7 @@ pub type Mode =
   | confirming_accusation
   | confirming_quit
   | replay(today: Day, is_playing: Bool)
+  | debrief(Review)
 
 // The answer to the last key, which stays until the cursor moves.
 pub type Notice =
@@ -162,6 +164,10 @@ pub fn App.confirm_accusation(edit self) {
 pub fn App.show_day(edit self, day: Int, is_playing: Bool) {
   end = @game.valley.end()
   @mode = :replay(day.clamp(0, end), is_playing and day < end)
+}
+
+pub fn App.open_debrief(edit self) {
+  @mode = :debrief(review(@game.valley, @game.reports, @game.allowance))
 }
 
 // Returns the seed and number of the case to play next, which is this one until it's closed. A

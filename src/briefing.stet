@@ -48,12 +48,12 @@ fn spreading_rules(season: Valley) -> List<Text> {
   lines
 }
 
-fn heading(title: Str) {
+pub fn heading(title: Str) {
   ui.label(" ")
   ui.label(title, style: styles.strong)
 }
 
-fn entry(lead: Str, lead_columns: Size, text: Str) {
+pub fn entry(lead: Str, lead_columns: Size, text: Str) {
   ui.row(() => {
     ui.label(lead, style: styles.attention, width: :fixed(lead_columns))
     ui.text(text, width: :fill)

@@ -1,10 +1,10 @@
 // Checks what's said after the accusation in generated cases, by what's on the screen.
 import ./app { App }
 import ./evidence { Report }
-import ./keyboard { keys_to, type_into }
+import ./keyboard { Sitting, desk_keys, keys_to, styled_screen, type_into }
 import ./levels { CaseNumber }
 import ./model { Story, date_of, possible_stories, truth_of }
-import ./reader { between, read_board, read_caption }
+import ./reader { between, flowed, read_board, read_caption }
 
 fn sources_left(season: Valley, reports: [Report]) -> Set<Place> {
   Set.of(possible_stories(season, reports).map(story => story.origin.source))
@@ -108,4 +108,144 @@ test "the replay tells each infection on its day, and ends with the true origin"
   scrubbed = truth.origin.scrubbed.map(tool => " The {tool.name} carried nothing.") else ""
   expect between(read_caption(type_into(edit state, "l")), "It began at ", " One sure way")
     == "{names[truth.origin.source]} in week {truth.origin.week}.{scrubbed}"
+}
+
+// The verdict of a case with seed 1, after these tests and an accusation.
+fn at_verdict(number: CaseNumber, tested: [Str], accused: Str) -> Sitting {
+  var player = Sitting { state: App.new(1, number) }
+  board = read_board(player.press(" "))
+  for name in tested {
+    sample = board.sample_named(name)
+    expect player.press("{keys_to(sample.place, sample.week)}\ry").contains("reports on {name}:")
+  }
+
+  _ = player.press("{keys_to(board.sample_named("{accused}, week 1").place, 1)}ay\r")
+  player
+}
+
+// The lines between the debrief's title and its explanations.
+fn read_debrief(screen: Str) -> List<Text> {
+  expect not screen.contains("…")
+  between(screen, "Your tests", "The numbers").trim().lines().map(line => copy line.trim())
+}
+
+test "the debrief has a line for each test, in order" {
+  var player =
+    at_verdict(1, ["Underhill, week 2", "Stillwater, week 1", "Elderfield, week 4"], "Underhill")
+  expect read_debrief(player.press("d")) == [
+    "Underhill, week 2 (+): 4 to 2. SAFE.",
+    "Stillwater, week 1 (-): 2 to 1. SAFE.",
+    "Elderfield, week 4 (-): 1 to 1. NOT NEEDED.",
+  ]
+}
+
+test "a case can be SOLVED by a test that came too late" {
+  var player =
+    at_verdict(1, ["Elderfield, week 4", "Elderfield, week 8", "Underhill, week 1"], "Underhill")
+  expect player.press("").contains("SOLVED")
+  expect read_debrief(player.press("d")) == [
+    "Elderfield, week 4 (-): 4 to 4. WASTED. Try Greystone, week 1.",
+    "Elderfield, week 8 (+): 4 to 4. WASTED. Try Underhill, week 2.",
+    "Underhill, week 1 (+): 4 to 1. TOO LATE.",
+  ]
+}
+
+test "a lucky result can bring a sure way back" {
+  var player =
+    at_verdict(4, ["Ashcombe, week 1", "Elderfield, week 3", "Juniper, week 3"], "Dovecote")
+  expect player.press("").contains("WRONG")
+  expect read_debrief(player.press("d")) == [
+    "Ashcombe, week 1 (-): 6 to 5. RISKY. Try Elderfield, week 3.",
+    "Elderfield, week 3 (+): 5 to 2. TOO LATE.",
+    "Juniper, week 3 (-): 2 to 2. WASTED. Try Dovecote, week 2.",
+  ]
+}
+
+test "the debrief says when a sure way was left" {
+  var player = at_verdict(6, ["Quince End, week 10"], "Old Quarry")
+  expect read_debrief(player.press("d")) == [
+    "Quince End, week 10 (-): 7 to 6. RISKY. Try Crow Hill, week 3.",
+    "You could still have made sure. Try Foxglove, week 4.",
+  ]
+}
+
+test "it says so if there were no tests, d or Esc goes back, and n opens the next case" {
+  var player = at_verdict(1, [], "Underhill")
+  verdict_screen = player.press("")
+  expect read_debrief(player.press("d"))
+    == ["You made no tests.", "You could still have made sure. Try Greystone, week 1."]
+  expect player.press(each("\x1b", "d")) == verdict_screen
+  expect player.press("dn").contains("Case 2: Good Neighbors")
+}
+
+test "n and q are offered and work as at the verdict, and no other key does anything" {
+  (number, accused, next) = each(
+    (1, "Underhill", "next case"),
+    (1, "Greystone", "another valley"),
+    (6, "Old Quarry", "another valley"),
+  )
+  var player = at_verdict(number, [], accused)
+  expect player.press("").lines()[23].starts_with(" n {next}  d debrief ")
+  page = player.press("d")
+  expect page.lines()[23].trim() == "n {next}  d Esc back to the verdict  q quit"
+  expect player.press("rhl \rgoay?") == page
+
+  var direct = at_verdict(number, [], accused)
+  expect player.press("n") == direct.press("n") and player.state == direct.state
+
+  var quitter = at_verdict(number, [], accused)
+  _ = quitter.press("dq")
+  expect quitter.has_quit()
+}
+
+test "d does nothing, and isn't offered, except at the verdict" {
+  var state = App.new(1, 1)
+  screen =
+    type_into(edit state, each("", " ", " a", " j\r", " sq", " ay", " ay ", " ay\rh", " ay\rr"))
+  before = copy state
+  expect type_into(edit state, "d") == screen and state == before
+  expect not screen.contains("debrief")
+}
+
+test "the longest debrief has room to explain its numbers and grades" {
+  var player = at_verdict(
+    6,
+    ["Underhill, week 11", "Quince End, week 10", "Thornlea, week 11", "Old Quarry, week 1"],
+    "Old Quarry",
+  )
+  page = player.press("d")
+  expect read_debrief(page).size == 4
+  expect flowed(page).contains("could have been the source, before the test and after it.")
+  for name in ["NOT NEEDED", "TOO LATE", "WASTED", "RISKY", "SAFE"] {
+    expect page.contains("\n {name}  ")
+  }
+
+  expect page.contains("a safe test at that point.")
+}
+
+test "rings, marks, suppositions and the vineyard that's accused play no part in the debrief" (
+  number: CaseNumber,
+  seed: Int,
+  steps: [(u8, u8, u8); 12],
+) {
+  set_time_limit(120s)  // A few seeds are slow to generate.
+
+  fresh = App.new(seed, number)
+  var player = copy fresh, plain = copy fresh
+  for (place, week, key) in steps {
+    // Space and n lead back to the desk from the rules or a question.
+    _ = type_into(
+      edit player,
+      " n{keys_to(place % 8, week % 5 + 1)}{desk_keys[key % desk_keys.size]}",
+    )
+  }
+
+  for report in player.game.reports {
+    _ = type_into(edit plain, " {keys_to(report.sample.place, report.sample.week)}\ry")
+  }
+
+  // The last line has the key for the next case, which does depend on the verdict.
+  page = styled_screen(edit player, " nay\rd")
+  expect player.mode is :debrief(_)
+  expect page[..23] == styled_screen(edit plain, " ay\rd")[..23]
 }

@@ -14,7 +14,7 @@ fn twin_of(state: App, origin: Origin) -> App {
 }
 
 // The a only asks the question, since Space and n follow each of these.
-const keys: List<Text> = desk_keys + ["a"]
+const keys: List<Text> = desk_keys + ["a", "d"]
 
 test "any outbreak that would get the same lab reports gives the same screens" (
   number: CaseNumber,

@@ -7,7 +7,8 @@ import ./calendar
 import ./captions
 import ./debrief
 import ./evidence { fitting_tools }
-import ./levels { last_case, level_for }
+import ./grading { Review }
+import ./levels { level_for }
 import ./mystery { Mystery, Solution }
 import ./outbreak { Origin, spread }
 import ./styles
@@ -61,6 +62,7 @@ pub fn show(edit state: App) {
         if is_confirmed(edit state) { ui.quit() }
       }
       :replay(today, is_playing) => replay(edit state, today, is_playing)
+      :debrief(review) => debrief_page(edit state, review)
     }
   })
 }
@@ -228,14 +230,15 @@ fn replay(edit state: App, today: Day, is_playing: Bool) {
   ui.column(height: :fixed(4), padding: (1, 0), () => narration(state, solution, today))
 
   if today == end {
-    is_harder = solution.verdict is not :wrong and state.number < last_case
     key_line([
-      ("n", if is_harder { "next case" } else { "another valley" }),
+      next_case_key(state),
+      ("d", "debrief"),
       ("r", "replay"),
       ("arrows", "step"),
       ("q", "quit"),
     ])
     if is_typed('n') { state.open_next_case() }
+    if is_typed('d') { state.open_debrief() }
   } else {
     key_line([
       ("Space", if is_playing { "pause" } else { "play" }),
@@ -251,6 +254,22 @@ fn replay(edit state: App, today: Day, is_playing: Bool) {
   if ui.is_pressed(:left) or is_typed('h') { state.show_day(today - 1, is_playing: false) }
   if ui.is_pressed(:right) or is_typed('l') { state.show_day(today + 1, is_playing: false) }
   if ui.is_pressed(:enter) { state.show_day(end, is_playing: false) }
+  if is_typed('q') { ask_to_quit(edit state) }
+}
+
+fn next_case_key(state: App) -> (Str, Str) {
+  (_, number) = state.next_case()
+  ("n", if number > state.number { "next case" } else { "another valley" })
+}
+
+fn debrief_page(edit state: App, review: Review) {
+  debrief.show(state.game.valley, review)
+  key_line([next_case_key(state), ("d Esc", "back to the verdict"), ("q", "quit")])
+  if is_typed('d') or ui.is_pressed(:escape) {
+    state.show_day(state.game.valley.end(), is_playing: false)
+  }
+
+  if is_typed('n') { state.open_next_case() }
   if is_typed('q') { ask_to_quit(edit state) }
 }
 

@@ -610,7 +610,7 @@ test "no keys or resizes lose an open case's work, except y to the question" (
 
 test "no keys reopen a case, or get more from the lab than it promised" (choices: [u8; 40]) {
   var state = small_case(1)
-  keys = desk_keys.filter(key => key != "n") + ["l\ry", "j\ry", "ay", "y", " ", "r"]
+  keys = desk_keys.filter(key => key != "n") + ["l\ry", "j\ry", "ay", "y", " ", "r", "d"]
   for choice in choices {
     before = copy state.game
     screen = type_into(edit state, keys[choice % keys.size])
@@ -619,6 +619,7 @@ test "no keys reopen a case, or get more from the lab than it promised" (choices
     expect before.accused is none or state.game == before
     expect screen.contains("You accused")
       or screen.contains("BY LUCK")
+      or screen.contains("DEBRIEF")
       or state.game.accused is none
   }
 }
@@ -652,7 +653,7 @@ test "no keys change the outbreak, or make a caption that doesn't fit" (
   choices: [u8; 40],
 ) {
   var state = with_truth(story), untouched = with_truth(story).game
-  keys = desk_keys.filter(key => key != "n") + ["a", "y", " ", "r"]
+  keys = desk_keys.filter(key => key != "n") + ["a", "y", " ", "r", "d"]
   for choice in choices {
     expect not type_into(edit state, keys[choice % keys.size]).contains("…")
   }

@@ -65,8 +65,17 @@ play(1, [
     ("n", "Case 2: Good Neighbors"),
 ], "--case 2 --seed 2")
 
-# The largest valley.
-play(6, [("", "The Whole Valley"), (" b", "4 tests left"), ("ay\r", "One sure way")], "--case 6 --seed 2")
+# The largest valley, from its rings to its debrief.
+play(6, [
+    ("", "The Whole Valley"),
+    (" b", "4 tests left"),
+    ("g", "Ringed 13 starts in 7 vineyards."),
+    ("jjjjjlllllllll", "Ringed vineyards left: 7 if positive, 6 if clean."),
+    ("\ry", "Quince End, week 10: CLEAN"),
+    ("b", "×○×"),
+    ("kay\r", "One sure way"),
+    ("d", "You could still have made sure. Try Foxglove, week 4."),
+], "--case 6 --seed 2")
 
 # Quitting with a report to lose, as the terminal shrinks and grows.
 play(1, [
