@@ -1,6 +1,6 @@
 // The inspector's desk: the open case, and all that the player can do to it. This module knows
 // nothing about the screen.
-import ./evidence { Report, starts_after, suspects_after }
+import ./evidence { Report, could_be_start, starts_after, suspects_after }
 import ./generator
 import ./grading { Review, review }
 import ./levels { CaseNumber, last_case }
@@ -85,6 +85,13 @@ pub fn App.confirm_test(edit self) {
 }
 
 pub fn App.ring_fitting_starts(edit self) {
+  claim every sample: Sample {
+    @notes.rings.has(sample)
+      == ((old @notes).rings.has(sample) or could_be_start(@game.valley, @game.reports, sample))
+  }
+
+  claim @notes.marks == (old @notes).marks and @game == old @game
+
   starts = starts_after(@game.valley, @game.reports)
   @notes.add_rings(starts)
   @notice = :ringed(starts.size, suspects_after(@game.valley, @game.reports).size)

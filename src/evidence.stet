@@ -1,6 +1,6 @@
 // What can be deduced from the spots on the vines and from the lab's reports.
 import ./outbreak { Origin, Outbreak, had_blight_by, obeys_rules, rules_settle_outbreak, spread }
-import ./valley { Place, Rules, Sample, Signs, Tool, Valley, Week }
+import ./valley { Place, Rules, Sample, Signs, Tool, Valley, Week, max_vineyards }
 
 pub data Report { sample: Sample, is_positive: Bool }
 
@@ -236,9 +236,29 @@ pub spec fn could_be_source(valley: Valley, reports: [Report], place: Place) -> 
   }
 }
 
+pub spec fn could_be_start(valley: Valley, reports: [Report], sample: Sample) -> Bool {
+  any outbreak: Outbreak {
+    is_possible(valley, reports, outbreak)
+      and outbreak.origin.source == sample.place
+      and outbreak.origin.week == sample.week
+  }
+}
+
+pub spec fn source_count(valley: Valley, reports: [Report]) -> Int {
+  range_list(0, max_vineyards).count(place => could_be_source(valley, reports, place))
+}
+
 // The spots and these reports leave this vineyard as the source, and no other.
 pub spec fn leaves_only(valley: Valley, reports: [Report], source: Place) -> Bool {
   every place: Place { could_be_source(valley, reports, place) == (place == source) }
+}
+
+pub spec fn has_source(candidates: [Outbreak], place: Int) -> Bool {
+  any story in candidates { story.origin.source == place }
+}
+
+pub spec fn count_sources(candidates: [Outbreak]) -> Int {
+  range_list(0, max_vineyards).count(place => has_source(candidates, place))
 }
 
 // The vineyards in which one of these stories begins.
@@ -248,21 +268,57 @@ pub fn suspects(candidates: [Outbreak]) -> List<Place> {
   }
 
   claim every place in result { result.count_of(place) == 1 }
+  claim result.size == count_sources(candidates)
 
   var places = List<Place>()
-  for story in candidates { places.push_unique(story.origin.source) }
+  for story in candidates {
+    invariant places.size == range_list(0, max_vineyards).count(place => places.has(place))
+
+    spec before = places
+    places.push_unique(story.origin.source)
+    proof count_differs_at(
+      range_list(0, max_vineyards),
+      story.origin.source,
+      place => before.has(place),
+      place => places.has(place),
+    )
+  }
+
+  proof count_same(
+    range_list(0, max_vineyards),
+    place => places.has(place),
+    place => has_source(candidates, place),
+  )
   places
 }
 
 // The outbreaks that fit the spots and these reports.
 pub fn stories_after(valley: Valley, reports: [Report]) -> List<Outbreak> {
+  claim every outbreak: Outbreak {
+    result.has(outbreak) == is_possible(valley, reports, outbreak)
+  }
+
   stories(valley).filter(story => fits_reports(story, reports))
 }
 
 // The samples at which one of those begins.
 pub fn starts_after(valley: Valley, reports: [Report]) -> List<Sample> {
+  claim every sample: Sample {
+    result.has(sample) == could_be_start(valley, reports, sample)
+  }
+
+  claim every sample in result { result.count_of(sample) == 1 }
+
   var starts = List<Sample>()
-  for story in stories_after(valley, reports) { starts.push_unique(story.origin.start()) }
+  possible = stories_after(valley, reports)
+  for at, story in possible {
+    invariant every sample: Sample {
+      starts.has(sample) == any earlier in possible[..at] { earlier.origin.start() == sample }
+    }
+
+    starts.push_unique(story.origin.start())
+  }
+
   starts
 }
 
@@ -270,6 +326,7 @@ pub fn starts_after(valley: Valley, reports: [Report]) -> List<Sample> {
 pub fn suspects_after(valley: Valley, reports: [Report]) -> List<Place> {
   claim every place: Place { result.has(place) == could_be_source(valley, reports, place) }
   claim every place in result { result.count_of(place) == 1 }
+  claim result.size == source_count(valley, reports)
 
   suspects(stories_after(valley, reports))
 }

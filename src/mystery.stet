@@ -4,6 +4,7 @@ import ./evidence {
   Report, could_be_source, explains_reports, is_allowed, is_possible, is_story, known_result,
   leaves_only, obeys_delay, stories, suspects_after,
 }
+import ./notebook { Notebook }
 import ./outbreak { Origin, Outbreak, obeys_rules }
 import ./solver { Plan, Tests, reports_along, shortest_plan, wastes_no_test, wins }
 import ./valley { Place, Sample, Valley }
@@ -233,4 +234,10 @@ pub proof fn twins_answer_alike(a: Mystery, b: Mystery, sample: Sample) {
     and a.refusal(sample) == b.refusal(sample)
     and a.report_on(sample) == b.report_on(sample)
     and a.solution() == b.solution()
+}
+
+// The true start is never struck out, whatever has been ringed and tested.
+pub proof fn true_start_stands(game: Mystery, notes: Notebook) {
+  claim not notes.struck_rings(game.valley, game.reports)
+    .has(Sample { place: game.truth.origin.source, week: game.truth.origin.week })
 }

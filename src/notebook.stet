@@ -1,5 +1,9 @@
 // The player's own marks. They have no effect on the case.
-import ./evidence { Report, starts_after, stories_after, suspects }
+import ./evidence {
+  Report, could_be_source, could_be_start, count_sources, has_source, is_possible, source_count,
+  starts_after, stories_after, suspects,
+}
+import ./outbreak { Origin, Outbreak, had_blight_by }
 import ./valley { Place, Sample, Tool, Valley, max_vineyards }
 
 pub type Mark = unmarked | suspect | cleared
@@ -23,11 +27,21 @@ pub fn Notebook.toggle_ring(edit self, sample: Sample) {
 }
 
 pub fn Notebook.add_rings(edit self, samples: [Sample]) {
+  claim every sample: Sample {
+    @rings.has(sample) == ((old @rings).has(sample) or samples.has(sample))
+  }
+
+  claim @marks == old @marks
+
   for sample in samples { @rings.push_unique(sample) }
 }
 
 // The rings at which no outbreak that fits begins.
 pub fn Notebook.struck_rings(self, valley: Valley, reports: [Report]) -> List<Sample> {
+  claim every sample: Sample {
+    result.has(sample) == (@rings.has(sample) and not could_be_start(valley, reports, sample))
+  }
+
   starts = starts_after(valley, reports)
   @rings.filter(ring => not starts.has(ring))
 }
@@ -35,8 +49,69 @@ pub fn Notebook.struck_rings(self, valley: Valley, reports: [Report]) -> List<Sa
 // How many of the player's candidates each result of a test would leave. A good test halves them.
 pub data Forecast { is_of_rings: Bool, if_positive: Size, if_clean: Size }
 
-// The candidates are the outbreaks that fit and begin at a ring, or at a suspect if there are no
-// rings. If a tool is supposed, they have it scrubbed. Returns none if there's neither.
+// The forecast is about outbreaks that begin at a ring, or at a suspect if there are no rings. If a
+// tool is supposed, they have it scrubbed.
+spec fn is_candidate(notes: Notebook, supposed: Tool?, origin: Origin) -> Bool {
+  (if supposed is some(tool) { origin.scrubbed == tool })
+    and if notes.rings.size > 0 {
+      notes.rings.has(Sample { place: origin.source, week: origin.week })
+    } else {
+      notes.marks[origin.source] is :suspect
+    }
+}
+
+// A candidate that fits, and would give the next report, begins at this vineyard.
+spec fn is_left(
+  notes: Notebook,
+  valley: Valley,
+  reports: [Report],
+  supposed: Tool?,
+  next: Report,
+  place: Int,
+) -> Bool {
+  any story: Outbreak {
+    is_possible(valley, reports, story)
+      and is_candidate(notes, supposed, story.origin)
+      and had_blight_by(story, next.sample.place, next.sample.week) == next.is_positive
+      and story.origin.source == place
+  }
+}
+
+spec fn sources_left(
+  notes: Notebook,
+  valley: Valley,
+  reports: [Report],
+  supposed: Tool?,
+  next: Report,
+) -> Int {
+  range_list(0, max_vineyards)
+    .count(place => is_left(notes, valley, reports, supposed, next, place))
+}
+
+proof fn counts_sources_left(
+  notes: Notebook,
+  valley: Valley,
+  reports: [Report],
+  supposed: Tool?,
+  next: Report,
+  left: [Outbreak],
+) {
+  require every story: Outbreak {
+    left.has(story)
+      == (is_possible(valley, reports, story)
+        and is_candidate(notes, supposed, story.origin)
+        and had_blight_by(story, next.sample.place, next.sample.week) == next.is_positive)
+  }
+
+  claim count_sources(left) == sources_left(notes, valley, reports, supposed, next)
+
+  count_same(
+    range_list(0, max_vineyards),
+    place => has_source(left, place),
+    place => is_left(notes, valley, reports, supposed, next, place),
+  )
+}
+
 pub fn Notebook.forecast(
   self,
   valley: Valley,
@@ -44,6 +119,15 @@ pub fn Notebook.forecast(
   sample: Sample,
   supposed: Tool?,
 ) -> Forecast? {
+  claim (result is none) == (@rings.is_empty() and every mark in @marks { mark is not :suspect })
+  claim if result is some(forecast) {
+    forecast.is_of_rings == (@rings.size > 0)
+      and forecast.if_positive
+        == sources_left(self, valley, reports, supposed, Report { sample, is_positive: true })
+      and forecast.if_clean
+        == sources_left(self, valley, reports, supposed, Report { sample, is_positive: false })
+  }
+
   is_of_rings = not @rings.is_empty()
   if not is_of_rings and not @marks.has(:suspect) { return none }
 
@@ -58,9 +142,59 @@ pub fn Notebook.forecast(
     is_noted and (supposed is none or origin.scrubbed == supposed)
   })
 
-  Forecast {
-    is_of_rings,
-    if_positive: suspects(candidates.filter(story => story.is_positive(sample))).size,
-    if_clean: suspects(candidates.filter(story => not story.is_positive(sample))).size,
+  prove every story: Outbreak {
+    candidates.has(story)
+      == (is_possible(valley, reports, story) and is_candidate(self, supposed, story.origin))
   }
+
+  positive = candidates.filter(story => story.is_positive(sample))
+  clean = candidates.filter(story => not story.is_positive(sample))
+  proof counts_sources_left(
+    self,
+    valley,
+    reports,
+    supposed,
+    Report { sample, is_positive: true },
+    positive,
+  )
+  proof counts_sources_left(
+    self,
+    valley,
+    reports,
+    supposed,
+    Report { sample, is_positive: false },
+    clean,
+  )
+  Forecast { is_of_rings, if_positive: suspects(positive).size, if_clean: suspects(clean).size }
+}
+
+// With every start that fits ringed, as g leaves them, and no tool supposed, the forecast for a
+// result is just how many sources are possible once it has come back.
+pub proof fn forecast_comes_true(notes: Notebook, valley: Valley, reports: [Report], next: Report) {
+  require every start: Sample {
+    if could_be_start(valley, reports, start) { notes.rings.has(start) }
+  }
+
+  require any story: Outbreak { is_possible(valley, reports, story) }
+  claim notes.forecast(valley, reports, next.sample, none) is some(forecast)
+    and (if next.is_positive { forecast.if_positive } else { forecast.if_clean })
+      == source_count(valley, reports + [next])
+
+  prove every story: Outbreak {
+    if is_possible(valley, reports, story) { notes.rings.has(story.origin.start()) }
+  } by {
+    prove could_be_start(valley, reports, story.origin.start())
+  }
+
+  prove every story: Outbreak {
+    is_possible(valley, reports + [next], story)
+      == (is_possible(valley, reports, story)
+        and had_blight_by(story, next.sample.place, next.sample.week) == next.is_positive)
+  }
+
+  count_same(
+    range_list(0, max_vineyards),
+    place => could_be_source(valley, reports + [next], place),
+    place => is_left(notes, valley, reports, none, next, place),
+  )
 }
