@@ -2,7 +2,7 @@
 // nothing about the screen.
 import ./evidence { Report, could_be_start, starts_after, suspects_after }
 import ./generator
-import ./grading { Review, review }
+import ./grading { Review, is_fair, review }
 import ./levels { CaseNumber, last_case }
 import ./mystery { Mystery, Refusal }
 import ./notebook { Notebook }
@@ -174,6 +174,8 @@ pub fn App.show_day(edit self, day: Int, is_playing: Bool) {
 }
 
 pub fn App.open_debrief(edit self) {
+  claim @mode is :debrief(shown) and is_fair(@game.valley, @game.reports, @game.allowance, shown)
+
   @mode = :debrief(review(@game.valley, @game.reports, @game.allowance))
 }
 
