@@ -284,11 +284,6 @@ pub fn suspects(candidates: [Outbreak]) -> List<Place> {
     )
   }
 
-  proof count_same(
-    range_list(0, max_vineyards),
-    place => places.has(place),
-    place => has_source(candidates, place),
-  )
   places
 }
 

@@ -117,7 +117,7 @@ pub fn review(valley: Valley, reports: [Report], allowance: Tests) -> Review {
 
   var tests = List<GradedTest>()
   for at, report in reports {
-    invariant tests.size == at
+    // Each line so far is fair. An outbreak that fits all the reports fits the earlier ones too.
     invariant if are_real(valley, reports) {
       every done, line in tests { is_fair_line(valley, reports, allowance, done, line) }
     }

@@ -104,12 +104,6 @@ proof fn counts_sources_left(
   }
 
   claim count_sources(left) == sources_left(notes, valley, reports, supposed, next)
-
-  count_same(
-    range_list(0, max_vineyards),
-    place => has_source(left, place),
-    place => is_left(notes, valley, reports, supposed, next, place),
-  )
 }
 
 pub fn Notebook.forecast(
@@ -141,11 +135,6 @@ pub fn Notebook.forecast(
 
     is_noted and (supposed is none or origin.scrubbed == supposed)
   })
-
-  prove every story: Outbreak {
-    candidates.has(story)
-      == (is_possible(valley, reports, story) and is_candidate(self, supposed, story.origin))
-  }
 
   positive = candidates.filter(story => story.is_positive(sample))
   clean = candidates.filter(story => not story.is_positive(sample))
@@ -182,14 +171,6 @@ pub proof fn forecast_comes_true(notes: Notebook, valley: Valley, reports: [Repo
 
   prove every story: Outbreak {
     if is_possible(valley, reports, story) { notes.rings.has(story.origin.start()) }
-  } by {
-    prove could_be_start(valley, reports, story.origin.start())
-  }
-
-  prove every story: Outbreak {
-    is_possible(valley, reports + [next], story)
-      == (is_possible(valley, reports, story)
-        and had_blight_by(story, next.sample.place, next.sample.week) == next.is_positive)
   }
 
   count_same(

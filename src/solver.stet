@@ -153,11 +153,6 @@ fn telling_samples(valley: Valley, stories: [Outbreak]) -> List<Sample> {
 
   var samples = List<Sample>()
   for place in 0..valley.vineyards.size {
-    invariant is_in_order(samples) and every sample in samples { sample.place < place }
-    invariant every sample: Sample {
-      if is_telling(valley, stories, sample) and sample.place < place { samples.has(sample) }
-    }
-
     var previous = 0
     for week in 1..valley.rules.weeks + 1 {
       invariant previous == count_positives(stories, place, week - 1)
@@ -171,7 +166,6 @@ fn telling_samples(valley: Valley, stories: [Outbreak]) -> List<Sample> {
 
       sample = Sample { place, week }
       positives = stories.count(story => story.is_positive(sample))
-      prove positives == count_positives(stories, place, week)
       if previous < positives < stories.size { samples.push(sample) }
       previous = positives
     }

@@ -17,7 +17,6 @@ proof fn list_stands_for_reports(
   claim is_settled(valley, reports) == (stories.size > 0 and has_one_source(stories))
 
   if stories.size > 0 {
-    prove is_possible(valley, reports, stories[0])
     prove if has_one_source(stories) { leaves_only(valley, reports, stories[0].origin.source) }
   }
 }

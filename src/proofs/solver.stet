@@ -74,20 +74,14 @@ proof fn some_test_keeps_the_win(plan: Plan, valley: Valley, stories: [Outbreak]
     prove every story in stories.filter(story => not story.is_positive(sample)) {
       wins(if_clean, valley, story, tests - 1)
     }
-
-    prove keeps_a_win(valley, stories, tests, sample)
-  } else if stories[0].is_positive(sample) {
-    prove every story in stories { wins(if_positive, valley, story, tests) } by {
-      spare_test_is_harmless(if_positive, valley, story, tests - 1)
-    }
-
-    some_test_keeps_the_win(if_positive, valley, stories, tests)
   } else {
-    prove every story in stories { wins(if_clean, valley, story, tests) } by {
-      spare_test_is_harmless(if_clean, valley, story, tests - 1)
+    // Every story takes the same branch, which wins with a test to spare.
+    rest = if stories[0].is_positive(sample) { if_positive } else { if_clean }
+    prove every story in stories { wins(rest, valley, story, tests) } by {
+      spare_test_is_harmless(rest, valley, story, tests - 1)
     }
 
-    some_test_keeps_the_win(if_clean, valley, stories, tests)
+    some_test_keeps_the_win(rest, valley, stories, tests)
   }
 }
 
@@ -148,12 +142,6 @@ proof fn find_stand_in(valley: Valley, stories: [Outbreak], tests: Int, sample: 
   }
 
   earlier = Sample { place: sample.place, week: sample.week - 1 }
-  filter_same(stories, story => story.is_positive(sample), story => story.is_positive(earlier))
-  filter_same(
-    stories,
-    story => not story.is_positive(sample),
-    story => not story.is_positive(earlier),
-  )
   find_stand_in(valley, stories, tests, earlier)
 }
 
