@@ -8,26 +8,26 @@ lab tests, and name the vineyard where it began. Then watch the true outbreak re
 
           Week   1       2       3       4       5       6       7       8
  3 tests left  May 3     10      17      24      31    Jun 7     14      21
-! Elderfield     ○───────○───────○───────?─▲──S──?───────?───────?─▲─────?
+  Elderfield     ○───────○───────○───────?─▲──S──?───────?───────?─▲─────?
                                            │  │                    │
                                            │  │                    │
-! Greystone      ?━▲━━▲━[?]P─────●─B─────●─│──│──*───────●─▲─────●─S──▲──●
+  Greystone     ┫?┣▲━━▲━[?]P─────●─B─────●─│──│──*───────●─▲─────●─S──▲──●
                    ┃  ┃    │       │       │  │            │          │
                    ┃  ┃    │       │       │  │            │          │
-  Nightjar       ?━P──┃──?─│──▲──?─▼──B──●─S──▼──●────S──*─│──▲──●────│──●
+  Nightjar      ┫?┣P──┃──?─│──▲──?─▼──B──●─S──▼──●────S──*─│──▲──●────│──●
                       ┃    │  │       │               │    │  │       │
                       ┃    │  │       │               │    │  │       │
-! Stillwater     ?━S──┃──?─│──│──?────▼──●───────●─▲──▼──*─S──B──●────P──●
+  Stillwater    ┫?┣S──┃──?─│──│──?────▼──●───────●─▲──▼──*─S──B──●────P──●
                    ┃  ┃    │  │                    │
                    ┃  ┃    │  │                    │
-! Underhill      ?━▼━━B──?─▼──S──?───────●───────●─P─────*───────●───────●
+  Underhill     ┫?┣▼━━B──?─▼──S──?───────●───────●─P─────*───────●───────●
 
 ══ ○ clean  ● blighted  ? unknown  * first spots  +- lab  ~ hardy  ═════════════
  Greystone, week 2 (Mon May 10): unknown. Spots showed in week 5.
  This sample is positive if the blight began on a heavy line, and clean if not.
- Suspects on heavy lines: 3 of 4.
+ Ringed vineyards left: 4 if positive, 0 if clean.
  arrows move  b look back  f look forward  t tool  [ ] follow it  Esc clear
- s suspect  o ring  Enter lab test  a accuse  ? rules  q quit
+ s suspect  o ring  g ring all  Enter lab test  a accuse  ? rules  q quit
 ```
 
 ## Running it
@@ -42,17 +42,20 @@ Each case opens with its rules and the keys, and `?` brings them back.
 |-|-|
 | arrows, or `h` `j` `k` `l` | Move over the weekly leaf samples |
 | `t`, `[`, `]` | Pick a tool, and follow it back or on from borrower to borrower |
-| `b` | Look back: who could have infected this sample? |
+| `b` | Look back: who could have infected this sample, and what would each result leave? |
 | `f` | Look forward: could it have begun here, and whom would it infect? |
 | `x` | In cases 5 and 6, suppose that a tool was the scrubbed one |
 | `s`, `o` | Mark a vineyard as suspect or cleared, or ring a possible start |
+| `g` | Ring every start that fits the evidence |
 | Enter, then `y` | Send this sample to the lab, if it's a `?` |
 | `a`, then `y` | Accuse this vineyard |
+| `d` | At the verdict, open the debrief, which grades your tests |
 | Esc, `q` | Clear the highlight, or quit |
 
-If you're stuck, use `f` to find the starts that fit, and ring them. Then use `b` to find a sample that
-about half of them reach, and test it. A ring looks like `(?)`, or like `┫?┣` when it's on a heavy
-line and the cursor is elsewhere.
+If you're stuck, press `g` to ring the starts that fit. Then use `b` to find a sample whose forecast
+leaves about half of the ringed vineyards either way, and test it. A ring looks like `(?)`, or like
+`┫?┣` when it's on a heavy line and the cursor is elsewhere. Once the evidence rules it out, it's
+struck out as `×?×`, and gives way to a heavy line.
 
 The six cases bring more suspects, an unknown starting week, hardy vines that never show spots, a
 tool that carried nothing, and at last all of those with no test to spare.
@@ -87,6 +90,18 @@ the words and the drawing on the screen.
   possible. The check behind `f` never rules out such an outbreak.
 - Whether a valley is accepted, its plan, and the lab's refusals don't depend on which of the
   outbreaks that fit is the true one. The truth is drawn once the valley is finished.
+- Ringing the starts adds just those where an outbreak that fits begins. It removes no ring, and
+  changes no mark and nothing about the case. A ring counts as struck out just when no such outbreak
+  begins there, so the true start never does.
+- A forecast counts just the different sources of the outbreaks that fit, begin at a ring (or with no
+  rings, at a suspect), have any supposed tool scrubbed, and would give that result. There's none just
+  when you have no rings or suspects. With every start that fits ringed and no tool supposed, it's
+  exactly how many sources are possible once that result has come back.
+- The debrief has each of your tests in order, with the number of possible sources before and after
+  it, and the first grade that applies. It never misses or invents a sure way, among all plans and not
+  just those that the solver tries. No grade depends on that test's result or later ones.
+- A test to try would have been SAFE, and none in a higher row, or earlier in its row, would have been.
+  One is offered at the end just when several sources were possible and a sure way was left.
 
 ## What's only tested
 - That the generator always finds a case, that it's as hard as its level says, and that its draw
@@ -96,12 +111,15 @@ the words and the drawing on the screen.
 - That an outbreak which FITS is drawn over every sample that's shown as blighted, and no clean one.
 - That the samples which the lab counts as unknown are just those drawn as `?`.
 - All that's on the screen. Tests read the rules page, the arrows, the symbols, the highlights, the
-  captions, the replay and the verdict back from generated cases of every level. They compare them
-  with the case and with a separate, slow model, and solve cases from the screen alone. Each
-  sentence of a level's introduction is checked against eight of its cases.
-- That the screen gives nothing away. Two outbreaks in one valley look the same, in text and color,
-  until a lab report tells them apart. The replay is the same whatever you supposed or highlighted.
+  rings, the captions, the replay and the verdict back from generated cases of every level. They
+  compare them with the case and with a separate, slow model, and solve cases from the screen alone.
+  Each sentence of a level's introduction is checked against eight of its cases. The debrief's
+  wording is checked on chosen cases.
+- That the screen gives nothing away, even by its rings and forecasts. Two outbreaks in one valley
+  look the same, in text and color, until a lab report tells them apart. The replay is the same
+  whatever you supposed or highlighted.
 - That the keys reach the lab and the accusation as they should, and that none reopens a closed case.
+- That `g` rings the starts and counts them, and that `d` opens the debrief only at the verdict.
 
 ## What's checked as it runs
 - The loans are in order of date, every place, week and day is in range, and an accusation is the
