@@ -11,21 +11,21 @@ lab tests, and name the vineyard where it began. Then watch the true outbreak re
   Elderfield     ○───────○───────○───────?─▲──S──?───────?───────?─▲─────?
                                            │  │                    │
                                            │  │                    │
-  Greystone     ┫?┣▲━━▲━[?]P─────●─B─────●─│──│──*───────●─▲─────●─S──▲──●
-                   ┃  ┃    │       │       │  │            │          │
-                   ┃  ┃    │       │       │  │            │          │
-  Nightjar      ┫?┣P──┃──?─│──▲──?─▼──B──●─S──▼──●────S──*─│──▲──●────│──●
-                      ┃    │  │       │               │    │  │       │
-                      ┃    │  │       │               │    │  │       │
-  Stillwater    ┫?┣S──┃──?─│──│──?────▼──●───────●─▲──▼──*─S──B──●────P──●
-                   ┃  ┃    │  │                    │
-                   ┃  ┃    │  │                    │
-  Underhill     ┫?┣▼━━B──?─▼──S──?───────●───────●─P─────*───────●───────●
+  Greystone     (?)▲──▲──?─P─────●─B─────●─│──│──*───────●─▲─────●─S──▲──●
+                   │  │    │       │       │  │            │          │
+                   │  │    │       │       │  │            │          │
+  Nightjar      (?)P──│──?─│──▲──?─▼──B──●─S──▼──●────S──*─│──▲──●────│──●
+                      │    │  │       │               │    │  │       │
+                      │    │  │       │               │    │  │       │
+  Stillwater    ┫?┣S──│──?─│──│──?────▼──●───────●─▲──▼──*─S──B──●────P──●
+                   ┃  │    │  │                    │
+                   ┃  │    │  │                    │
+  Underhill     ┫?┣▼━━B━[?]▼──S──?───────●───────●─P─────*───────●───────●
 
 ══ ○ clean  ● blighted  ? unknown  * first spots  +- lab  ~ hardy  ═════════════
- Greystone, week 2 (Mon May 10): unknown. Spots showed in week 5.
+ Underhill, week 2 (Mon May 10): unknown. Spots showed in week 6.
  This sample is positive if the blight began on a heavy line, and clean if not.
- Ringed vineyards left: 4 if positive, 0 if clean.
+ Ringed vineyards left: 2 if positive, 2 if clean.
  arrows move  b look back  f look forward  t tool  [ ] follow it  Esc clear
  s suspect  o ring  g ring all  Enter lab test  a accuse  ? rules  q quit
 ```
