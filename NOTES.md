@@ -1,9 +1,11 @@
 # Notes
 
 ## Open questions
-- Should the count from `g` outlast a key that asks for another caption? The ticket says that it stays
-  until the cursor moves. Like a lab report, it also gives way to `b`, `f`, `t`, `x`, Esc and an arrow
-  at the edge, or else `g` and then `b` would show no forecast.
+- Should `u` take back a lab test or an accusation? Both change the board, so by the ticket's words
+  they're moves. But nobody can unsee a result, so undoing either would break rule 5. They're final:
+  `u` passes over a test to the marks and rings before it, and does nothing once the case is closed.
+- Should "Nothing to undo." give way to `s` and `o`? It lasts as long as `g`'s count, as the ticket
+  asks, so it's still there after a mark or a ring that `u` could take back.
 
 ## Rules that must always hold
 1. I can always find the source by reasoning, within the tests that I'm allowed. I never have to guess.
@@ -26,6 +28,8 @@
     sources are then possible.
 13. No grade depends on that test's result or later ones, and the debrief never misses or invents a
     sure way.
+14. Undoing a move leaves my marks and rings exactly as they were before it.
+15. `u` never changes the cursor, the highlight or the supposed tool.
 
 ## Other rules
 - Samples are picked on Mondays, and tools are lent on Wednesdays and Fridays, by whoever borrowed
@@ -37,6 +41,13 @@
   each scrubbed tool makes a separate outbreak.
 - `g` rings every start of an outbreak that fits, whatever tool is supposed. It's free, removes no ring
   and changes no mark. Its caption counts all of those starts, even ones that were ringed already.
+- A *move* is one press of `s`, `o` or `g` that changes the marks or rings. Each `u` takes back the
+  latest one that's left, as far as the start of the case, and there's no redo. Lab tests, the rules
+  page, resizing and declined questions forget no moves.
+- `u` says "Undone.", or "Nothing to undo." if no move is left. It does nothing during a question, on the
+  rules page, on a terminal that's too small, or in the replay, the verdict and the debrief.
+- Those two captions and `g`'s count stay until the cursor moves or a key asks for another caption, as
+  `b`, `f`, `t`, `x`, Esc and an arrow at the edge do. They outlast `s` and `o`.
 - A ring where no outbreak that fits begins is struck out, as `×?×`, even under the cursor. Supposing a
   tool strikes out nothing. On any heavy line, with the cursor elsewhere, a struck ring isn't drawn.
   It's still a ring, for `o`, `q` and the forecast.
