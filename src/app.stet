@@ -23,12 +23,18 @@ pub type Notice =
   | reported(Report)
   | refused(Refusal)
   | ringed(starts: Size, vineyards: Size)
+  | undone
+  | nothing_to_undo
   | no_earlier_loan
   | no_later_loan
 
 // What's highlighted. `tool` has the loan that the player has followed it to. The last two
 // look from the cursor, and move with it.
 pub type Lens = off | tool(Loan) | back | forward
+
+// A change to the marks or rings, and the moves that led up to it. They're chained by Frozen
+// because the App is copied for every key, which mustn't get slower as they pile up.
+pub data Move { notes_before: Notebook, previous: Frozen<Move>? }
 
 pub data App {
   seed: Int,
@@ -37,6 +43,7 @@ pub data App {
   cursor: Sample = Sample { place: 0, week: 1 },
   mode: Mode = :briefing,
   notes: Notebook = Notebook {},
+  last_move: Frozen<Move>? = none,
   lens: Lens = :off,
   // The tool that the player supposes was scrubbed, in a case where one was.
   supposed_scrubbed: Tool? = none,
@@ -84,6 +91,18 @@ pub fn App.confirm_test(edit self) {
   @notice = :reported(report)
 }
 
+pub fn App.cycle_mark(edit self) {
+  before = @notes
+  @notes.cycle_mark(@cursor.place)
+  @record_move(before)
+}
+
+pub fn App.toggle_ring(edit self) {
+  before = @notes
+  @notes.toggle_ring(@cursor)
+  @record_move(before)
+}
+
 pub fn App.ring_fitting_starts(edit self) {
   claim every sample: Sample {
     @notes.rings.has(sample)
@@ -93,8 +112,29 @@ pub fn App.ring_fitting_starts(edit self) {
   claim @notes.marks == (old @notes).marks and @game == old @game
 
   starts = starts_after(@game.valley, @game.reports)
+  before = @notes
   @notes.add_rings(starts)
+  @record_move(before)
   @notice = :ringed(starts.size, suspects_after(@game.valley, @game.reports).size)
+}
+
+// A key that changed nothing isn't a move.
+fn App.record_move(edit self, take notes_before: Notebook) {
+  if @notes != notes_before {
+    @last_move = Frozen.of(Move { notes_before, previous: @last_move })
+  }
+}
+
+// This passes over lab tests. Nobody can unsee a report, so undoing one would be a free test.
+pub fn App.undo(edit self) {
+  move = @last_move else {
+    @notice = :nothing_to_undo
+    return
+  }
+
+  @notes = move.notes_before
+  @last_move = move.previous
+  @notice = :undone
 }
 
 pub fn App.set_lens(edit self, lens: Lens) {

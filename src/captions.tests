@@ -182,7 +182,10 @@ test "g adds a ring at just the starts that fit, counts them, and changes nothin
   expect between(caption.cut_text("Ringed ").1 else "", " in ", " vineyard") == "{sources.size}"
   expect Set.of(state.notes.rings) == starts.union(Set.of(before.notes.rings))
   expect state.notes.marks == before.notes.marks
-  expect App { ..state, notes: before.notes, notice: before.notice } == before
+
+  // If it added any, that's one move for u to take back.
+  if state.notes != before.notes { _ = type_into(edit state, "u") }
+  expect App { ..state, notice: before.notice } == before
 }
 
 // The forecast in the ticket's words, or none if there are no rings or suspects.

@@ -7,7 +7,8 @@ import ./view
 
 // The keys that can be pressed before an accusation, and the Enter and y that make a test.
 pub const desk_keys: List<Text> = [
-  "h", "j", "k", "l", "b", "f", "x", "t", "[", "]", "s", "o", "g", "\x1b", "?", "\r", "\ry", "n",
+  "h", "j", "k", "l", "b", "f", "x", "t", "[", "]", "s", "o", "g", "u", "\x1b", "?", "\r", "\ry",
+  "n",
 ]
 
 pub fn keys_to(place: Place, week: Int) -> Text {

@@ -49,7 +49,7 @@ test "nothing sets the true start or the scrubbed tool apart, with any highlight
   var script: List<Text> = ["", " ", keys_to(truth.source, truth.week)]
   for _ in 0..=season.rules.tools.size {
     script.extend([
-      "f", "b", "\x1b", "s", "o", "g", "b", "\r", "n", "a", "n", "q", "n", "?", " ", "x",
+      "f", "b", "\x1b", "s", "o", "g", "b", "u", "\r", "n", "a", "n", "q", "n", "?", " ", "x",
     ])
   }
 

@@ -149,6 +149,8 @@ fn caption(state: App) {
     )
     some(:refused(reason)) => ui.text(captions.about_refusal(reason), style: styles.attention)
     some(:ringed(starts, vineyards)) => ui.text(captions.about_rings(starts, vineyards))
+    some(:undone) => ui.text("Undone.")
+    some(:nothing_to_undo) => ui.text("Nothing to undo.", style: styles.attention)
     some(:no_earlier_loan) => ui.text("There's no earlier loan to follow.", style: styles.attention)
     some(:no_later_loan) => ui.text("There's no later loan to follow.", style: styles.attention)
     none => ui.text(lens_caption(state))
@@ -197,9 +199,10 @@ fn investigation_keys(edit state: App) {
   if is_typed('b') { state.toggle_lens(:back) }
   if is_typed('f') { state.toggle_lens(:forward) }
   if is_typed('x') { state.suppose_next_scrubbed() }
-  if is_typed('s') { state.notes.cycle_mark(state.cursor.place) }
-  if is_typed('o') { state.notes.toggle_ring(state.cursor) }
+  if is_typed('s') { state.cycle_mark() }
+  if is_typed('o') { state.toggle_ring() }
   if is_typed('g') { state.ring_fitting_starts() }
+  if is_typed('u') { state.undo() }
   if is_typed('t') { state.follow_next_tool() }
   if is_typed('[') or is_typed(',') { state.follow_back() }
   if is_typed(']') or is_typed('.') { state.follow_on() }

@@ -564,7 +564,7 @@ test "the notice about size takes only q" {
   _ = player.press("s")
   before = copy player.state
   _ = player.resize(each((79, 24), (80, 23)))
-  _ = player.press("j\ryay")
+  _ = player.press("uj\ryay")
   expect player.state == before and not player.has_quit()
   expect player.press("q").trim() == "Quit? y/n"
 }
@@ -577,7 +577,7 @@ test "no keys or resizes lose an open case's work, except y to the question" (
   steps: [(u8, u8); 40],
 ) {
   sizes = [(80, 24), (80, 24), (120, 40), (79, 24), (80, 23), (70, 20), (1, 1)]
-  keys = ["q", "q", "y", "n", "\x1b", "s", "o", "g", "\r", "a", "?", "j", "l"]
+  keys = ["q", "q", "y", "n", "\x1b", "s", "o", "g", "u", "\r", "a", "?", "j", "l"]
   var player = Sitting { state: small_case(1) }, is_asking = false
   for (size_choice, key_choice) in steps {
     (size, key) = (sizes[size_choice % sizes.size], keys[key_choice % keys.size])

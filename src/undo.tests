@@ -1,0 +1,192 @@
+// Taking moves back with u.
+import ./app { App }
+import ./keyboard { Sitting, desk_keys, keys_to }
+import ./levels { CaseNumber }
+import ./notebook { Notebook }
+import ./reader { read_board, read_caption }
+
+fn sit_down(number: CaseNumber) -> Sitting {
+  Sitting { state: App { ..App.new(1, number), mode: :investigating } }
+}
+
+// Moves to a vineyard's sample, and types these keys there.
+fn press_at(edit player: Sitting, name: Str, week: Int, keys: Str) -> Text {
+  sample = read_board(player.press("")).sample_named("{name}, week {week}")
+  player.press("{keys_to(sample.place, week)}{keys}")
+}
+
+// The marked vineyards as they're drawn, such as "! Greystone", from the top down.
+fn marks_on(screen: Str) -> List<Text> {
+  board = read_board(screen)
+  board.rows
+    .map(row => "{board.cells[row.line][0]} {row.name}")
+    .filter(label => not label.starts_with(" "))
+}
+
+// The rings as they're drawn, such as "(?) Kestrel 2". The cursor hides one that isn't struck out.
+fn rings_on(screen: Str) -> List<Text> {
+  board = read_board(screen)
+  var rings = List<Text>()
+  for row in board.rows {
+    for week in 1..=board.mondays.size {
+      framed = board.framed(board.sample_named("{row.name}, week {week}"))
+      if framed.char_list()[0] is '(' | '┫' | '×' { rings.push("{framed} {row.name} {week}") }
+    }
+  }
+
+  rings
+}
+
+fn says(screen: Str, caption: Str) -> Bool { read_caption(screen).ends_with(". {caption}") }
+
+test "each u takes back one more mark, and leaves nothing for q to ask about" {
+  var player = sit_down(1)
+  expect says(player.press("u"), "Nothing to undo.")
+  expect marks_on(press_at(edit player, "Greystone", 1, "ss")) == ["× Greystone"]
+  first = player.press("u")
+  expect says(first, "Undone.") and marks_on(first) == ["! Greystone"]
+  second = player.press("u")
+  expect says(second, "Undone.") and marks_on(second).is_empty()
+  expect says(player.press("u"), "Nothing to undo.")
+  _ = player.press("q")
+  expect player.has_quit()
+}
+
+test "one u takes back all of g's rings, and leaves the player's own" {
+  var player = sit_down(6)
+  _ = press_at(edit player, "Kestrel", 2, "o")
+  expect says(press_at(edit player, "Thornlea", 1, "og"), "Ringed 13 starts in 7 vineyards.")
+  expect rings_on(player.press("u")) == ["(?) Kestrel 2", "×○× Thornlea 1"]
+}
+
+test "a g that adds no ring isn't a move" {
+  var player = sit_down(1)
+  expect rings_on(player.press("gg")).size == 4
+  expect rings_on(player.press("u")).is_empty()
+  expect says(player.press("u"), "Nothing to undo.")
+}
+
+test "u brings back a ring, and goes on to older moves after a new one" {
+  var player = sit_down(1)
+  four = rings_on(player.press("g"))
+  expect four == ["(?) Greystone 1", "(?) Nightjar 1", "(?) Stillwater 1", "(?) Underhill 1"]
+  expect rings_on(press_at(edit player, "Nightjar", 1, "ol")) == [four[0], four[2], four[3]]
+  expect rings_on(player.press("u")) == four
+  expect marks_on(press_at(edit player, "Underhill", 2, "s")) == ["! Underhill"]
+  screen = player.press("u")
+  expect marks_on(screen).is_empty() and rings_on(screen) == four
+  expect rings_on(player.press("u")).is_empty()
+}
+
+test "u keeps the cursor and the heavy lines, and the forecast goes back to the suspects" {
+  var player = sit_down(1)
+  for name in ["Greystone", "Stillwater", "Underhill"] { _ = press_at(edit player, name, 2, "s") }
+  unringed = read_board(player.press("b"))
+  expect says(player.press("bgb"), "Ringed vineyards left: 2 if positive, 2 if clean.")
+  screen = player.press("u")
+  expect says(screen, "Undone.") and screen.contains("━") and read_board(screen) == unringed
+  expect says(player.press("hl"), "Suspects left: 2 if positive, 1 if clean.")
+}
+
+test "u keeps a tool that was supposed, and a cursor that was moved, after the move" {
+  var player = sit_down(6)
+  _ = press_at(edit player, "Old Quarry", 1, "ox")
+  expect rings_on(press_at(edit player, "Juniper", 5, "")) == ["(?) Old Quarry 1"]
+  screen = player.press("u")
+  expect rings_on(screen).is_empty() and screen.contains("× shears")
+  expect read_caption(screen).starts_with("Juniper, week 5 (")
+}
+
+test "u does nothing on the rules page or during a question, and neither forgets a move" {
+  var player = sit_down(6)
+  _ = press_at(edit player, "Crow Hill", 3, "s")
+  for (open, close) in [("?", " "), ("q", "n"), ("a", "n"), ("\r", "n")] {
+    page = player.press(open)
+    expect player.press("u") == page
+    expect marks_on(player.press(close)) == ["! Crow Hill"]
+  }
+
+  expect marks_on(player.press("u")).is_empty()
+}
+
+test "nor does a terminal that's too small take u, or forget a move" {
+  var player = sit_down(1)
+  marked = player.press("s")
+  notice = player.resize(each((79, 24), (80, 23)))
+  expect player.press("u") == notice and player.resize((80, 24)) == marked
+  expect marks_on(player.press("u")).is_empty()
+}
+
+test "u passes over a lab test, which stays spent, to the moves before it" {
+  var player = sit_down(1), plain = sit_down(1)
+  tested = press_at(edit plain, "Underhill", 2, "\ry")
+  expect tested.contains("2 tests left") and tested.contains("[+]")
+  refused = plain.press("u")
+  expect says(refused, "Nothing to undo.") and read_board(refused) == read_board(tested)
+
+  _ = press_at(edit player, "Underhill", 2, "g\ry")
+  screen = player.press("u")
+  expect says(screen, "Undone.") and read_board(screen) == read_board(tested)
+  expect player.press("u") == refused
+}
+
+test "a ring that comes back is struck out by a report that came while it was off" {
+  var player = sit_down(1)
+  expect rings_on(press_at(edit player, "Greystone", 1, "ol")) == ["(?) Greystone 1"]
+  _ = player.press("ho")
+  expect rings_on(press_at(edit player, "Underhill", 2, "\ryu")) == ["×?× Greystone 1"]
+}
+
+test "u does nothing in the replay, at the verdict or in the debrief" {
+  var player = sit_down(1)
+  screen = player.press(each("sgay", "sgay\r", "sgay\rd"))
+  before = copy player.state
+  expect player.press("u") == screen and player.state == before
+}
+
+test "u doesn't reach back into the last case" {
+  var player = sit_down(1)
+  screen = player.press("sgay\rn u")
+  expect says(screen, "Nothing to undo.") and marks_on(screen).is_empty()
+}
+
+test "u's captions last as long as g's count" {
+  var ringer = sit_down(6), undoer = Sitting { state: ringer.state }
+  (keys, caption) = each(("gu", "Undone."), ("u", "Nothing to undo."))
+  for next in ["s", "o", "? ", "an", "k", "l", "b", "f", "t", "x", "[", "]", "\x1b", "\rn"] {
+    expect says(undoer.press("u{keys}"), caption)
+    expect says(undoer.press(next), caption)
+      == says(ringer.press("g{next}"), "Ringed 13 starts in 7 vineyards.")
+  }
+}
+
+const hardest_case = App { ..App.new(1, 6), mode: :investigating }
+
+// The model is a list of the marks and rings before each key that changed them.
+test "after any keys, u goes back through just the changes to marks and rings" (choices: [u8; 60]) {
+  keys = desk_keys + ["s", "o", "u", "u", "an", " n"]
+  var player = Sitting { state: hardest_case }, past = List<Notebook>()
+  for choice in choices {
+    key = keys[choice % keys.size]
+    before = copy player.state
+    screen = player.press(key)
+    after = player.state
+    if key != "u" {
+      if after.notes != before.notes { past.push(before.notes) }
+    } else if before.mode is :investigating {
+      expect says(screen, if past.is_empty() { "Nothing to undo." } else { "Undone." })
+      expect after.notes == (past.pop() else before.notes)
+      expect after.cursor == before.cursor and after.lens == before.lens
+      expect after.supposed_scrubbed == before.supposed_scrubbed and after.game == before.game
+    } else {
+      expect after == before
+    }
+  }
+
+  // Space closes the rules, and n declines a question that the keys left open.
+  for notes in reverse past {
+    expect says(player.press(" nu"), "Undone.") and player.state.notes == notes
+  }
+
+  expect says(player.press(" nu"), "Nothing to undo.") and player.state.notes == Notebook {}
+}
