@@ -26,7 +26,7 @@ lab tests, and name the vineyard where it began. Then watch the true outbreak re
  Underhill, week 2 (Mon May 10): unknown. Spots showed in week 6.
  This sample is positive if the blight began on a heavy line, and clean if not.
  Ringed vineyards left: 2 if positive, 2 if clean.
- arrows move  b look back  f look forward  t tool  [ ] follow it  Esc clear
+ arrows move  b look back  f look forward  t tool  [ ] follow  Esc clear  u undo
  s suspect  o ring  g ring all  Enter lab test  a accuse  ? rules  q quit
 ```
 
@@ -47,6 +47,7 @@ Each case opens with its rules and the keys, and `?` brings them back.
 | `x` | In cases 5 and 6, suppose that a tool was the scrubbed one |
 | `s`, `o` | Mark a vineyard as suspect or cleared, or ring a possible start |
 | `g` | Ring every start that fits the evidence |
+| `u` | Undo your last change to marks or rings, as far back as the start of the case. Lab tests and the accusation are final |
 | Enter, then `y` | Send this sample to the lab, if it's a `?` |
 | `a`, then `y` | Accuse this vineyard |
 | `d` | At the verdict, open the debrief, which grades your tests |

@@ -19,6 +19,7 @@ pub fn show(number: CaseNumber, game: Mystery) {
     entry("f", 6, "Look forward: could it have begun at the cursor, and where would it go?")
     entry("s o", 6, "Mark a vineyard as suspect or cleared, or ring a possible start.")
     entry("g", 6, "Ring all starts that fit the evidence. ×?× is a ring that's ruled out.")
+    entry("u", 6, "Undo your last change to marks or rings. A lab test can't be undone.")
     entry("b", 6, "Look back: who could have infected the sample at the cursor?")
     if game.valley.rules.has_scrubbed_tool {
       entry("x", 6, "Suppose that a tool was the scrubbed one, when you look forward or back.")

@@ -116,7 +116,7 @@ fn is_true_of(sentence: Str, games: [Mystery]) -> Bool {
       has_two_hardy
     "One tool was scrubbed before every loan and carried nothing, but nobody remembers which" =>
       rules.has_scrubbed_tool
-    "A late start, hardy vines and a scrubbed tool, all at once, and no test to spare" =>
+    "A late start, hardy vines and a scrubbed tool at once, and no test to spare" =>
       rules.latest_start > 1
         and has_two_hardy
         and rules.has_scrubbed_tool

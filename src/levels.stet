@@ -99,7 +99,7 @@ const levels: List<Level> = [
   },
   Level {
     title: "The Whole Valley",
-    twist: "A late start, hardy vines and a scrubbed tool, all at once, and no test to spare.",
+    twist: "A late start, hardy vines and a scrubbed tool at once, and no test to spare.",
     rules: Rules {
       weeks: 11,
       latest_start: 3,

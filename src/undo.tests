@@ -3,7 +3,7 @@ import ./app { App }
 import ./keyboard { Sitting, desk_keys, keys_to }
 import ./levels { CaseNumber }
 import ./notebook { Notebook }
-import ./reader { read_board, read_caption }
+import ./reader { flowed, read_board, read_caption }
 
 fn sit_down(number: CaseNumber) -> Sitting {
   Sitting { state: App { ..App.new(1, number), mode: :investigating } }
@@ -158,6 +158,17 @@ test "u's captions last as long as g's count" {
     expect says(undoer.press(next), caption)
       == says(ringer.press("g{next}"), "Ringed 13 starts in 7 vineyards.")
   }
+}
+
+test "u is on the rules page and among the desk's keys, and crowds nothing out" {
+  var player = sit_down(each(1..=6))
+  expect player.press("").lines()[22]
+    == " arrows move  b look back  f look forward  t tool  [ ] follow  Esc clear  u undo"
+  page = player.press("?")
+  expect page.contains(
+    " u     Undo your last change to marks or rings. A lab test can't be undone."
+  )
+  expect flowed(page) == flowed(player.resize((120, 40)))
 }
 
 const hardest_case = App { ..App.new(1, 6), mode: :investigating }

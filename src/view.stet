@@ -182,13 +182,16 @@ fn investigation_keys(edit state: App) {
     ("q", "quit"),
   ]
   if has_scrubbed_tool { actions.insert(0, ("x", "scrubbed")) }
+
+  // This line always takes all 80.
   key_line([
     ("arrows", "move"),
     ("b", "look back"),
     ("f", "look forward"),
     ("t", "tool"),
-    ("[ ]", "follow it"),
+    ("[ ]", "follow"),
     ("Esc", "clear"),
+    ("u", "undo"),
   ])
   key_line(actions)
 
