@@ -171,12 +171,13 @@ test "u is on the rules page and among the desk's keys, and crowds nothing out" 
   expect flowed(page) == flowed(player.resize((120, 40)))
 }
 
-const hardest_case = App { ..App.new(1, 6), mode: :investigating }
-
 // The model is a list of the marks and rings before each key that changed them.
-test "after any keys, u goes back through just the changes to marks and rings" (choices: [u8; 60]) {
+test "after any keys, u goes back through just the changes to marks and rings" (
+  number: CaseNumber,
+  choices: [u8; 60],
+) {
   keys = desk_keys + ["s", "o", "u", "u", "an", " n"]
-  var player = Sitting { state: hardest_case }, past = List<Notebook>()
+  var player = sit_down(number), past = List<Notebook>()
   for choice in choices {
     key = keys[choice % keys.size]
     before = copy player.state

@@ -77,6 +77,18 @@ play(6, [
     ("d", "You could still have made sure. Try Foxglove, week 4."),
 ], "--case 6 --seed 2")
 
+# A long history is undone to its very first move, after which q has nothing to ask about. Each
+# batch ends on another sample, to show that all of its keys have been read.
+there_and_back = [("l", "week 2 (Mon May 10)"), ("h", "week 1 (Mon May 3)")]
+play(6, [
+    ("", "The Whole Valley"),
+    (" g", "Ringed 13 starts in 7 vineyards."),
+    *[("so" * 500 + step, text) for step, text in there_and_back],
+    *[("uu" * 500 + step, text) for step, text in there_and_back],
+    ("u", "Undone."),
+    ("u", "Nothing to undo."),
+], "--case 6 --seed 1")
+
 # Quitting with a report to lose, as the terminal shrinks and grows.
 play(1, [
     ("", "How it spreads"),
