@@ -82,6 +82,8 @@ pub fn App.ask_to_test(edit self) {
 }
 
 pub fn App.confirm_test(edit self) {
+  claim @notes == old @notes and @last_move == old @last_move
+
   @mode = :investigating
   report = @game.send_to_lab(@cursor) catch reason {
     @notice = :refused(reason)
@@ -91,13 +93,33 @@ pub fn App.confirm_test(edit self) {
   @notice = :reported(report)
 }
 
+// `later` has all of the moves of `earlier`, and one more that began from its marks and rings.
+spec fn is_one_move_after(later: App, earlier: App) -> Bool {
+  later.last_move is some(move)
+    and move.notes_before == earlier.notes
+    and move.previous == earlier.last_move
+}
+
+// A key is one move if it changed the marks or rings, and otherwise it's none.
+spec fn is_recorded(before: App, after: App) -> Bool {
+  if after.notes == before.notes {
+    after.last_move == before.last_move
+  } else {
+    is_one_move_after(after, before)
+  }
+}
+
 pub fn App.cycle_mark(edit self) {
+  claim is_recorded(old self, self)
+
   before = @notes
   @notes.cycle_mark(@cursor.place)
   @record_move(before)
 }
 
 pub fn App.toggle_ring(edit self) {
+  claim is_recorded(old self, self)
+
   before = @notes
   @notes.toggle_ring(@cursor)
   @record_move(before)
@@ -110,6 +132,7 @@ pub fn App.ring_fitting_starts(edit self) {
   }
 
   claim @notes.marks == (old @notes).marks and @game == old @game
+  claim is_recorded(old self, self)
 
   starts = starts_after(@game.valley, @game.reports)
   before = @notes
@@ -127,6 +150,19 @@ fn App.record_move(edit self, take notes_before: Notebook) {
 
 // This passes over lab tests. Nobody can unsee a report, so undoing one would be a free test.
 pub fn App.undo(edit self) {
+  claim if (old @last_move) is none {
+    @notice == :nothing_to_undo and @notes == old @notes and @last_move is none
+  } else {
+    @notice == :undone and is_one_move_after(old self, self)
+  }
+
+  claim @cursor == old @cursor
+    and @lens == old @lens
+    and @supposed_scrubbed == old @supposed_scrubbed
+
+  // No test is handed back, no report is lost and no case is reopened.
+  claim @game == old @game
+
   move = @last_move else {
     @notice = :nothing_to_undo
     return
@@ -135,6 +171,14 @@ pub fn App.undo(edit self) {
   @notes = move.notes_before
   @last_move = move.previous
   @notice = :undone
+}
+
+// Undoing a move gives back just the marks, rings and moves from before it, whatever has happened
+// to the rest of the desk since. So the next undo does the same for the move before that.
+pub proof fn undo_restores(before: App, moved: App, later: App, undone: App) {
+  require is_recorded(before, moved) and moved.notes != before.notes
+  require later.last_move == moved.last_move and is_one_move_after(later, undone)
+  claim undone.notes == before.notes and undone.last_move == before.last_move
 }
 
 pub fn App.set_lens(edit self, lens: Lens) {
