@@ -103,6 +103,11 @@ the words and the drawing on the screen.
   just those that the solver tries. No grade depends on that test's result or later ones.
 - A test to try would have been SAFE, and none in a higher row, or earlier in its row, would have been.
   One is offered at the end just when several sources were possible and a sure way was left.
+- Marking, ringing or ringing all the starts is one move if it changes your marks or rings, and
+  otherwise none. Undoing takes back just the last move, and leaves the marks and rings exactly as they
+  were before it. With no move left, it leaves them alone. A lab test adds no move and forgets none.
+- Undoing never changes the cursor, the choice of highlight, the supposed tool or the case, so it
+  hands back no test and loses no report.
 
 ## What's only tested
 - That the generator always finds a case, that it's as hard as its level says, and that its draw
@@ -121,6 +126,9 @@ the words and the drawing on the screen.
   whatever you supposed or highlighted.
 - That the keys reach the lab and the accusation as they should, and that none reopens a closed case.
 - That `g` rings the starts and counts them, and that `d` opens the debrief only at the verdict.
+- That `s`, `o` and `g` make those moves, and that `u` undoes them only on an open case's board, at full
+  size with no question showing. That other keys and resizing forget no moves, and that each case
+  begins with none.
 
 ## What's checked as it runs
 - The loans are in order of date, every place, week and day is in range, and an accusation is the
