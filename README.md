@@ -62,57 +62,69 @@ The six cases bring more suspects, an unknown starting week, hardy vines that ne
 tool that carried nothing, and at last all of those with no test to spare.
 
 ## What's proved
-These hold of every case that's made. They're about the case and its deductions, and stop short of
-the words and the drawing on the screen.
+These hold of every case that's made. What each key does, and the words and the drawing on the
+screen, are only tested. Below, an outbreak *fits* if it obeys the case's rules and agrees with the
+spots and your lab reports so far. Its *start* is the vineyard and week where it begins.
 
+**The outbreak**
 - The hidden outbreak obeys the case's rules. It begins in one of the starting weeks. Everyone but
   the source catches the blight on a loan from a vineyard that had it on an earlier day, and every
   such loan passes it on, unless its tool was the scrubbed one.
-- Spots show within the delay after a vineyard's first positive sample. A vineyard that has none is
-  hardy, stayed clean, or caught it so late that the season could end first.
-- Every case has one plan of tests, within the allowance, that names the source of any outbreak that
-  obeys those rules and fits the spots. A case is only made once that plan has been found.
-- Each lab report is true of its place and week. The lab takes any new sample whose result isn't
-  known, until the tests run out or you accuse someone, and takes no other. No test is spent on a
-  sample with first spots. No report is lost, and no test is handed back.
-- No test or accusation changes the outbreak, and an accusation is final. A case hands over its
-  outbreak only after one, and the verdict is WRONG just when you named another vineyard.
-- The screen asks the lab or accuses only after its question is confirmed, so it can't peek at the
-  outbreak that way. Which keys confirm it is only tested.
-- At any size, the screen quits only after a question is confirmed, or after it finds that the case
-  is closed or has no marks, rings or reports. Which question and which keys are only tested. Ctrl-C
-  never asks.
-- The verdict is SOLVED just when the spots and your lab reports leave the accused and nobody else.
-  If you were lucky, its rivals are just the other vineyards that were still possible.
-- The "one sure way" is that plan's own tests, with their true results. There are no more of them
-  than the allowance, and they leave only the source. Each is still untested and unknown after those
-  before it, so the lab would take them all, in that order, from the start of the case.
-- A sample counts as known to be clean or blighted only if it's so in every outbreak that's still
-  possible. The check behind `f` never rules out such an outbreak.
-- Whether a valley is accepted, its plan, and the lab's refusals don't depend on which of the
-  outbreaks that fit is the true one. The truth is drawn once the valley is finished.
-- Ringing the starts adds just those where an outbreak that fits begins. It removes no ring, and
-  changes no mark and nothing about the case. A ring counts as struck out just when no such outbreak
-  begins there, so the true start never does.
-- A forecast counts just the different sources of the outbreaks that fit, begin at a ring (or with no
-  rings, at a suspect), have any supposed tool scrubbed, and would give that result. There's none just
-  when you have no rings or suspects. With every start that fits ringed and no tool supposed, it's
-  exactly how many sources are possible once that result has come back.
-- The debrief has each of your tests in order, with the number of possible sources before and after
-  it, and the first grade that applies. It never misses or invents a sure way, among all plans and not
-  just those that the solver tries. No grade depends on that test's result or later ones.
-- A test to try would have been SAFE, and none in a higher row, or earlier in its row, would have been.
-  One is offered at the end just when several sources were possible and a sure way was left.
+- Spots show within the case's delay after a vineyard's first positive sample. A vineyard with no
+  spots is hardy, stayed clean, or caught it so late that the season could end first.
+- No test or accusation changes the outbreak, and the case reveals it only once you've accused.
+- You never need to guess. Every case has a plan of tests, within the allowance, that finds the source
+  whichever of the outbreaks that fit is the true one.
+- That plan, and which samples the lab refuses, are the same whichever of them is true.
+
+**The lab and the verdict**
+- Each lab report is true of its place and week. No report is lost, and no test is handed back.
+- The lab takes any untested sample whose result isn't known, until the tests run out or you accuse
+  someone. It takes no other, and never one with first spots.
+- A sample counts as known to be clean or blighted only if it's so in every outbreak that fits.
+- An accusation is final. The verdict is WRONG just when you named the wrong vineyard, and SOLVED just
+  when the evidence leaves the accused and nobody else. If you were right by luck, it counts just the
+  other vineyards that were still possible.
+- The verdict's "one sure way" is the plan's tests, with their true results. They leave only the
+  source, and the lab would take them all, in that order, from the start of the case.
+
+**Asking first**
+- The game sends a sample or accuses only after you've confirmed a question.
+- At any size, it quits only after you've confirmed a question, unless the case is closed or has no
+  marks, rings or reports. Ctrl-C never asks.
+- That it was the right question, about the right sample or vineyard, is only tested.
+
+**Help with your reasoning**
+- When `f` compares an outbreak with the known samples, it never rules out one that fits. That it
+  tries the right starting weeks and scrubbed tools before it says RULED OUT is only tested.
+- Ringing all the starts adds just those of the outbreaks that fit. It removes no ring, and changes no
+  mark and nothing about the case.
+- A ring is struck out just when no outbreak that fits begins there, so the true start never is.
+- For each result of a test, the forecast counts just the sources of the outbreaks that would still fit
+  and that begin at a ring. With no rings it uses your suspects, and with neither there's no forecast.
+  If you've supposed that a tool was scrubbed, it counts only outbreaks in which it was.
+- With every start that fits ringed and no tool supposed, the forecast for a result is exactly how
+  many sources are possible once that result has come back.
+
+**Undo**
 - Marking, ringing or ringing all the starts is one move if it changes your marks or rings, and
-  otherwise none. Undoing takes back just the last move, and leaves the marks and rings exactly as they
-  were before it. With no move left, it leaves them alone. A lab test adds no move and forgets none.
+  otherwise none. A lab test adds no move and forgets none.
+- Undoing takes back just the last move, and leaves the marks and rings exactly as they were before
+  it. With no move left, it leaves them alone.
 - Undoing never changes the cursor, the choice of highlight, the supposed tool or the case, so it
   hands back no test and loses no report.
 
+**The debrief**
+- It has each of your tests in order, with the number of possible sources before and after it, and the
+  first grade on its page that applies. No grade depends on that test's result or later ones.
+- It's always right about whether some plan could still have found the source with the tests left.
+- A test that it tells you to try would have been SAFE, and is the first such by row and then by week.
+  It offers one at the end just when several sources were possible and you could still have made sure.
+
 ## What's only tested
-- That the generator always finds a case, that it's as hard as its level says, and that its draw
-  makes each suspect as likely as the next.
-- That `f` says a start FITS only if it does, and that a sample is shown as known whenever its own
+- That the generator always finds a case, that it's as hard as its level says, and that each suspect
+  is as likely as the next to be the source of the cases that it keeps.
+- That `f` says a start FITS just when it does, and that a sample is shown as known whenever its own
   vineyard's evidence settles it.
 - That an outbreak which FITS is drawn over every sample that's shown as blighted, and no clean one.
 - That the samples which the lab counts as unknown are just those drawn as `?`.
@@ -124,7 +136,8 @@ the words and the drawing on the screen.
 - That the screen gives nothing away, even by its rings and forecasts. Two outbreaks in one valley
   look the same, in text and color, until a lab report tells them apart. The replay is the same
   whatever you supposed or highlighted.
-- That the keys reach the lab and the accusation as they should, and that none reopens a closed case.
+- That the keys reach the lab and the accusation as they should, and that none changes the outbreak,
+  gets an extra test or reopens a closed case.
 - That `g` rings the starts and counts them, and that `d` opens the debrief only at the verdict.
 - That `s`, `o` and `g` make those moves, and that `u` undoes them only on an open case's board, at full
   size with no question showing. That other keys and resizing forget no moves, and that each case
