@@ -252,6 +252,42 @@ test "f has room to list all five tools" {
   )
 }
 
+// The cursor's sample, and the loan or the caption that this key leaves below it.
+fn follow(edit state: App, key: Str) -> (Text, Text) {
+  lines = type_into(edit state, key).lines()
+  (lines[19].trim().cut_text(" (").0, lines[20].trim().cut_text(": from").0)
+}
+
+test "turning round crosses the same loan, however it was picked" {
+  var state = at_desk(1, 1)
+  first_loan = "Following the bins, loan 1 of 4"
+  _ = type_at(edit state, "Underhill", 1, "")
+  expect follow(edit state, "]") == ("Greystone, week 2", first_loan)
+  expect follow(edit state, "[") == ("Underhill, week 1", first_loan)
+  expect follow(edit state, "[") == ("Underhill, week 1", "There's no earlier loan to follow.")
+  _ = type_into(edit state, "\x1b")
+  expect follow(edit state, "ttt") == ("Underhill, week 1", first_loan)
+  expect follow(edit state, "]") == ("Greystone, week 2", first_loan)
+}
+
+test "turning round skips no borrower, even at the end of a tool's route" {
+  var state = at_desk(1, 1)
+  _ = type_at(edit state, "Underhill", 1, "")
+  for (keys, sample, caption) in [
+    ("]]", "Nightjar, week 4", "Following the bins, loan 2 of 4"),
+    ("[", "Greystone, week 3", "Following the bins, loan 2 of 4"),
+    ("[", "Underhill, week 1", "Following the bins, loan 1 of 4"),
+    ("]", "Greystone, week 2", "Following the bins, loan 1 of 4"),
+    ("]", "Nightjar, week 4", "Following the bins, loan 2 of 4"),
+    ("]", "Stillwater, week 4", "Following the bins, loan 3 of 4"),
+    ("]", "Nightjar, week 7", "Following the bins, loan 4 of 4"),
+    ("]", "Nightjar, week 7", "There's no later loan to follow."),
+    ("[", "Stillwater, week 6", "Following the bins, loan 4 of 4"),
+  ] {
+    expect follow(edit state, keys) == (sample, caption)
+  }
+}
+
 // How each vineyard's sample of this week is drawn, from the top down.
 fn column_of(screen: Str, week: Int) -> List<Text> {
   board = read_board(screen)
