@@ -213,9 +213,29 @@ pub fn App.follow_next_tool(edit self) {
   @set_lens(:tool(loan))
 }
 
+// This loan is being followed, and the cursor is on its lender's last sample before it.
+spec fn is_just_before(state: App, loan: Loan) -> Bool {
+  state.lens == :tool(loan)
+    and state.cursor.place == loan.lender
+    and 0 <= loan.day - sample_day(state.cursor.week) < 7
+}
+
+// The same, on its borrower's first sample after it.
+spec fn is_just_after(state: App, loan: Loan) -> Bool {
+  state.lens == :tool(loan)
+    and state.cursor.place == loan.borrower
+    and 0 < sample_day(state.cursor.week) - loan.day <= 7
+}
+
 // Steps to the followed tool's previous loan, and puts the cursor on the lender's sample before it.
 // With no tool in hand, it picks up the last one that came to the cursor's vineyard.
 pub fn App.follow_back(edit self) {
+  // Each direction ends where the other crosses the same loan, so turning round skips nobody.
+  claim if @notice is none { @lens is :tool(loan) and is_just_before(self, loan) }
+  claim if (old @lens) is :tool(loan) and is_just_after(old self, loan) {
+    @notice is none and is_just_before(self, loan)
+  }
+
   found = @game.valley.loans.last_where(loan => match @lens {
     :tool(current) => loan.tool == current.tool and loan.day < current.day
     else => loan.borrower == @cursor.place and loan.day < sample_day(@cursor.week)
@@ -232,6 +252,11 @@ pub fn App.follow_back(edit self) {
 
 // The same, toward the next borrower.
 pub fn App.follow_on(edit self) {
+  claim if @notice is none { @lens is :tool(loan) and is_just_after(self, loan) }
+  claim if (old @lens) is :tool(loan) and is_just_before(old self, loan) {
+    @notice is none and is_just_after(self, loan)
+  }
+
   found = @game.valley.loans.first_where(loan => match @lens {
     :tool(current) => loan.tool == current.tool and loan.day > current.day
     else => loan.lender == @cursor.place and loan.day > sample_day(@cursor.week)

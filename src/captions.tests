@@ -1,6 +1,6 @@
 // Checks the captions and highlights of generated cases against the model, by what's on the screen.
 import ./app { App }
-import ./keyboard { keys_to, type_into }
+import ./keyboard { desk_keys, keys_to, type_into }
 import ./levels { CaseNumber }
 import ./model { date_of, own_result, possible_stories, story_from, truth_of }
 import ./reader { between, read_board, read_caption, through }
@@ -304,5 +304,34 @@ test "following a tool names each of its loans in turn, and draws them heavy" {
       expect read_board(screen).arrows().filter(arrow => arrow.is_heavy).map(arrow => arrow.loan)
         == loans
     }
+  }
+}
+
+test "after any keys, turning round crosses back over the loan that was just crossed" (
+  number: CaseNumber,
+  seed: u8,
+  steps: [(u8, Bool); 30],
+) {
+  set_time_limit(120s)  // A few seeds are slow to generate.
+
+  var state = App.new(seed, number)
+  for (choice, goes_on) in steps {
+    (key, opposite) = if goes_on { ("]", "[") } else { ("[", "]") }
+
+    // Space and n lead back to the desk from the rules or a question.
+    crossed = type_into(edit state, " {desk_keys[choice % desk_keys.size]} n{key}")
+    if crossed.contains("loan to follow.") { continue }
+
+    loan = between(read_caption(crossed), "Following the ", ", after the samples")
+    week = reader.number(between(read_caption(crossed), "after the samples of week ", "."))
+    other_end = if goes_on {
+      "{between(loan, "from ", " to ")}, week {week} ("
+    } else {
+      "{between(loan, " to ", " on ")}, week {week + 1} ("
+    }
+
+    turned = read_caption(type_into(edit state, opposite))
+    expect turned.starts_with(other_end) and turned.contains("Following the {loan},")
+    expect type_into(edit state, key) == crossed
   }
 }
