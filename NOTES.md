@@ -30,6 +30,7 @@
     sure way.
 14. Undoing a move leaves my marks and rings exactly as they were before it.
 15. `u` never changes the cursor, the highlight or the supposed tool.
+16. Straight after `]` crosses a loan, `[` crosses that same loan back, and the other way round.
 
 ## Other rules
 - Samples are picked on Mondays, and tools are lent on Wednesdays and Fridays, by whoever borrowed
@@ -37,6 +38,10 @@
 - Every vineyard that the spots leave as a suspect is equally likely to be the source.
 - A sample is drawn as clean or blighted only when that vineyard's own spots or lab reports say so.
   Reasoning across loans is left to the player.
+- `[` crosses a loan to its lender's last sample before it, and `]` to its borrower's first sample
+  after it. From one of those two samples of the followed loan, however it was picked, the key that
+  leads to the other crosses that same loan. Otherwise they cross the tool's previous or next loan, or
+  with none followed, the last loan to the cursor's vineyard or the next one from it.
 - An outbreak *fits* if it obeys the case's rules, the spots and the reports so far. In cases 5 and 6,
   each scrubbed tool makes a separate outbreak.
 - `g` rings every start of an outbreak that fits, whatever tool is supposed. It's free, removes no ring

@@ -6,7 +6,7 @@ import ./grading { Review, is_fair, review }
 import ./levels { CaseNumber, last_case }
 import ./mystery { Mystery, Refusal }
 import ./notebook { Notebook }
-import ./valley { Day, Loan, Sample, Tool, sample_day, week_of }
+import ./valley { Day, Loan, Sample, Tool, sample_day }
 
 // Whatever can't be undone is asked about first.
 pub type Mode =
@@ -227,8 +227,9 @@ spec fn is_just_after(state: App, loan: Loan) -> Bool {
     and 0 < sample_day(state.cursor.week) - loan.day <= 7
 }
 
-// Steps to the followed tool's previous loan, and puts the cursor on the lender's sample before it.
-// With no tool in hand, it picks up the last one that came to the cursor's vineyard.
+// Crosses a loan, from its borrower to its lender. That's the followed loan if the cursor is just
+// after it, and otherwise the tool's previous one. With no tool in hand, it picks up the last one
+// that came to the cursor's vineyard.
 pub fn App.follow_back(edit self) {
   // Each direction ends where the other crosses the same loan, so turning round skips nobody.
   claim if @notice is none { @lens is :tool(loan) and is_just_before(self, loan) }
@@ -236,17 +237,21 @@ pub fn App.follow_back(edit self) {
     @notice is none and is_just_before(self, loan)
   }
 
-  found = @game.valley.loans.last_where(loan => match @lens {
-    :tool(current) => loan.tool == current.tool and loan.day < current.day
-    else => loan.borrower == @cursor.place and loan.day < sample_day(@cursor.week)
-  })
+  loans = @game.valley.loans
+  found: Loan? = match @lens {
+    :tool(current) if @cursor == current.sample_after() => current
+    :tool(current) => loans.last_where(loan => loan.tool == current.tool and loan.day < current.day)
+    else => loans.last_where(
+      loan => loan.borrower == @cursor.place and loan.day < sample_day(@cursor.week)
+    )
+  }
 
   loan = found else {
     @notice = :no_earlier_loan
     return
   }
 
-  @cursor = Sample { place: loan.lender, week: week_of(loan.day) }
+  @cursor = loan.sample_before()
   @set_lens(:tool(loan))
 }
 
@@ -257,17 +262,22 @@ pub fn App.follow_on(edit self) {
     @notice is none and is_just_after(self, loan)
   }
 
-  found = @game.valley.loans.first_where(loan => match @lens {
-    :tool(current) => loan.tool == current.tool and loan.day > current.day
-    else => loan.lender == @cursor.place and loan.day > sample_day(@cursor.week)
-  })
+  loans = @game.valley.loans
+  found: Loan? = match @lens {
+    :tool(current) if @cursor == current.sample_before() => current
+    :tool(current) =>
+      loans.first_where(loan => loan.tool == current.tool and loan.day > current.day)
+    else => loans.first_where(
+      loan => loan.lender == @cursor.place and loan.day > sample_day(@cursor.week)
+    )
+  }
 
   loan = found else {
     @notice = :no_later_loan
     return
   }
 
-  @cursor = Sample { place: loan.borrower, week: week_of(loan.day) + 1 }
+  @cursor = loan.sample_after()
   @set_lens(:tool(loan))
 }
 

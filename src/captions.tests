@@ -1,5 +1,5 @@
 // Checks the captions and highlights of generated cases against the model, by what's on the screen.
-import ./app { App }
+import ./app { App, Lens }
 import ./keyboard { desk_keys, keys_to, type_into }
 import ./levels { CaseNumber }
 import ./model { date_of, own_result, possible_stories, story_from, truth_of }
@@ -296,6 +296,8 @@ test "following a tool names each of its loans in turn, and draws them heavy" {
     var state = copy fresh
     loans = season.loans.filter(loan => loan.tool == tool)
     for at, loan in loans {
+      // From the lender's sample, the first ] only crosses the loan that t picked.
+      if at == 1 and state.cursor == loans[0].sample_before() { _ = type_into(edit state, "]") }
       screen = type_into(edit state, if at == 0 { " {"t".repeat(position + 1)}" } else { "]" })
       (lender, borrower) = (season.vineyards[loan.lender], season.vineyards[loan.borrower])
       expect read_caption(screen).ends_with(
@@ -333,5 +335,42 @@ test "after any keys, turning round crosses back over the loan that was just cro
     turned = read_caption(type_into(edit state, opposite))
     expect turned.starts_with(other_end) and turned.contains("Following the {loan},")
     expect type_into(edit state, key) == crossed
+  }
+}
+
+// Each loan that a key could cross, in the order that it would try them.
+fn loans_ahead(state: App, goes_on: Bool) -> List<Loan> {
+  (place, monday) = (state.cursor.place, 7 * (state.cursor.week - 1))
+  loans = state.game.valley.loans
+  leaving = loans.filter(loan => loan.lender == place and loan.day > monday)
+  arriving = loans.filter(loan => loan.borrower == place and loan.day < monday).reversed()
+  :tool(followed) = state.lens else return if goes_on { leaving } else { arriving }
+
+  route = loans.filter(loan => loan.tool == followed.tool)
+  at = route.find(followed) else panic("it's one of the valley's loans")
+  is_beside =
+    (followed.day - monday).abs() < 7 and (if goes_on { leaving } else { arriving }).has(followed)
+  beyond = if goes_on { copy route[at + 1..] } else { route[..at].reversed() }
+  if is_beside { [followed] + beyond } else { beyond }
+}
+
+test "from every sample, with any loan followed or none, [ and ] cross the next loan that way" {
+  var state = App.new(1, each(1..=6))
+  season = copy state.game.valley
+  for lens in season.loans.map(loan => Lens.tool(loan)) + [:off, :back, :forward] {
+    for sample in season.samples() {
+      for goes_on in [true, false] {
+        (state.lens, state.cursor) = (lens, sample)
+        expected = match loans_ahead(state, goes_on).first() {
+          none => (lens, sample)
+          some(loan) if goes_on =>
+            (Lens.tool(loan), Sample { place: loan.borrower, week: loan.day / 7 + 2 })
+          some(loan) => (Lens.tool(loan), Sample { place: loan.lender, week: loan.day / 7 + 1 })
+        }
+
+        if goes_on { state.follow_on() } else { state.follow_back() }
+        expect (state.lens, state.cursor) == expected
+      }
+    }
   }
 }

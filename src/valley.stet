@@ -30,6 +30,10 @@ pub table Tool | letter: Str {
 
 pub data Loan { tool: Tool, lender: Place, borrower: Place, day: Day }
 
+// The lender's last sample before the loan, and the borrower's first one after it.
+pub fn Loan.sample_before(self) -> Sample { Sample { place: @lender, week: week_of(@day) } }
+pub fn Loan.sample_after(self) -> Sample { Sample { place: @borrower, week: week_of(@day) + 1 } }
+
 // The season's loans, in order of date.
 pub type Ledger = List<Loan>
   where every later in 0..it.size {
