@@ -130,6 +130,39 @@ test "u passes over a lab test, which stays spent, to the moves before it" {
   expect player.press("u") == refused
 }
 
+const test_stays = "A lab test can't be undone. The next u goes past it."
+
+test "u stops at a lab test, and says that it stays, before it takes back an older move" {
+  var player = sit_down(1)
+  expect press_at(edit player, "Underhill", 1, "g\ry").contains("Underhill, week 1: POSITIVE")
+  expect marks_on(player.press("s")) == ["! Underhill"]
+  for (caption, rings) in [
+    ("Undone.", 4),
+    (test_stays, 4),
+    ("Undone.", 0),
+    ("Nothing to undo.", 0),
+  ] {
+    screen = player.press("u")
+    expect says(screen, caption) and marks_on(screen).is_empty() and rings_on(screen).size == rings
+    expect screen.contains("2 tests left")
+      and screen.contains(if rings > 0 { "(+)" } else { "[+]" })
+  }
+}
+
+test "u stops once at each lab test, even with no move before it, unless it was never made" {
+  var player = sit_down(1)
+  expect press_at(edit player, "Elderfield", 1, "\r").contains("You already know")
+  expect says(press_at(edit player, "Underhill", 2, "\rnu"), "Nothing to undo.")
+
+  _ = player.press("\ry")
+  tested = press_at(edit player, "Stillwater", 1, "\ry")
+  expect tested.contains("1 test left") and player.state.game.reports.size == 2
+  for caption in [test_stays, test_stays, "Nothing to undo."] {
+    screen = player.press("u")
+    expect says(screen, caption) and read_board(screen) == read_board(tested)
+  }
+}
+
 test "a ring that comes back is struck out by a report that came while it was off" {
   var player = sit_down(1)
   expect rings_on(press_at(edit player, "Greystone", 1, "ol")) == ["(?) Greystone 1"]
