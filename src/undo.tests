@@ -235,3 +235,32 @@ test "after any keys, u goes back through just the changes to marks and rings" (
 
   expect says(player.press(" nu"), "Nothing to undo.") and player.state.notes == Notebook {}
 }
+
+// The model counts the moves, and how many came before each test that u has yet to speak of.
+test "u changes no mark or ring from before a lab test until it has said that the test stays" (
+  number: CaseNumber,
+  steps: [(u8, u8, u8); 30],
+) {
+  keys = ["s", "o", "g", "\ry", "\ry", "\rn", "u", "u", "u"]
+  var player = sit_down(number), moves = 0, moves_before_tests = List<Int>()
+  for (place, week, choice) in steps {
+    key = keys[choice % keys.size]
+    before = copy player.state
+    screen = player.press("{keys_to(place % 8, week % 11 + 1)}{key}")
+    after = player.state
+    if key == "u" {
+      is_at_test = moves_before_tests.last() == moves
+      expect says(screen, test_stays) == is_at_test and after.game == before.game
+      if is_at_test {
+        expect after.notes == before.notes
+        _ = moves_before_tests.pop()
+      }
+    }
+
+    if after.notes != before.notes {
+      moves += if key == "u" { -1 } else { 1 }
+    }
+
+    if after.game.reports != before.game.reports { moves_before_tests.push(moves) }
+  }
+}
