@@ -1,9 +1,6 @@
 # Notes
 
 ## Open questions
-- Should `u` take back a lab test or an accusation? Both change the board, so by the ticket's words
-  they're moves. But nobody can unsee a result, so undoing either would break rule 5. They're final:
-  `u` passes over a test to the marks and rings before it, and does nothing once the case is closed.
 - Should "Nothing to undo." give way to `s` and `o`? It lasts as long as `g`'s count, as the ticket
   asks, so it's still there after a mark or a ring that `u` could take back.
 
@@ -31,6 +28,7 @@
 14. Undoing a move leaves my marks and rings exactly as they were before it.
 15. `u` never changes the cursor, the highlight or the supposed tool.
 16. Straight after `]` crosses a loan, `[` crosses that same loan back, and the other way round.
+17. `u` never takes back a move from before a lab test without first saying that the test stays.
 
 ## Other rules
 - Samples are picked on Mondays, and tools are lent on Wednesdays and Fridays, by whoever borrowed
@@ -49,9 +47,13 @@
 - A *move* is one press of `s`, `o` or `g` that changes the marks or rings. Each `u` takes back the
   latest one that's left, as far as the start of the case, and there's no redo. Lab tests, the rules
   page, resizing and declined questions forget no moves.
-- `u` says "Undone.", or "Nothing to undo." if no move is left. It does nothing during a question, on the
-  rules page, on a terminal that's too small, or in the replay, the verdict and the debrief.
-- Those two captions and `g`'s count stay until the cursor moves or a key asks for another caption, as
+- Lab tests and the accusation are final. When `u`, going back in order, comes to a test, it changes
+  nothing and says "A lab test can't be undone. The next u goes past it." That happens just once for
+  each test, even with no move before it, and never for one that was refused or declined.
+- Otherwise `u` says "Undone.", or "Nothing to undo." if no move is left. It does nothing during a
+  question, on the rules page, on a terminal that's too small, or in the replay, the verdict and the
+  debrief.
+- Those three captions and `g`'s count stay until the cursor moves or a key asks for another caption, as
   `b`, `f`, `t`, `x`, Esc and an arrow at the edge do. They outlast `s` and `o`.
 - A ring where no outbreak that fits begins is struck out, as `×?×`, even under the cursor. Supposing a
   tool strikes out nothing. On any heavy line, with the cursor elsewhere, a struck ring isn't drawn.

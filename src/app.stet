@@ -24,6 +24,7 @@ pub type Notice =
   | refused(Refusal)
   | ringed(starts: Size, vineyards: Size)
   | undone
+  | test_stays
   | nothing_to_undo
   | no_earlier_loan
   | no_later_loan
@@ -32,9 +33,12 @@ pub type Notice =
 // look from the cursor, and move with it.
 pub type Lens = off | tool(Loan) | back | forward
 
-// A change to the marks or rings, and the moves that led up to it. They're chained by Frozen
-// because the App is copied for every key, which mustn't get slower as they pile up.
-pub data Move { notes_before: Notebook, previous: Frozen<Move>? }
+// A move is a change to the marks or rings.
+pub type Action = move(notes_before: Notebook) | lab_test
+
+// An action that undo has yet to come to, and the steps that led up to it. They're chained by
+// Frozen because the App is copied for every key, which mustn't get slower as they pile up.
+pub data Step { action: Action, previous: Frozen<Step>? }
 
 pub data App {
   seed: Int,
@@ -43,7 +47,7 @@ pub data App {
   cursor: Sample = Sample { place: 0, week: 1 },
   mode: Mode = :briefing,
   notes: Notebook = Notebook {},
-  last_move: Frozen<Move>? = none,
+  last_step: Frozen<Step>? = none,
   lens: Lens = :off,
   // The tool that the player supposes was scrubbed, in a case where one was.
   supposed_scrubbed: Tool? = none,
@@ -82,7 +86,12 @@ pub fn App.ask_to_test(edit self) {
 }
 
 pub fn App.confirm_test(edit self) {
-  claim @notes == old @notes and @last_move == old @last_move
+  claim @notes == old @notes
+  claim if @game.reports == (old @game).reports {
+    @last_step == old @last_step
+  } else {
+    is_one_step_after(self, old self, :lab_test)
+  }
 
   @mode = :investigating
   report = @game.send_to_lab(@cursor) catch reason {
@@ -90,20 +99,24 @@ pub fn App.confirm_test(edit self) {
     return
   }
 
+  @record(:lab_test)
   @notice = :reported(report)
 }
 
-// `later` has all of the moves of `earlier`, and one more that began from its marks and rings.
+// `later` has all of the steps of `earlier`, and then this one.
+spec fn is_one_step_after(later: App, earlier: App, action: Action) -> Bool {
+  later.last_step is some(step) and step.action == action and step.previous == earlier.last_step
+}
+
+// That step is a move which began from the marks and rings of `earlier`.
 spec fn is_one_move_after(later: App, earlier: App) -> Bool {
-  later.last_move is some(move)
-    and move.notes_before == earlier.notes
-    and move.previous == earlier.last_move
+  is_one_step_after(later, earlier, :move(earlier.notes))
 }
 
 // A key is one move if it changed the marks or rings, and otherwise it's none.
 spec fn is_recorded(before: App, after: App) -> Bool {
   if after.notes == before.notes {
-    after.last_move == before.last_move
+    after.last_step == before.last_step
   } else {
     is_one_move_after(after, before)
   }
@@ -143,17 +156,21 @@ pub fn App.ring_fitting_starts(edit self) {
 
 // A key that changed nothing isn't a move.
 fn App.record_move(edit self, take notes_before: Notebook) {
-  if @notes != notes_before {
-    @last_move = Frozen.of(Move { notes_before, previous: @last_move })
-  }
+  if @notes != notes_before { @record(:move(notes_before)) }
 }
 
-// This passes over lab tests. Nobody can unsee a report, so undoing one would be a free test.
+fn App.record(edit self, take action: Action) {
+  @last_step = Frozen.of(Step { action, previous: @last_step })
+}
+
+// At a lab test, this only says that it stays. Nobody can unsee a report, so undoing one would be a
+// free test.
 pub fn App.undo(edit self) {
-  claim if (old @last_move) is none {
-    @notice == :nothing_to_undo and @notes == old @notes and @last_move is none
-  } else {
-    @notice == :undone and is_one_move_after(old self, self)
+  claim match old @last_step {
+    none => @notice == :nothing_to_undo and @notes == old @notes and @last_step is none
+    some(step) if step.action is :lab_test =>
+      @notice == :test_stays and @notes == old @notes and @last_step == step.previous
+    some(_) => @notice == :undone and is_one_move_after(old self, self)
   }
 
   claim @cursor == old @cursor
@@ -163,22 +180,28 @@ pub fn App.undo(edit self) {
   // No test is handed back, no report is lost and no case is reopened.
   claim @game == old @game
 
-  move = @last_move else {
+  step = @last_step else {
     @notice = :nothing_to_undo
     return
   }
 
-  @notes = move.notes_before
-  @last_move = move.previous
-  @notice = :undone
+  match step.action {
+    :move(notes_before) => {
+      @notes = notes_before
+      @notice = :undone
+    }
+    :lab_test => @notice = :test_stays
+  }
+
+  @last_step = step.previous
 }
 
-// Undoing a move gives back just the marks, rings and moves from before it, whatever has happened
-// to the rest of the desk since. So the next undo does the same for the move before that.
+// Undoing a move gives back just the marks, rings and steps from before it, whatever has happened
+// to the rest of the desk since. So the next undo comes to the step before that.
 pub proof fn undo_restores(before: App, moved: App, later: App, undone: App) {
   require is_recorded(before, moved) and moved.notes != before.notes
-  require later.last_move == moved.last_move and is_one_move_after(later, undone)
-  claim undone.notes == before.notes and undone.last_move == before.last_move
+  require later.last_step == moved.last_step and is_one_move_after(later, undone)
+  claim undone.notes == before.notes and undone.last_step == before.last_step
 }
 
 pub fn App.set_lens(edit self, lens: Lens) {

@@ -5,6 +5,8 @@ import ./levels { CaseNumber }
 import ./notebook { Notebook }
 import ./reader { flowed, read_board, read_caption }
 
+const test_stays = "A lab test can't be undone. The next u goes past it."
+
 fn sit_down(number: CaseNumber) -> Sitting {
   Sitting { state: App { ..App.new(1, number), mode: :investigating } }
 }
@@ -117,20 +119,18 @@ test "nor does a terminal that's too small take u, or forget a move" {
   expect marks_on(player.press("u")).is_empty()
 }
 
-test "u passes over a lab test, which stays spent, to the moves before it" {
+test "a second u goes past a lab test, which stays spent, to the moves before it" {
   var player = sit_down(1), plain = sit_down(1)
   tested = press_at(edit plain, "Underhill", 2, "\ry")
   expect tested.contains("2 tests left") and tested.contains("[+]")
-  refused = plain.press("u")
+  refused = plain.press("uu")
   expect says(refused, "Nothing to undo.") and read_board(refused) == read_board(tested)
 
   _ = press_at(edit player, "Underhill", 2, "g\ry")
-  screen = player.press("u")
+  screen = player.press("uu")
   expect says(screen, "Undone.") and read_board(screen) == read_board(tested)
   expect player.press("u") == refused
 }
-
-const test_stays = "A lab test can't be undone. The next u goes past it."
 
 test "u stops at a lab test, and says that it stays, before it takes back an older move" {
   var player = sit_down(1)
@@ -167,7 +167,7 @@ test "a ring that comes back is struck out by a report that came while it was of
   var player = sit_down(1)
   expect rings_on(press_at(edit player, "Greystone", 1, "ol")) == ["(?) Greystone 1"]
   _ = player.press("ho")
-  expect rings_on(press_at(edit player, "Underhill", 2, "\ryu")) == ["×?× Greystone 1"]
+  expect rings_on(press_at(edit player, "Underhill", 2, "\ryuu")) == ["×?× Greystone 1"]
 }
 
 test "u does nothing in the replay, at the verdict or in the debrief" {
@@ -204,13 +204,22 @@ test "u is on the rules page and among the desk's keys, and crowds nothing out" 
   expect flowed(page) == flowed(player.resize((120, 40)))
 }
 
-// The model is a list of the marks and rings before each key that changed them.
-test "after any keys, u goes back through just the changes to marks and rings" (
+// The model, `past`, lists the marks and rings before each key that changed them, and has a none
+// for each lab test.
+fn expect_undo(screen: Str, before: Notebook, after: Notebook, edit past: List<Notebook?>) {
+  match past.pop() {
+    some(some(notes)) => expect says(screen, "Undone.") and after == notes
+    some(none) => expect says(screen, test_stays) and after == before
+    none => expect says(screen, "Nothing to undo.") and after == before
+  }
+}
+
+test "after any keys, u goes back through just the changes to marks and rings, and the tests" (
   number: CaseNumber,
   choices: [u8; 60],
 ) {
   keys = desk_keys + ["s", "o", "u", "u", "an", " n"]
-  var player = sit_down(number), past = List<Notebook>()
+  var player = sit_down(number), past = List<Notebook?>()
   for choice in choices {
     key = keys[choice % keys.size]
     before = copy player.state
@@ -218,9 +227,9 @@ test "after any keys, u goes back through just the changes to marks and rings" (
     after = player.state
     if key != "u" {
       if after.notes != before.notes { past.push(before.notes) }
+      if after.game.reports != before.game.reports { past.push(none) }
     } else if before.mode is :investigating {
-      expect says(screen, if past.is_empty() { "Nothing to undo." } else { "Undone." })
-      expect after.notes == (past.pop() else before.notes)
+      expect_undo(screen, before.notes, after.notes, edit past)
       expect after.cursor == before.cursor and after.lens == before.lens
       expect after.supposed_scrubbed == before.supposed_scrubbed and after.game == before.game
     } else {
@@ -229,8 +238,10 @@ test "after any keys, u goes back through just the changes to marks and rings" (
   }
 
   // Space closes the rules, and n declines a question that the keys left open.
-  for notes in reverse past {
-    expect says(player.press(" nu"), "Undone.") and player.state.notes == notes
+  while not past.is_empty() {
+    before = copy player.state.notes
+    screen = player.press(" nu")
+    expect_undo(screen, before, player.state.notes, edit past)
   }
 
   expect says(player.press(" nu"), "Nothing to undo.") and player.state.notes == Notebook {}

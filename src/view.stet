@@ -150,6 +150,8 @@ fn caption(state: App) {
     some(:refused(reason)) => ui.text(captions.about_refusal(reason), style: styles.attention)
     some(:ringed(starts, vineyards)) => ui.text(captions.about_rings(starts, vineyards))
     some(:undone) => ui.text("Undone.")
+    some(:test_stays) =>
+      ui.text("A lab test can't be undone. The next u goes past it.", style: styles.attention)
     some(:nothing_to_undo) => ui.text("Nothing to undo.", style: styles.attention)
     some(:no_earlier_loan) => ui.text("There's no earlier loan to follow.", style: styles.attention)
     some(:no_later_loan) => ui.text("There's no later loan to follow.", style: styles.attention)
