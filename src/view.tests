@@ -407,6 +407,17 @@ test "it counts suspects until there's a ring, even a struck one, and needs one 
     == "Ringed vineyards left: 0 if positive, 0 if clean."
 }
 
+test "a ring that's struck out leaves the forecast to the suspects, until another ring stands" {
+  var state = at_desk(6, 1)
+  _ = type_at(edit state, "Crow Hill", 1, "o")
+  expect not forecast_at(edit state, "Crow Hill", 4, "b").contains("left")
+  for name in ["Crow Hill", "Foxglove", "Kestrel"] { _ = type_at(edit state, name, 1, "s") }
+  expect forecast_at(edit state, "Crow Hill", 4) == "Suspects left: 2 if positive, 2 if clean."
+  _ = type_at(edit state, "Kestrel", 2, "o")
+  expect forecast_at(edit state, "Crow Hill", 4)
+    == "Ringed vineyards left: 0 if positive, 1 if clean."
+}
+
 test "a vineyard can count on both sides, and a supposed tool narrows the forecast" {
   var state = at_desk(6, 1)
   for (keys, positive, clean) in [("gb", 7, 6), ("x", 7, 0), ("x", 3, 0), ("x", 0, 6)] {
