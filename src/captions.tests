@@ -261,6 +261,19 @@ test "looking back points to just the starts that would make the sample positive
   }
 }
 
+test "rubbing out a ring that's struck out never changes the forecast" (scene: Scene) {
+  set_time_limit(120s)  // A few seeds are slow to generate.
+
+  var state = Scene { ..scene, uses_rings: true }.open()
+  _ = type_into(edit state, "b")
+  for ring in copy state.notes.rings {
+    screen = go_to(edit state, ring)
+    is_struck = read_board(screen).framed(ring).starts_with("×")
+    rubbed_out = type_into(edit state, "o")
+    if is_struck { expect read_caption(rubbed_out) == read_caption(screen) }
+  }
+}
+
 test "after g, the forecast for the result that comes back is how many sources are then possible" (
   number: CaseNumber,
   seed: Int,

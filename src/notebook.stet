@@ -157,6 +157,24 @@ pub fn Notebook.forecast(
   Forecast { is_of_rings, if_positive: suspects(positive).size, if_clean: suspects(clean).size }
 }
 
+// Adding or removing rings that are struck out never changes the forecast.
+pub proof fn struck_rings_play_no_part(
+  a: Notebook,
+  b: Notebook,
+  valley: Valley,
+  reports: [Report],
+  sample: Sample,
+  supposed: Tool?,
+) {
+  require a.marks == b.marks
+  require every start: Sample {
+    if could_be_start(valley, reports, start) { a.rings.has(start) == b.rings.has(start) }
+  }
+
+  claim a.forecast(valley, reports, sample, supposed)
+    == b.forecast(valley, reports, sample, supposed)
+}
+
 // With every start that fits ringed, as g leaves them, and no tool supposed, the forecast for a
 // result is just how many sources are possible once it has come back.
 pub proof fn forecast_comes_true(notes: Notebook, valley: Valley, reports: [Report], next: Report) {
