@@ -57,10 +57,11 @@
   `b`, `f`, `t`, `x`, Esc and an arrow at the edge do. They outlast `s` and `o`.
 - A ring where no outbreak that fits begins is struck out, as `×?×`, even under the cursor. Supposing a
   tool strikes out nothing. On any heavy line, with the cursor elsewhere, a struck ring isn't drawn.
-  It's still a ring, for `o`, `q` and the forecast.
+  It's still a ring, for `o`, `u` and `q`.
 - Looking back gives a forecast on any sample. It takes the outbreaks that fit, begin at a ring and have
   the supposed tool scrubbed, if one is supposed. For each result, it counts the different sources of
-  those that would give it. With no rings it uses the marked suspects, and with neither there's none.
+  those that would give it. If every ring is struck out, or there are none, it uses the marked
+  suspects, and with no suspects either there's none. A supposed tool plays no part in that choice.
 - From week 1 there's no heavy line to look back along, so the caption points to the cursor.
 - In cases 5 and 6 with no tool supposed, `f` draws a start that fits with the first tool that its
   caption lists as the scrubbed one, and puts "(drawn)" after that name. That supposes nothing for

@@ -188,10 +188,13 @@ test "g adds a ring at just the starts that fit, counts them, and changes nothin
   expect App { ..state, notice: before.notice } == before
 }
 
-// The forecast in the ticket's words, or none if there are no rings or suspects.
+// The forecast in the ticket's words, or none if there are no standing rings or suspects.
 fn forecast_of(state: App, sample: Sample) -> Text? {
-  (rings, marks) = (state.notes.rings, state.notes.marks)
   var stories = possible_stories(state.game.valley, state.game.reports)
+  starts = stories.map(story => Sample { place: story.origin.source, week: story.origin.week })
+  is_all_struck = state.notes.rings.all(ring => not starts.has(ring))
+  rings: List<Sample> = if is_all_struck { [] } else { state.notes.rings }
+  marks = state.notes.marks
   if state.supposed_scrubbed is some(tool) {
     stories.retain(story => story.origin.scrubbed == tool)
   }

@@ -49,11 +49,22 @@ pub fn Notebook.struck_rings(self, valley: Valley, reports: [Report]) -> List<Sa
 // How many of the player's candidates each result of a test would leave. A good test halves them.
 pub data Forecast { is_of_rings: Bool, if_positive: Size, if_clean: Size }
 
-// The forecast is about outbreaks that begin at a ring, or at a suspect if there are no rings. If a
+// A ring stands unless it's struck out.
+spec fn has_standing_ring(notes: Notebook, valley: Valley, reports: [Report]) -> Bool {
+  any ring in notes.rings { could_be_start(valley, reports, ring) }
+}
+
+// The forecast is about outbreaks that begin at a ring, or at a suspect if no ring stands. If a
 // tool is supposed, they have it scrubbed.
-spec fn is_candidate(notes: Notebook, supposed: Tool?, origin: Origin) -> Bool {
+spec fn is_candidate(
+  notes: Notebook,
+  valley: Valley,
+  reports: [Report],
+  supposed: Tool?,
+  origin: Origin,
+) -> Bool {
   (if supposed is some(tool) { origin.scrubbed == tool })
-    and if notes.rings.size > 0 {
+    and if has_standing_ring(notes, valley, reports) {
       notes.rings.has(Sample { place: origin.source, week: origin.week })
     } else {
       notes.marks[origin.source] is :suspect
@@ -71,7 +82,7 @@ spec fn is_left(
 ) -> Bool {
   any story: Outbreak {
     is_possible(valley, reports, story)
-      and is_candidate(notes, supposed, story.origin)
+      and is_candidate(notes, valley, reports, supposed, story.origin)
       and had_blight_by(story, next.sample.place, next.sample.week) == next.is_positive
       and story.origin.source == place
   }
@@ -99,7 +110,7 @@ proof fn counts_sources_left(
   require every story: Outbreak {
     left.has(story)
       == (is_possible(valley, reports, story)
-        and is_candidate(notes, supposed, story.origin)
+        and is_candidate(notes, valley, reports, supposed, story.origin)
         and had_blight_by(story, next.sample.place, next.sample.week) == next.is_positive)
   }
 
@@ -113,19 +124,22 @@ pub fn Notebook.forecast(
   sample: Sample,
   supposed: Tool?,
 ) -> Forecast? {
-  claim (result is none) == (@rings.is_empty() and every mark in @marks { mark is not :suspect })
+  claim (result is none)
+    == (not has_standing_ring(self, valley, reports)
+      and every mark in @marks { mark is not :suspect })
   claim if result is some(forecast) {
-    forecast.is_of_rings == (@rings.size > 0)
+    forecast.is_of_rings == has_standing_ring(self, valley, reports)
       and forecast.if_positive
         == sources_left(self, valley, reports, supposed, Report { sample, is_positive: true })
       and forecast.if_clean
         == sources_left(self, valley, reports, supposed, Report { sample, is_positive: false })
   }
 
-  is_of_rings = not @rings.is_empty()
+  possible = stories_after(valley, reports)
+  is_of_rings = possible.any(story => @rings.has(story.origin.start()))
   if not is_of_rings and not @marks.has(:suspect) { return none }
 
-  candidates = stories_after(valley, reports).filter(story => {
+  candidates = possible.filter(story => {
     origin = story.origin
     is_noted = if is_of_rings {
       @rings.has(origin.start())
@@ -173,6 +187,24 @@ pub proof fn struck_rings_play_no_part(
 
   claim a.forecast(valley, reports, sample, supposed)
     == b.forecast(valley, reports, sample, supposed)
+
+  prove has_standing_ring(a, valley, reports) == has_standing_ring(b, valley, reports)
+  prove every story: Outbreak {
+    if is_possible(valley, reports, story) {
+      a.rings.has(story.origin.start()) == b.rings.has(story.origin.start())
+    }
+  }
+
+  prove every is_positive: Bool {
+    sources_left(a, valley, reports, supposed, Report { sample, is_positive })
+      == sources_left(b, valley, reports, supposed, Report { sample, is_positive })
+  } by {
+    count_same(
+      range_list(0, max_vineyards),
+      place => is_left(a, valley, reports, supposed, Report { sample, is_positive }, place),
+      place => is_left(b, valley, reports, supposed, Report { sample, is_positive }, place),
+    )
+  }
 }
 
 // With every start that fits ringed, as g leaves them, and no tool supposed, the forecast for a

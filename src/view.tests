@@ -391,7 +391,7 @@ test "the forecast counts ringed vineyards, in week 1 too, and follows the repor
     == "Ringed vineyards left: 2 if positive, 0 if clean."
 }
 
-test "it counts suspects until there's a ring, even a struck one, and needs one or the other" {
+test "it counts suspects until there's a ring that isn't struck out, and needs one or the other" {
   var state = at_desk(1, 1)
   expect not forecast_at(edit state, "Underhill", 2, "b").contains("left")
   expect not forecast_at(edit state, "Nightjar", 1, "ss").contains("left")
@@ -403,7 +403,21 @@ test "it counts suspects until there's a ring, even a struck one, and needs one 
   expect forecast_at(edit state, "Underhill", 2) == "Suspects left: 2 if positive, 1 if clean."
   expect forecast_at(edit state, "Elderfield", 5) == "Suspects left: 3 if positive, 0 if clean."
   expect column_of(type_at(edit state, "Elderfield", 1, "o"), 1)[0] == "×○×"
+  expect forecast_at(edit state, "Underhill", 2) == "Suspects left: 2 if positive, 1 if clean."
+  _ = type_at(edit state, "Greystone", 1, "o")
   expect forecast_at(edit state, "Underhill", 2)
+    == "Ringed vineyards left: 0 if positive, 1 if clean."
+
+  // This report strikes out that ring too.
+  _ = type_into(edit state, "\ry")
+  expect forecast_at(edit state, "Underhill", 1) == "Suspects left: 1 if positive, 1 if clean."
+}
+
+test "a ring that stands keeps the forecast from the suspects, even if the supposed tool rules it out" {
+  var state = at_desk(6, 1)
+  _ = type_at(edit state, "Kestrel", 2, "s")
+  expect type_at(edit state, "Old Quarry", 1, "oxxf").contains("sprayer scrubbed. That's RULED OUT")
+  expect forecast_at(edit state, "Crow Hill", 4, "b")
     == "Ringed vineyards left: 0 if positive, 0 if clean."
 }
 
