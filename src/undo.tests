@@ -183,6 +183,27 @@ test "u doesn't reach back into the last case" {
   expect says(screen, "Nothing to undo.") and marks_on(screen).is_empty()
 }
 
+test "u's captions give way to s and o, and g's count doesn't" {
+  var player = sit_down(1)
+  for (key, caption) in [("s", "Nothing to undo."), ("o", "Undone.")] {
+    expect says(player.press("u"), caption)
+    expect player.press(key).lines()[20].starts_with(" The blight began in week 1.")
+  }
+
+  for key in ["g", "s"] {
+    expect says(player.press(key), "Ringed 4 starts in 4 vineyards.")
+  }
+}
+
+test "each of them gives way to the highlight's caption" {
+  var player = sit_down(1), plain = sit_down(1)
+  (keys, caption) = each(("u", "Nothing to undo."), ("gu", "Undone."), ("\ryu", test_stays))
+  (lens, move) = (each("b", "f", "t"), each("s", "o"))
+  expect says(press_at(edit player, "Underhill", 1, "{lens}{keys}"), caption)
+  _ = press_at(edit plain, "Underhill", 1, "{keys}{lens}")
+  expect player.press(move) == plain.press(move)
+}
+
 test "u's captions last as long as g's count" {
   var ringer = sit_down(6), undoer = Sitting { state: ringer.state }
   (keys, caption) = each(("gu", "Undone."), ("u", "Nothing to undo."))
