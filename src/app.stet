@@ -113,12 +113,14 @@ spec fn is_one_move_after(later: App, earlier: App) -> Bool {
   is_one_step_after(later, earlier, :move(earlier.notes))
 }
 
-// A key is one move if it changed the marks or rings, and otherwise it's none.
+// A key is one move if it changed the marks or rings, and otherwise it's none. What undo said
+// before a move isn't true after it.
 spec fn is_recorded(before: App, after: App) -> Bool {
   if after.notes == before.notes {
     after.last_step == before.last_step
   } else {
     is_one_move_after(after, before)
+      and after.notice is not some(:undone | :test_stays | :nothing_to_undo)
   }
 }
 

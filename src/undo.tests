@@ -296,3 +296,21 @@ test "u changes no mark or ring from before a lab test until it has said that th
     if after.game.reports != before.game.reports { moves_before_tests.push(moves) }
   }
 }
+
+test "after any keys, a caption of u's shows only while the board and the next u are as it left them" (
+  number: CaseNumber,
+  choices: [u8; 40],
+) {
+  keys = desk_keys + ["s", "o", "u", "u", "u", "an", " n"]
+  var player = sit_down(number)
+  var left_by_undo = copy player.state
+  for choice in choices {
+    key = keys[choice % keys.size]
+    screen = player.press(key)
+    if key == "u" { left_by_undo = player.state }
+    if ["Undone.", test_stays, "Nothing to undo."].any(caption => screen.contains(caption)) {
+      expect player.state.notes == left_by_undo.notes
+      expect player.state.last_step == left_by_undo.last_step
+    }
+  }
+}
