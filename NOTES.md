@@ -1,8 +1,7 @@
 # Notes
 
 ## Open questions
-- Should "Nothing to undo." give way to `s` and `o`? It lasts as long as `g`'s count, as the ticket
-  asks, so it's still there after a mark or a ring that `u` could take back.
+None.
 
 ## Rules that must always hold
 1. I can always find the source by reasoning, within the tests that I'm allowed. I never have to guess.
@@ -54,7 +53,9 @@
   question, on the rules page, on a terminal that's too small, or in the replay, the verdict and the
   debrief.
 - Those three captions and `g`'s count stay until the cursor moves or a key asks for another caption, as
-  `b`, `f`, `t`, `x`, Esc and an arrow at the edge do. They outlast `s` and `o`.
+  `b`, `f`, `t`, `x`, Esc and an arrow at the edge do. `u`'s also give way to `s` and `o`, which bring
+  back the highlight's caption, or the rules in brief, and never one that `u` had replaced. Every other
+  caption outlasts `s` and `o`.
 - A ring where no outbreak that fits begins is struck out, as `×?×`, even under the cursor. Supposing a
   tool strikes out nothing. On any heavy line, with the cursor elsewhere, a struck ring isn't drawn.
   It's still a ring, for `o`, `u` and `q`.

@@ -18,7 +18,7 @@ pub type Mode =
   | replay(today: Day, is_playing: Bool)
   | debrief(Review)
 
-// The answer to the last key, which stays until the cursor moves.
+// The answer to the last key, which stays until the cursor moves. Undo's also give way to a move.
 pub type Notice =
   | reported(Report)
   | refused(Refusal)
@@ -158,7 +158,9 @@ pub fn App.ring_fitting_starts(edit self) {
 
 // A key that changed nothing isn't a move.
 fn App.record_move(edit self, take notes_before: Notebook) {
-  if @notes != notes_before { @record(:move(notes_before)) }
+  if @notes == notes_before { return }
+  @record(:move(notes_before))
+  if @notice is some(:undone | :test_stays | :nothing_to_undo) { @notice = none }
 }
 
 fn App.record(edit self, take action: Action) {

@@ -204,14 +204,26 @@ test "each of them gives way to the highlight's caption" {
   expect player.press(move) == plain.press(move)
 }
 
-test "u's captions last as long as g's count" {
-  var ringer = sit_down(6), undoer = Sitting { state: ringer.state }
-  (keys, caption) = each(("gu", "Undone."), ("u", "Nothing to undo."))
-  for next in ["s", "o", "? ", "an", "k", "l", "b", "f", "t", "x", "[", "]", "\x1b", "\rn"] {
-    expect says(undoer.press("u{keys}"), caption)
+test "otherwise they last as long as g's count" {
+  var ringer = sit_down(6), ready = sit_down(6)
+  (keys, caption) = each(("g", "Undone."), ("", "Nothing to undo."), ("\ry", test_stays))
+  _ = press_at(edit ready, "Quince End", 10, keys)
+  for next in ["? ", "an", "k", "l", "b", "f", "t", "x", "[", "]", "\x1b", "\rn"] {
+    var undoer = Sitting {
+      state: App { ..ready.state, cursor: ringer.state.cursor, lens: ringer.state.lens },
+    }
+
+    expect says(undoer.press("u"), caption)
     expect says(undoer.press(next), caption)
       == says(ringer.press("g{next}"), "Ringed 13 starts in 7 vineyards.")
   }
+}
+
+test "every other caption outlasts s and o" {
+  var player = sit_down(1)
+  caption = read_caption(player.press(each("g", "\r", "j\ry", "[", "lllllll]")))
+  expect not caption.contains("The blight began")
+  expect read_caption(player.press(each("s", "o"))) == caption
 }
 
 test "u is on the rules page and among the desk's keys, and crowds nothing out" {
