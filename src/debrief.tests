@@ -110,9 +110,9 @@ test "the replay tells each infection on its day, and ends with the true origin"
     == "{names[truth.origin.source]} in week {truth.origin.week}.{scrubbed}"
 }
 
-// The verdict of a case with seed 1, after these tests and an accusation.
-fn at_verdict(number: CaseNumber, tested: [Str], accused: Str) -> Sitting {
-  var player = Sitting { state: App.new(1, number) }
+// The verdict of a case, after these tests and an accusation.
+fn at_verdict(number: CaseNumber, tested: [Str], accused: Str, seed: Int = 1) -> Sitting {
+  var player = Sitting { state: App.new(seed, number) }
   board = read_board(player.press(" "))
   for name in tested {
     sample = board.sample_named(name)
@@ -221,6 +221,28 @@ test "the longest debrief has room to explain its numbers and grades" {
   }
 
   expect page.contains("a safe test at that point.")
+}
+
+// The last line above the keys.
+fn last_line(page: Str) -> Text {
+  line = page.lines()[..23].last_where(line => not line.is_blank()) else panic("it's blank")
+  copy line.trim()
+}
+
+test "the debrief ends with how to retry the case that was just played" {
+  var player = at_verdict(1, [], each("Underhill", "Greystone"))
+  expect last_line(player.press("d")) == "To retry this valley, run the game with --case 1 --seed 1"
+}
+
+test "the longest seed crowds nothing out of the longest debrief" {
+  tested = ["Underhill, week 11", "Pipit Row, week 11", "Pipit Row, week 10", "Pipit Row, week 9"]
+  var player = at_verdict(6, tested, "Pipit Row", seed: Int.min_value())
+  page = player.press("d")
+  expect read_debrief(page).size == 4 and page.contains("a safe test at that point.")
+  expect last_line(page)
+    == "To retry this valley, run the game with --case 6 --seed -9223372036854775808"
+  expect page.lines()[23].ends_with("d Esc back to the verdict  q quit")
+  expect flowed(page) == flowed(player.resize((120, 40)))
 }
 
 test "rings, marks, suppositions and the vineyard that's accused play no part in the debrief" (

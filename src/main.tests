@@ -45,6 +45,31 @@ test "the options choose the case, and it says how to come back to it" {
   expect Stdout.out.contains("--case 3 --seed 42")
 }
 
+// Runs the game with these keys, and returns the lines that it prints once it has left the screen.
+fn parting_lines(keys: Str) -> List<Text> {
+  Stdin.after(1s, keys)
+  _ = main()
+  printed =
+    Stdout.out.utf8_lossy().split_text("\x1b[?1049l").last() else panic("it left the screen")
+  printed.lines().filter_map(line => line.cut_text("To ").1.map(rest => "To {rest}"))
+}
+
+const retry_line = "To retry this valley, run the game with --case 1 --seed 1"
+const next_line = "To carry on from case 2, run the game with --case 2 --seed 2"
+
+test "leaving a closed case says how to retry it, and then how to carry on" {
+  run_as_written()
+  Env.arguments = ["--case", "1", "--seed", "1"]
+  (page, leave) = (each("", "\r", "\rd"), each("q", "\x03"))
+  expect parting_lines(" jjjjay{page}{leave}") == [retry_line, next_line]
+}
+
+test "leaving an open case says only how to carry on" {
+  run_as_written()
+  Env.arguments = ["--case", "1", "--seed", "1"]
+  expect parting_lines(" jjjjay\rnq") == [next_line]
+}
+
 test "there are six cases" {
   Env.arguments = ["--case", each("0", "7", "one")]
   expect main() == 2
