@@ -245,6 +245,26 @@ test "the longest seed crowds nothing out of the longest debrief" {
   expect flowed(page) == flowed(player.resize((120, 40)))
 }
 
+test "in any run of wins and losses, each debrief's options open the case that was just played" (
+  number: CaseNumber,
+  seed: Int,
+  wins: [Bool; 2],
+) {
+  set_time_limit(120s)  // A few seeds are slow to generate.
+
+  var state = App.new(seed, number)
+  for is_won in wins {
+    played = copy state.game
+    source = truth_of(played).origin.source
+    accused = if is_won { source } else { (source + 1) % played.valley.vineyards.size }
+    page = type_into(edit state, " {keys_to(accused, 1)}ay\rd")
+    [.., "--case", retry_number, "--seed", retry_seed] =
+      last_line(page).words().list()[..] else panic("no options end {page}")
+    expect App.new(reader.number(retry_seed), reader.number(retry_number)).game == played
+    _ = type_into(edit state, "n")
+  }
+}
+
 test "rings, marks, suppositions and the vineyard that's accused play no part in the debrief" (
   number: CaseNumber,
   seed: Int,

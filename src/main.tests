@@ -2,6 +2,7 @@
 import sockets { FakeSignals }
 import system { FakeEnv, FakeLog, FakeStdin, FakeStdout }
 import unix { FakeTerminal }
+import ./reader { between }
 
 with Env = FakeEnv.new(),
   Log = FakeLog.new(),
@@ -47,7 +48,7 @@ test "the options choose the case, and it says how to come back to it" {
 
 // Runs the game with these keys, and returns the lines that it prints once it has left the screen.
 fn parting_lines(keys: Str) -> List<Text> {
-  Stdin.after(1s, keys)
+  Stdin.after(2s, keys)
   _ = main()
   printed =
     Stdout.out.utf8_lossy().split_text("\x1b[?1049l").last() else panic("it left the screen")
@@ -68,6 +69,21 @@ test "leaving an open case says only how to carry on" {
   run_as_written()
   Env.arguments = ["--case", "1", "--seed", "1"]
   expect parting_lines(" jjjjay\rnq") == [next_line]
+}
+
+test "the options for a retry give the same game, from a fresh seed or any other" {
+  run_as_written()
+  seed = each("", "--seed 0", "--seed -9223372036854775808", "--seed 9223372036854775807")
+  Env.arguments = "--case {each(1, 6)} {seed}".words().map(word => copy word)
+  Stdin.after(1s, " ay\r")
+  options = between(parting_lines("q").join("\n"), "To retry this valley, run the game with ", "\n")
+  first_run = replace(edit Stdout.out, [])
+  expect first_run.contains("One sure way")
+
+  Env.arguments = options.words().map(word => copy word)
+  Stdin.after(1s, " ay\r")
+  _ = parting_lines("q")
+  expect Stdout.out == first_run
 }
 
 test "there are six cases" {
