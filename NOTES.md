@@ -28,6 +28,7 @@ None.
 15. `u` never changes the cursor, the highlight or the supposed tool.
 16. Straight after `]` crosses a loan, `[` crosses that same loan back, and the other way round.
 17. `u` never takes back a move from before a lab test without first saying that the test stays.
+18. The options given for a retry open the very valley and outbreak that I just played.
 
 ## Other rules
 - Samples are picked on Mondays, and tools are lent on Wednesdays and Fridays, by whoever borrowed
@@ -72,7 +73,8 @@ None.
   there are no tests left, or it's already known (`○`, `●` or `*`).
 - A right accusation leads to the next case, even if it was a guess, whose verdict says that it was
   lucky. A wrong one leads to a new valley at the same level. Case 6 repeats with new valleys.
-- Nothing is saved between runs. On leaving, the game prints the options for the case to play next.
+- Nothing is saved between runs. On leaving, the game prints the options for the case to play next. If
+  the case is closed, it first prints the options to retry it, however it's left, even by Ctrl-C.
 - The same case and seed always give the same valley and outbreak, with all of its tests, even after
   it's been left open. That's how a case is retried or shared.
 - Until the accusation is confirmed, the top line crosses out only the tool that the player supposes
@@ -83,7 +85,8 @@ None.
 - The verdict comes at the end of the replay, with tests that would have found the source.
 - At the verdict, and only there, `d` opens the debrief. `d` or Esc goes back, and `n` and `q` work as
   at the verdict. It lists each test with its result, the possible sources before and after it, and a
-  grade. Rings, marks and suppositions play no part.
+  grade. Rings, marks and suppositions play no part. It ends with the options to retry the case, and
+  all of it shows at 80 by 24, for any seed.
 - There's a *sure way* if some plan, within the tests left, names the source of every outbreak that
   fits. A test's grade is the first that applies: NOT NEEDED if only one source was possible, TOO LATE
   if there was no sure way, WASTED if only one result was possible, RISKY if some result would have left

@@ -6,6 +6,7 @@ import ./calendar
 import ./captions { sample_name }
 import ./evidence { Report }
 import ./grading { GradedTest, Review }
+import ./levels { CaseNumber }
 import ./mystery { Solution }
 import ./outbreak { Outbreak }
 import ./styles
@@ -59,7 +60,11 @@ fn with_result(season: Valley, report: Report) -> Text {
   "{sample_name(season, report.sample)} ({if report.is_positive { "+" } else { "-" }})"
 }
 
-pub fn show(season: Valley, review: Review) {
+pub fn how_to_retry(seed: Int, number: CaseNumber) -> Text {
+  "To retry this valley, run the game with --case {number} --seed {seed}"
+}
+
+pub fn show(seed: Int, number: CaseNumber, season: Valley, review: Review) {
   ui.column(width: :at_most(100), height: :fill, padding: (1, 0), () => {
     ui.label("DEBRIEF   Your tests", style: styles.attention)
     ui.label(" ")
@@ -84,6 +89,8 @@ pub fn show(season: Valley, review: Review) {
     entry("RISKY", 12, "Some result would have left no sure way, even if you got lucky.")
     entry("SAFE", 12, "Either result would have left a sure way.")
     ui.text("A sample to try is one that would have been a safe test at that point.")
+    ui.label(" ")
+    ui.label(how_to_retry(seed, number))
   })
 }
 

@@ -7,6 +7,7 @@ import screen_io { ScreenIo }
 import terminal
 import extra/term_ui as ui
 import ./app { App }
+import ./debrief
 import ./levels { CaseNumber }
 import ./view
 
@@ -45,6 +46,7 @@ fn main() -> u8 {
     return io.report(1, "blight: can't use the terminal: {e}")
   }
 
+  if app.game.accused is not none { Console.print(debrief.how_to_retry(app.seed, app.number)) }
   (seed, number) = app.next_case()
   Console.print("To carry on from case {number}, run the game with --case {number} --seed {seed}")
   match ending {

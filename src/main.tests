@@ -2,6 +2,7 @@
 import sockets { FakeSignals }
 import system { FakeEnv, FakeLog, FakeStdin, FakeStdout }
 import unix { FakeTerminal }
+import extra/tui
 import ./reader { between }
 
 with Env = FakeEnv.new(),
@@ -46,12 +47,13 @@ test "the options choose the case, and it says how to come back to it" {
   expect Stdout.out.contains("--case 3 --seed 42")
 }
 
+const leave_screen = "\x1b[?1049l"
+
 // Runs the game with these keys, and returns the lines that it prints once it has left the screen.
 fn parting_lines(keys: Str) -> List<Text> {
   Stdin.after(2s, keys)
   _ = main()
-  printed =
-    Stdout.out.utf8_lossy().split_text("\x1b[?1049l").last() else panic("it left the screen")
+  printed = Stdout.out.utf8_lossy().split_text(leave_screen).last() else panic("it left the screen")
   printed.lines().filter_map(line => line.cut_text("To ").1.map(rest => "To {rest}"))
 }
 
@@ -78,7 +80,9 @@ test "the options for a retry give the same game, from a fresh seed or any other
   Stdin.after(1s, " ay\r")
   options = between(parting_lines("q").join("\n"), "To retry this valley, run the game with ", "\n")
   first_run = replace(edit Stdout.out, [])
-  expect first_run.contains("One sure way")
+  var screen = tui.Pane.new(80, 24, 0)
+  _ = screen.push(first_run.cut_bytes(leave_screen).0)
+  expect screen.frame(0).text().contains("One sure way")
 
   Env.arguments = options.words().map(word => copy word)
   Stdin.after(1s, " ay\r")

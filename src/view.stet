@@ -271,7 +271,7 @@ fn next_case_key(state: App) -> (Str, Str) {
 }
 
 fn debrief_page(edit state: App, review: Review) {
-  debrief.show(state.game.valley, review)
+  debrief.show(state.seed, state.number, state.game.valley, review)
   key_line([next_case_key(state), ("d Esc", "back to the verdict"), ("q", "quit")])
   if is_typed('d') or ui.is_pressed(:escape) {
     state.show_day(state.game.valley.end(), is_playing: false)
