@@ -34,11 +34,11 @@ def resize(terminal, columns, rows):
     fcntl.ioctl(terminal, termios.TIOCSWINSZ, struct.pack("4H", rows, columns, 0, 0))
 
 
-def play(number, steps, last_words, last_key="q"):
+def play(number, steps, last_words, last_key="q", seed=1):
     """Each step types its keys, or resizes to its (columns, rows), and then waits for some text."""
     keyboard, terminal = pty.openpty()
     resize(terminal, 80, 24)
-    command = [os.environ["PROGRAM"], "--seed", "1", "--case", str(number)]
+    command = [os.environ["PROGRAM"], "--seed", str(seed), "--case", str(number)]
     program = subprocess.Popen(command, stdin=terminal, stdout=terminal)
     try:
         for action, text in steps:
@@ -76,6 +76,17 @@ play(6, [
     ("kay\r", "One sure way"),
     ("d", "You could still have made sure. Try Foxglove, week 4."),
 ], "--case 6 --seed 2")
+
+# The longest seed, with four tests that u stops at and the debrief lists.
+retry = "To retry this valley, run the game with --case 6 --seed -9223372036854775808"
+play(6, [
+    ("", "The Whole Valley"),
+    (" " + "j" * 7 + "l" * 10 + "\ry", "Underhill, week 11:"),
+    ("k\ryh\ryh\ry", "Pipit Row, week 9:"),
+    ("uuuu", "A lab test can't be undone."),
+    ("u", "Nothing to undo."),
+    ("ay\rd", retry),
+], retry + " To carry on from case 6", seed=-2**63)
 
 # A long history is undone to its very first move, after which q has nothing to ask about. Each
 # batch ends on another sample, to show that all of its keys have been read.
