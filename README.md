@@ -36,18 +36,19 @@ Build it with `stet build`. It needs a terminal of at least 80 by 24.
     tmp/main                        # a new valley, from the first case
     tmp/main --case 4 --seed 1234   # the same case and seed give the same valley
 
-Each case opens with its rules and the keys, and `?` brings them back.
+Each case opens with its rules and the keys, and `?` brings them back. Once you've accused, the
+debrief ends with the options to retry that valley or pass it on, and leaving prints them too.
 
 | Key | What it does |
 |-|-|
 | arrows, or `h` `j` `k` `l` | Move over the weekly leaf samples |
-| `t`, `[`, `]` | Pick a tool, and follow it back or on from borrower to borrower |
+| `t`, `[`, `]` | Pick a tool, and follow it back or on from borrower to borrower. Turning round crosses the same loan back |
 | `b` | Look back: who could have infected this sample, and what would each result leave? |
 | `f` | Look forward: could it have begun here, and whom would it infect? |
 | `x` | In cases 5 and 6, suppose that a tool was the scrubbed one |
 | `s`, `o` | Mark a vineyard as suspect or cleared, or ring a possible start |
 | `g` | Ring every start that fits the evidence |
-| `u` | Undo your last change to marks or rings, as far back as the start of the case. Lab tests and the accusation are final |
+| `u` | Undo your last change to marks or rings, as far back as the start of the case. Lab tests and the accusation are final, and it stops once at each test to say so |
 | Enter, then `y` | Send this sample to the lab, if it's a `?` |
 | `a`, then `y` | Accuse this vineyard |
 | `d` | At the verdict, open the debrief, which grades your tests |
@@ -95,22 +96,30 @@ spots and your lab reports so far. Its *start* is the vineyard and week where it
 - That it was the right question, about the right sample or vineyard, is only tested.
 
 **Help with your reasoning**
+- Following a tool across a loan lands on the lender's last sample before it, or the borrower's first
+  one after it. From there, following the other way crosses that same loan back. Which loan is crossed
+  from any other sample is only tested.
 - When `f` compares an outbreak with the known samples, it never rules out one that fits. That it
   tries the right starting weeks and scrubbed tools before it says RULED OUT is only tested.
 - Ringing all the starts adds just those of the outbreaks that fit. It removes no ring, and changes no
   mark and nothing about the case.
 - A ring is struck out just when no outbreak that fits begins there, so the true start never is.
 - For each result of a test, the forecast counts just the sources of the outbreaks that would still fit
-  and that begin at a ring. With no rings it uses your suspects, and with neither there's no forecast.
-  If you've supposed that a tool was scrubbed, it counts only outbreaks in which it was.
+  and that begin at a ring. If you have no ring that isn't struck out, it uses your suspects, and with
+  no suspects either there's no forecast. If you've supposed that a tool was scrubbed, it counts only
+  outbreaks in which it was.
+- Adding or removing a ring that's struck out never changes the forecast.
 - With every start that fits ringed and no tool supposed, the forecast for a result is exactly how
   many sources are possible once that result has come back.
 
 **Undo**
 - Marking, ringing or ringing all the starts is one move if it changes your marks or rings, and
-  otherwise none. A lab test adds no move and forgets none.
-- Undoing takes back just the last move, and leaves the marks and rings exactly as they were before
-  it. With no move left, it leaves them alone.
+  otherwise none. A move leaves no answer from an earlier undo on show.
+- A test that the lab takes adds one stop after the moves so far, and forgets none of them. One that
+  it refuses adds nothing.
+- Undoing goes back by just one move or stop. At a move, it leaves the marks and rings exactly as they
+  were before it. At a stop, it leaves them alone and answers that the test stays. With neither left,
+  it leaves them alone too.
 - Undoing never changes the cursor, the choice of highlight, the supposed tool or the case, so it
   hands back no test and loses no report.
 
@@ -140,8 +149,9 @@ spots and your lab reports so far. Its *start* is the vineyard and week where it
   gets an extra test or reopens a closed case.
 - That `g` rings the starts and counts them, and that `d` opens the debrief only at the verdict.
 - That `s`, `o` and `g` make those moves, and that `u` undoes them only on an open case's board, at full
-  size with no question showing. That other keys and resizing forget no moves, and that each case
-  begins with none.
+  size with no question showing. That other keys and resizing forget no moves or stops, that a declined
+  test adds none, and that each case begins with none. How long each caption lasts otherwise.
+- That the options given for a retry open the valley and outbreak that you just played.
 
 ## What's checked as it runs
 - The loans are in order of date, every place, week and day is in range, and an accusation is the

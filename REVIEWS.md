@@ -1,5 +1,7 @@
 # Reviews
 
+The owner's ticket of 2027-01-07 settled all five of the questions below. NOTES.md has the rules.
+
 ## 2027-01-06, at 03e8b51 (after undo)
 **No bug found.**
 
