@@ -17,6 +17,7 @@ proof fn list_stands_for_reports(
   claim is_settled(valley, reports) == (stories.size > 0 and has_one_source(stories))
 
   if stories.size > 0 {
+    // The one source that settles the case is the first story's.
     prove if has_one_source(stories) { leaves_only(valley, reports, stories[0].origin.source) }
   }
 }
