@@ -44,8 +44,8 @@ None.
   each scrubbed tool makes a separate outbreak.
 - `g` rings every start of an outbreak that fits, whatever tool is supposed. It's free, removes no ring
   and changes no mark. Its caption counts all of those starts, even ones that were ringed already.
-- A *move* is one press of `s`, `o` or `g` that changes the marks or rings. Each `u` takes back the
-  latest one that's left, as far as the start of the case, and there's no redo. Lab tests, the rules
+- A *move* is one press of `s`, `o` or `g` that changes the marks or rings. `u` takes them back one at a
+  time, the latest first, as far as the start of the case, and there's no redo. Lab tests, the rules
   page, resizing and declined questions forget no moves.
 - Lab tests and the accusation are final. When `u`, going back in order, comes to a test, it changes
   nothing and says "A lab test can't be undone. The next u goes past it." That happens just once for
@@ -74,7 +74,7 @@ None.
 - A right accusation leads to the next case, even if it was a guess, whose verdict says that it was
   lucky. A wrong one leads to a new valley at the same level. Case 6 repeats with new valleys.
 - Nothing is saved between runs. On leaving, the game prints the options for the case to play next. If
-  the case is closed, it first prints the options to retry it, however it's left, even by Ctrl-C.
+  the case is closed, it first prints the options to retry it, from any page, and after Ctrl-C too.
 - The same case and seed always give the same valley and outbreak, with all of its tests, even after
   it's been left open. That's how a case is retried or shared.
 - Until the accusation is confirmed, the top line crosses out only the tool that the player supposes
