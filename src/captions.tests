@@ -1,6 +1,7 @@
 // Checks the captions and highlights of generated cases against the model, by what's on the screen.
 import ./app { App, Lens }
-import ./keyboard { desk_keys, keys_to, type_into }
+import ./keyboard { keys_to, type_into }
+import ./player { desk_keys }
 import ./levels { CaseNumber }
 import ./model { date_of, own_result, possible_stories, story_from, truth_of }
 import ./reader { between, read_board, read_caption, through }

@@ -1,7 +1,8 @@
 // Checks what's said after the accusation in generated cases, by what's on the screen.
 import ./app { App }
 import ./evidence { Report }
-import ./keyboard { Sitting, desk_keys, keys_to, styled_screen, type_into }
+import ./keyboard { Sitting, keys_to, styled_screen, type_into }
+import ./player { desk_keys }
 import ./levels { CaseNumber }
 import ./model { Story, date_of, possible_stories, truth_of }
 import ./reader { between, flowed, read_board, read_caption }

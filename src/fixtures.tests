@@ -1,4 +1,6 @@
 // A valley that's small enough to solve by hand.
+import ./mystery { Mystery }
+import ./outbreak { Origin }
 import ./valley { Loan, Rules, Valley, Vineyard }
 
 // The shears go round Ash, Birch and Cedar, so any of those could be the source. Dale gets the
@@ -20,4 +22,9 @@ pub fn small_valley() -> Valley {
       Loan { tool: :bins, lender: 2, borrower: 3, day: 32 },
     ],
   }
+}
+
+// The blight began at Birch, and the lab takes two tests.
+pub fn small_case() -> Mystery {
+  Mystery.of(small_valley(), Origin { source: 1, week: 1 }, 2) else panic("it's solvable")
 }

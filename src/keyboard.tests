@@ -5,12 +5,6 @@ import ./app { App }
 import ./valley { Place }
 import ./view
 
-// The keys that can be pressed before an accusation, and the Enter and y that make a test.
-pub const desk_keys: List<Text> = [
-  "h", "j", "k", "l", "b", "f", "x", "t", "[", "]", "s", "o", "g", "u", "\x1b", "?", "\r", "\ry",
-  "n",
-]
-
 pub fn keys_to(place: Place, week: Int) -> Text {
   "k".repeat(8) + "h".repeat(11) + "j".repeat(place) + "l".repeat(week - 1)
 }

@@ -1,7 +1,8 @@
 // Before the accusation, the screen mustn't depend on the hidden outbreak, except through the lab.
 // These tests show the same valley with two outbreaks, and compare the screens with their styles.
 import ./app { App }
-import ./keyboard { desk_keys, keys_to, styled_screen }
+import ./keyboard { keys_to, styled_screen }
+import ./player { desk_keys }
 import ./levels { CaseNumber }
 import ./model { possible_stories, truth_of }
 import ./mystery { Mystery }

@@ -1,6 +1,7 @@
 // The player reasons from the drawing alone, so these tests read generated cases back from it.
 import ./app { App }
-import ./keyboard { desk_keys, keys_to, type_into }
+import ./keyboard { keys_to, type_into }
+import ./player { desk_keys }
 import ./levels { CaseNumber }
 import ./model { own_result, possible_stories, story_from, truth_of }
 import ./outbreak { Origin }

@@ -1,21 +1,11 @@
 // Taking moves back with u.
 import ./app { App }
-import ./keyboard { Sitting, desk_keys, keys_to }
+import ./player { Player, desk_keys, open_case, pick_sample }
 import ./levels { CaseNumber }
 import ./notebook { Notebook }
 import ./reader { flowed, read_board, read_caption }
 
 const test_stays = "A lab test can't be undone. The next u goes past it."
-
-fn sit_down(number: CaseNumber) -> Sitting {
-  Sitting { state: App { ..App.new(1, number), mode: :investigating } }
-}
-
-// Moves to a vineyard's sample, and types these keys there.
-fn press_at(edit player: Sitting, name: Str, week: Int, keys: Str) -> Text {
-  sample = read_board(player.press("")).sample_named("{name}, week {week}")
-  player.press("{keys_to(sample.place, week)}{keys}")
-}
 
 // The marked vineyards as they're drawn, such as "! Greystone", from the top down.
 fn marks_on(screen: Str) -> List<Text> {
@@ -42,9 +32,9 @@ fn rings_on(screen: Str) -> List<Text> {
 fn says(screen: Str, caption: Str) -> Bool { read_caption(screen).ends_with(". {caption}") }
 
 test "each u takes back one more mark, and leaves nothing for q to ask about" {
-  var player = sit_down(1)
+  var player = open_case(1)
   expect says(player.press("u"), "Nothing to undo.")
-  expect marks_on(press_at(edit player, "Greystone", 1, "ss")) == ["× Greystone"]
+  expect marks_on(player.press_at("Greystone, week 1", "ss")) == ["× Greystone"]
   first = player.press("u")
   expect says(first, "Undone.") and marks_on(first) == ["! Greystone"]
   second = player.press("u")
@@ -55,34 +45,37 @@ test "each u takes back one more mark, and leaves nothing for q to ask about" {
 }
 
 test "one u takes back all of g's rings, and leaves the player's own" {
-  var player = sit_down(6)
-  _ = press_at(edit player, "Kestrel", 2, "o")
-  expect says(press_at(edit player, "Thornlea", 1, "og"), "Ringed 13 starts in 7 vineyards.")
+  var player = open_case(6)
+  _ = player.press_at("Kestrel, week 2", "o")
+  expect says(player.press_at("Thornlea, week 1", "og"), "Ringed 13 starts in 7 vineyards.")
   expect rings_on(player.press("u")) == ["(?) Kestrel 2", "×○× Thornlea 1"]
 }
 
 test "a g that adds no ring isn't a move" {
-  var player = sit_down(1)
+  var player = open_case(1)
   expect rings_on(player.press("gg")).size == 4
   expect rings_on(player.press("u")).is_empty()
   expect says(player.press("u"), "Nothing to undo.")
 }
 
 test "u brings back a ring, and goes on to older moves after a new one" {
-  var player = sit_down(1)
+  var player = open_case(1)
   four = rings_on(player.press("g"))
   expect four == ["(?) Greystone 1", "(?) Nightjar 1", "(?) Stillwater 1", "(?) Underhill 1"]
-  expect rings_on(press_at(edit player, "Nightjar", 1, "ol")) == [four[0], four[2], four[3]]
+  expect rings_on(player.press_at("Nightjar, week 1", "ol")) == [four[0], four[2], four[3]]
   expect rings_on(player.press("u")) == four
-  expect marks_on(press_at(edit player, "Underhill", 2, "s")) == ["! Underhill"]
+  expect marks_on(player.press_at("Underhill, week 2", "s")) == ["! Underhill"]
   screen = player.press("u")
   expect marks_on(screen).is_empty() and rings_on(screen) == four
   expect rings_on(player.press("u")).is_empty()
 }
 
 test "u keeps the cursor and the heavy lines, and the forecast goes back to the suspects" {
-  var player = sit_down(1)
-  for name in ["Greystone", "Stillwater", "Underhill"] { _ = press_at(edit player, name, 2, "s") }
+  var player = open_case(1)
+  for name in ["Greystone", "Stillwater", "Underhill"] {
+    _ = player.press_at("{name}, week 2", "s")
+  }
+
   unringed = read_board(player.press("b"))
   expect says(player.press("bgb"), "Ringed vineyards left: 2 if positive, 2 if clean.")
   screen = player.press("u")
@@ -91,17 +84,17 @@ test "u keeps the cursor and the heavy lines, and the forecast goes back to the 
 }
 
 test "u keeps a tool that was supposed, and a cursor that was moved, after the move" {
-  var player = sit_down(6)
-  _ = press_at(edit player, "Old Quarry", 1, "ox")
-  expect rings_on(press_at(edit player, "Juniper", 5, "")) == ["(?) Old Quarry 1"]
+  var player = open_case(6)
+  _ = player.press_at("Old Quarry, week 1", "ox")
+  expect rings_on(player.press_at("Juniper, week 5")) == ["(?) Old Quarry 1"]
   screen = player.press("u")
   expect rings_on(screen).is_empty() and screen.contains("× shears")
   expect read_caption(screen).starts_with("Juniper, week 5 (")
 }
 
 test "u does nothing on the rules page or during a question, and neither forgets a move" {
-  var player = sit_down(6)
-  _ = press_at(edit player, "Crow Hill", 3, "s")
+  var player = open_case(6)
+  _ = player.press_at("Crow Hill, week 3", "s")
   for (open, close) in [("?", " "), ("q", "n"), ("a", "n"), ("\r", "n")] {
     page = player.press(open)
     expect player.press("u") == page
@@ -112,7 +105,7 @@ test "u does nothing on the rules page or during a question, and neither forgets
 }
 
 test "nor does a terminal that's too small take u, or forget a move" {
-  var player = sit_down(1)
+  var player = open_case(1)
   marked = player.press("s")
   notice = player.resize(each((79, 24), (80, 23)))
   expect player.press("u") == notice and player.resize((80, 24)) == marked
@@ -120,21 +113,21 @@ test "nor does a terminal that's too small take u, or forget a move" {
 }
 
 test "a second u goes past a lab test, which stays spent, to the moves before it" {
-  var player = sit_down(1), plain = sit_down(1)
-  tested = press_at(edit plain, "Underhill", 2, "\ry")
+  var player = open_case(1), plain = open_case(1)
+  tested = plain.press_at("Underhill, week 2", "\ry")
   expect tested.contains("2 tests left") and tested.contains("[+]")
   refused = plain.press("uu")
   expect says(refused, "Nothing to undo.") and read_board(refused) == read_board(tested)
 
-  _ = press_at(edit player, "Underhill", 2, "g\ry")
+  _ = player.press_at("Underhill, week 2", "g\ry")
   screen = player.press("uu")
   expect says(screen, "Undone.") and read_board(screen) == read_board(tested)
   expect player.press("u") == refused
 }
 
 test "u stops at a lab test, and says that it stays, before it takes back an older move" {
-  var player = sit_down(1)
-  expect press_at(edit player, "Underhill", 1, "g\ry").contains("Underhill, week 1: POSITIVE")
+  var player = open_case(1)
+  expect player.press_at("Underhill, week 1", "g\ry").contains("Underhill, week 1: POSITIVE")
   expect marks_on(player.press("s")) == ["! Underhill"]
   for (caption, rings) in [
     ("Undone.", 4),
@@ -150,12 +143,12 @@ test "u stops at a lab test, and says that it stays, before it takes back an old
 }
 
 test "u stops once at each lab test, even with no move before it, unless it was never made" {
-  var player = sit_down(1)
-  expect press_at(edit player, "Elderfield", 1, "\r").contains("You already know")
-  expect says(press_at(edit player, "Underhill", 2, "\rnu"), "Nothing to undo.")
+  var player = open_case(1)
+  expect player.press_at("Elderfield, week 1", "\r").contains("You already know")
+  expect says(player.press_at("Underhill, week 2", "\rnu"), "Nothing to undo.")
 
   _ = player.press("\ry")
-  tested = press_at(edit player, "Stillwater", 1, "\ry")
+  tested = player.press_at("Stillwater, week 1", "\ry")
   expect tested.contains("1 test left") and player.state.game.reports.size == 2
   for caption in [test_stays, test_stays, "Nothing to undo."] {
     screen = player.press("u")
@@ -164,27 +157,27 @@ test "u stops once at each lab test, even with no move before it, unless it was 
 }
 
 test "a ring that comes back is struck out by a report that came while it was off" {
-  var player = sit_down(1)
-  expect rings_on(press_at(edit player, "Greystone", 1, "ol")) == ["(?) Greystone 1"]
+  var player = open_case(1)
+  expect rings_on(player.press_at("Greystone, week 1", "ol")) == ["(?) Greystone 1"]
   _ = player.press("ho")
-  expect rings_on(press_at(edit player, "Underhill", 2, "\ryuu")) == ["×?× Greystone 1"]
+  expect rings_on(player.press_at("Underhill, week 2", "\ryuu")) == ["×?× Greystone 1"]
 }
 
 test "u does nothing in the replay, at the verdict or in the debrief" {
-  var player = sit_down(1)
+  var player = open_case(1)
   screen = player.press(each("sgay", "sgay\r", "sgay\rd"))
   before = copy player.state
   expect player.press("u") == screen and player.state == before
 }
 
 test "u doesn't reach back into the last case" {
-  var player = sit_down(1)
+  var player = open_case(1)
   screen = player.press("sgay\rn u")
   expect says(screen, "Nothing to undo.") and marks_on(screen).is_empty()
 }
 
 test "u's captions give way to s and o, and g's count doesn't" {
-  var player = sit_down(1)
+  var player = open_case(1)
   for (key, caption) in [("s", "Nothing to undo."), ("o", "Undone.")] {
     expect says(player.press("u"), caption)
     expect player.press(key).lines()[20].starts_with(" The blight began in week 1.")
@@ -196,23 +189,20 @@ test "u's captions give way to s and o, and g's count doesn't" {
 }
 
 test "each of them gives way to the highlight's caption" {
-  var player = sit_down(1), plain = sit_down(1)
+  var player = open_case(1), plain = open_case(1)
   (keys, caption) = each(("u", "Nothing to undo."), ("gu", "Undone."), ("\ryu", test_stays))
   (lens, move) = (each("b", "f", "t"), each("s", "o"))
-  expect says(press_at(edit player, "Underhill", 1, "{lens}{keys}"), caption)
-  _ = press_at(edit plain, "Underhill", 1, "{keys}{lens}")
+  expect says(player.press_at("Underhill, week 1", "{lens}{keys}"), caption)
+  _ = plain.press_at("Underhill, week 1", "{keys}{lens}")
   expect player.press(move) == plain.press(move)
 }
 
 test "otherwise they last as long as g's count" {
-  var ringer = sit_down(6), ready = sit_down(6)
+  var ringer = open_case(6), ready = open_case(6)
   (keys, caption) = each(("g", "Undone."), ("", "Nothing to undo."), ("\ry", test_stays))
-  _ = press_at(edit ready, "Quince End", 10, keys)
+  _ = ready.press_at("Quince End, week 10", keys)
   for next in ["? ", "an", "k", "l", "b", "f", "t", "x", "[", "]", "\x1b", "\rn"] {
-    var undoer = Sitting {
-      state: App { ..ready.state, cursor: ringer.state.cursor, lens: ringer.state.lens },
-    }
-
+    var undoer = Player(App { ..ready.state, cursor: ringer.state.cursor, lens: ringer.state.lens })
     expect says(undoer.press("u"), caption)
     expect says(undoer.press(next), caption)
       == says(ringer.press("g{next}"), "Ringed 13 starts in 7 vineyards.")
@@ -220,15 +210,15 @@ test "otherwise they last as long as g's count" {
 }
 
 test "every other caption outlasts s and o" {
-  var player = sit_down(1)
+  var player = open_case(1)
   caption = read_caption(player.press(each("g", "\r", "j\ry", "[", "lllllll]")))
   expect not caption.contains("The blight began")
   expect read_caption(player.press(each("s", "o"))) == caption
 }
 
 test "u is on the rules page and among the desk's keys, and crowds nothing out" {
-  var player = sit_down(each(1..=6))
-  expect player.press("").lines()[22]
+  var player = open_case(each(1..=6))
+  expect player.screen().lines()[22]
     == " arrows move  b look back  f look forward  t tool  [ ] follow  Esc clear  u undo"
   page = player.press("?")
   expect page.contains(
@@ -252,7 +242,7 @@ test "after any keys, u goes back through just the changes to marks and rings, a
   choices: [u8; 60],
 ) {
   keys = desk_keys + ["s", "o", "u", "u", "an", " n"]
-  var player = sit_down(number), past = List<Notebook?>()
+  var player = open_case(number), past = List<Notebook?>()
   for choice in choices {
     key = keys[choice % keys.size]
     before = copy player.state
@@ -286,11 +276,11 @@ test "u changes no mark or ring from before a lab test until it has said that th
   steps: [(u8, u8, u8); 30],
 ) {
   keys = ["s", "o", "g", "\ry", "\ry", "\rn", "u", "u", "u"]
-  var player = sit_down(number), moves = 0, moves_before_tests = List<Int>()
+  var player = open_case(number), moves = 0, moves_before_tests = List<Int>()
   for (place, week, choice) in steps {
     key = keys[choice % keys.size]
     before = copy player.state
-    screen = player.press("{keys_to(place % 8, week % 11 + 1)}{key}")
+    screen = player.press_at(pick_sample(place, week), key)
     after = player.state
     if key == "u" {
       is_at_test = moves_before_tests.last() == moves
@@ -314,7 +304,7 @@ test "after any keys, a caption of u's shows only while the board and the next u
   choices: [u8; 40],
 ) {
   keys = desk_keys + ["s", "o", "u", "u", "u", "an", " n"]
-  var player = sit_down(number)
+  var player = open_case(number)
   var left_by_undo = copy player.state
   for choice in choices {
     key = keys[choice % keys.size]

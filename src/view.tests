@@ -1,6 +1,7 @@
 import ./evidence { stories }
 import ./fixtures { small_valley }
-import ./keyboard { Sitting, desk_keys, keys_to, render, styled_screen, type_into }
+import ./keyboard { Sitting, keys_to, render, styled_screen, type_into }
+import ./player { desk_keys }
 import ./levels { CaseNumber }
 import ./mystery { Mystery }
 import ./outbreak { Origin }
