@@ -1,9 +1,4 @@
-import ./fixtures { small_valley }
-
-// The blight began at Birch.
-fn small_case() -> Mystery {
-  Mystery.of(small_valley(), Origin { source: 1, week: 1 }, 2) else panic("it's solvable")
-}
+import ./fixtures { small_case, small_valley }
 
 fn at(place: Place, week: valley.Week) -> Sample { Sample { place, week } }
 
