@@ -1,17 +1,18 @@
 import ./app { App }
-import ./keyboard { keys_to, styled_screen, type_into }
 import ./model { possible_stories, truth_of }
 import ./outbreak { Origin }
+import ./player { Player }
 import ./reader {
   RulesPage, between, flowed, number, read_delay, read_rules_page, read_weeks, through,
 }
 import ./solver { Tests }
-import ./valley { Rules, Vineyard, Week }
+import ./valley { Rules, Sample, Vineyard, Week }
 
 // The rules page, and each reminder of it at the desk, has to give this case's own numbers.
-fn check_shown_rules(take state: App) {
+fn check_shown_rules(state: App) {
+  var player = Player(state)
   rules = state.game.valley.rules
-  page = read_rules_page(type_into(edit state, ""))
+  page = read_rules_page(player.screen())
   expect page == RulesPage {
     start_weeks: through(1, rules.latest_start),
     delay: (rules.min_delay, rules.max_delay),
@@ -20,18 +21,17 @@ fn check_shown_rules(take state: App) {
     allowance: state.game.allowance,
   }
 
-  desk = flowed(type_into(edit state, " "))
+  desk = flowed(player.press(" "))
   expect read_weeks(between(desk, "The blight began ", ".")) == page.start_weeks
   expect read_delay(desk) == page.delay
   expect desk.contains("One tool carried nothing.") == page.has_scrubbed_tool
 
-  underlined =
-    styled_screen(edit state, "").flat_map(line => line.filter(run => run.style.underline))
+  underlined = player.styled_screen().flat_map(line => line.filter(run => run.style.underline))
   expect underlined.map(run => number(run.text)) == page.start_weeks
 
-  _ = type_into(edit state, "f")
+  _ = player.press("f")
   for week in 1..=rules.weeks {
-    caption = flowed(type_into(edit state, keys_to(0, week)))
+    caption = flowed(player.press_at(Sample { place: 0, week }))
     expect caption.contains("can't have begun this late") == not page.start_weeks.has(week)
     if not page.start_weeks.has(week) {
       expect read_weeks(between(caption, "this late: it began ", ".")) == page.start_weeks
@@ -69,13 +69,14 @@ test "so does a case with any other rules" (
 }
 
 test "case 3 doesn't say that week 1 clears nobody, where that's just what solves it" {
-  var state = App.new(2, 3)
-  page = flowed(type_into(edit state, ""))
-  _ = type_into(edit state, " {keys_to(2, 2)}\ry")
-  var guesser = copy state
-  expect type_into(edit guesser, "ay\r").contains("Your evidence still allowed Bellefont.")
-  expect type_into(edit state, "{keys_to(1, 1)}\ry").contains("Bellefont, week 1: CLEAN")
-  expect type_into(edit state, "jay\r").contains("SOLVED. You accused Crow Hill")
+  var player = Player(App.new(2, 3))
+  page = flowed(player.screen())
+  _ = player.press(" ")
+  _ = player.press_at("Crow Hill, week 2", "\ry")
+  var guesser = copy player
+  expect guesser.press("ay\r").contains("Your evidence still allowed Bellefont.")
+  expect player.press_at("Bellefont, week 1", "\ry").contains("Bellefont, week 1: CLEAN")
+  expect player.press("jay\r").contains("SOLVED. You accused Crow Hill")
   expect not page.contains("no longer clears anyone")
 }
 

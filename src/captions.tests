@@ -1,7 +1,6 @@
 // Checks the captions and highlights of generated cases against the model, by what's on the screen.
 import ./app { App, Lens }
-import ./keyboard { keys_to, type_into }
-import ./player { desk_keys }
+import ./player { Player, desk_keys, open_case, pick_sample }
 import ./levels { CaseNumber }
 import ./model { date_of, own_result, possible_stories, story_from, truth_of }
 import ./reader { between, read_board, read_caption, through }
@@ -16,26 +15,17 @@ data Scene {
   uses_rings: Bool,
 }
 
-fn Scene.open(self) -> App {
-  var state = App.new(@seed, @number)
-  _ = type_into(edit state, " {"x".repeat(@suppositions % 6)}")
-  for (place, week) in @tested {
-    _ = type_into(edit state, "{keys_to(place % 8, week % 11 + 1)}\ry")
-  }
+fn Scene.open(self) -> Player {
+  var player = open_case(@number, @seed)
+  _ = player.press("x".repeat(@suppositions % 6))
+  for (place, week) in @tested { _ = player.press_at(pick_sample(place, week), "\ry") }
 
   for (place, week) in @noted {
     keys = if @uses_rings { "so" } else { "s" }
-    _ = type_into(edit state, "{keys_to(place % 8, week % 4 + 1)}{keys}")
+    _ = player.press_at(pick_sample(place, week, latest: 4), keys)
   }
 
-  state
-}
-
-fn go_to(edit state: App, sample: Sample) -> Text {
-  (down, right) = (sample.place - state.cursor.place, sample.week - state.cursor.week)
-  rows = (if down < 0 { "k" } else { "j" }).repeat(down.abs())
-  weeks = (if right < 0 { "h" } else { "l" }).repeat(right.abs())
-  type_into(edit state, rows + weeks)
+  player
 }
 
 fn on_heavy_lines(screen: Str, state: App) -> List<Sample> {
@@ -48,8 +38,8 @@ test "each sample's caption gives its place, date and spots, and only what's kno
 ) {
   set_time_limit(120s)  // A few seeds are slow to generate.
 
-  var state = scene.open()
-  (season, reports) = (copy state.game.valley, copy state.game.reports)
+  var player = scene.open()
+  (season, reports) = (copy player.state.game.valley, copy player.state.game.reports)
   for sample in season.samples() {
     vineyard = season.vineyards[sample.place]
     result = own_result(season, reports, sample)
@@ -60,26 +50,26 @@ test "each sample's caption gives its place, date and spots, and only what's kno
       :hardy => "Hardy: never shows spots."
     }
 
-    expect read_caption(go_to(edit state, sample)).starts_with(
+    expect read_caption(player.press_at(sample)).starts_with(
       "{vineyard.name}, week {sample.week} ({date_of(7 * (sample.week - 1))}): {word}. {signs}"
     )
   }
 }
 
 test "the lab takes just the unknown samples, names each one, and reports on it truly" {
-  fresh = App.new(1, each(2, 6))
-  season = fresh.game.valley
-  truth = truth_of(fresh.game)
+  fresh = open_case(each(2, 6))
+  season = fresh.state.game.valley
+  truth = truth_of(fresh.state.game)
   for sample in season.samples() {
-    var state = copy fresh
+    var player = copy fresh
     name = "{season.vineyards[sample.place].name}, week {sample.week}"
-    question = read_caption(type_into(edit state, " {keys_to(sample.place, sample.week)}\r"))
+    question = read_caption(player.press_at(sample, "\r"))
     is_known = own_result(season, [], sample) is not none
     expect question.contains("Send the sample from {name} to the lab?") == not is_known
     expect question.contains("You already know") == is_known
     if is_known { continue }
 
-    finding = between(read_caption(type_into(edit state, "y")), "The lab reports on {name}: ", ".")
+    finding = between(read_caption(player.press("y")), "The lab reports on {name}: ", ".")
     expect finding == if truth.is_positive(sample) { "POSITIVE" } else { "CLEAN" }
   }
 }
@@ -89,19 +79,19 @@ test "looking forward says that a start fits just when it does, and draws its ou
 ) {
   set_time_limit(120s)  // A few seeds are slow to generate.
 
-  var state = scene.open()
-  (season, reports) = (copy state.game.valley, copy state.game.reports)
-  supposed = state.supposed_scrubbed
+  var player = scene.open()
+  (season, reports) = (copy player.state.game.valley, copy player.state.game.reports)
+  supposed = player.state.supposed_scrubbed
   possible = possible_stories(season, reports).map(story => story.origin)
-  _ = type_into(edit state, "f")
+  _ = player.press("f")
   for start in season.samples().filter(sample => sample.week <= season.rules.latest_start) {
-    screen = go_to(edit state, start)
+    screen = player.press_at(start)
     caption = read_caption(screen)
     fitting = possible.filter(origin => origin.source == start.place and origin.week == start.week)
     is_open = season.rules.has_scrubbed_tool and supposed is none
     scrubbed = if is_open and fitting.first() is some(first) { first.scrubbed } else { supposed }
     story = story_from(season, Origin { source: start.place, week: start.week, scrubbed })
-    expect on_heavy_lines(screen, state)
+    expect on_heavy_lines(screen, player.state)
       == season.samples().filter(sample => story.is_positive(sample))
 
     fits = if is_open { not fitting.is_empty() } else { fitting.has(story.origin) }
@@ -131,14 +121,14 @@ test "looking forward says that a start fits just when it does, and draws its ou
 }
 
 test "a start that's too late is drawn with no tool scrubbed, even if one would suit the samples" {
-  var state = App.new(each(0..4), each(5, 6))
-  season = copy state.game.valley
-  _ = type_into(edit state, " f")
+  var player = open_case(each(5, 6), seed: each(0..4))
+  season = copy player.state.game.valley
+  _ = player.press("f")
   for start in season.samples().filter(sample => sample.week > season.rules.latest_start) {
-    screen = go_to(edit state, start)
+    screen = player.press_at(start)
     story = story_from(season, Origin { source: start.place, week: start.week })
     expect read_caption(screen).contains("can't have begun this late")
-    expect on_heavy_lines(screen, state).filter(sample => sample != start)
+    expect on_heavy_lines(screen, player.state).filter(sample => sample != start)
       == season.samples().filter(sample => story.is_positive(sample) and sample != start)
   }
 }
@@ -148,16 +138,16 @@ test "an outbreak that FITS is drawn over every blighted sample, and no clean on
   set_time_limit(120s)  // A few seeds are slow to generate.
 
   // Few scenes are drawn, so each is also tried at a level that has a scrubbed tool.
-  var state = Scene { ..scene, number: each(scene.number, 5) }.open()
-  season = copy state.game.valley
-  _ = type_into(edit state, "f")
+  var player = Scene { ..scene, number: each(scene.number, 5) }.open()
+  season = copy player.state.game.valley
+  _ = player.press("f")
   for start in season.samples().filter(sample => sample.week <= season.rules.latest_start) {
-    _ = go_to(edit state, start)
+    _ = player.press_at(start)
 
     // That's each tool that can be supposed, and none.
     suppositions = if season.rules.has_scrubbed_tool { season.rules.tools.size } else { 0 }
     for _ in 0..=suppositions {
-      screen = type_into(edit state, "x")
+      screen = player.press("x")
       if not screen.contains("FITS") { continue }
       board = read_board(screen)
       for sample in season.samples().filter(sample => board.symbol(sample) != '?') {
@@ -172,21 +162,21 @@ test "g adds a ring at just the starts that fit, counts them, and changes nothin
 ) {
   set_time_limit(120s)  // A few seeds are slow to generate.
 
-  before = scene.open()
+  var player = scene.open()
+  before = copy player.state
   origins = possible_stories(before.game.valley, before.game.reports).map(story => story.origin)
   starts = Set.of(origins.map(origin => Sample { place: origin.source, week: origin.week }))
   sources = Set.of(origins.map(origin => origin.source))
 
-  var state = copy before
-  caption = read_caption(type_into(edit state, "g"))
+  caption = read_caption(player.press("g"))
   expect between(caption, "Ringed ", " start") == "{starts.size}"
   expect between(caption.cut_text("Ringed ").1 else "", " in ", " vineyard") == "{sources.size}"
-  expect Set.of(state.notes.rings) == starts.union(Set.of(before.notes.rings))
-  expect state.notes.marks == before.notes.marks
+  expect Set.of(player.state.notes.rings) == starts.union(Set.of(before.notes.rings))
+  expect player.state.notes.marks == before.notes.marks
 
   // If it added any, that's one move for u to take back.
-  if state.notes != before.notes { _ = type_into(edit state, "u") }
-  expect App { ..state, notice: before.notice } == before
+  if player.state.notes != before.notes { _ = player.press("u") }
+  expect App { ..player.state, notice: before.notice } == before
 }
 
 // The forecast in the ticket's words, or none if there are no standing rings or suspects.
@@ -229,27 +219,27 @@ test "looking back points to just the starts that would make the sample positive
 ) {
   set_time_limit(120s)  // A few seeds are slow to generate.
 
-  var state = scene.open()
-  season = copy state.game.valley
-  (samples, supposed) = (season.samples(), state.supposed_scrubbed)
-  _ = type_into(edit state, "b")
+  var player = scene.open()
+  season = copy player.state.game.valley
+  (samples, supposed) = (season.samples(), player.state.supposed_scrubbed)
+  _ = player.press("b")
   for week in 1..=season.rules.weeks {
     sample = Sample { place: places[week - 1] % season.vineyards.size, week }
-    screen = go_to(edit state, sample)
+    screen = player.press_at(sample)
     caption = read_caption(screen)
     starts = samples.filter(start => {
       origin = Origin { source: start.place, week: start.week, scrubbed: supposed }
       story_from(season, origin).is_positive(sample)
     })
 
-    if forecast_of(state, sample) is some(forecast) {
+    if forecast_of(player.state, sample) is some(forecast) {
       expect caption.ends_with(". {forecast}")
     } else {
       expect not caption.contains(" left:")
     }
 
     // The caption points either to the cursor alone or to the heavy lines.
-    heavy = on_heavy_lines(screen, state)
+    heavy = on_heavy_lines(screen, player.state)
     if caption.contains("positive if the blight began here") {
       expect starts == [sample] and heavy.is_empty()
       continue
@@ -268,12 +258,12 @@ test "looking back points to just the starts that would make the sample positive
 test "rubbing out a ring that's struck out never changes the forecast" (scene: Scene) {
   set_time_limit(120s)  // A few seeds are slow to generate.
 
-  var state = Scene { ..scene, uses_rings: true }.open()
-  _ = type_into(edit state, "b")
-  for ring in copy state.notes.rings {
-    screen = go_to(edit state, ring)
+  var player = Scene { ..scene, uses_rings: true }.open()
+  _ = player.press("b")
+  for ring in copy player.state.notes.rings {
+    screen = player.press_at(ring)
     is_struck = read_board(screen).framed(ring).starts_with("×")
-    rubbed_out = type_into(edit state, "o")
+    rubbed_out = player.press("o")
     if is_struck { expect read_caption(rubbed_out) == read_caption(screen) }
   }
 }
@@ -285,37 +275,38 @@ test "after g, the forecast for the result that comes back is how many sources a
 ) {
   set_time_limit(120s)  // A few seeds are slow to generate.
 
-  var state = App.new(seed, number)
-  season = copy state.game.valley
-  _ = type_into(edit state, " gb")
+  var player = open_case(number, seed)
+  season = copy player.state.game.valley
+  _ = player.press("gb")
 
   // One g at the start serves for every test, since reports only ever rule starts out.
-  for choice in choices[..state.game.allowance] {
-    unknown =
-      season.samples().filter(sample => own_result(season, state.game.reports, sample) is none)
+  for choice in choices[..player.state.game.allowance] {
+    unknown = season.samples()
+      .filter(sample => own_result(season, player.state.game.reports, sample) is none)
     sample = unknown[choice % unknown.size]
-    forecast = read_caption(type_into(edit state, keys_to(sample.place, sample.week)))
-    promised = if type_into(edit state, "\ry").contains("POSITIVE") {
+    forecast = read_caption(player.press_at(sample))
+    promised = if player.press("\ry").contains("POSITIVE") {
       between(forecast, "Ringed vineyards left: ", " if positive")
     } else {
       between(forecast, " if positive, ", " if clean.")
     }
 
-    sources = Set.of(possible_stories(season, state.game.reports).map(story => story.origin.source))
+    sources =
+      Set.of(possible_stories(season, player.state.game.reports).map(story => story.origin.source))
     expect promised == "{sources.size}"
   }
 }
 
 test "following a tool names each of its loans in turn, and draws them heavy" {
-  fresh = App.new(each(0..3), each(1..=6))
-  season = fresh.game.valley
+  fresh = open_case(each(1..=6), seed: each(0..3))
+  season = fresh.state.game.valley
   for position, tool in season.rules.tools {
-    var state = copy fresh
+    var player = copy fresh
     loans = season.loans.filter(loan => loan.tool == tool)
     for at, loan in loans {
       // From the lender's sample, the first ] only crosses the loan that t picked.
-      if at == 1 and state.cursor == loans[0].sample_before() { _ = type_into(edit state, "]") }
-      screen = type_into(edit state, if at == 0 { " {"t".repeat(position + 1)}" } else { "]" })
+      if at == 1 and player.state.cursor == loans[0].sample_before() { _ = player.press("]") }
+      screen = player.press(if at == 0 { "t".repeat(position + 1) } else { "]" })
       (lender, borrower) = (season.vineyards[loan.lender], season.vineyards[loan.borrower])
       expect read_caption(screen).ends_with(
         "Following the {tool.name}, loan {at + 1} of {loans.size}: from {lender.name} to {borrower.name} on {date_of(loan.day)}, after the samples of week {loan.day / 7 + 1}."
@@ -333,12 +324,12 @@ test "after any keys, turning round crosses back over the loan that was just cro
 ) {
   set_time_limit(120s)  // A few seeds are slow to generate.
 
-  var state = App.new(seed, number)
+  var player = open_case(number, seed)
   for (choice, goes_on) in steps {
     (key, opposite) = if goes_on { ("]", "[") } else { ("[", "]") }
 
     // Space and n lead back to the desk from the rules or a question.
-    crossed = type_into(edit state, " {desk_keys[choice % desk_keys.size]} n{key}")
+    crossed = player.press(" {desk_keys[choice % desk_keys.size]} n{key}")
     if crossed.contains("loan to follow.") { continue }
 
     loan = between(read_caption(crossed), "Following the ", ", after the samples")
@@ -349,9 +340,9 @@ test "after any keys, turning round crosses back over the loan that was just cro
       "{between(loan, " to ", " on ")}, week {week + 1} ("
     }
 
-    turned = read_caption(type_into(edit state, opposite))
+    turned = read_caption(player.press(opposite))
     expect turned.starts_with(other_end) and turned.contains("Following the {loan},")
-    expect type_into(edit state, key) == crossed
+    expect player.press(key) == crossed
   }
 }
 
