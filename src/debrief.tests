@@ -1,8 +1,7 @@
 // Checks what's said after the accusation in generated cases, by what's on the screen.
 import ./app { App }
 import ./evidence { Report }
-import ./keyboard { Sitting, keys_to, styled_screen, type_into }
-import ./player { desk_keys }
+import ./player { Player, desk_keys, open_case, pick_sample }
 import ./levels { CaseNumber }
 import ./model { Story, date_of, possible_stories, truth_of }
 import ./reader { between, flowed, read_board, read_caption }
@@ -30,19 +29,19 @@ test "the verdict on each vineyard says just what the player's evidence had left
 ) {
   set_time_limit(120s)  // A few seeds are slow to generate.
 
-  var state = App.new(seed, number)
-  (season, truth) = (copy state.game.valley, truth_of(state.game))
-  _ = type_into(edit state, " ")
+  var player = open_case(number, seed)
+  (season, truth) = (copy player.state.game.valley, truth_of(player.state.game))
 
   // The early weeks' samples are the ones that tell most.
   for (place, week) in tested {
-    _ = type_into(edit state, "{keys_to(place % 8, week % 5 + 1)}\ry")
+    _ = player.press_at(pick_sample(place, week, latest: 5), "\ry")
   }
 
-  rivals = sources_left(season, state.game.reports).filter(place => place != truth.origin.source)
+  rivals =
+    sources_left(season, player.state.game.reports).filter(place => place != truth.origin.source)
   for place, vineyard in season.vineyards {
-    var accuser = copy state
-    question = type_into(edit accuser, "{keys_to(place, 1)}a")
+    var accuser = copy player
+    question = accuser.press_at(Sample { place, week: 1 }, "a")
     expect question.contains("Accuse {vineyard.name} of starting the blight?")
     expected = match rivals.map(rival => season.vineyards[rival].name)[..] {
       _ if place != truth.origin.source =>
@@ -52,7 +51,7 @@ test "the verdict on each vineyard says just what the player's evidence had left
       else => "RIGHT, BY LUCK. Your evidence still allowed {rivals.size} other vineyards."
     }
 
-    expect read_caption(type_into(edit accuser, "y\r")).starts_with(expected)
+    expect read_caption(accuser.press("y\r")).starts_with(expected)
   }
 }
 
@@ -62,25 +61,22 @@ test "the sure way on the screen gets those results from the lab, and solves the
 ) {
   set_time_limit(120s)  // A few seeds are slow to generate.
 
-  var guesser = App.new(seed, number)
+  var guesser = open_case(number, seed)
   var follower = copy guesser
-  (season, truth) = (copy guesser.game.valley, truth_of(guesser.game))
-  sure_way = read_sure_way(type_into(edit guesser, " ay\r"))
+  (season, truth) = (copy guesser.state.game.valley, truth_of(guesser.state.game))
+  sure_way = read_sure_way(guesser.press("ay\r"))
 
-  _ = type_into(edit follower, " ")
-  for step in sure_way {
-    _ = type_into(edit follower, "{keys_to(step.sample.place, step.sample.week)}\ry")
-  }
+  for step in sure_way { _ = follower.press_at(step.sample, "\ry") }
 
-  expect follower.game.reports == sure_way
+  expect follower.state.game.reports == sure_way
   expect sources_left(season, sure_way) == Set.of([truth.origin.source])
-  verdict = type_into(edit follower, "{keys_to(truth.origin.source, 1)}ay\r")
+  verdict = follower.press_at(Sample { place: truth.origin.source, week: 1 }, "ay\r")
   expect read_caption(verdict).starts_with("SOLVED")
 }
 
 test "the replay tells each infection on its day, and ends with the true origin" {
-  var state = App.new(each(0..3), each(1..=6))
-  (season, truth) = (copy state.game.valley, truth_of(state.game))
+  var player = open_case(each(1..=6), seed: each(0..3))
+  (season, truth) = (copy player.state.game.valley, truth_of(player.state.game))
   names = season.vineyards.map(vineyard => vineyard.name)
   start = 7 * (truth.origin.week - 1)
   var told = List<Text>()
@@ -95,7 +91,7 @@ test "the replay tells each infection on its day, and ends with the true origin"
       )
     }
 
-    screen = type_into(edit state, if today == 0 { " ay" } else { "l" })
+    screen = player.press(if today == 0 { "ay" } else { "l" })
     latest = if told.is_empty() {
       "The valley is still clean."
     } else {
@@ -107,20 +103,18 @@ test "the replay tells each infection on its day, and ends with the true origin"
   }
 
   scrubbed = truth.origin.scrubbed.map(tool => " The {tool.name} carried nothing.") else ""
-  expect between(read_caption(type_into(edit state, "l")), "It began at ", " One sure way")
+  expect between(read_caption(player.press("l")), "It began at ", " One sure way")
     == "{names[truth.origin.source]} in week {truth.origin.week}.{scrubbed}"
 }
 
 // The verdict of a case, after these tests and an accusation.
-fn at_verdict(number: CaseNumber, tested: [Str], accused: Str, seed: Int = 1) -> Sitting {
-  var player = Sitting { state: App.new(seed, number) }
-  board = read_board(player.press(" "))
+fn at_verdict(number: CaseNumber, tested: [Str], accused: Str, seed: Int = 1) -> Player {
+  var player = open_case(number, seed)
   for name in tested {
-    sample = board.sample_named(name)
-    expect player.press("{keys_to(sample.place, sample.week)}\ry").contains("reports on {name}:")
+    expect player.press_at(name, "\ry").contains("reports on {name}:")
   }
 
-  _ = player.press("{keys_to(board.sample_named("{accused}, week 1").place, 1)}ay\r")
+  _ = player.press_at("{accused}, week 1", "ay\r")
   player
 }
 
@@ -143,7 +137,7 @@ test "the debrief has a line for each test, in order" {
 test "a case can be SOLVED by a test that came too late" {
   var player =
     at_verdict(1, ["Elderfield, week 4", "Elderfield, week 8", "Underhill, week 1"], "Underhill")
-  expect player.press("").contains("SOLVED")
+  expect player.screen().contains("SOLVED")
   expect read_debrief(player.press("d")) == [
     "Elderfield, week 4 (-): 4 to 4. WASTED. Try Greystone, week 1.",
     "Elderfield, week 8 (+): 4 to 4. WASTED. Try Underhill, week 2.",
@@ -154,7 +148,7 @@ test "a case can be SOLVED by a test that came too late" {
 test "a lucky result can bring a sure way back" {
   var player =
     at_verdict(4, ["Ashcombe, week 1", "Elderfield, week 3", "Juniper, week 3"], "Dovecote")
-  expect player.press("").contains("WRONG")
+  expect player.screen().contains("WRONG")
   expect read_debrief(player.press("d")) == [
     "Ashcombe, week 1 (-): 6 to 5. RISKY. Try Elderfield, week 3.",
     "Elderfield, week 3 (+): 5 to 2. TOO LATE.",
@@ -172,7 +166,7 @@ test "the debrief says when a sure way was left" {
 
 test "it says so if there were no tests, d or Esc goes back, and n opens the next case" {
   var player = at_verdict(1, [], "Underhill")
-  verdict_screen = player.press("")
+  verdict_screen = player.screen()
   expect read_debrief(player.press("d"))
     == ["You made no tests.", "You could still have made sure. Try Greystone, week 1."]
   expect player.press(each("\x1b", "d")) == verdict_screen
@@ -186,7 +180,7 @@ test "n and q are offered and work as at the verdict, and no other key does anyt
     (6, "Old Quarry", "another valley"),
   )
   var player = at_verdict(number, [], accused)
-  expect player.press("").lines()[23].starts_with(" n {next}  d debrief ")
+  expect player.screen().lines()[23].starts_with(" n {next}  d debrief ")
   page = player.press("d")
   expect page.lines()[23].trim() == "n {next}  d Esc back to the verdict  q quit"
   expect player.press("rhl \rgoay?") == page
@@ -200,11 +194,10 @@ test "n and q are offered and work as at the verdict, and no other key does anyt
 }
 
 test "d does nothing, and isn't offered, except at the verdict" {
-  var state = App.new(1, 1)
-  screen =
-    type_into(edit state, each("", " ", " a", " j\r", " sq", " ay", " ay ", " ay\rh", " ay\rr"))
-  before = copy state
-  expect type_into(edit state, "d") == screen and state == before
+  var player = Player(App.new(1, 1))
+  screen = player.press(each("", " ", " a", " j\r", " sq", " ay", " ay ", " ay\rh", " ay\rr"))
+  before = copy player.state
+  expect player.press("d") == screen and player.state == before
   expect not screen.contains("debrief")
 }
 
@@ -253,16 +246,17 @@ test "in any run of wins and losses, each debrief's options open the case that w
 ) {
   set_time_limit(120s)  // A few seeds are slow to generate.
 
-  var state = App.new(seed, number)
+  var player = Player(App.new(seed, number))
   for is_won in wins {
-    played = copy state.game
+    played = copy player.state.game
     source = truth_of(played).origin.source
     accused = if is_won { source } else { (source + 1) % played.valley.vineyards.size }
-    page = type_into(edit state, " {keys_to(accused, 1)}ay\rd")
+    _ = player.press(" ")
+    page = player.press_at(Sample { place: accused, week: 1 }, "ay\rd")
     [.., "--case", retry_number, "--seed", retry_seed] =
       last_line(page).words().list()[..] else panic("no options end {page}")
     expect App.new(reader.number(retry_seed), reader.number(retry_number)).game == played
-    _ = type_into(edit state, "n")
+    _ = player.press("n")
   }
 }
 
@@ -273,22 +267,18 @@ test "rings, marks, suppositions and the vineyard that's accused play no part in
 ) {
   set_time_limit(120s)  // A few seeds are slow to generate.
 
-  fresh = App.new(seed, number)
-  var player = copy fresh, plain = copy fresh
+  var player = open_case(number, seed)
+  var plain = copy player
   for (place, week, key) in steps {
     // Space and n lead back to the desk from the rules or a question.
-    _ = type_into(
-      edit player,
-      " n{keys_to(place % 8, week % 5 + 1)}{desk_keys[key % desk_keys.size]}",
-    )
+    _ = player.press_at(pick_sample(place, week, latest: 5), "{desk_keys[key % desk_keys.size]} n")
   }
 
-  for report in player.game.reports {
-    _ = type_into(edit plain, " {keys_to(report.sample.place, report.sample.week)}\ry")
-  }
+  for report in player.state.game.reports { _ = plain.press_at(report.sample, "\ry") }
+  _ = player.press("ay\rd")
+  _ = plain.press("ay\rd")
+  expect player.state.mode is :debrief(_)
 
   // The last line has the key for the next case, which does depend on the verdict.
-  page = styled_screen(edit player, " nay\rd")
-  expect player.mode is :debrief(_)
-  expect page[..23] == styled_screen(edit plain, " ay\rd")[..23]
+  expect player.styled_screen()[..23] == plain.styled_screen()[..23]
 }

@@ -1,17 +1,39 @@
 // Before the accusation, the screen mustn't depend on the hidden outbreak, except through the lab.
 // These tests show the same valley with two outbreaks, and compare the screens with their styles.
+import extra/tui { Run }
 import ./app { App }
-import ./keyboard { keys_to, styled_screen }
-import ./player { desk_keys }
+import ./player { Player, desk_keys, pick_sample }
+import ./valley { Sample }
 import ./levels { CaseNumber }
 import ./model { possible_stories, truth_of }
 import ./mystery { Mystery }
 import ./outbreak { Origin }
 
-// Its seed differs too, since that would be another way to find the truth.
-fn twin_of(state: App, origin: Origin) -> App {
+// The same game with another outbreak. Its seed differs too, since that would be another way to
+// find the truth.
+fn twin_of(state: App, origin: Origin) -> Player {
   game = Mystery.of(state.game.valley, origin, state.game.allowance) else panic("it's solvable")
-  App { ..state, seed: state.seed +% 1, game }
+  Player(App { ..state, seed: state.seed +% 1, game })
+}
+
+// Every screen from the rules page on. Each step goes to a sample, and types its script there.
+fn screens_along(edit player: Player, route: [(Sample, List<Text>)]) -> List<List<List<Run>>> {
+  var screens: List<List<List<Run>>> = [player.styled_screen()]
+  _ = player.press(" ")
+  screens.push(player.styled_screen())
+  for (sample, script) in route {
+    _ = player.press_at(sample)
+    screens.push(player.styled_screen())
+    for typed in script {
+      _ = player.press(typed)
+      screens.push(player.styled_screen())
+
+      // A q with nothing to lose asks no question, and the rest of the script still has to run.
+      if player.has_quit() { player = Player(player.state) }
+    }
+  }
+
+  screens
 }
 
 // The a only asks the question, since Space and n follow each of these.
@@ -26,28 +48,28 @@ test "any outbreak that would get the same lab reports gives the same screens" (
   set_time_limit(120s)  // A few seeds are slow to generate.
 
   fresh = App.new(seed, number)
-  var script: List<Text> = ["", " "]
+  var route = List<(Sample, List<Text>)>()
   for (place, week, key) in steps {
-    script.extend([keys_to(place % 8, week % 11 + 1), keys[key % keys.size], " n"])
+    route.push((pick_sample(place, week), [keys[key % keys.size], " n"]))
   }
 
-  var player = copy fresh
-  screens = script.map(typed => styled_screen(edit player, typed))
-  expect player.game.accused is none
+  var player = Player(fresh)
+  screens = screens_along(edit player, route)
+  expect player.state.game.accused is none
 
   // The twin is chosen afterward, so that the comparison goes on past each lab report.
-  others = possible_stories(fresh.game.valley, player.game.reports)
+  others = possible_stories(fresh.game.valley, player.state.game.reports)
     .filter(story => story.origin != truth_of(fresh.game).origin)
   if others.is_empty() { return }
   var twin = twin_of(fresh, others[choice % others.size].origin)
-  for at, typed in script { expect styled_screen(edit twin, typed) == screens[at] }
+  for at, screen in screens_along(edit twin, route) { expect screen == screens[at] }
 }
 
 // Drawn keys seldom come to the true start with the true tool supposed, where a leak is likeliest.
 test "nothing sets the true start or the scrubbed tool apart, with any highlight or question" {
   fresh = App.new(each(1..4), each(1..=6))
   (season, truth) = (fresh.game.valley, truth_of(fresh.game).origin)
-  var script: List<Text> = ["", " ", keys_to(truth.source, truth.week)]
+  var script = List<Text>()
   for _ in 0..=season.rules.tools.size {
     script.extend([
       "f", "b", "\x1b", "s", "o", "g", "b", "u", "\r", "n", "a", "n", "q", "n", "?", " ", "x",
@@ -64,8 +86,8 @@ test "nothing sets the true start or the scrubbed tool apart, with any highlight
     )
   ) else panic("there are suspects")
 
-  var player = copy fresh, twin = twin_of(fresh, other.origin)
-  for typed in script {
-    expect styled_screen(edit player, typed) == styled_screen(edit twin, typed)
-  }
+  route = [(Sample { place: truth.source, week: truth.week }, script)]
+  var player = Player(fresh), twin = twin_of(fresh, other.origin)
+  screens = screens_along(edit player, route)
+  for at, screen in screens_along(edit twin, route) { expect screen == screens[at] }
 }

@@ -1,7 +1,6 @@
 // The player reasons from the drawing alone, so these tests read generated cases back from it.
 import ./app { App }
-import ./keyboard { keys_to, type_into }
-import ./player { desk_keys }
+import ./player { desk_keys, open_case, pick_sample }
 import ./levels { CaseNumber }
 import ./model { own_result, possible_stories, story_from, truth_of }
 import ./outbreak { Origin }
@@ -54,31 +53,33 @@ test "the arrows are the loans and the symbols are the evidence, whatever the si
 ) {
   set_time_limit(120s)  // A few seeds are slow to generate.
 
-  var state = App.new(seed, number)
-  check_desk(type_into(edit state, " "), state)
+  var player = open_case(number, seed)
+  check_desk(player.screen(), player.state)
+  _ = player.resize(size)
   for (place, week, choice) in steps {
     // Space and n lead back to the desk from the rules or a question.
-    keys = "{keys_to(place % 8, week % 11 + 1)}{desk_keys[choice % desk_keys.size]} n"
-    check_desk(type_into(edit state, keys, size), state)
+    keys = "{desk_keys[choice % desk_keys.size]} n"
+    check_desk(player.press_at(pick_sample(place, week), keys), player.state)
   }
 }
 
 test "a test is spent on any ? and nothing else, and its report redraws just what it settles" {
-  var state = App.new(0, each(1, 4))
-  samples = state.game.valley.samples()
-  var board = read_board(type_into(edit state, " "))
-  while state.game.tests_left() > 0 {
+  var player = open_case(each(1, 4), seed: 0)
+  samples = player.state.game.valley.samples()
+  var board = read_board(player.screen())
+  while player.state.game.tests_left() > 0 {
     unknown = samples.filter(sample => board.symbol(sample) == '?')
     for sample in samples {
-      var tester = copy state
-      screen = type_into(edit tester, "{keys_to(sample.place, sample.week)}\ry")
-      spent = tester.game.reports[state.game.reports.size..].map(report => report.sample)
+      var tester = copy player
+      screen = tester.press_at(sample, "\ry")
+      spent =
+        tester.state.game.reports[player.state.game.reports.size..].map(report => report.sample)
       expect spent == unknown.filter(other => other == sample)
-      check_desk(screen, tester)
+      check_desk(screen, tester.state)
     }
 
     next = unknown[unknown.size / 2]
-    board = read_board(type_into(edit state, "{keys_to(next.place, next.week)}\ry"))
+    board = read_board(player.press_at(next, "\ry"))
   }
 }
 
@@ -89,12 +90,12 @@ test "each day of a replay draws the true outbreak as far as that day" (
 ) {
   set_time_limit(120s)  // A few seeds are slow to generate.
 
-  var state = App.new(seed, number)
-  _ = type_into(edit state, " {keys_to(tested.0 % 8, tested.1 % 11 + 1)}\ryay")
-  (season, reports) = (copy state.game.valley, copy state.game.reports)
-  truth = truth_of(state.game)
+  var player = open_case(number, seed)
+  _ = player.press_at(pick_sample(tested.0, tested.1), "\ryay")
+  (season, reports) = (copy player.state.game.valley, copy player.state.game.reports)
+  truth = truth_of(player.state.game)
   for today in 0..=season.end() {
-    board = read_board(type_into(edit state, if today == 0 { "h" } else { "l" }))
+    board = read_board(player.press(if today == 0 { "h" } else { "l" }))
     check_rows_and_arrows(board, season)
     expect board.arrows().filter(arrow => arrow.is_heavy).map(arrow => arrow.loan)
       == in_drawn_order(truth.carriers.filter(loan => loan.day <= today))
@@ -137,24 +138,29 @@ test "just the rings where nothing that fits begins are struck out, at the desk 
 ) {
   set_time_limit(120s)  // A few seeds are slow to generate.
 
-  var state = App.new(seed, number)
-  season = copy state.game.valley
-  _ = type_into(edit state, " g")
+  var player = open_case(number, seed)
+  season = copy player.state.game.valley
+  _ = player.press("g")
   for (place, week) in steps {
     // The early weeks' samples are the ones that tell most.
-    screen = type_into(edit state, "{keys_to(place % 8, week % 5 + 1)}o\ryx")
-    check_rings(screen, state, state.cursor, [])
+    screen = player.press_at(pick_sample(place, week, latest: 5), "o\ryx")
+    check_rings(screen, player.state, player.state.cursor, [])
 
     reaching = season.samples().filter(start => {
-      origin = Origin { source: start.place, week: start.week, scrubbed: state.supposed_scrubbed }
-      story_from(season, origin).is_positive(state.cursor)
+      origin = Origin {
+        source: start.place,
+        week: start.week,
+        scrubbed: player.state.supposed_scrubbed,
+      }
+
+      story_from(season, origin).is_positive(player.state.cursor)
     })
 
-    check_rings(type_into(edit state, "b"), state, state.cursor, reaching)
-    _ = type_into(edit state, "b")
+    check_rings(player.press("b"), player.state, player.state.cursor, reaching)
+    _ = player.press("b")
   }
 
-  truth = truth_of(state.game)
+  truth = truth_of(player.state.game)
   blighted = season.samples().filter(sample => truth.is_positive(sample))
-  check_rings(type_into(edit state, "ay\r"), state, none, blighted)
+  check_rings(player.press("ay\r"), player.state, none, blighted)
 }
