@@ -216,3 +216,36 @@ pub fn Board.framed(self, sample: Sample) -> Text {
   column = @mondays[sample.week - 1]
   text_of(@cells[@rows[sample.place].line][column - 1..column + 2])
 }
+
+// The marked vineyards as they're drawn, such as "! Greystone", from the top down.
+pub fn read_marks(screen: Str) -> List<Text> {
+  board = read_board(screen)
+  board.rows
+    .map(row => "{board.cells[row.line][0]} {row.name}")
+    .filter(label => not label.starts_with(" "))
+}
+
+// The rings as they're drawn, such as "(?) Kestrel 2", by row and then by week.
+pub fn read_rings(screen: Str) -> List<Text> {
+  board = read_board(screen)
+  var rings = List<Text>()
+  for place, row in board.rows {
+    for week in 1..=board.mondays.size {
+      framed = board.framed(Sample { place, week })
+      if framed.char_list()[0] is '(' | '┫' | '×' { rings.push("{framed} {row.name} {week}") }
+    }
+  }
+
+  rings
+}
+
+// A vineyard's line of the timeline, from its mark or its name to its last sample.
+pub fn read_row(screen: Str, name: Str) -> Text {
+  line = screen.lines()
+      .first_where(line => line.contains(" {name}  ") or line.contains(" {name} ~"))
+    else panic("no row for {name}")
+  line.trim()
+}
+
+// The case's title, and the key to its tools.
+pub fn read_top_line(screen: Str) -> Text { screen.lines()[0].trim() }

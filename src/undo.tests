@@ -3,42 +3,20 @@ import ./app { App }
 import ./player { Player, desk_keys, open_case, pick_sample }
 import ./levels { CaseNumber }
 import ./notebook { Notebook }
-import ./reader { flowed, read_board, read_caption }
+import ./reader { flowed, read_board, read_caption, read_marks, read_rings }
 
 const test_stays = "A lab test can't be undone. The next u goes past it."
-
-// The marked vineyards as they're drawn, such as "! Greystone", from the top down.
-fn marks_on(screen: Str) -> List<Text> {
-  board = read_board(screen)
-  board.rows
-    .map(row => "{board.cells[row.line][0]} {row.name}")
-    .filter(label => not label.starts_with(" "))
-}
-
-// The rings as they're drawn, such as "(?) Kestrel 2". The cursor hides one that isn't struck out.
-fn rings_on(screen: Str) -> List<Text> {
-  board = read_board(screen)
-  var rings = List<Text>()
-  for row in board.rows {
-    for week in 1..=board.mondays.size {
-      framed = board.framed(board.sample_named("{row.name}, week {week}"))
-      if framed.char_list()[0] is '(' | '┫' | '×' { rings.push("{framed} {row.name} {week}") }
-    }
-  }
-
-  rings
-}
 
 fn says(screen: Str, caption: Str) -> Bool { read_caption(screen).ends_with(". {caption}") }
 
 test "each u takes back one more mark, and leaves nothing for q to ask about" {
   var player = open_case(1)
   expect says(player.press("u"), "Nothing to undo.")
-  expect marks_on(player.press_at("Greystone, week 1", "ss")) == ["× Greystone"]
+  expect read_marks(player.press_at("Greystone, week 1", "ss")) == ["× Greystone"]
   first = player.press("u")
-  expect says(first, "Undone.") and marks_on(first) == ["! Greystone"]
+  expect says(first, "Undone.") and read_marks(first) == ["! Greystone"]
   second = player.press("u")
-  expect says(second, "Undone.") and marks_on(second).is_empty()
+  expect says(second, "Undone.") and read_marks(second).is_empty()
   expect says(player.press("u"), "Nothing to undo.")
   _ = player.press("q")
   expect player.has_quit()
@@ -48,26 +26,26 @@ test "one u takes back all of g's rings, and leaves the player's own" {
   var player = open_case(6)
   _ = player.press_at("Kestrel, week 2", "o")
   expect says(player.press_at("Thornlea, week 1", "og"), "Ringed 13 starts in 7 vineyards.")
-  expect rings_on(player.press("u")) == ["(?) Kestrel 2", "×○× Thornlea 1"]
+  expect read_rings(player.press("u")) == ["(?) Kestrel 2", "×○× Thornlea 1"]
 }
 
 test "a g that adds no ring isn't a move" {
   var player = open_case(1)
-  expect rings_on(player.press("gg")).size == 4
-  expect rings_on(player.press("u")).is_empty()
+  expect read_rings(player.press("gg")).size == 4
+  expect read_rings(player.press("u")).is_empty()
   expect says(player.press("u"), "Nothing to undo.")
 }
 
 test "u brings back a ring, and goes on to older moves after a new one" {
   var player = open_case(1)
-  four = rings_on(player.press("g"))
+  four = read_rings(player.press("g"))
   expect four == ["(?) Greystone 1", "(?) Nightjar 1", "(?) Stillwater 1", "(?) Underhill 1"]
-  expect rings_on(player.press_at("Nightjar, week 1", "ol")) == [four[0], four[2], four[3]]
-  expect rings_on(player.press("u")) == four
-  expect marks_on(player.press_at("Underhill, week 2", "s")) == ["! Underhill"]
+  expect read_rings(player.press_at("Nightjar, week 1", "ol")) == [four[0], four[2], four[3]]
+  expect read_rings(player.press("u")) == four
+  expect read_marks(player.press_at("Underhill, week 2", "s")) == ["! Underhill"]
   screen = player.press("u")
-  expect marks_on(screen).is_empty() and rings_on(screen) == four
-  expect rings_on(player.press("u")).is_empty()
+  expect read_marks(screen).is_empty() and read_rings(screen) == four
+  expect read_rings(player.press("u")).is_empty()
 }
 
 test "u keeps the cursor and the heavy lines, and the forecast goes back to the suspects" {
@@ -86,9 +64,9 @@ test "u keeps the cursor and the heavy lines, and the forecast goes back to the 
 test "u keeps a tool that was supposed, and a cursor that was moved, after the move" {
   var player = open_case(6)
   _ = player.press_at("Old Quarry, week 1", "ox")
-  expect rings_on(player.press_at("Juniper, week 5")) == ["(?) Old Quarry 1"]
+  expect read_rings(player.press_at("Juniper, week 5")) == ["(?) Old Quarry 1"]
   screen = player.press("u")
-  expect rings_on(screen).is_empty() and screen.contains("× shears")
+  expect read_rings(screen).is_empty() and screen.contains("× shears")
   expect read_caption(screen).starts_with("Juniper, week 5 (")
 }
 
@@ -98,10 +76,10 @@ test "u does nothing on the rules page or during a question, and neither forgets
   for (open, close) in [("?", " "), ("q", "n"), ("a", "n"), ("\r", "n")] {
     page = player.press(open)
     expect player.press("u") == page
-    expect marks_on(player.press(close)) == ["! Crow Hill"]
+    expect read_marks(player.press(close)) == ["! Crow Hill"]
   }
 
-  expect marks_on(player.press("u")).is_empty()
+  expect read_marks(player.press("u")).is_empty()
 }
 
 test "nor does a terminal that's too small take u, or forget a move" {
@@ -109,7 +87,7 @@ test "nor does a terminal that's too small take u, or forget a move" {
   marked = player.press("s")
   notice = player.resize(each((79, 24), (80, 23)))
   expect player.press("u") == notice and player.resize((80, 24)) == marked
-  expect marks_on(player.press("u")).is_empty()
+  expect read_marks(player.press("u")).is_empty()
 }
 
 test "a second u goes past a lab test, which stays spent, to the moves before it" {
@@ -128,7 +106,7 @@ test "a second u goes past a lab test, which stays spent, to the moves before it
 test "u stops at a lab test, and says that it stays, before it takes back an older move" {
   var player = open_case(1)
   expect player.press_at("Underhill, week 1", "g\ry").contains("Underhill, week 1: POSITIVE")
-  expect marks_on(player.press("s")) == ["! Underhill"]
+  expect read_marks(player.press("s")) == ["! Underhill"]
   for (caption, rings) in [
     ("Undone.", 4),
     (test_stays, 4),
@@ -136,7 +114,9 @@ test "u stops at a lab test, and says that it stays, before it takes back an old
     ("Nothing to undo.", 0),
   ] {
     screen = player.press("u")
-    expect says(screen, caption) and marks_on(screen).is_empty() and rings_on(screen).size == rings
+    expect says(screen, caption)
+      and read_marks(screen).is_empty()
+      and read_rings(screen).size == rings
     expect screen.contains("2 tests left")
       and screen.contains(if rings > 0 { "(+)" } else { "[+]" })
   }
@@ -158,9 +138,9 @@ test "u stops once at each lab test, even with no move before it, unless it was 
 
 test "a ring that comes back is struck out by a report that came while it was off" {
   var player = open_case(1)
-  expect rings_on(player.press_at("Greystone, week 1", "ol")) == ["(?) Greystone 1"]
+  expect read_rings(player.press_at("Greystone, week 1", "ol")) == ["(?) Greystone 1"]
   _ = player.press("ho")
-  expect rings_on(player.press_at("Underhill, week 2", "\ryuu")) == ["×?× Greystone 1"]
+  expect read_rings(player.press_at("Underhill, week 2", "\ryuu")) == ["×?× Greystone 1"]
 }
 
 test "u does nothing in the replay, at the verdict or in the debrief" {
@@ -173,7 +153,7 @@ test "u does nothing in the replay, at the verdict or in the debrief" {
 test "u doesn't reach back into the last case" {
   var player = open_case(1)
   screen = player.press("sgay\rn u")
-  expect says(screen, "Nothing to undo.") and marks_on(screen).is_empty()
+  expect says(screen, "Nothing to undo.") and read_marks(screen).is_empty()
 }
 
 test "u's captions give way to s and o, and g's count doesn't" {

@@ -4,25 +4,17 @@ import ./player { Player, desk_keys, open_case, open_small_case }
 import ./levels { CaseNumber }
 import ./mystery { Mystery }
 import ./outbreak { Origin }
-import ./reader { read_board, read_caption, read_rules_page, read_valley }
+import ./reader {
+  read_board, read_caption, read_rings, read_row, read_rules_page, read_top_line, read_valley,
+}
 import ./solver { shortest_plan }
 import ./valley { Place, Sample, Tool }
 
-// The text below the legend, with its line breaks taken out.
-fn caption_of(screen: Str) -> Text { screen.lines()[19..].map(line => line.trim()).join(" ") }
-
-fn row_of(screen: Str, name: Str) -> Text {
-  line = screen.lines()
-      .first_where(line => line.contains(" {name}  ") or line.contains(" {name} ~"))
-    else panic("no row for {name}")
-  line.trim()
-}
-
 test "each vineyard has a row with its loans and what's known of its samples" {
   screen = open_small_case().screen()
-  expect row_of(screen, "Ash")
+  expect read_row(screen, "Ash")
     == "Ash           [?]─S──────?─────────?──▲──S───●─────────●─────────*─────────●"
-  expect row_of(screen, "Dale")
+  expect read_row(screen, "Dale")
     == "Dale           ○─────────○─────────?─────────?─────────?─────▼───?─────────?"
   expect screen.contains(" 2 tests left  May 3") and screen.contains("Jun 7")
 }
@@ -51,8 +43,8 @@ test "a lab test is sent only after y, and its result settles the samples on one
 
   screen = open_small_case().press("jl\ry")
   expect screen.contains("Birch, week 2: POSITIVE") and screen.contains("1 test left")
-  expect row_of(screen, "Birch").starts_with("Birch          ?──▼─────[+]─S──────●")
-  expect row_of(open_small_case().press("ll\ry"), "Ash")
+  expect read_row(screen, "Birch").starts_with("Birch          ?──▼─────[+]─S──────●")
+  expect read_row(open_small_case().press("ll\ry"), "Ash")
     .starts_with("Ash            ○──S──────○────────[-]")
 }
 
@@ -64,7 +56,7 @@ test "the lab says why it refuses" {
 }
 
 test "t lights up each tool's route in turn, and then none" {
-  expect row_of(open_small_case().press("t"), "Birch")
+  expect read_row(open_small_case().press("t"), "Birch")
     .starts_with("Birch          ?──▼━━━━━━?━━S──────?──┃──▼━━━●")
   expect open_small_case()
     .press("tt")
@@ -89,9 +81,9 @@ test "[ follows the last tool that came to a vineyard back to its lenders" {
 
 test "b lights up all that could have infected a sample, and moves with the cursor" {
   screen = open_small_case().press("bjjll")
-  expect row_of(screen, "Ash").starts_with("Ash            ?━━S──────?──")
-  expect row_of(screen, "Birch").starts_with("Birch          ?━━▼━━━━━━?━━S──────?")
-  expect not row_of(screen, "Dale").contains("━")
+  expect read_row(screen, "Ash").starts_with("Ash            ?━━S──────?──")
+  expect read_row(screen, "Birch").starts_with("Birch          ?━━▼━━━━━━?━━S──────?")
+  expect not read_row(screen, "Dale").contains("━")
   expect open_small_case().press("bb") == open_small_case().screen()
 }
 
@@ -99,7 +91,7 @@ test "b in week 1, where no line is heavy, says that the blight could have begun
   screen = open_small_case().press("jb")
   expect not screen.contains("━")
     and open_small_case().press("jb\ry").contains("Birch, week 1: POSITIVE")
-  expect caption_of(screen).contains("positive if the blight began here")
+  expect read_caption(screen).contains("positive if the blight began here")
   expect not screen.contains("heavy line")
 }
 
@@ -107,7 +99,7 @@ test "f says whether the blight could have begun at the cursor" {
   expect open_small_case().press("f").contains("FITS all the evidence")
   expect open_small_case().press("f\ryk").contains("RULED OUT: Ash, week 1 would be blighted")
   expect open_small_case().press("fjjj").contains("RULED OUT: Ash, week 4 would be clean")
-  expect caption_of(open_small_case().press("fl")).contains("can't have begun this late")
+  expect read_caption(open_small_case().press("fl")).contains("can't have begun this late")
 }
 
 test "x tries each tool as the scrubbed one, in a case that has one" {
@@ -118,27 +110,27 @@ test "x tries each tool as the scrubbed one, in a case that has one" {
   origin = Origin { source: 1, week: 1, scrubbed: :bins }
   game = Mystery.of(season, origin, 2) else panic("it's solvable")
   var player = Player(App { ..open_small_case().state, game })
-  expect caption_of(player.press("f")).contains("if the scrubbed tool was the bins (drawn).")
+  expect read_caption(player.press("f")).contains("if the scrubbed tool was the bins (drawn).")
   expect player.press("x").contains("with the shears scrubbed. That's RULED OUT")
   expect player.press("x").contains("with the bins scrubbed. That FITS")
   expect player.press("xjjj").contains("whichever tool was scrubbed")
 }
 
 test "s marks a vineyard as a suspect, then as cleared, and then not at all" {
-  expect row_of(open_small_case().press("js"), "Birch").starts_with("! Birch")
-  expect row_of(open_small_case().press("jss"), "Birch").starts_with("× Birch")
+  expect read_row(open_small_case().press("js"), "Birch").starts_with("! Birch")
+  expect read_row(open_small_case().press("jss"), "Birch").starts_with("× Birch")
   expect open_small_case().press("jsss") == open_small_case().press("j")
 }
 
 test "o rings a sample, and rubs the ring out" {
-  expect row_of(open_small_case().press("ol"), "Ash").starts_with("Ash           (?)─S─────[?]")
+  expect read_row(open_small_case().press("ol"), "Ash").starts_with("Ash           (?)─S─────[?]")
   expect open_small_case().press("oo") == open_small_case().screen()
 }
 
 test "looking back forecasts the suspects or ringed vineyards that each result would leave" {
-  expect caption_of(open_small_case().press("sjsjsklb"))
+  expect read_caption(open_small_case().press("sjsjsklb"))
     .contains("Suspects left: 2 if positive, 1 if clean.")
-  expect caption_of(open_small_case().press("solojb"))
+  expect read_caption(open_small_case().press("solojb"))
     .contains("Ringed vineyards left: 1 if positive, 0 if clean.")
 }
 
@@ -159,7 +151,7 @@ test "the true outbreak replays by itself, a day at a time, and ends in the verd
     expect screen.contains("WRONG. You accused Ash") == (day == 42)
   }
 
-  expect row_of(screen, "Ash")
+  expect read_row(screen, "Ash")
     == "Ash            ○──S──────○─────────○──▲━━S━━━●━━━━━━━━━●━━━━━━━━━*━━━━━━━━━●"
   expect screen.contains("It began at Birch in week 1.")
   expect screen.contains("One sure way to find it: Ash, week 1 (-), then Birch, week 1 (+).")
@@ -174,8 +166,8 @@ test "the replay can be stepped, skipped and started again" {
 
 test "marks and rings stay on the replay" {
   screen = open_small_case().press(each("sojssay", "sojssay\r"))
-  expect row_of(screen, "Ash").starts_with("! Ash           (○)")
-  expect row_of(screen, "Birch").starts_with("× Birch")
+  expect read_row(screen, "Ash").starts_with("! Ash           (○)")
+  expect read_row(screen, "Birch").starts_with("× Birch")
 }
 
 test "the verdict says whether the player knew or guessed" {
@@ -188,19 +180,17 @@ test "the verdict says whether the player knew or guessed" {
 
 test "a ring doesn't hide a heavy line that ends on the next Wednesday" {
   screen = open_case(3, seed: 0).press("jojojlb")
-  expect caption_of(screen).contains("Ringed vineyards left: 1 if positive, 0 if clean.")
-  expect row_of(screen, "Elderfield").starts_with("Elderfield    ┫?┣P─")
-  expect row_of(screen, "Hare Leap").starts_with("Hare Leap     ×○×┃─")
+  expect read_caption(screen).contains("Ringed vineyards left: 1 if positive, 0 if clean.")
+  expect read_row(screen, "Elderfield").starts_with("Elderfield    ┫?┣P─")
+  expect read_row(screen, "Hare Leap").starts_with("Hare Leap     ×○×┃─")
 }
-
-fn top_line(screen: Str) -> Text { screen.lines()[0].trim() }
 
 test "f draws a start that fits with the tool that makes it fit, and supposes nothing" {
   var player = open_case(5, seed: 15)
   screen = player.press_at("Stillwater, week 1", "f")
-  expect not row_of(screen, "Underhill").contains("━")
+  expect not read_row(screen, "Underhill").contains("━")
   expect read_caption(screen).ends_with("was the bins (drawn). Press x to try each.")
-  expect not top_line(screen).contains("×")
+  expect not read_top_line(screen).contains("×")
 
   expect player.press("x").contains("with the shears scrubbed. That's RULED OUT")
   supposed = player.press("xx")
@@ -218,7 +208,7 @@ test "f draws the next tool that fits once a lab report rules out the first" {
   expect player.press_at("Quince End, week 10", "\ry").contains("Quince End, week 10: CLEAN")
   after = player.press_at("Old Quarry, week 1")
   expect read_caption(after).contains("the bins (drawn)")
-  expect not row_of(after, "Quince End").contains("━")
+  expect not read_row(after, "Quince End").contains("━")
 }
 
 test "f has room to list all five tools" {
@@ -264,17 +254,13 @@ test "turning round skips no borrower, even at the end of a tool's route" {
   }
 }
 
-// How each vineyard's sample of this week is drawn, from the top down.
-fn column_of(screen: Str, week: Int) -> List<Text> {
-  board = read_board(screen)
-  List.filled_by(board.rows.size, place => board.framed(Sample { place, week }))
-}
-
 test "g rings the starts that fit, and counts them until the cursor moves" {
   var player = open_case(1)
   screen = player.press_at("Elderfield, week 2", "g")
   expect read_caption(screen).ends_with("Ringed 4 starts in 4 vineyards.")
-  expect column_of(screen, 1) == [" ○─", "(?)", "(?)", "(?)", "(?)"]
+  expect read_rings(screen)
+    == ["(?) Greystone 1", "(?) Nightjar 1", "(?) Stillwater 1", "(?) Underhill 1"]
+  expect read_row(screen, "Elderfield").starts_with("Elderfield     ○─")
   expect screen.contains("3 tests left") and player.press("g") == screen
   expect player.press("so").contains("Ringed 4 starts")
   expect not player.press(each("l", "b")).contains("Ringed 4 starts")
@@ -307,48 +293,49 @@ test "g and ×?× are on the rules page, and g is among the desk's keys" {
 test "a report strikes out the rings that it rules out, and a heavy line hides those" {
   var player = open_case(1)
   expect player.press_at("Underhill, week 2", "g\ry").contains("Underhill, week 2: POSITIVE")
-  expect column_of(player.press("\x1b"), 1) == [" ○─", "×?×", "×?×", "(?)", "(?)"]
-  expect column_of(player.press_at("Greystone, week 2", "b"), 1)
-    == [" ○─", " ?━", " ?━", "┫?┣", "┫?┣"]
+  plain = player.press("\x1b")
+  expect read_rings(plain)
+    == ["×?× Greystone 1", "×?× Nightjar 1", "(?) Stillwater 1", "(?) Underhill 1"]
+
+  lit = player.press_at("Greystone, week 2", "b")
+  expect read_rings(lit) == ["┫?┣ Stillwater 1", "┫?┣ Underhill 1"]
+  expect read_row(lit, "Greystone").starts_with("Greystone      ?━")
+  expect read_row(lit, "Nightjar").starts_with("Nightjar       ?━")
+  expect [plain, lit].all(screen => read_row(screen, "Elderfield").starts_with("Elderfield     ○─"))
 }
 
 test "a ring is struck out at once, even under the cursor, and is still a ring" {
   var player = open_case(1)
   fresh = player.screen()
-  expect column_of(player.press(each("o", "of")), 1)[0] == "×○×"
+  expect read_rings(player.press(each("o", "of"))) == ["×○× Elderfield 1"]
   expect player.press("q").contains("Leave this case?")
   expect player.press("no\x1b") == fresh
-}
-
-fn struck_rings(screen: Str, state: App) -> List<Sample> {
-  board = read_board(screen)
-  state.game.valley.samples().filter(sample => board.framed(sample).starts_with("×"))
 }
 
 test "only the evidence strikes out a ring, and never a supposition" {
   var player = open_case(6)
   for keys in ["g", "x", "x", "x"] {
-    expect struck_rings(player.press(keys), player.state).is_empty()
+    expect not read_rings(player.press(keys)).any(ring => ring.starts_with("×"))
   }
 
   expect player.press_at("Quince End, week 10", "\ry").contains("Quince End, week 10: CLEAN")
-  screen = player.press("\x1b")
-  board = read_board(screen)
-  ruled_out = [1, 2][..].map(week => board.sample_named("Quince End, week {week}"))
-  expect struck_rings(screen, player.state) == ruled_out
-  expect ruled_out.all(sample => board.framed(sample) == "×○×")
+  ruled_out: List<Text> = ["×○× Quince End 1", "×○× Quince End 2"]
+  expect read_rings(player.press("\x1b")).filter(ring => ring.starts_with("×")) == ruled_out
 
   again = player.press("xg")
-  expect top_line(again).contains("× ladder") and struck_rings(again, player.state) == ruled_out
+  expect read_top_line(again).contains("× ladder")
+    and read_rings(again).filter(ring => ring.starts_with("×")) == ruled_out
   expect read_caption(again).ends_with("Ringed 11 starts in 6 vineyards.")
 }
 
 test "the replay strikes out rings by the player's evidence, and not by the truth" {
   var player = open_case(1)
-  expect column_of(player.press_at("Underhill, week 2", "og\ryay"), 1)
-    == [" ○─", "×○×", "×○×", "(○)", "┫●┣"]
-  expect column_of(player.screen(), 2)[4] == "×+×"
-  expect column_of(player.press("\r"), 2)[4] == "━+━"
+  first_day = player.press_at("Underhill, week 2", "og\ryay")
+  expect read_rings(first_day) == [
+    "×○× Greystone 1", "×○× Nightjar 1", "(○) Stillwater 1", "┫●┣ Underhill 1", "×+× Underhill 2",
+  ]
+  expect read_row(first_day, "Elderfield").starts_with("Elderfield     ○─")
+  expect read_row(player.press("\r"), "Underhill").contains("━+━")
 }
 
 fn last_sentence(screen: Str) -> Text {
@@ -379,7 +366,7 @@ test "it counts suspects until there's a ring that isn't struck out, and needs o
     == "Suspects left: 2 if positive, 1 if clean."
   expect last_sentence(player.press_at("Elderfield, week 5"))
     == "Suspects left: 3 if positive, 0 if clean."
-  expect column_of(player.press_at("Elderfield, week 1", "o"), 1)[0] == "×○×"
+  expect read_rings(player.press_at("Elderfield, week 1", "o")) == ["×○× Elderfield 1"]
   expect last_sentence(player.press_at("Underhill, week 2"))
     == "Suspects left: 2 if positive, 1 if clean."
   _ = player.press_at("Greystone, week 1", "o")
@@ -451,7 +438,7 @@ test "it refuses one that a report has settled too, but gives its other reasons 
   expect player.press_at("Underhill, week 1", "\ry").contains("Underhill, week 1: POSITIVE")
   expect player.press("\r").contains("The lab has already tested this sample.")
   settled = player.press_at("Underhill, week 2", "\r")
-  expect row_of(settled, "Underhill").contains("[●]") and settled.contains(already_known)
+  expect read_row(settled, "Underhill").contains("[●]") and settled.contains(already_known)
 
   // The source is known by now, so both of these could be worked out from the loans.
   expect player.press_at("Elderfield, week 4", "\ry").contains("Elderfield, week 4: CLEAN")
@@ -463,15 +450,15 @@ test "it refuses one that a report has settled too, but gives its other reasons 
 test "the replay crosses out the tool that was scrubbed, and not the one that was supposed" {
   var player = open_case(6, seed: 77)
   verdict = player.press("xay\r")
-  expect top_line(verdict).ends_with("S shears  P sprayer  B bins  L ladder  × cart")
+  expect read_top_line(verdict).ends_with("S shears  P sprayer  B bins  L ladder  × cart")
   expect verdict.contains("It began at Bellefont in week 2. The cart carried nothing.")
 
   earlier = player.press("\x1b[D".repeat(40))
   expect earlier.contains("Wed Jun 2: Greystone catches it from Larkrise, on the shears.")
-  expect top_line(earlier) == top_line(verdict)
+  expect read_top_line(earlier) == read_top_line(verdict)
 
   restarted = player.press("r")
-  expect restarted.contains(" Mon May 3 ") and top_line(restarted) == top_line(verdict)
+  expect restarted.contains(" Mon May 3 ") and read_top_line(restarted) == read_top_line(verdict)
 }
 
 test "the verdict is the same for a player who supposed nothing" {
@@ -480,23 +467,23 @@ test "the verdict is the same for a player who supposed nothing" {
 
 test "the scrubbed tool is crossed out after a wrong accusation too" {
   verdict = open_case(5, seed: 3).press("xxay\r")
-  expect top_line(verdict).ends_with("S shears  P sprayer  × bins  L ladder")
+  expect read_top_line(verdict).ends_with("S shears  P sprayer  × bins  L ladder")
   expect verdict.contains("WRONG. You accused Ashcombe")
   expect verdict.contains("The bins carried nothing.")
 }
 
 test "only the supposed tool is crossed out until the accusation is confirmed" {
   screen = open_case(5, seed: 3).press(each("xxa", "xxan"))
-  expect top_line(screen).ends_with("S shears  × sprayer  B bins  L ladder")
+  expect read_top_line(screen).ends_with("S shears  × sprayer  B bins  L ladder")
 }
 
 test "the next case begins with nothing crossed out" {
   screen = open_case(6, seed: 77).press("xay\rn ")
-  expect top_line(screen).ends_with("S shears  P sprayer  B bins  L ladder  C cart")
+  expect read_top_line(screen).ends_with("S shears  P sprayer  B bins  L ladder  C cart")
 }
 
 test "the replay crosses out nothing in a case with no scrubbed tool" {
-  expect top_line(open_case(4, seed: 77).press("xay\r"))
+  expect read_top_line(open_case(4, seed: 77).press("xay\r"))
     .ends_with("S shears  P sprayer  B bins  L ladder")
 }
 
@@ -552,7 +539,7 @@ test "q asks on a terminal that's too small, and the question outlasts a resize"
 
   _ = player.press("q")
   screen = player.resize((80, 24))
-  expect row_of(screen, "Underhill").contains("[+]")
+  expect read_row(screen, "Underhill").contains("[+]")
   expect screen.contains("2 tests left") and screen.contains("Leave this case?")
   expect player.resize((70, 20)) == question and not player.has_quit()
   _ = player.press("y")
