@@ -1,5 +1,5 @@
 import ./app { App }
-import ./model { possible_stories, truth_of }
+import ./model { possible_stories, sources_in, truth_of }
 import ./outbreak { Origin }
 import ./player { Player }
 import ./reader {
@@ -80,10 +80,6 @@ test "case 3 doesn't say that week 1 clears nobody, where that's just what solve
   expect not page.contains("no longer clears anyone")
 }
 
-fn count_suspects(season: Valley) -> Int {
-  Set.of(possible_stories(season, []).map(story => story.origin.source)).size
-}
-
 // Some sample is reached by half of the suspects, give or take one.
 fn can_be_halved(season: Valley) -> Bool {
   stories = possible_stories(season, [])
@@ -108,7 +104,7 @@ fn is_true_of(sentence: Str, games: [Mystery]) -> Bool {
     "The first vineyard to show spots needn't be the first that had the blight" =>
       games.any(is_first_to_show_innocent)
     "There are too many suspects to test one by one" =>
-      games.all(game => count_suspects(game.valley) - 1 > game.allowance)
+      games.all(game => sources_in(possible_stories(game.valley, [])).size - 1 > game.allowance)
     "Look for a sample that about half of them could have reached" =>
       games.all(game => can_be_halved(game.valley))
     "Nobody knows just when it began, so a vineyard that was clean in week 1 may still be the source" =>

@@ -2,7 +2,7 @@
 import ./app { App, Lens }
 import ./player { Player, desk_keys, open_case, pick_sample }
 import ./levels { CaseNumber }
-import ./model { date_of, own_result, possible_stories, story_from, truth_of }
+import ./model { date_of, own_result, possible_stories, sources_in, split_by, story_from, truth_of }
 import ./reader { between, read_board, read_caption, through }
 
 // A case at its desk, after up to two lab tests, some presses of x, and some rings and marks.
@@ -164,9 +164,10 @@ test "g adds a ring at just the starts that fit, counts them, and changes nothin
 
   var player = scene.open()
   before = copy player.state
-  origins = possible_stories(before.game.valley, before.game.reports).map(story => story.origin)
-  starts = Set.of(origins.map(origin => Sample { place: origin.source, week: origin.week }))
-  sources = Set.of(origins.map(origin => origin.source))
+  stories = possible_stories(before.game.valley, before.game.reports)
+  starts =
+    Set.of(stories.map(story => Sample { place: story.origin.source, week: story.origin.week }))
+  sources = sources_in(stories)
 
   caption = read_caption(player.press("g"))
   expect between(caption, "Ringed ", " start") == "{starts.size}"
@@ -200,17 +201,9 @@ fn forecast_of(state: App, sample: Sample) -> Text? {
     }))
   }
 
-  var positive = Set<Int>(), clean = Set<Int>()
-  for story in stories {
-    if story.is_positive(sample) {
-      positive.add(story.origin.source)
-    } else {
-      clean.add(story.origin.source)
-    }
-  }
-
+  (positive, clean) = split_by(stories, sample)
   counted = if rings.is_empty() { "Suspects" } else { "Ringed vineyards" }
-  "{counted} left: {positive.size} if positive, {clean.size} if clean."
+  "{counted} left: {sources_in(positive).size} if positive, {sources_in(clean).size} if clean."
 }
 
 test "looking back points to just the starts that would make the sample positive, and forecasts" (
@@ -291,8 +284,7 @@ test "after g, the forecast for the result that comes back is how many sources a
       between(forecast, " if positive, ", " if clean.")
     }
 
-    sources =
-      Set.of(possible_stories(season, player.state.game.reports).map(story => story.origin.source))
+    sources = sources_in(possible_stories(season, player.state.game.reports))
     expect promised == "{sources.size}"
   }
 }

@@ -3,12 +3,8 @@ import ./app { App }
 import ./evidence { Report }
 import ./player { Player, desk_keys, open_case, pick_sample }
 import ./levels { CaseNumber }
-import ./model { Story, date_of, possible_stories, truth_of }
+import ./model { Story, date_of, possible_stories, sources_in, truth_of }
 import ./reader { between, flowed, read_board, read_caption }
-
-fn sources_left(season: Valley, reports: [Report]) -> Set<Place> {
-  Set.of(possible_stories(season, reports).map(story => story.origin.source))
-}
 
 fn read_sure_way(screen: Str) -> List<Report> {
   board = read_board(screen)
@@ -37,8 +33,8 @@ test "the verdict on each vineyard says just what the player's evidence had left
     _ = player.press_at(pick_sample(place, week, latest: 5), "\ry")
   }
 
-  rivals =
-    sources_left(season, player.state.game.reports).filter(place => place != truth.origin.source)
+  rivals = sources_in(possible_stories(season, player.state.game.reports))
+    .filter(place => place != truth.origin.source)
   for place, vineyard in season.vineyards {
     var accuser = copy player
     question = accuser.press_at(Sample { place, week: 1 }, "a")
@@ -69,7 +65,7 @@ test "the sure way on the screen gets those results from the lab, and solves the
   for step in sure_way { _ = follower.press_at(step.sample, "\ry") }
 
   expect follower.state.game.reports == sure_way
-  expect sources_left(season, sure_way) == Set.of([truth.origin.source])
+  expect sources_in(possible_stories(season, sure_way)) == Set.of([truth.origin.source])
   verdict = follower.press_at(Sample { place: truth.origin.source, week: 1 }, "ay\r")
   expect read_caption(verdict).starts_with("SOLVED")
 }

@@ -1,7 +1,7 @@
 import ./fixtures { small_valley }
 import ./generator { generate }
 import ./levels { CaseNumber }
-import ./model { Planner, Story, count_sources, possible_stories, split_by }
+import ./model { Planner, Story, possible_stories, sources_in, split_by }
 
 const ash = Sample { place: 0, week: 1 }
 const birch = Sample { place: 1, week: 1 }
@@ -25,7 +25,7 @@ test "a sure way is missed only with several sources possible and enough tests l
 
 // The grades in the ticket's words.
 fn model_grade(edit planner: Planner, stories: [Story], sample: Sample, tests: Int) -> Grade {
-  if count_sources(stories) == 1 { return :not_needed }
+  if sources_in(stories).size == 1 { return :not_needed }
   if not planner.has_sure_way(stories, tests) { return :too_late }
   better = planner.first_safe_test(stories, tests) else panic("a sure way begins with a safe test")
   (positive, clean) = split_by(stories, sample)
@@ -49,7 +49,12 @@ test "every sample gets the model's grade, and each review agrees, as a case is 
   var planner = Planner { season }, graded = List<GradedTest>()
   loop {
     (stories, tests) = (possible_stories(season, game.reports), game.tests_left())
-    missed = if count_sources(stories) > 1 { planner.first_safe_test(stories, tests) } else { none }
+    missed = if sources_in(stories).size > 1 {
+      planner.first_safe_test(stories, tests)
+    } else {
+      none
+    }
+
     expect review(season, game.reports, game.allowance) == Review { tests: graded, missed }
     if tests == 0 { return }
 
@@ -69,8 +74,8 @@ test "every sample gets the model's grade, and each review agrees, as a case is 
     report = game.send_to_lab(sample)
     graded.push(GradedTest {
       report,
-      sources_before: count_sources(stories),
-      sources_after: count_sources(possible_stories(season, game.reports)),
+      sources_before: sources_in(stories).size,
+      sources_after: sources_in(possible_stories(season, game.reports)).size,
       grade: model_grade(edit planner, stories, sample, tests),
     })
   }

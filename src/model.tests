@@ -3,7 +3,7 @@ import time
 import ./evidence { Report }
 import ./mystery { Mystery }
 import ./outbreak { Origin }
-import ./valley { Loan, Rules, Sample, Signs, Tool, Valley }
+import ./valley { Loan, Place, Rules, Sample, Signs, Tool, Valley }
 
 // `first_weeks` has the first positive week of each vineyard, or 0. `carriers` are the loans that
 // brought the blight to a vineyard.
@@ -94,8 +94,9 @@ pub fn date_of(day: Int) -> Text {
   "{weekday} {["May", "Jun", "Jul"][date.month - 5]} {date.day}"
 }
 
-pub fn count_sources(stories: [Story]) -> Int {
-  Set.of(stories.map(story => story.origin.source)).size
+// The vineyards in which these stories begin.
+pub fn sources_in(stories: [Story]) -> Set<Place> {
+  Set.of(stories.map(story => story.origin.source))
 }
 
 // The stories in which the sample is positive, and those in which it's clean.
@@ -111,7 +112,7 @@ pub data Planner { season: Valley, answers: Map<(List<Origin>, Int), Bool> = Map
 
 // Tries every sample, with none of the solver's shortcuts.
 pub fn Planner.has_sure_way(edit self, stories: [Story], tests: Int) -> Bool {
-  if count_sources(stories) <= 1 { return true }
+  if sources_in(stories).size <= 1 { return true }
   key = (stories.map(story => story.origin), tests)
   if @answers.get(key) is some(answer) { return answer }
   answer = @first_safe_test(stories, tests) is not none
