@@ -123,7 +123,7 @@ fn is_true_of(sentence: Str, games: [Mystery]) -> Bool {
 }
 
 test "every sentence of a level's introduction is true of its cases" {
-  set_time_limit(120s)  // A few seeds are slow to generate.
+  set_time_limit(120s)
 
   case = each(1..=6)
   games = List.filled_by(8, seed => App.new(seed, case).game)

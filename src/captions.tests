@@ -36,7 +36,7 @@ fn on_heavy_lines(screen: Str, state: App) -> List<Sample> {
 test "each sample's caption gives its place, date and spots, and only what's known of it" (
   scene: Scene,
 ) {
-  set_time_limit(120s)  // A few seeds are slow to generate.
+  set_time_limit(120s)
 
   var player = scene.open()
   (season, reports) = (copy player.state.game.valley, copy player.state.game.reports)
@@ -77,7 +77,7 @@ test "the lab takes just the unknown samples, names each one, and reports on it 
 test "looking forward says that a start fits just when it does, and draws its outbreak" (
   scene: Scene,
 ) {
-  set_time_limit(120s)  // A few seeds are slow to generate.
+  set_time_limit(120s)
 
   var player = scene.open()
   (season, reports) = (copy player.state.game.valley, copy player.state.game.reports)
@@ -135,7 +135,7 @@ test "a start that's too late is drawn with no tool scrubbed, even if one would 
 
 // This asks no model what should be drawn. The screen has to agree with itself.
 test "an outbreak that FITS is drawn over every blighted sample, and no clean one" (scene: Scene) {
-  set_time_limit(120s)  // A few seeds are slow to generate.
+  set_time_limit(120s)
 
   // Few scenes are drawn, so each is also tried at a level that has a scrubbed tool.
   var player = Scene { ..scene, number: each(scene.number, 5) }.open()
@@ -160,7 +160,7 @@ test "an outbreak that FITS is drawn over every blighted sample, and no clean on
 test "g adds a ring at just the starts that fit, counts them, and changes nothing else" (
   scene: Scene,
 ) {
-  set_time_limit(120s)  // A few seeds are slow to generate.
+  set_time_limit(120s)
 
   var player = scene.open()
   before = copy player.state
@@ -210,7 +210,7 @@ test "looking back points to just the starts that would make the sample positive
   scene: Scene,
   places: [u8; 11],
 ) {
-  set_time_limit(120s)  // A few seeds are slow to generate.
+  set_time_limit(120s)
 
   var player = scene.open()
   season = copy player.state.game.valley
@@ -249,7 +249,7 @@ test "looking back points to just the starts that would make the sample positive
 }
 
 test "rubbing out a ring that's struck out never changes the forecast" (scene: Scene) {
-  set_time_limit(120s)  // A few seeds are slow to generate.
+  set_time_limit(120s)
 
   var player = Scene { ..scene, uses_rings: true }.open()
   _ = player.press("b")
@@ -266,7 +266,7 @@ test "after g, the forecast for the result that comes back is how many sources a
   seed: Int,
   choices: [u8; 4],
 ) {
-  set_time_limit(120s)  // A few seeds are slow to generate.
+  set_time_limit(120s)
 
   var player = open_case(number, seed)
   season = copy player.state.game.valley
@@ -314,7 +314,7 @@ test "after any keys, turning round crosses back over the loan that was just cro
   seed: u8,
   steps: [(u8, Bool); 30],
 ) {
-  set_time_limit(120s)  // A few seeds are slow to generate.
+  set_time_limit(120s)
 
   var player = open_case(number, seed)
   for (choice, goes_on) in steps {

@@ -23,7 +23,7 @@ test "the verdict on each vineyard says just what the player's evidence had left
   seed: Int,
   tested: [(u8, u8); 4],
 ) {
-  set_time_limit(120s)  // A few seeds are slow to generate.
+  set_time_limit(120s)
 
   var player = open_case(number, seed)
   (season, truth) = (copy player.state.game.valley, truth_of(player.state.game))
@@ -55,7 +55,7 @@ test "the sure way on the screen gets those results from the lab, and solves the
   number: CaseNumber,
   seed: Int,
 ) {
-  set_time_limit(120s)  // A few seeds are slow to generate.
+  set_time_limit(120s)
 
   var guesser = open_case(number, seed)
   var follower = copy guesser
@@ -240,7 +240,7 @@ test "in any run of wins and losses, each debrief's options open the case that w
   seed: Int,
   wins: [Bool; 2],
 ) {
-  set_time_limit(120s)  // A few seeds are slow to generate.
+  set_time_limit(120s)
 
   var player = Player(App.new(seed, number))
   for is_won in wins {
@@ -261,7 +261,7 @@ test "rings, marks, suppositions and the vineyard that's accused play no part in
   seed: Int,
   steps: [(u8, u8, u8); 12],
 ) {
-  set_time_limit(120s)  // A few seeds are slow to generate.
+  set_time_limit(120s)
 
   var player = open_case(number, seed)
   var plain = copy player

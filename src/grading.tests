@@ -42,7 +42,7 @@ test "every sample gets the model's grade, and each review agrees, as a case is 
   seed: Int,
   choices: [u8; 4],
 ) {
-  set_time_limit(120s)  // A few seeds are slow to generate.
+  set_time_limit(120s)
 
   var game = generate(seed, number)
   season = copy game.valley

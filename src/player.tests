@@ -29,7 +29,9 @@ pub fn Player.new(take state: App) -> Player {
   Player { state, session, frame }
 }
 
-// A generated case, once Space has closed its rules page.
+// A generated case, once Space has closed its rules page. A few seeds are slow to generate, so a
+// test that may draw any seed begins with `set_time_limit(120s)`. That can't go in here or name a
+// constant, since Stet takes it only as a test's own line, with a literal.
 pub fn open_case(number: CaseNumber, seed: Int = 1) -> Player {
   var player = Player(App.new(seed, number))
   _ = player.press(" ")

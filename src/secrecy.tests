@@ -45,7 +45,7 @@ test "any outbreak that would get the same lab reports gives the same screens" (
   steps: [(u8, u8, u8); 12],
   choice: u8,
 ) {
-  set_time_limit(120s)  // A few seeds are slow to generate.
+  set_time_limit(120s)
 
   fresh = App.new(seed, number)
   var route = List<(Sample, List<Text>)>()

@@ -51,7 +51,7 @@ test "the arrows are the loans and the symbols are the evidence, whatever the si
   size: (Columns, Lines),
   steps: [(u8, u8, u8); 8],
 ) {
-  set_time_limit(120s)  // A few seeds are slow to generate.
+  set_time_limit(120s)
 
   var player = open_case(number, seed)
   check_desk(player.screen(), player.state)
@@ -88,7 +88,7 @@ test "each day of a replay draws the true outbreak as far as that day" (
   seed: Int,
   tested: (u8, u8),
 ) {
-  set_time_limit(120s)  // A few seeds are slow to generate.
+  set_time_limit(120s)
 
   var player = open_case(number, seed)
   _ = player.press_at(pick_sample(tested.0, tested.1), "\ryay")
@@ -136,7 +136,7 @@ test "just the rings where nothing that fits begins are struck out, at the desk 
   seed: Int,
   steps: [(u8, u8); 5],
 ) {
-  set_time_limit(120s)  // A few seeds are slow to generate.
+  set_time_limit(120s)
 
   var player = open_case(number, seed)
   season = copy player.state.game.valley

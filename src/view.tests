@@ -769,7 +769,7 @@ test "all six cases can be solved from the keyboard, by what the screen reports"
 }
 
 test "a player who has only the screen can always solve the case" (number: CaseNumber, seed: Int) {
-  set_time_limit(120s)  // A few seeds are slow to generate.
+  set_time_limit(120s)
 
   var player = Player(App.new(seed, number))
   page = read_rules_page(player.screen())
