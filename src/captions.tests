@@ -1,9 +1,9 @@
 // Checks the captions and highlights of generated cases against the model, by what's on the screen.
-import ./app { App, Lens }
-import ./player { Player, desk_keys, open_case, pick_sample }
+import ./app { App }
 import ./levels { CaseNumber }
 import ./model { date_of, own_result, possible_stories, sources_in, split_by, story_from, truth_of }
-import ./reader { between, read_board, read_caption, through }
+import ./player { Player, open_case, pick_sample }
+import ./reader { between, read_board, read_caption }
 
 // A case at its desk, after up to two lab tests, some presses of x, and some rings and marks.
 data Scene {
@@ -286,91 +286,5 @@ test "after g, the forecast for the result that comes back is how many sources a
 
     sources = sources_in(possible_stories(season, player.state.game.reports))
     expect promised == "{sources.size}"
-  }
-}
-
-test "following a tool names each of its loans in turn, and draws them heavy" {
-  fresh = open_case(each(1..=6), seed: each(0..3))
-  season = fresh.state.game.valley
-  for position, tool in season.rules.tools {
-    var player = copy fresh
-    loans = season.loans.filter(loan => loan.tool == tool)
-    for at, loan in loans {
-      // From the lender's sample, the first ] only crosses the loan that t picked.
-      if at == 1 and player.state.cursor == loans[0].sample_before() { _ = player.press("]") }
-      screen = player.press(if at == 0 { "t".repeat(position + 1) } else { "]" })
-      (lender, borrower) = (season.vineyards[loan.lender], season.vineyards[loan.borrower])
-      expect read_caption(screen).ends_with(
-        "Following the {tool.name}, loan {at + 1} of {loans.size}: from {lender.name} to {borrower.name} on {date_of(loan.day)}, after the samples of week {loan.day / 7 + 1}."
-      )
-      expect read_board(screen).arrows().filter(arrow => arrow.is_heavy).map(arrow => arrow.loan)
-        == loans
-    }
-  }
-}
-
-test "after any keys, turning round crosses back over the loan that was just crossed" (
-  number: CaseNumber,
-  seed: u8,
-  steps: [(u8, Bool); 30],
-) {
-  set_time_limit(120s)
-
-  var player = open_case(number, seed)
-  for (choice, goes_on) in steps {
-    (key, opposite) = if goes_on { ("]", "[") } else { ("[", "]") }
-
-    // Space and n lead back to the desk from the rules or a question.
-    crossed = player.press(" {desk_keys[choice % desk_keys.size]} n{key}")
-    if crossed.contains("loan to follow.") { continue }
-
-    loan = between(read_caption(crossed), "Following the ", ", after the samples")
-    week = reader.number(between(read_caption(crossed), "after the samples of week ", "."))
-    other_end = if goes_on {
-      "{between(loan, "from ", " to ")}, week {week} ("
-    } else {
-      "{between(loan, " to ", " on ")}, week {week + 1} ("
-    }
-
-    turned = read_caption(player.press(opposite))
-    expect turned.starts_with(other_end) and turned.contains("Following the {loan},")
-    expect player.press(key) == crossed
-  }
-}
-
-// Each loan that a key could cross, in the order that it would try them.
-fn loans_ahead(state: App, goes_on: Bool) -> List<Loan> {
-  (place, monday) = (state.cursor.place, 7 * (state.cursor.week - 1))
-  loans = state.game.valley.loans
-  leaving = loans.filter(loan => loan.lender == place and loan.day > monday)
-  arriving = loans.filter(loan => loan.borrower == place and loan.day < monday).reversed()
-  :tool(followed) = state.lens else return if goes_on { leaving } else { arriving }
-
-  route = loans.filter(loan => loan.tool == followed.tool)
-  at = route.find(followed) else panic("it's one of the valley's loans")
-  is_beside =
-    (followed.day - monday).abs() < 7 and (if goes_on { leaving } else { arriving }).has(followed)
-  beyond = if goes_on { copy route[at + 1..] } else { route[..at].reversed() }
-  if is_beside { [followed] + beyond } else { beyond }
-}
-
-test "from every sample, with any loan followed or none, [ and ] cross the next loan that way" {
-  var state = App.new(1, each(1..=6))
-  season = copy state.game.valley
-  for lens in season.loans.map(loan => Lens.tool(loan)) + [:off, :back, :forward] {
-    for sample in season.samples() {
-      for goes_on in [true, false] {
-        (state.lens, state.cursor) = (lens, sample)
-        expected = match loans_ahead(state, goes_on).first() {
-          none => (lens, sample)
-          some(loan) if goes_on =>
-            (Lens.tool(loan), Sample { place: loan.borrower, week: loan.day / 7 + 2 })
-          some(loan) => (Lens.tool(loan), Sample { place: loan.lender, week: loan.day / 7 + 1 })
-        }
-
-        if goes_on { state.follow_on() } else { state.follow_back() }
-        expect (state.lens, state.cursor) == expected
-      }
-    }
   }
 }

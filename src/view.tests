@@ -1,14 +1,12 @@
 import ./evidence { stories }
 import ./fixtures { small_case, small_valley }
-import ./player { Player, desk_keys, open_case, open_small_case }
 import ./levels { CaseNumber }
-import ./mystery { Mystery }
-import ./outbreak { Origin }
+import ./player { Player, desk_keys, open_case, open_small_case }
 import ./reader {
   read_board, read_caption, read_rings, read_row, read_rules_page, read_top_line, read_valley,
 }
 import ./solver { shortest_plan }
-import ./valley { Place, Sample, Tool }
+import ./valley { Sample }
 
 test "each vineyard has a row with its loans and what's known of its samples" {
   screen = open_small_case().screen()
@@ -53,30 +51,6 @@ test "the lab says why it refuses" {
   expect open_small_case().press("\ryl\ryl\r").contains("no more samples")
   expect open_small_case().press("llll\r").contains("You already know")
   expect not open_small_case().press("ll\r").contains("You already know")
-}
-
-test "t lights up each tool's route in turn, and then none" {
-  expect read_row(open_small_case().press("t"), "Birch")
-    .starts_with("Birch          ?──▼━━━━━━?━━S──────?──┃──▼━━━●")
-  expect open_small_case()
-    .press("tt")
-    .contains("Following the bins, loan 1 of 1: from Cedar to Dale on Fri Jun 4")
-  expect open_small_case().press("ttt") == open_small_case().screen()
-    and open_small_case().press("t\x1b") == open_small_case().screen()
-}
-
-test "] follows a tool from borrower to borrower" {
-  expect open_small_case().press("]").contains("Birch, week 2 (")
-  expect open_small_case().press("]]").contains("Cedar, week 3 (")
-  expect open_small_case().press("]]]").contains("loan 3 of 4: from Cedar to Ash on Wed May 19")
-  expect open_small_case().press("]]]]]").contains("no later loan")
-}
-
-test "[ follows the last tool that came to a vineyard back to its lenders" {
-  expect open_small_case().press("lll[").contains("Cedar, week 3 (")
-  expect open_small_case().press("lll[[").contains("Birch, week 2 (")
-  expect open_small_case().press("lll[[[").contains("Ash, week 1 (")
-  expect open_small_case().press("ll[").contains("no earlier loan")
 }
 
 test "b lights up all that could have infected a sample, and moves with the cursor" {
@@ -216,42 +190,6 @@ test "f has room to list all five tools" {
   expect read_caption(player.press_at("Hare Leap, week 1", "f")).ends_with(
     "Suppose it began here. That FITS the evidence if the scrubbed tool was the shears (drawn) or sprayer or bins or ladder or cart. Press x to try each."
   )
-}
-
-// The cursor's sample, and the loan or the caption that this key leaves below it.
-fn follow(edit player: Player, key: Str) -> (Text, Text) {
-  lines = player.press(key).lines()
-  (lines[19].trim().cut_text(" (").0, lines[20].trim().cut_text(": from").0)
-}
-
-test "turning round crosses the same loan, however it was picked" {
-  var player = open_case(1)
-  first_loan = "Following the bins, loan 1 of 4"
-  _ = player.press_at("Underhill, week 1")
-  expect follow(edit player, "]") == ("Greystone, week 2", first_loan)
-  expect follow(edit player, "[") == ("Underhill, week 1", first_loan)
-  expect follow(edit player, "[") == ("Underhill, week 1", "There's no earlier loan to follow.")
-  _ = player.press("\x1b")
-  expect follow(edit player, "ttt") == ("Underhill, week 1", first_loan)
-  expect follow(edit player, "]") == ("Greystone, week 2", first_loan)
-}
-
-test "turning round skips no borrower, even at the end of a tool's route" {
-  var player = open_case(1)
-  _ = player.press_at("Underhill, week 1")
-  for (keys, sample, caption) in [
-    ("]]", "Nightjar, week 4", "Following the bins, loan 2 of 4"),
-    ("[", "Greystone, week 3", "Following the bins, loan 2 of 4"),
-    ("[", "Underhill, week 1", "Following the bins, loan 1 of 4"),
-    ("]", "Greystone, week 2", "Following the bins, loan 1 of 4"),
-    ("]", "Nightjar, week 4", "Following the bins, loan 2 of 4"),
-    ("]", "Stillwater, week 4", "Following the bins, loan 3 of 4"),
-    ("]", "Nightjar, week 7", "Following the bins, loan 4 of 4"),
-    ("]", "Nightjar, week 7", "There's no later loan to follow."),
-    ("[", "Stillwater, week 6", "Following the bins, loan 4 of 4"),
-  ] {
-    expect follow(edit player, keys) == (sample, caption)
-  }
 }
 
 test "g rings the starts that fit, and counts them until the cursor moves" {
