@@ -2,36 +2,9 @@
 import ./app { App }
 import ./levels { CaseNumber }
 import ./model { date_of, own_result, possible_stories, sources_in, split_by, story_from, truth_of }
-import ./player { Player, open_case, pick_sample }
-import ./reader { between, read_board, read_caption }
-
-// A case at its desk, after up to two lab tests, some presses of x, and some rings and marks.
-data Scene {
-  number: CaseNumber,
-  seed: Int,
-  tested: [(u8, u8); 2],
-  suppositions: u8,
-  noted: [(u8, u8); 7],
-  uses_rings: Bool,
-}
-
-fn Scene.open(self) -> Player {
-  var player = open_case(@number, @seed)
-  _ = player.press("x".repeat(@suppositions % 6))
-  for (place, week) in @tested { _ = player.press_at(pick_sample(place, week), "\ry") }
-
-  for (place, week) in @noted {
-    keys = if @uses_rings { "so" } else { "s" }
-    _ = player.press_at(pick_sample(place, week, latest: 4), keys)
-  }
-
-  player
-}
-
-fn on_heavy_lines(screen: Str, state: App) -> List<Sample> {
-  board = read_board(screen)
-  state.game.valley.samples().filter(sample => board.is_on_heavy_line(sample, state.cursor))
-}
+import ./player { open_case }
+import ./reader { between, read_board, read_caption, read_heavy_samples }
+import ./scenes { Scene }
 
 test "each sample's caption gives its place, date and spots, and only what's known of it" (
   scene: Scene,
@@ -71,89 +44,6 @@ test "the lab takes just the unknown samples, names each one, and reports on it 
 
     finding = between(read_caption(player.press("y")), "The lab reports on {name}: ", ".")
     expect finding == if truth.is_positive(sample) { "POSITIVE" } else { "CLEAN" }
-  }
-}
-
-test "looking forward says that a start fits just when it does, and draws its outbreak" (
-  scene: Scene,
-) {
-  set_time_limit(120s)
-
-  var player = scene.open()
-  (season, reports) = (copy player.state.game.valley, copy player.state.game.reports)
-  supposed = player.state.supposed_scrubbed
-  possible = possible_stories(season, reports).map(story => story.origin)
-  _ = player.press("f")
-  for start in season.samples().filter(sample => sample.week <= season.rules.latest_start) {
-    screen = player.press_at(start)
-    caption = read_caption(screen)
-    fitting = possible.filter(origin => origin.source == start.place and origin.week == start.week)
-    is_open = season.rules.has_scrubbed_tool and supposed is none
-    scrubbed = if is_open and fitting.first() is some(first) { first.scrubbed } else { supposed }
-    story = story_from(season, Origin { source: start.place, week: start.week, scrubbed })
-    expect on_heavy_lines(screen, player.state)
-      == season.samples().filter(sample => story.is_positive(sample))
-
-    fits = if is_open { not fitting.is_empty() } else { fitting.has(story.origin) }
-    expect caption.contains("That FITS") == fits and caption.contains("RULED OUT") == not fits
-    if supposed is some(tool) { expect caption.contains("with the {tool.name} scrubbed.") }
-    expect caption.contains("(drawn)") == (is_open and fits)
-    if is_open and fits {
-      tools = fitting.filter_map(origin => origin.scrubbed)
-      names = tools.map(tool => "{tool.name}{if scrubbed == tool { " (drawn)" } else { "" }}")
-      expect between(caption, "the scrubbed tool was the ", ".") == names.join(" or ")
-    }
-
-    if not is_open and not fits {
-      // The reason that it gives is a sample which this outbreak really gets wrong.
-      cited = read_board(screen).sample_named(between(caption, "RULED OUT: ", " would be"))
-      would_be = story.is_positive(cited)
-      expect own_result(season, reports, cited) == not would_be
-      expect caption.ends_with(
-        if would_be {
-          "would be blighted, but it was clean."
-        } else {
-          "would be clean, but it was blighted."
-        }
-      )
-    }
-  }
-}
-
-test "a start that's too late is drawn with no tool scrubbed, even if one would suit the samples" {
-  var player = open_case(each(5, 6), seed: each(0..4))
-  season = copy player.state.game.valley
-  _ = player.press("f")
-  for start in season.samples().filter(sample => sample.week > season.rules.latest_start) {
-    screen = player.press_at(start)
-    story = story_from(season, Origin { source: start.place, week: start.week })
-    expect read_caption(screen).contains("can't have begun this late")
-    expect on_heavy_lines(screen, player.state).filter(sample => sample != start)
-      == season.samples().filter(sample => story.is_positive(sample) and sample != start)
-  }
-}
-
-// This asks no model what should be drawn. The screen has to agree with itself.
-test "an outbreak that FITS is drawn over every blighted sample, and no clean one" (scene: Scene) {
-  set_time_limit(120s)
-
-  // Few scenes are drawn, so each is also tried at a level that has a scrubbed tool.
-  var player = Scene { ..scene, number: each(scene.number, 5) }.open()
-  season = copy player.state.game.valley
-  _ = player.press("f")
-  for start in season.samples().filter(sample => sample.week <= season.rules.latest_start) {
-    _ = player.press_at(start)
-
-    // That's each tool that can be supposed, and none.
-    suppositions = if season.rules.has_scrubbed_tool { season.rules.tools.size } else { 0 }
-    for _ in 0..=suppositions {
-      screen = player.press("x")
-      if not screen.contains("FITS") { continue }
-      board = read_board(screen)
-      for sample in season.samples().filter(sample => board.symbol(sample) != '?') {
-        expect board.is_on_heavy_line(sample, start) == (board.symbol(sample) is '●' | '*' | '+')
-      }
-    }
   }
 }
 
@@ -232,7 +122,7 @@ test "looking back points to just the starts that would make the sample positive
     }
 
     // The caption points either to the cursor alone or to the heavy lines.
-    heavy = on_heavy_lines(screen, player.state)
+    heavy = read_heavy_samples(screen, player.state.cursor)
     if caption.contains("positive if the blight began here") {
       expect starts == [sample] and heavy.is_empty()
       continue

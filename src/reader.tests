@@ -187,6 +187,17 @@ pub fn Board.is_on_heavy_line(self, sample: Sample, cursor: Sample) -> Bool {
   line[column - reach..].first_items(2 * reach + 1).any(cell => cell is '━' | '┫' | '┣')
 }
 
+// The samples that are on a heavy line, by row and then by week.
+pub fn read_heavy_samples(screen: Str, cursor: Sample) -> List<Sample> {
+  board = read_board(screen)
+  var samples = List<Sample>()
+  for place in 0..board.rows.size {
+    for week in 1..=board.mondays.size { samples.push(Sample { place, week }) }
+  }
+
+  samples.filter(sample => board.is_on_heavy_line(sample, cursor))
+}
+
 // All that the rules page and an untouched desk say about a case.
 pub fn read_valley(page: RulesPage, board: Board) -> Valley {
   var vineyards = List<Vineyard>()

@@ -1,5 +1,5 @@
 import ./evidence { stories }
-import ./fixtures { small_case, small_valley }
+import ./fixtures { small_case }
 import ./levels { CaseNumber }
 import ./player { Player, desk_keys, open_case, open_small_case }
 import ./reader {
@@ -69,27 +69,6 @@ test "b in week 1, where no line is heavy, says that the blight could have begun
   expect not screen.contains("heavy line")
 }
 
-test "f says whether the blight could have begun at the cursor" {
-  expect open_small_case().press("f").contains("FITS all the evidence")
-  expect open_small_case().press("f\ryk").contains("RULED OUT: Ash, week 1 would be blighted")
-  expect open_small_case().press("fjjj").contains("RULED OUT: Ash, week 4 would be clean")
-  expect read_caption(open_small_case().press("fl")).contains("can't have begun this late")
-}
-
-test "x tries each tool as the scrubbed one, in a case that has one" {
-  expect open_small_case().press("fx") == open_small_case().press("f")
-
-  var season = small_valley()
-  season.rules.has_scrubbed_tool = true
-  origin = Origin { source: 1, week: 1, scrubbed: :bins }
-  game = Mystery.of(season, origin, 2) else panic("it's solvable")
-  var player = Player(App { ..open_small_case().state, game })
-  expect read_caption(player.press("f")).contains("if the scrubbed tool was the bins (drawn).")
-  expect player.press("x").contains("with the shears scrubbed. That's RULED OUT")
-  expect player.press("x").contains("with the bins scrubbed. That FITS")
-  expect player.press("xjjj").contains("whichever tool was scrubbed")
-}
-
 test "s marks a vineyard as a suspect, then as cleared, and then not at all" {
   expect read_row(open_small_case().press("js"), "Birch").starts_with("! Birch")
   expect read_row(open_small_case().press("jss"), "Birch").starts_with("× Birch")
@@ -157,39 +136,6 @@ test "a ring doesn't hide a heavy line that ends on the next Wednesday" {
   expect read_caption(screen).contains("Ringed vineyards left: 1 if positive, 0 if clean.")
   expect read_row(screen, "Elderfield").starts_with("Elderfield    ┫?┣P─")
   expect read_row(screen, "Hare Leap").starts_with("Hare Leap     ×○×┃─")
-}
-
-test "f draws a start that fits with the tool that makes it fit, and supposes nothing" {
-  var player = open_case(5, seed: 15)
-  screen = player.press_at("Stillwater, week 1", "f")
-  expect not read_row(screen, "Underhill").contains("━")
-  expect read_caption(screen).ends_with("was the bins (drawn). Press x to try each.")
-  expect not read_top_line(screen).contains("×")
-
-  expect player.press("x").contains("with the shears scrubbed. That's RULED OUT")
-  supposed = player.press("xx")
-  expect supposed.contains("with the bins scrubbed. That FITS")
-  expect read_board(supposed).cells[1..] == read_board(screen).cells[1..]
-}
-
-test "f draws the next tool that fits once a lab report rules out the first" {
-  var player = open_case(6)
-  before = player.press_at("Old Quarry, week 1", "f")
-  board = read_board(before)
-  expect read_caption(before).contains("the shears (drawn) or bins")
-  expect board.is_on_heavy_line(board.sample_named("Quince End, week 10"), player.state.cursor)
-
-  expect player.press_at("Quince End, week 10", "\ry").contains("Quince End, week 10: CLEAN")
-  after = player.press_at("Old Quarry, week 1")
-  expect read_caption(after).contains("the bins (drawn)")
-  expect not read_row(after, "Quince End").contains("━")
-}
-
-test "f has room to list all five tools" {
-  var player = open_case(6, seed: 21)
-  expect read_caption(player.press_at("Hare Leap, week 1", "f")).ends_with(
-    "Suppose it began here. That FITS the evidence if the scrubbed tool was the shears (drawn) or sprayer or bins or ladder or cart. Press x to try each."
-  )
 }
 
 test "g rings the starts that fit, and counts them until the cursor moves" {
