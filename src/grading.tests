@@ -23,7 +23,7 @@ test "a sure way is missed only with several sources possible and enough tests l
   expect review(small, [Report { sample: ash, is_positive: true }], 2).missed is none
 }
 
-// The grades in the ticket's words.
+// The grades as the debrief's page words them, by the slow model.
 fn model_grade(edit planner: Planner, stories: [Story], sample: Sample, tests: Int) -> Grade {
   if sources_in(stories).size == 1 { return :not_needed }
   if not planner.has_sure_way(stories, tests) { return :too_late }

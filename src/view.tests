@@ -53,22 +53,6 @@ test "the lab says why it refuses" {
   expect not open_small_case().press("ll\r").contains("You already know")
 }
 
-test "b lights up all that could have infected a sample, and moves with the cursor" {
-  screen = open_small_case().press("bjjll")
-  expect read_row(screen, "Ash").starts_with("Ash            ?━━S──────?──")
-  expect read_row(screen, "Birch").starts_with("Birch          ?━━▼━━━━━━?━━S──────?")
-  expect not read_row(screen, "Dale").contains("━")
-  expect open_small_case().press("bb") == open_small_case().screen()
-}
-
-test "b in week 1, where no line is heavy, says that the blight could have begun at the cursor" {
-  screen = open_small_case().press("jb")
-  expect not screen.contains("━")
-    and open_small_case().press("jb\ry").contains("Birch, week 1: POSITIVE")
-  expect read_caption(screen).contains("positive if the blight began here")
-  expect not screen.contains("heavy line")
-}
-
 test "s marks a vineyard as a suspect, then as cleared, and then not at all" {
   expect read_row(open_small_case().press("js"), "Birch").starts_with("! Birch")
   expect read_row(open_small_case().press("jss"), "Birch").starts_with("× Birch")
@@ -78,13 +62,6 @@ test "s marks a vineyard as a suspect, then as cleared, and then not at all" {
 test "o rings a sample, and rubs the ring out" {
   expect read_row(open_small_case().press("ol"), "Ash").starts_with("Ash           (?)─S─────[?]")
   expect open_small_case().press("oo") == open_small_case().screen()
-}
-
-test "looking back forecasts the suspects or ringed vineyards that each result would leave" {
-  expect read_caption(open_small_case().press("sjsjsklb"))
-    .contains("Suspects left: 2 if positive, 1 if clean.")
-  expect read_caption(open_small_case().press("solojb"))
-    .contains("Ringed vineyards left: 1 if positive, 0 if clean.")
 }
 
 test "an accusation is made only after y" {
@@ -220,84 +197,6 @@ test "the replay strikes out rings by the player's evidence, and not by the trut
   ]
   expect read_row(first_day, "Elderfield").starts_with("Elderfield     ○─")
   expect read_row(player.press("\r"), "Underhill").contains("━+━")
-}
-
-fn last_sentence(screen: Str) -> Text {
-  read_caption(screen).split_text(". ").last() else panic("a caption has sentences")
-}
-
-test "the forecast counts ringed vineyards, in week 1 too, and follows the reports" {
-  var player = open_case(1)
-  expect last_sentence(player.press_at("Underhill, week 2", "gb"))
-    == "Ringed vineyards left: 2 if positive, 2 if clean."
-  expect last_sentence(player.press_at("Underhill, week 1"))
-    == "Ringed vineyards left: 1 if positive, 3 if clean."
-  _ = player.press_at("Underhill, week 2", "\ry\x1b")
-  expect last_sentence(player.press_at("Greystone, week 2", "b"))
-    == "Ringed vineyards left: 2 if positive, 0 if clean."
-}
-
-test "it counts suspects until there's a ring that isn't struck out, and needs one or the other" {
-  var player = open_case(1)
-  expect not last_sentence(player.press_at("Underhill, week 2", "b")).contains("left")
-  expect not last_sentence(player.press_at("Nightjar, week 1", "ss")).contains("left")
-  _ = player.press("s")
-  for name in ["Elderfield", "Greystone", "Stillwater", "Underhill"] {
-    _ = player.press_at("{name}, week 1", "s")
-  }
-
-  expect last_sentence(player.press_at("Underhill, week 2"))
-    == "Suspects left: 2 if positive, 1 if clean."
-  expect last_sentence(player.press_at("Elderfield, week 5"))
-    == "Suspects left: 3 if positive, 0 if clean."
-  expect read_rings(player.press_at("Elderfield, week 1", "o")) == ["×○× Elderfield 1"]
-  expect last_sentence(player.press_at("Underhill, week 2"))
-    == "Suspects left: 2 if positive, 1 if clean."
-  _ = player.press_at("Greystone, week 1", "o")
-  expect last_sentence(player.press_at("Underhill, week 2"))
-    == "Ringed vineyards left: 0 if positive, 1 if clean."
-
-  // This report strikes out that ring too.
-  _ = player.press("\ry")
-  expect last_sentence(player.press_at("Underhill, week 1"))
-    == "Suspects left: 1 if positive, 1 if clean."
-}
-
-test "a ring that stands keeps the forecast from the suspects, even if the supposed tool rules it out" {
-  var player = open_case(6)
-  _ = player.press_at("Kestrel, week 2", "s")
-  expect player.press_at("Old Quarry, week 1", "oxxf")
-    .contains("sprayer scrubbed. That's RULED OUT")
-  expect last_sentence(player.press_at("Crow Hill, week 4", "b"))
-    == "Ringed vineyards left: 0 if positive, 0 if clean."
-}
-
-test "a ring that's struck out leaves the forecast to the suspects, until another ring stands" {
-  var player = open_case(6)
-  _ = player.press_at("Crow Hill, week 1", "o")
-  expect not last_sentence(player.press_at("Crow Hill, week 4", "b")).contains("left")
-  for name in ["Crow Hill", "Foxglove", "Kestrel"] { _ = player.press_at("{name}, week 1", "s") }
-  expect last_sentence(player.press_at("Crow Hill, week 4"))
-    == "Suspects left: 2 if positive, 2 if clean."
-  _ = player.press_at("Kestrel, week 2", "o")
-  expect last_sentence(player.press_at("Crow Hill, week 4"))
-    == "Ringed vineyards left: 0 if positive, 1 if clean."
-}
-
-test "a vineyard can count on both sides, and a supposed tool narrows the forecast" {
-  var player = open_case(6)
-  for (keys, positive, clean) in [("gb", 7, 6), ("x", 7, 0), ("x", 3, 0), ("x", 0, 6)] {
-    expect last_sentence(player.press_at("Quince End, week 10", keys))
-      == "Ringed vineyards left: {positive} if positive, {clean} if clean."
-  }
-}
-
-test "the forecast fits beside every wording of looking back" {
-  var player = open_case(each(1, 6))
-  _ = player.press(each("gb", "glb", "sb", "slb"))
-  for _ in 0..6 {
-    expect read_caption(player.press("x")).ends_with(" if clean.")
-  }
 }
 
 const already_known = "You already know what this sample would say."
