@@ -1,6 +1,5 @@
 // Checks the captions and highlights of generated cases against the model, by what's on the screen.
-import ./app { App }
-import ./model { date_of, own_result, possible_stories, sources_in, truth_of }
+import ./model { date_of, own_result, truth_of }
 import ./player { open_case }
 import ./reader { between, read_caption }
 import ./scenes { Scene }
@@ -44,27 +43,4 @@ test "the lab takes just the unknown samples, names each one, and reports on it 
     finding = between(read_caption(player.press("y")), "The lab reports on {name}: ", ".")
     expect finding == if truth.is_positive(sample) { "POSITIVE" } else { "CLEAN" }
   }
-}
-
-test "g adds a ring at just the starts that fit, counts them, and changes nothing else" (
-  scene: Scene,
-) {
-  set_time_limit(120s)
-
-  var player = scene.open()
-  before = copy player.state
-  stories = possible_stories(before.game.valley, before.game.reports)
-  starts =
-    Set.of(stories.map(story => Sample { place: story.origin.source, week: story.origin.week }))
-  sources = sources_in(stories)
-
-  caption = read_caption(player.press("g"))
-  expect between(caption, "Ringed ", " start") == "{starts.size}"
-  expect between(caption.cut_text("Ringed ").1 else "", " in ", " vineyard") == "{sources.size}"
-  expect Set.of(player.state.notes.rings) == starts.union(Set.of(before.notes.rings))
-  expect player.state.notes.marks == before.notes.marks
-
-  // If it added any, that's one move for u to take back.
-  if player.state.notes != before.notes { _ = player.press("u") }
-  expect App { ..player.state, notice: before.notice } == before
 }

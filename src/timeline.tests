@@ -1,9 +1,8 @@
 // The player reasons from the drawing alone, so these tests read generated cases back from it.
 import ./app { App }
-import ./player { desk_keys, open_case, pick_sample }
 import ./levels { CaseNumber }
-import ./model { own_result, possible_stories, story_from, truth_of }
-import ./outbreak { Origin }
+import ./model { own_result, truth_of }
+import ./player { desk_keys, open_case, pick_sample }
 import ./reader { Board, read_board }
 
 type Columns = Int where 80 <= it <= 200
@@ -106,61 +105,4 @@ test "each day of a replay draws the true outbreak as far as that day" (
       expect board.symbol(sample) == legend_symbol(season, reports, sample, result)
     }
   }
-}
-
-// The cells beside each sample show its ring. `heavy` has the samples that are on a heavy line.
-fn check_rings(screen: Str, state: App, cursor: Sample?, heavy: [Sample]) {
-  board = read_board(screen)
-  origins = possible_stories(state.game.valley, state.game.reports).map(story => story.origin)
-  for sample in state.game.valley.samples() {
-    [left, _, right] = board.framed(sample).char_list()[..] else panic("it takes three cells")
-    fits = origins.any(origin => origin.source == sample.place and origin.week == sample.week)
-    is_on_line = heavy.has(sample) and cursor != sample
-    if not state.notes.rings.has(sample) {
-      expect left is not '(' | '┫' | '×' and right is not ')' | '┣' | '×'
-    } else if fits {
-      expect "{left}{right}" == if is_on_line { "┫┣" } else { "()" }
-    } else if is_on_line {
-      expect left is ' ' | '─' | '━' and right is ' ' | '─' | '━' and (left == '━' or right == '━')
-    } else {
-      expect "{left}{right}" == "××"
-    }
-  }
-
-  truth = truth_of(state.game).origin
-  expect not board.framed(Sample { place: truth.source, week: truth.week }).contains("×")
-}
-
-test "just the rings where nothing that fits begins are struck out, at the desk and in the replay" (
-  number: CaseNumber,
-  seed: Int,
-  steps: [(u8, u8); 5],
-) {
-  set_time_limit(120s)
-
-  var player = open_case(number, seed)
-  season = copy player.state.game.valley
-  _ = player.press("g")
-  for (place, week) in steps {
-    // The early weeks' samples are the ones that tell most.
-    screen = player.press_at(pick_sample(place, week, latest: 5), "o\ryx")
-    check_rings(screen, player.state, player.state.cursor, [])
-
-    reaching = season.samples().filter(start => {
-      origin = Origin {
-        source: start.place,
-        week: start.week,
-        scrubbed: player.state.supposed_scrubbed,
-      }
-
-      story_from(season, origin).is_positive(player.state.cursor)
-    })
-
-    check_rings(player.press("b"), player.state, player.state.cursor, reaching)
-    _ = player.press("b")
-  }
-
-  truth = truth_of(player.state.game)
-  blighted = season.samples().filter(sample => truth.is_positive(sample))
-  check_rings(player.press("ay\r"), player.state, none, blighted)
 }

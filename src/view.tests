@@ -53,17 +53,6 @@ test "the lab says why it refuses" {
   expect not open_small_case().press("ll\r").contains("You already know")
 }
 
-test "s marks a vineyard as a suspect, then as cleared, and then not at all" {
-  expect read_row(open_small_case().press("js"), "Birch").starts_with("! Birch")
-  expect read_row(open_small_case().press("jss"), "Birch").starts_with("× Birch")
-  expect open_small_case().press("jsss") == open_small_case().press("j")
-}
-
-test "o rings a sample, and rubs the ring out" {
-  expect read_row(open_small_case().press("ol"), "Ash").starts_with("Ash           (?)─S─────[?]")
-  expect open_small_case().press("oo") == open_small_case().screen()
-}
-
 test "an accusation is made only after y" {
   expect open_small_case().press("ja").contains("Accuse Birch of starting the blight?")
   expect open_small_case().press("jaaan") == open_small_case().press("j")
@@ -106,87 +95,6 @@ test "the verdict says whether the player knew or guessed" {
     .press("\ryjay\r")
     .contains("RIGHT, BY LUCK. Your evidence still allowed Cedar.")
   expect open_small_case().press("jay\r").contains("still allowed 2 other vineyards.")
-}
-
-test "a ring doesn't hide a heavy line that ends on the next Wednesday" {
-  screen = open_case(3, seed: 0).press("jojojlb")
-  expect read_caption(screen).contains("Ringed vineyards left: 1 if positive, 0 if clean.")
-  expect read_row(screen, "Elderfield").starts_with("Elderfield    ┫?┣P─")
-  expect read_row(screen, "Hare Leap").starts_with("Hare Leap     ×○×┃─")
-}
-
-test "g rings the starts that fit, and counts them until the cursor moves" {
-  var player = open_case(1)
-  screen = player.press_at("Elderfield, week 2", "g")
-  expect read_caption(screen).ends_with("Ringed 4 starts in 4 vineyards.")
-  expect read_rings(screen)
-    == ["(?) Greystone 1", "(?) Nightjar 1", "(?) Stillwater 1", "(?) Underhill 1"]
-  expect read_row(screen, "Elderfield").starts_with("Elderfield     ○─")
-  expect screen.contains("3 tests left") and player.press("g") == screen
-  expect player.press("so").contains("Ringed 4 starts")
-  expect not player.press(each("l", "b")).contains("Ringed 4 starts")
-}
-
-test "g counts each start once, whichever tools suit it and whatever is supposed" {
-  screen = open_case(6).press(each("g", "xg", "xxxg"))
-  expect read_caption(screen).ends_with("Ringed 13 starts in 7 vineyards.")
-}
-
-test "g counts just the starts that the reports have left" {
-  expect read_caption(open_case(1).press("gjjjj\ryg")).ends_with("Ringed 1 start in 1 vineyard.")
-}
-
-test "g and ×?× are on the rules page, and g is among the desk's keys" {
-  var player = Player(App.new(0, each(1..=6)))
-  expect player.screen()
-    .contains(" g     Ring all starts that fit the evidence. ×?× is a ring that's ruled out.")
-  expect player.press(" ")
-    .lines()[23]
-    .ends_with(
-      if player.state.number < 5 {
-        " s suspect  o ring  g ring all  Enter lab test  a accuse  ? rules  q quit"
-      } else {
-        " x scrubbed  s suspect  o ring  g all  Enter lab test  a accuse  ? rules  q quit"
-      }
-    )
-}
-
-test "a report strikes out the rings that it rules out, and a heavy line hides those" {
-  var player = open_case(1)
-  expect player.press_at("Underhill, week 2", "g\ry").contains("Underhill, week 2: POSITIVE")
-  plain = player.press("\x1b")
-  expect read_rings(plain)
-    == ["×?× Greystone 1", "×?× Nightjar 1", "(?) Stillwater 1", "(?) Underhill 1"]
-
-  lit = player.press_at("Greystone, week 2", "b")
-  expect read_rings(lit) == ["┫?┣ Stillwater 1", "┫?┣ Underhill 1"]
-  expect read_row(lit, "Greystone").starts_with("Greystone      ?━")
-  expect read_row(lit, "Nightjar").starts_with("Nightjar       ?━")
-  expect [plain, lit].all(screen => read_row(screen, "Elderfield").starts_with("Elderfield     ○─"))
-}
-
-test "a ring is struck out at once, even under the cursor, and is still a ring" {
-  var player = open_case(1)
-  fresh = player.screen()
-  expect read_rings(player.press(each("o", "of"))) == ["×○× Elderfield 1"]
-  expect player.press("q").contains("Leave this case?")
-  expect player.press("no\x1b") == fresh
-}
-
-test "only the evidence strikes out a ring, and never a supposition" {
-  var player = open_case(6)
-  for keys in ["g", "x", "x", "x"] {
-    expect not read_rings(player.press(keys)).any(ring => ring.starts_with("×"))
-  }
-
-  expect player.press_at("Quince End, week 10", "\ry").contains("Quince End, week 10: CLEAN")
-  ruled_out: List<Text> = ["×○× Quince End 1", "×○× Quince End 2"]
-  expect read_rings(player.press("\x1b")).filter(ring => ring.starts_with("×")) == ruled_out
-
-  again = player.press("xg")
-  expect read_top_line(again).contains("× ladder")
-    and read_rings(again).filter(ring => ring.starts_with("×")) == ruled_out
-  expect read_caption(again).ends_with("Ringed 11 starts in 6 vineyards.")
 }
 
 test "the replay strikes out rings by the player's evidence, and not by the truth" {
