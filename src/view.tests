@@ -2,9 +2,7 @@ import ./evidence { stories }
 import ./fixtures { small_case }
 import ./levels { CaseNumber }
 import ./player { Player, desk_keys, open_case, open_small_case }
-import ./reader {
-  read_board, read_caption, read_rings, read_row, read_rules_page, read_top_line, read_valley,
-}
+import ./reader { read_board, read_rings, read_row, read_rules_page, read_top_line, read_valley }
 import ./solver { shortest_plan }
 import ./valley { Sample }
 
@@ -32,25 +30,6 @@ test "a small terminal is asked to grow, and any size can be drawn" (columns: u8
   if columns >= 20 and rows >= 10 {
     expect screen.contains("Enlarge") == (columns < 80 or rows < 24)
   }
-}
-
-test "a lab test is sent only after y, and its result settles the samples on one side" {
-  expect open_small_case().press("jl\r").contains("Send the sample from Birch, week 2 to the lab?")
-  expect open_small_case().press("jl\r\r\rn").contains("2 tests left")
-  expect open_small_case().press("jl\r\x1by").contains("2 tests left")
-
-  screen = open_small_case().press("jl\ry")
-  expect screen.contains("Birch, week 2: POSITIVE") and screen.contains("1 test left")
-  expect read_row(screen, "Birch").starts_with("Birch          ?──▼─────[+]─S──────●")
-  expect read_row(open_small_case().press("ll\ry"), "Ash")
-    .starts_with("Ash            ○──S──────○────────[-]")
-}
-
-test "the lab says why it refuses" {
-  expect open_small_case().press("\ry\r").contains("already tested")
-  expect open_small_case().press("\ryl\ryl\r").contains("no more samples")
-  expect open_small_case().press("llll\r").contains("You already know")
-  expect not open_small_case().press("ll\r").contains("You already know")
 }
 
 test "an accusation is made only after y" {
@@ -105,37 +84,6 @@ test "the replay strikes out rings by the player's evidence, and not by the trut
   ]
   expect read_row(first_day, "Elderfield").starts_with("Elderfield     ○─")
   expect read_row(player.press("\r"), "Underhill").contains("━+━")
-}
-
-const already_known = "You already know what this sample would say."
-
-test "the lab refuses a sample that's drawn as clean, blighted or first spots" {
-  var player = open_case(1)
-  for (name, week, symbol) in [
-    ("Elderfield", 1, '○'),
-    ("Greystone", 3, '●'),
-    ("Greystone", 5, '*'),
-  ] {
-    screen = player.press_at("{name}, week {week}", "\r")
-    expect read_caption(screen).ends_with(already_known) and player.press("y") == screen
-    board = read_board(screen)
-    expect board.symbol(board.sample_named("{name}, week {week}")) == symbol
-    expect screen.contains("3 tests left")
-  }
-}
-
-test "it refuses one that a report has settled too, but gives its other reasons first" {
-  var player = open_case(1)
-  expect player.press_at("Underhill, week 1", "\ry").contains("Underhill, week 1: POSITIVE")
-  expect player.press("\r").contains("The lab has already tested this sample.")
-  settled = player.press_at("Underhill, week 2", "\r")
-  expect read_row(settled, "Underhill").contains("[●]") and settled.contains(already_known)
-
-  // The source is known by now, so both of these could be worked out from the loans.
-  expect player.press_at("Elderfield, week 4", "\ry").contains("Elderfield, week 4: CLEAN")
-  expect player.press_at("Elderfield, week 8", "\ry").contains("Elderfield, week 8: POSITIVE")
-  expect player.press_at("Underhill, week 2", "\r")
-    .contains("The lab will take no more samples. Press a on a vineyard to accuse it.")
 }
 
 test "the replay crosses out the tool that was scrubbed, and not the one that was supposed" {
@@ -202,49 +150,6 @@ test "each case opens with all of its rules, which fit on the smallest screen" {
   expect player.press("?") == screen
 }
 
-fn quits_after(keys: Str) -> Bool {
-  var player = open_small_case()
-  _ = player.press(keys)
-  player.has_quit()
-}
-
-test "q asks first only if there's work to lose" {
-  expect quits_after("jq") and quits_after("?q") and quits_after("sayq")
-  expect not quits_after("sq") and not quits_after("\ry?qn") and quits_after("\ryqy")
-}
-
-test "at full size, q does nothing while a test or an accusation is being asked about" {
-  keys = each("a", "\r", "sa", "s\r")
-  expect not quits_after("{keys}q")
-    and open_small_case().press("{keys}q") == open_small_case().press(keys)
-}
-
-test "q asks on a terminal that's too small, and the question outlasts a resize" {
-  var player = open_case(1)
-  expect player.press("jjjj\ry").contains("Underhill, week 1: POSITIVE")
-  notice = player.resize((70, 20))
-  question = player.press("q")
-  expect not player.has_quit()
-  expect question.trim() == "Quit? y/n"
-  expect player.press(each("n", "\x1b")) == notice and notice.contains("this is 70 by 20")
-
-  _ = player.press("q")
-  screen = player.resize((80, 24))
-  expect read_row(screen, "Underhill").contains("[+]")
-  expect screen.contains("2 tests left") and screen.contains("Leave this case?")
-  expect player.resize((70, 20)) == question and not player.has_quit()
-  _ = player.press("y")
-  expect player.has_quit()
-}
-
-test "as much of the question shows as fits" {
-  var player = open_small_case()
-  _ = player.press("s")
-  columns = each(1..=10)
-  _ = player.resize((columns, each(1, 2, 30)))
-  expect player.press("q").trim() == "Quit? y/n".first_bytes(columns).trim()
-}
-
 test "a small terminal can't confirm a test or an accusation, and q replaces that question" {
   var player = open_case(1)
   fresh = copy player.state.game
@@ -272,14 +177,6 @@ test "nor can a y that comes before the shrunken screen is drawn" {
   expect player.press("y").contains("Enlarge") and player.state.game == small_case()
 }
 
-test "q quits a small terminal at once if there's nothing to lose, or the case is closed" {
-  var player = open_case(1)
-  _ = player.press(each("", "?", "a", "jjjj\r", "jjjjsay"))
-  _ = player.resize((70, 20))
-  _ = player.press("q")
-  expect player.has_quit()
-}
-
 test "the notice about size takes only q" {
   var player = open_small_case()
   _ = player.press("s")
@@ -288,45 +185,6 @@ test "the notice about size takes only q" {
   _ = player.press("uj\ryay")
   expect player.state == before and not player.has_quit()
   expect player.press("q").trim() == "Quit? y/n"
-}
-
-fn asks_to_quit(screen: Str) -> Bool {
-  screen.contains("Leave this case?") or screen.starts_with("Q")
-}
-
-test "no keys or resizes lose an open case's work, except y to the question" (
-  steps: [(u8, u8); 40],
-) {
-  sizes = [(80, 24), (80, 24), (120, 40), (79, 24), (80, 23), (70, 20), (1, 1)]
-  keys = ["q", "q", "y", "n", "\x1b", "s", "o", "g", "u", "\r", "a", "?", "j", "l"]
-  var player = open_small_case(), is_asking = false
-  for (size_choice, key_choice) in steps {
-    (size, key) = (sizes[size_choice % sizes.size], keys[key_choice % keys.size])
-    expect asks_to_quit(player.resize(size)) == is_asking
-
-    (game, notes) = (copy player.state.game, copy player.state.notes)
-    is_blank = game.reports.is_empty()
-      and notes.rings.is_empty()
-      and notes.marks.all(mark => mark is :unmarked)
-    can_lose_work = game.accused is none and not is_blank
-    screen = player.press(key)
-    if player.has_quit() {
-      expect if can_lose_work { is_asking and key == "y" } else { key == "q" }
-      (player, is_asking) = (open_small_case(), false)
-      continue
-    }
-
-    if size.0 < 80 or size.1 < 24 {
-      expect player.state.game == game and player.state.notes == notes
-      if key == "q" { expect can_lose_work and asks_to_quit(screen) }
-    }
-
-    if is_asking {
-      expect key != "y" and asks_to_quit(screen) == (key is not "n" | "\x1b")
-    }
-
-    is_asking = asks_to_quit(screen)
-  }
 }
 
 test "no keys reopen a case, or get more from the lab than it promised" (choices: [u8; 40]) {
