@@ -1,107 +1,8 @@
-// Checks what's said after the accusation in generated cases, by what's on the screen.
+// The page that d opens at the verdict. grading.tests checks its grades against the model.
 import ./app { App }
-import ./evidence { Report }
+import ./model { truth_of }
 import ./player { Player, desk_keys, open_case, pick_sample }
-import ./levels { CaseNumber }
-import ./model { Story, date_of, possible_stories, sources_in, truth_of }
-import ./reader { between, flowed, read_board, read_caption }
-
-fn read_sure_way(screen: Str) -> List<Report> {
-  board = read_board(screen)
-  between(read_caption(screen), "One sure way to find it: ", ".")
-    .split_text(", then ")
-    .map(step => {
-      Report {
-        sample: board.sample_named(step.cut_text(" (").0),
-        is_positive: between(step, "(", ")") == "+",
-      }
-    })
-}
-
-test "the verdict on each vineyard says just what the player's evidence had left" (
-  number: CaseNumber,
-  seed: Int,
-  tested: [(u8, u8); 4],
-) {
-  set_time_limit(120s)
-
-  var player = open_case(number, seed)
-  (season, truth) = (copy player.state.game.valley, truth_of(player.state.game))
-
-  // The early weeks' samples are the ones that tell most.
-  for (place, week) in tested {
-    _ = player.press_at(pick_sample(place, week, latest: 5), "\ry")
-  }
-
-  rivals = sources_in(possible_stories(season, player.state.game.reports))
-    .filter(place => place != truth.origin.source)
-  for place, vineyard in season.vineyards {
-    var accuser = copy player
-    question = accuser.press_at(Sample { place, week: 1 }, "a")
-    expect question.contains("Accuse {vineyard.name} of starting the blight?")
-    expected = match rivals.map(rival => season.vineyards[rival].name)[..] {
-      _ if place != truth.origin.source =>
-        "WRONG. You accused {vineyard.name}, which didn't start it."
-      [] => "SOLVED. You accused {vineyard.name}, and your evidence left no doubt."
-      [rival] => "RIGHT, BY LUCK. Your evidence still allowed {rival}."
-      else => "RIGHT, BY LUCK. Your evidence still allowed {rivals.size} other vineyards."
-    }
-
-    expect read_caption(accuser.press("y\r")).starts_with(expected)
-  }
-}
-
-test "the sure way on the screen gets those results from the lab, and solves the case" (
-  number: CaseNumber,
-  seed: Int,
-) {
-  set_time_limit(120s)
-
-  var guesser = open_case(number, seed)
-  var follower = copy guesser
-  (season, truth) = (copy guesser.state.game.valley, truth_of(guesser.state.game))
-  sure_way = read_sure_way(guesser.press("ay\r"))
-
-  for step in sure_way { _ = follower.press_at(step.sample, "\ry") }
-
-  expect follower.state.game.reports == sure_way
-  expect sources_in(possible_stories(season, sure_way)) == Set.of([truth.origin.source])
-  verdict = follower.press_at(Sample { place: truth.origin.source, week: 1 }, "ay\r")
-  expect read_caption(verdict).starts_with("SOLVED")
-}
-
-test "the replay tells each infection on its day, and ends with the true origin" {
-  var player = open_case(each(1..=6), seed: each(0..3))
-  (season, truth) = (copy player.state.game.valley, truth_of(player.state.game))
-  names = season.vineyards.map(vineyard => vineyard.name)
-  start = 7 * (truth.origin.week - 1)
-  var told = List<Text>()
-  for today in 0..season.end() {
-    if today == start {
-      told.push("{date_of(today)}: the blight appears at {names[truth.origin.source]}.")
-    }
-
-    for loan in truth.carriers.filter(loan => loan.day == today) {
-      told.push(
-        "{date_of(today)}: {names[loan.borrower]} catches it from {names[loan.lender]}, on the {loan.tool.name}."
-      )
-    }
-
-    screen = player.press(if today == 0 { "ay" } else { "l" })
-    latest = if told.is_empty() {
-      "The valley is still clean."
-    } else {
-      told.last_items(3).join(" ")
-    }
-
-    expect read_caption(screen) == "You accused {names[0]}. This is what really happened. {latest}"
-    expect screen.contains("\n {date_of(today)} ")
-  }
-
-  scrubbed = truth.origin.scrubbed.map(tool => " The {tool.name} carried nothing.") else ""
-  expect between(read_caption(player.press("l")), "It began at ", " One sure way")
-    == "{names[truth.origin.source]} in week {truth.origin.week}.{scrubbed}"
-}
+import ./reader { between, flowed }
 
 // The verdict of a case, after these tests and an accusation.
 fn at_verdict(number: CaseNumber, tested: [Str], accused: Str, seed: Int = 1) -> Player {

@@ -18,7 +18,7 @@ import ./valley { Day, Tool }
 
 const min_columns = 80
 const min_rows = 24
-const time_per_day = 140ms
+pub const time_per_day = 140ms
 
 // This runs again after every key or timer, so it changes the state only inside a handler.
 pub fn show(edit state: App) {
