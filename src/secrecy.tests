@@ -2,12 +2,20 @@
 // These tests show the same valley with two outbreaks, and compare the screens with their styles.
 import extra/tui { Run }
 import ./app { App }
-import ./player { Player, desk_keys, pick_sample }
-import ./valley { Sample }
 import ./levels { CaseNumber }
 import ./model { possible_stories, truth_of }
 import ./mystery { Mystery }
 import ./outbreak { Origin }
+import ./player { Player, desk_keys, pick_sample }
+import ./valley { Sample }
+
+const hardest_case = App { ..App.new(0, 6), mode: :investigating }
+
+// Makes one of the hardest case's possible origins of a generated number.
+fn pick_origin(choice: u8) -> Origin {
+  stories = possible_stories(hardest_case.game.valley, [])
+  stories[choice % stories.size].origin
+}
 
 // The same game with another outbreak. Its seed differs too, since that would be another way to
 // find the truth.
@@ -36,9 +44,6 @@ fn screens_along(edit player: Player, route: [(Sample, List<Text>)]) -> List<Lis
   screens
 }
 
-// The a only asks the question, since Space and n follow each of these.
-const keys: List<Text> = desk_keys + ["a", "d"]
-
 test "any outbreak that would get the same lab reports gives the same screens" (
   number: CaseNumber,
   seed: Int,
@@ -47,6 +52,8 @@ test "any outbreak that would get the same lab reports gives the same screens" (
 ) {
   set_time_limit(120s)
 
+  // The a only asks the question, since Space and n follow each of these.
+  keys = desk_keys + ["a", "d"]
   fresh = App.new(seed, number)
   var route = List<(Sample, List<Text>)>()
   for (place, week, key) in steps {
@@ -90,4 +97,48 @@ test "nothing sets the true start or the scrubbed tool apart, with any highlight
   var player = Player(fresh), twin = twin_of(fresh, other.origin)
   screens = screens_along(edit player, route)
   for at, screen in screens_along(edit twin, route) { expect screen == screens[at] }
+}
+
+test "two outbreaks look the same until a lab report tells them apart" (
+  a: u8,
+  b: u8,
+  choices: [u8; 24],
+) {
+  var first = twin_of(hardest_case, pick_origin(a)), second = twin_of(hardest_case, pick_origin(b))
+  for choice in choices {
+    keys = desk_keys[choice % desk_keys.size]
+    _ = first.press(keys)
+    _ = second.press(keys)
+    if first.state.game.reports != second.state.game.reports { return }
+    expect first.styled_screen() == second.styled_screen()
+  }
+}
+
+test "the question before an accusation doesn't give away the scrubbed tool" (
+  a: u8,
+  b: u8,
+  suppositions: u8,
+) {
+  var first = twin_of(hardest_case, pick_origin(a)), second = twin_of(hardest_case, pick_origin(b))
+  for keys in ["{"x".repeat(suppositions % 6)}a", "n"] {
+    _ = first.press(keys)
+    _ = second.press(keys)
+    expect first.styled_screen() == second.styled_screen()
+  }
+}
+
+test "no keys change the outbreak, or make a caption that doesn't fit" (
+  story: u8,
+  choices: [u8; 40],
+) {
+  var player = twin_of(hardest_case, pick_origin(story))
+  var untouched = copy player.state.game
+  keys = desk_keys.filter(key => key != "n") + ["a", "y", " ", "r", "d"]
+  for choice in choices {
+    expect not player.press(keys[choice % keys.size]).contains("…")
+  }
+
+  if player.state.game.accused is none { player.state.game.accuse(0) }
+  untouched.accuse(0)
+  expect player.state.game.solution()?.truth == untouched.solution()?.truth
 }

@@ -99,59 +99,6 @@ test "no keys reopen a case, or get more from the lab than it promised" (choices
   }
 }
 
-const hardest_case = App.new(0, 6)
-
-fn with_truth(story: u8) -> Player {
-  season = hardest_case.game.valley
-  candidates = stories(season)
-  origin = candidates[story % candidates.size].origin
-  game = Mystery.of(season, origin, 4) else panic("it's solvable")
-  Player(App { ..hardest_case, game, mode: :investigating })
-}
-
-test "two outbreaks look the same until a lab report tells them apart" (
-  a: u8,
-  b: u8,
-  choices: [u8; 24],
-) {
-  var first = with_truth(a), second = with_truth(b)
-  for choice in choices {
-    keys = desk_keys[choice % desk_keys.size]
-    _ = first.press(keys)
-    _ = second.press(keys)
-    if first.state.game.reports != second.state.game.reports { return }
-    expect first.styled_screen() == second.styled_screen()
-  }
-}
-
-test "no keys change the outbreak, or make a caption that doesn't fit" (
-  story: u8,
-  choices: [u8; 40],
-) {
-  var player = with_truth(story), untouched = with_truth(story).state.game
-  keys = desk_keys.filter(key => key != "n") + ["a", "y", " ", "r", "d"]
-  for choice in choices {
-    expect not player.press(keys[choice % keys.size]).contains("…")
-  }
-
-  if player.state.game.accused is none { player.state.game.accuse(0) }
-  untouched.accuse(0)
-  expect player.state.game.solution()?.truth == untouched.solution()?.truth
-}
-
-test "the question before an accusation doesn't give away the scrubbed tool" (
-  a: u8,
-  b: u8,
-  suppositions: u8,
-) {
-  var first = with_truth(a), second = with_truth(b)
-  for keys in ["{"x".repeat(suppositions % 6)}a", "n"] {
-    _ = first.press(keys)
-    _ = second.press(keys)
-    expect first.styled_screen() == second.styled_screen()
-  }
-}
-
 test "all six cases can be solved from the keyboard, by what the screen reports" {
   var player = Player(App.new(each(10, 20), 1))
   for number in 1..=6 {
