@@ -1,3 +1,4 @@
+// The rules page that opens each case, and the reminders of its rules below the board.
 import ./app { App }
 import ./model { possible_stories, sources_in, truth_of }
 import ./outbreak { Origin }
@@ -37,6 +38,20 @@ fn check_shown_rules(state: App) {
       expect read_weeks(between(caption, "this late: it began ", ".")) == page.start_weeks
     }
   }
+}
+
+test "each case opens with all of its rules, which fit on the smallest screen" {
+  number = each(1..=6)
+  var player = Player(App.new(0, number))
+  screen = player.screen()
+  expect screen.contains("travels no other way") and screen.contains("You get one try.")
+  expect screen.contains("takes only {player.state.game.allowance}.") and not screen.contains("…")
+  expect screen.contains("hardy vines (~)") == (number is 4 | 6)
+  expect screen.contains("always scrubbed") == (number is 5 | 6)
+
+  desk_screen = player.press(" ")
+  expect desk_screen.contains("q quit") and not desk_screen.contains("…")
+  expect player.press("?") == screen
 }
 
 test "each level shows the starting weeks, the delay and the allowance that its case obeys" {

@@ -2,8 +2,8 @@
 import ./app { App }
 import ./levels { CaseNumber }
 import ./model { own_result, truth_of }
-import ./player { desk_keys, open_case, pick_sample }
-import ./reader { Board, read_board }
+import ./player { desk_keys, open_case, open_small_case, pick_sample }
+import ./reader { Board, read_board, read_row }
 
 type Columns = Int where 80 <= it <= 200
 type Lines = Int where 24 <= it <= 60
@@ -42,6 +42,15 @@ fn check_desk(screen: Str, state: App) {
   }
 
   expect screen.contains(" {state.game.allowance - reports.size} test")
+}
+
+test "each vineyard has a row with its loans and what's known of its samples" {
+  screen = open_small_case().screen()
+  expect read_row(screen, "Ash")
+    == "Ash           [?]─S──────?─────────?──▲──S───●─────────●─────────*─────────●"
+  expect read_row(screen, "Dale")
+    == "Dale           ○─────────○─────────?─────────?─────────?─────▼───?─────────?"
+  expect screen.contains(" 2 tests left  May 3") and screen.contains("Jun 7")
 }
 
 test "the arrows are the loans and the symbols are the evidence, whatever the size and the keys" (
