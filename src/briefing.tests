@@ -2,7 +2,7 @@
 import ./app { App }
 import ./model { possible_stories, sources_in, truth_of }
 import ./outbreak { Origin }
-import ./player { Player }
+import ./player { Player, open_case }
 import ./reader {
   RulesPage, between, flowed, number, read_delay, read_rules_page, read_weeks, through,
 }
@@ -52,6 +52,13 @@ test "each case opens with all of its rules, which fit on the smallest screen" {
   desk_screen = player.press(" ")
   expect desk_screen.contains("q quit") and not desk_screen.contains("…")
   expect player.press("?") == screen
+}
+
+test "Enter, Esc and ? each go from the rules to the board, as Space does, and ask nothing" {
+  var player = Player(App.new(1, 1))
+  screen = player.press(each("\r", "\x1b", "?"))
+  expect screen == open_case(1).screen() and player.state.mode is :investigating
+  expect screen.lines()[20].starts_with(" The blight began in week 1.")
 }
 
 test "each level shows the starting weeks, the delay and the allowance that its case obeys" {

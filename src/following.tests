@@ -6,6 +6,12 @@ import ./player { Player, desk_keys, open_case, open_small_case }
 import ./reader { between, read_board, read_caption, read_row }
 import ./valley { Loan, Sample }
 
+// The cursor's sample, and the loan or the caption that this key leaves below it.
+fn follow(edit player: Player, key: Str) -> (Text, Text) {
+  lines = player.press(key).lines()
+  (lines[19].trim().cut_text(" (").0, lines[20].trim().cut_text(": from").0)
+}
+
 test "t lights up each tool's route in turn, and then none" {
   expect read_row(open_small_case().press("t"), "Birch")
     .starts_with("Birch          ?──▼━━━━━━?━━S──────?──┃──▼━━━●")
@@ -30,10 +36,26 @@ test "[ follows the last tool that came to a vineyard back to its lenders" {
   expect open_small_case().press("ll[").contains("no earlier loan")
 }
 
-// The cursor's sample, and the loan or the caption that this key leaves below it.
-fn follow(edit player: Player, key: Str) -> (Text, Text) {
-  lines = player.press(key).lines()
-  (lines[19].trim().cut_text(" (").0, lines[20].trim().cut_text(": from").0)
+test ". and , do what ] and [ do" {
+  var player = open_case(1)
+  _ = player.press_at("Underhill, week 1")
+  var bracketer = copy player
+  for (key, bracket, sample) in [
+    (".", "]", "Greystone, week 2"),
+    (".", "]", "Nightjar, week 4"),
+    (",", "[", "Greystone, week 3"),
+    (",", "[", "Underhill, week 1"),
+  ] {
+    expect follow(edit player, key).0 == sample and player.screen() == bracketer.press(bracket)
+  }
+}
+
+test "t picks the loan that's nearest to the cursor's week, and leaves the cursor where it is" {
+  var player = open_case(1)
+  _ = player.press_at("Elderfield, week 6")
+  for loan in ["shears, loan 6 of 7", "sprayer, loan 3 of 4", "bins, loan 4 of 4"] {
+    expect follow(edit player, "t") == ("Elderfield, week 6", "Following the {loan}")
+  }
 }
 
 test "turning round crosses the same loan, however it was picked" {

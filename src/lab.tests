@@ -1,7 +1,8 @@
 // Sending a sample to the lab with Enter. mystery.tests has the lab's rules without the screen.
+import extra/tui { Style }
 import ./model { own_result, truth_of }
 import ./player { open_case, open_small_case }
-import ./reader { between, read_board, read_caption, read_row }
+import ./reader { between, read_board, read_caption, read_row, read_style }
 
 const already_known = "You already know what this sample would say."
 
@@ -15,6 +16,17 @@ test "a lab test is sent only after y, and its result settles the samples on one
   expect read_row(screen, "Birch").starts_with("Birch          ?──▼─────[+]─S──────●")
   expect read_row(open_small_case().press("ll\ry"), "Ash")
     .starts_with("Ash            ○──S──────○────────[-]")
+}
+
+test "a positive report is bold red, a clean one is green, and a refusal is bold yellow" {
+  var player = open_case(1)
+  _ = player.press_at("Underhill, week 2", "\ry")
+  expect read_style(player.styled_screen(), "POSITIVE") == Style { color: :red, bold: true }
+  _ = player.press_at("Stillwater, week 1", "\ry")
+  expect read_style(player.styled_screen(), "CLEAN") == Style { color: :green }
+  _ = player.press("\r")
+  expect read_style(player.styled_screen(), "The lab has already tested this sample.")
+    == Style { color: :yellow, bold: true }
 }
 
 test "the lab says why it refuses" {

@@ -1,6 +1,6 @@
 // Quitting with q, at any size. main.tests has the lines that are printed afterward.
 import ./player { open_case, open_small_case }
-import ./reader { read_row }
+import ./reader { read_board, read_marks, read_row }
 
 fn quits_after(keys: Str) -> Bool {
   var player = open_small_case()
@@ -11,6 +11,14 @@ fn quits_after(keys: Str) -> Bool {
 test "q asks first only if there's work to lose" {
   expect quits_after("jq") and quits_after("?q") and quits_after("sayq")
   expect not quits_after("sq") and not quits_after("\ry?qn") and quits_after("\ryqy")
+}
+
+test "q on the rules page asks over the board, and n stays there" {
+  var player = open_case(1)
+  marked = player.press("s")
+  question = player.press("?q")
+  expect question.contains("Leave this case?") and read_board(question) == read_board(marked)
+  expect player.press("n") == marked and read_marks(marked) == ["! Elderfield"]
 }
 
 test "at full size, q does nothing while a test or an accusation is being asked about" {

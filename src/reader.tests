@@ -1,4 +1,5 @@
 // Reads a case off the screen's text, as a player would. It uses none of the code that draws it.
+import extra/tui { Run, Style }
 import ./valley { Loan, Rules, Sample, Signs, Tool, Valley, Vineyard }
 
 // The words on these lines, with one space between each and the next.
@@ -260,3 +261,12 @@ pub fn read_row(screen: Str, name: Str) -> Text {
 
 // The case's title, and the key to its tools.
 pub fn read_top_line(screen: Str) -> Text { screen.lines()[0].trim() }
+
+// The style of the first stretch of text that has these words in it.
+pub fn read_style(screen: [List<Run>], words: Str) -> Style {
+  for line in screen {
+    if line.first_where(run => run.text.contains(words)) is some(run) { return run.style }
+  }
+
+  panic("nothing says {words}")
+}

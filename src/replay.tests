@@ -5,7 +5,7 @@ import ./app { App }
 import ./levels { CaseNumber }
 import ./model { date_of, truth_of }
 import ./player { Player, desk_keys, open_case, open_small_case }
-import ./reader { between, read_caption, read_rings, read_row, read_top_line }
+import ./reader { between, read_board, read_caption, read_rings, read_row, read_top_line }
 import ./valley { Sample, Tool }
 import ./view { time_per_day }
 
@@ -32,6 +32,30 @@ test "the replay can be stepped, skipped and started again" {
   expect open_small_case().press("ayh").contains(" Mon May 3 ")
     and open_small_case().press("ay ").contains("Space play")
   expect open_small_case().press("ay\rr") == open_small_case().press("ay")
+}
+
+test "a dotted line marks the replay's day behind the loans, until the verdict" {
+  var player = open_case(1)
+  screen = player.press_at("Underhill, week 1", "ayllll")
+  expect screen.contains("\n Fri May 7 ")
+
+  // That Friday's loan runs from Underhill up to Greystone.
+  board = read_board(screen)
+  lines = board.cells[board.rows[0].line..board.rows[4].line + 1]
+  friday = lines[1].find('┊') else panic("nothing marks the day")
+  expect lines.map(line => "{line[friday]}").join("") == "─┊┊▲┃┃┃┃┃┃┃┃B"
+  expect screen.count("┊") == 2 and not player.press("\r").contains("┊")
+}
+
+test "at the verdict, Space and the right arrow do nothing, and the left arrow steps back" {
+  var player = open_case(1)
+  verdict = player.press_at("Underhill, week 1", "ay\r")
+  expect verdict.contains("RIGHT, BY LUCK")
+  expect player.press(each(" ", "\x1b[C")) == verdict and player.wait(1s) == verdict
+
+  paused = player.press("\x1b[D")
+  expect paused.contains("\n Sun Jun 20 ") and paused.contains("Space play")
+  expect not paused.contains("BY LUCK") and player.wait(1s) == paused
 }
 
 test "the replay tells each infection on its day, and ends with the true origin" {

@@ -1,8 +1,8 @@
 // Taking moves back with u.
 import ./app { App }
-import ./player { Player, desk_keys, open_case, pick_sample }
 import ./levels { CaseNumber }
 import ./notebook { Notebook }
+import ./player { Player, desk_keys, open_case, pick_sample }
 import ./reader { flowed, read_board, read_caption, read_marks, read_rings }
 
 const test_stays = "A lab test can't be undone. The next u goes past it."
@@ -133,6 +133,18 @@ test "u stops once at each lab test, even with no move before it, unless it was 
   for caption in [test_stays, test_stays, "Nothing to undo."] {
     screen = player.press("u")
     expect says(screen, caption) and read_board(screen) == read_board(tested)
+  }
+}
+
+test "u doesn't warn of a test a second time, even after a new move" {
+  var player = open_case(1)
+  expect says(player.press_at("Underhill, week 2", "g\ryu"), test_stays)
+  expect read_marks(player.press("s")) == ["! Underhill"]
+  for (caption, rings) in [("Undone.", 4), ("Undone.", 0), ("Nothing to undo.", 0)] {
+    screen = player.press("u")
+    expect says(screen, caption)
+      and read_marks(screen).is_empty()
+      and read_rings(screen).size == rings
   }
 }
 
