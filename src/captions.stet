@@ -1,8 +1,8 @@
 // The sentences below the timeline. They're made only from what the player may know.
 import ./calendar
 import ./evidence { Report, contradiction, fitting_tools, known_result }
+import ./forecast { Basis }
 import ./mystery { Refusal }
-import ./notebook { Notebook }
 import ./outbreak { Origin, spread }
 import ./valley { Loan, Place, Rules, Sample, Tool, Valley, sample_day, week_of }
 
@@ -77,15 +77,9 @@ pub fn about_loan(season: Valley, loan: Loan) -> Text {
 }
 
 // Says which starts would make this sample positive, and what each result would leave.
-pub fn looking_back(
-  season: Valley,
-  reports: [Report],
-  notes: Notebook,
-  sample: Sample,
-  scrubbed: Tool?,
-) -> Text {
-  starts = about_starts(season.rules, sample, scrubbed)
-  forecast = notes.forecast(season, reports, sample, scrubbed) else return starts
+pub fn looking_back(basis: Basis, sample: Sample) -> Text {
+  starts = about_starts(basis.valley.rules, sample, basis.supposed)
+  forecast = basis.forecast(sample) else return starts
   counted = if forecast.is_of_rings { "Ringed vineyards" } else { "Suspects" }
   "{starts} {counted} left: {forecast.if_positive} if positive, {forecast.if_clean} if clean."
 }

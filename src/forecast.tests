@@ -5,7 +5,6 @@ import ./model { own_result, possible_stories, sources_in, split_by }
 import ./player { open_case, open_small_case }
 import ./reader { between, read_board, read_caption, read_rings }
 import ./scenes { Scene }
-import ./valley { Sample }
 
 fn last_sentence(screen: Str) -> Text {
   read_caption(screen).split_text(". ").last() else panic("a caption has sentences")

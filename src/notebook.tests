@@ -2,6 +2,7 @@
 import ./app { App }
 import ./levels { CaseNumber }
 import ./model { possible_stories, sources_in, story_from, truth_of }
+import ./outbreak { Origin }
 import ./player { Player, open_case, open_small_case, pick_sample }
 import ./reader { between, read_board, read_caption, read_rings, read_row, read_top_line }
 import ./scenes { Scene }

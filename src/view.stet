@@ -7,6 +7,7 @@ import ./calendar
 import ./captions
 import ./debrief
 import ./evidence { fitting_tools }
+import ./forecast { Basis }
 import ./grading { Review }
 import ./levels { level_for }
 import ./mystery { Mystery, Solution }
@@ -133,7 +134,13 @@ fn lens_caption(state: App) -> Text {
     :off => captions.rules_in_brief(season.rules)
     :tool(loan) => captions.about_loan(season, loan)
     :back => captions.looking_back(
-      season, state.game.reports, state.notes, state.cursor, state.supposed_scrubbed,
+      Basis {
+        valley: season,
+        reports: state.game.reports,
+        notes: state.notes,
+        supposed: state.supposed_scrubbed,
+      },
+      state.cursor,
     )
     :forward =>
       captions.looking_forward(season, state.game.reports, state.cursor, state.supposed_scrubbed)
