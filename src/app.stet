@@ -8,6 +8,8 @@ import ./mystery { Mystery, Refusal }
 import ./notebook { Notebook }
 import ./valley { Day, Loan, Sample, Tool, sample_day }
 
+part undo
+
 // Whatever can't be undone is asked about first.
 pub type Mode =
   | briefing
@@ -32,13 +34,6 @@ pub type Notice =
 // What's highlighted. `tool` has the loan that the player has followed it to. The last two
 // look from the cursor, and move with it.
 pub type Lens = off | tool(Loan) | back | forward
-
-// A move is a change to the marks or rings.
-pub type Action = move(notes_before: Notebook) | lab_test
-
-// An action that undo has yet to come to, and the steps that led up to it. They're chained by
-// Frozen because the App is copied for every key, which mustn't get slower as they pile up.
-pub data Step { action: Action, previous: Frozen<Step>? }
 
 pub data App {
   seed: Int,
@@ -103,41 +98,18 @@ pub fn App.confirm_test(edit self) {
   @notice = :reported(report)
 }
 
-// `later` has all of the steps of `earlier`, and then this one.
-spec fn is_one_step_after(later: App, earlier: App, action: Action) -> Bool {
-  later.last_step is some(step) and step.action == action and step.previous == earlier.last_step
-}
-
-// That step is a move which began from the marks and rings of `earlier`.
-spec fn is_one_move_after(later: App, earlier: App) -> Bool {
-  is_one_step_after(later, earlier, :move(earlier.notes))
-}
-
-// A key is one move if it changed the marks or rings, and otherwise it's none. What undo said
-// before a move isn't true after it.
-spec fn is_recorded(before: App, after: App) -> Bool {
-  if after.notes == before.notes {
-    after.last_step == before.last_step
-  } else {
-    is_one_move_after(after, before)
-      and after.notice is not some(:undone | :test_stays | :nothing_to_undo)
-  }
-}
-
 pub fn App.cycle_mark(edit self) {
   claim is_recorded(old self, self)
 
-  before = @notes
-  @notes.cycle_mark(@cursor.place)
-  @record_move(before)
+  place = @cursor.place
+  @make_move((edit notes) => notes.cycle_mark(place))
 }
 
 pub fn App.toggle_ring(edit self) {
   claim is_recorded(old self, self)
 
-  before = @notes
-  @notes.toggle_ring(@cursor)
-  @record_move(before)
+  sample = @cursor
+  @make_move((edit notes) => notes.toggle_ring(sample))
 }
 
 pub fn App.ring_fitting_starts(edit self) {
@@ -150,62 +122,8 @@ pub fn App.ring_fitting_starts(edit self) {
   claim is_recorded(old self, self)
 
   starts = starts_after(@game.valley, @game.reports)
-  before = @notes
-  @notes.add_rings(starts)
-  @record_move(before)
+  @make_move((edit notes) => notes.add_rings(starts))
   @notice = :ringed(starts.size, suspects_after(@game.valley, @game.reports).size)
-}
-
-// A key that changed nothing isn't a move.
-fn App.record_move(edit self, take notes_before: Notebook) {
-  if @notes == notes_before { return }
-  @record(:move(notes_before))
-  if @notice is some(:undone | :test_stays | :nothing_to_undo) { @notice = none }
-}
-
-fn App.record(edit self, take action: Action) {
-  @last_step = Frozen.of(Step { action, previous: @last_step })
-}
-
-// At a lab test, this only says that it stays. Nobody can unsee a report, so undoing one would be a
-// free test.
-pub fn App.undo(edit self) {
-  claim match old @last_step {
-    none => @notice == :nothing_to_undo and @notes == old @notes and @last_step is none
-    some(step) if step.action is :lab_test =>
-      @notice == :test_stays and @notes == old @notes and @last_step == step.previous
-    some(_) => @notice == :undone and is_one_move_after(old self, self)
-  }
-
-  claim @cursor == old @cursor
-    and @lens == old @lens
-    and @supposed_scrubbed == old @supposed_scrubbed
-
-  // No test is handed back, no report is lost and no case is reopened.
-  claim @game == old @game
-
-  step = @last_step else {
-    @notice = :nothing_to_undo
-    return
-  }
-
-  match step.action {
-    :move(notes_before) => {
-      @notes = notes_before
-      @notice = :undone
-    }
-    :lab_test => @notice = :test_stays
-  }
-
-  @last_step = step.previous
-}
-
-// Undoing a move gives back just the marks, rings and steps from before it, whatever has happened
-// to the rest of the desk since. So the next undo comes to the step before that.
-pub proof fn undo_restores(before: App, moved: App, later: App, undone: App) {
-  require is_recorded(before, moved) and moved.notes != before.notes
-  require later.last_step == moved.last_step and is_one_move_after(later, undone)
-  claim undone.notes == before.notes and undone.last_step == before.last_step
 }
 
 pub fn App.set_lens(edit self, lens: Lens) {

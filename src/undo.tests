@@ -1,7 +1,4 @@
 // Taking moves back with u.
-import ./app { App }
-import ./levels { CaseNumber }
-import ./notebook { Notebook }
 import ./player { Player, desk_keys, open_case, pick_sample }
 import ./reader { flowed, read_board, read_caption, read_marks, read_rings }
 
