@@ -8,7 +8,7 @@ import ./mystery { Mystery, Refusal }
 import ./notebook { Notebook }
 import ./valley { Day, Loan, Sample, Tool, sample_day }
 
-part undo
+part following, undo
 
 // Whatever can't be undone is asked about first.
 pub type Mode =
@@ -144,86 +144,6 @@ fn App.tool_after(self, current: Tool?) -> Tool? {
 pub fn App.suppose_next_scrubbed(edit self) {
   @notice = none
   if @game.valley.rules.has_scrubbed_tool { @supposed_scrubbed = @tool_after(@supposed_scrubbed) }
-}
-
-// Picks up the next tool, at its loan that's nearest to the cursor's week.
-pub fn App.follow_next_tool(edit self) {
-  followed: Tool? = if @lens is :tool(current) { current.tool } else { none }
-  tool = @tool_after(followed) else return @set_lens(:off)
-  today = sample_day(@cursor.week)
-  loan = @game.valley.loans
-      .filter(loan => loan.tool == tool)
-      .min_by(loan => (loan.day - today).abs())
-    else panic("every tool is lent")
-  @set_lens(:tool(loan))
-}
-
-// This loan is being followed, and the cursor is on its lender's last sample before it.
-spec fn is_just_before(state: App, loan: Loan) -> Bool {
-  state.lens == :tool(loan)
-    and state.cursor.place == loan.lender
-    and 0 <= loan.day - sample_day(state.cursor.week) < 7
-}
-
-// The same, on its borrower's first sample after it.
-spec fn is_just_after(state: App, loan: Loan) -> Bool {
-  state.lens == :tool(loan)
-    and state.cursor.place == loan.borrower
-    and 0 < sample_day(state.cursor.week) - loan.day <= 7
-}
-
-// Crosses a loan, from its borrower to its lender. That's the followed loan if the cursor is just
-// after it, and otherwise the tool's previous one. With no tool in hand, it picks up the last one
-// that came to the cursor's vineyard.
-pub fn App.follow_back(edit self) {
-  // Each direction ends where the other crosses the same loan, so turning round skips nobody.
-  claim if @notice is none { @lens is :tool(loan) and is_just_before(self, loan) }
-  claim if (old @lens) is :tool(loan) and is_just_after(old self, loan) {
-    @notice is none and is_just_before(self, loan)
-  }
-
-  loans = @game.valley.loans
-  found: Loan? = match @lens {
-    :tool(current) if @cursor == current.sample_after() => current
-    :tool(current) => loans.last_where(loan => loan.tool == current.tool and loan.day < current.day)
-    else => loans.last_where(
-      loan => loan.borrower == @cursor.place and loan.day < sample_day(@cursor.week)
-    )
-  }
-
-  loan = found else {
-    @notice = :no_earlier_loan
-    return
-  }
-
-  @cursor = loan.sample_before()
-  @set_lens(:tool(loan))
-}
-
-// The same, toward the next borrower.
-pub fn App.follow_on(edit self) {
-  claim if @notice is none { @lens is :tool(loan) and is_just_after(self, loan) }
-  claim if (old @lens) is :tool(loan) and is_just_before(old self, loan) {
-    @notice is none and is_just_after(self, loan)
-  }
-
-  loans = @game.valley.loans
-  found: Loan? = match @lens {
-    :tool(current) if @cursor == current.sample_before() => current
-    :tool(current) =>
-      loans.first_where(loan => loan.tool == current.tool and loan.day > current.day)
-    else => loans.first_where(
-      loan => loan.lender == @cursor.place and loan.day > sample_day(@cursor.week)
-    )
-  }
-
-  loan = found else {
-    @notice = :no_later_loan
-    return
-  }
-
-  @cursor = loan.sample_after()
-  @set_lens(:tool(loan))
 }
 
 pub fn App.confirm_accusation(edit self) {

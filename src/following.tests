@@ -1,10 +1,7 @@
 // Following a tool with t, [ and ].
-import ./app { App, Lens }
-import ./levels { CaseNumber }
 import ./model { date_of }
 import ./player { Player, desk_keys, open_case, open_small_case }
 import ./reader { between, read_board, read_caption, read_row }
-import ./valley { Loan, Sample }
 
 // The cursor's sample, and the loan or the caption that this key leaves below it.
 fn follow(edit player: Player, key: Str) -> (Text, Text) {
