@@ -1,4 +1,6 @@
-// The sentences below the timeline. They're made only from what the player may know.
+// The sentences below the board until the accusation, and those of a terminal that's too small.
+// They're made only from what the player may know.
+import ./app { Notice }
 import ./calendar
 import ./evidence { Report, contradiction, fitting_tools, known_result }
 import ./forecast { Basis }
@@ -39,7 +41,20 @@ pub fn rules_in_brief(rules: Rules) -> Text {
   "The blight began {start_weeks(rules)}. Spots show {rules.min_delay} to {rules.max_delay} weeks after a vineyard's first positive sample.{scrubbed}"
 }
 
-pub fn about_report(season: Valley, report: Report) -> Text {
+pub fn about_notice(season: Valley, notice: Notice) -> Text {
+  match notice {
+    :reported(report) => about_report(season, report)
+    :refused(reason) => about_refusal(reason)
+    :ringed(starts, vineyards) => about_rings(starts, vineyards)
+    :undone => "Undone."
+    :test_stays => "A lab test can't be undone. The next u goes past it."
+    :nothing_to_undo => "Nothing to undo."
+    :no_earlier_loan => "There's no earlier loan to follow."
+    :no_later_loan => "There's no later loan to follow."
+  }
+}
+
+fn about_report(season: Valley, report: Report) -> Text {
   finding = if report.is_positive {
     "POSITIVE. It had the blight by then"
   } else {
@@ -49,7 +64,7 @@ pub fn about_report(season: Valley, report: Report) -> Text {
   "The lab reports on {sample_name(season, report.sample)}: {finding}."
 }
 
-pub table about_refusal(reason: Refusal) -> Str {
+table about_refusal(reason: Refusal) -> Str {
   :case_closed    => "This case is closed."
   :no_such_sample => "There's no such sample."
   :already_tested => "The lab has already tested this sample."
@@ -57,7 +72,7 @@ pub table about_refusal(reason: Refusal) -> Str {
   :already_known  => "You already know what this sample would say."
 }
 
-pub fn about_rings(starts: Int, vineyards: Int) -> Text {
+fn about_rings(starts: Int, vineyards: Int) -> Text {
   "Ringed {starts.with_noun("start", "starts")} in {vineyards.with_noun("vineyard", "vineyards")}."
 }
 
@@ -67,6 +82,15 @@ pub fn test_question(season: Valley, sample: Sample) -> Text {
 
 pub fn accusation_question(season: Valley, place: Place) -> Text {
   "Accuse {season.vineyards[place].name} of starting the blight? You get only one accusation."
+}
+
+pub const quit_question = "Leave this case? Your marks and lab reports won't be kept."
+
+// On a terminal that's too small, this or the next is all that's shown.
+pub const short_quit_question = "Quit? y/n"
+
+pub fn about_size(needed: (Int, Int), size: (Int, Int)) -> Text {
+  "The valley needs a terminal of {needed.0} by {needed.1}, and this is {size.0} by {size.1}. Enlarge it, or press q to quit."
 }
 
 pub fn about_loan(season: Valley, loan: Loan) -> Text {

@@ -1,7 +1,7 @@
 // What the screen shows, and what each key does.
 import extra/term_ui as ui
 import extra/tui { Run, Style }
-import ./app { App }
+import ./app { App, Notice }
 import ./briefing
 import ./calendar
 import ./captions
@@ -59,7 +59,7 @@ pub fn show(edit state: App) {
         if is_confirmed(edit state) { state.confirm_accusation() }
       }
       :confirming_quit => {
-        ask(state, "Leave this case? Your marks and lab reports won't be kept.", "quit")
+        ask(state, captions.quit_question, "quit")
         if is_confirmed(edit state) { ui.quit() }
       }
       :replay(today, is_playing) => replay(edit state, today, is_playing)
@@ -74,14 +74,12 @@ fn is_typed(char: Char) -> Bool { ui.is_pressed(:char(char)) }
 fn too_small(edit state: App, columns: Int, rows: Int) {
   if state.mode is :confirming_quit {
     // Unlike a label, a canvas gives up none of a narrow line to an ellipsis.
-    ui.canvas((edit frame) => frame.put(0, 0, "Quit? y/n", styles.attention))
+    ui.canvas((edit frame) => frame.put(0, 0, captions.short_quit_question, styles.attention))
     if is_confirmed(edit state) { ui.quit() }
     return
   }
 
-  ui.text(
-    "The valley needs a terminal of {min_columns} by {min_rows}, and this is {columns} by {rows}. Enlarge it, or press q to quit."
-  )
+  ui.text(captions.about_size((min_columns, min_rows), (columns, rows)))
   if is_typed('q') { ask_to_quit(edit state) }
 }
 
@@ -148,21 +146,16 @@ fn lens_caption(state: App) -> Text {
 }
 
 fn caption(state: App) {
-  season = state.game.valley
-  match state.notice {
-    some(:reported(report)) => ui.text(
-      captions.about_report(season, report),
-      style: if report.is_positive { styles.blight } else { styles.clean },
-    )
-    some(:refused(reason)) => ui.text(captions.about_refusal(reason), style: styles.attention)
-    some(:ringed(starts, vineyards)) => ui.text(captions.about_rings(starts, vineyards))
-    some(:undone) => ui.text("Undone.")
-    some(:test_stays) =>
-      ui.text("A lab test can't be undone. The next u goes past it.", style: styles.attention)
-    some(:nothing_to_undo) => ui.text("Nothing to undo.", style: styles.attention)
-    some(:no_earlier_loan) => ui.text("There's no earlier loan to follow.", style: styles.attention)
-    some(:no_later_loan) => ui.text("There's no later loan to follow.", style: styles.attention)
-    none => ui.text(lens_caption(state))
+  notice = state.notice else return ui.text(lens_caption(state))
+  ui.text(captions.about_notice(state.game.valley, notice), style: notice_style(notice))
+}
+
+fn notice_style(notice: Notice) -> Style {
+  match notice {
+    :reported(report) => if report.is_positive { styles.blight } else { styles.clean }
+    :ringed(_, _) | :undone => styles.plain
+    :refused(_) | :test_stays | :nothing_to_undo | :no_earlier_loan | :no_later_loan =>
+      styles.attention
   }
 }
 
