@@ -1,15 +1,14 @@
 // The page that opens each case. It has every rule that the outbreak obeys.
 import extra/term_ui as ui
-import ./captions { start_weeks }
 import ./levels { CaseNumber, level_for }
 import ./mystery { Mystery }
-import ./styles
+import ./page { entry, heading }
+import ./phrases { start_weeks }
 import ./valley { Valley }
 
 pub fn show(number: CaseNumber, game: Mystery) {
   level = level_for(number)
-  ui.column(width: :at_most(100), height: :fill, padding: (1, 0), () => {
-    ui.label("TRACE THE VINEYARD BLIGHT   Case {number}: {level.title}", style: styles.attention)
+  page.show("TRACE THE VINEYARD BLIGHT   Case {number}: {level.title}", () => {
     ui.text(level.twist)
     heading("How it spreads")
     for rule in spreading_rules(game.valley) { entry("•", 2, rule) }
@@ -47,16 +46,4 @@ fn spreading_rules(season: Valley) -> List<Text> {
   }
 
   lines
-}
-
-pub fn heading(title: Str) {
-  ui.label(" ")
-  ui.label(title, style: styles.strong)
-}
-
-pub fn entry(lead: Str, lead_columns: Size, text: Str) {
-  ui.row(() => {
-    ui.label(lead, style: styles.attention, width: :fixed(lead_columns))
-    ui.text(text, width: :fill)
-  })
 }

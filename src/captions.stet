@@ -6,11 +6,8 @@ import ./evidence { Report, contradiction, fitting_tools, known_result }
 import ./forecast { Basis }
 import ./mystery { Refusal }
 import ./outbreak { Origin, spread }
+import ./phrases { sample_name, start_weeks }
 import ./valley { Loan, Place, Rules, Sample, Tool, Valley, sample_day, week_of }
-
-pub fn sample_name(season: Valley, sample: Sample) -> Text {
-  "{season.vineyards[sample.place].name}, week {sample.week}"
-}
 
 pub fn about_sample(season: Valley, reports: [Report], sample: Sample) -> Text {
   state = match known_result(season, reports, sample) {
@@ -26,14 +23,6 @@ pub fn about_sample(season: Valley, reports: [Report], sample: Sample) -> Text {
   }
 
   "{sample_name(season, sample)} ({calendar.date(sample_day(sample.week))}): {state}. {signs}"
-}
-
-pub fn start_weeks(rules: Rules) -> Text {
-  match rules.latest_start {
-    1 => "in week 1"
-    2 => "in week 1 or 2"
-    else => "in weeks 1 to {rules.latest_start}"
-  }
 }
 
 pub fn rules_in_brief(rules: Rules) -> Text {

@@ -7,8 +7,8 @@ import screen_io { ScreenIo }
 import terminal
 import extra/term_ui as ui
 import ./app { App }
-import ./debrief
 import ./levels { CaseNumber }
+import ./parting
 import ./view
 
 // Trace the Vineyard Blight: follow a season of loans back to the vineyard where it began.
@@ -46,9 +46,9 @@ fn main() -> u8 {
     return io.report(1, "blight: can't use the terminal: {e}")
   }
 
-  if app.game.accused is not none { Console.print(debrief.how_to_retry(app.seed, app.number)) }
+  if app.game.accused is not none { Console.print(parting.how_to_retry(app.seed, app.number)) }
   (seed, number) = app.next_case()
-  Console.print("To carry on from case {number}, run the game with --case {number} --seed {seed}")
+  Console.print(parting.how_to_carry_on(seed, number))
   match ending {
     :quit => 0
     :interrupted => 130  // as a shell reports Ctrl-C

@@ -11,6 +11,7 @@ import ./forecast { Basis }
 import ./grading { Review }
 import ./levels { level_for }
 import ./mystery { Mystery, Solution }
+import ./narration
 import ./outbreak { Origin, spread }
 import ./styles
 import ./timeline { Highlight, Overlay, Replay }
@@ -235,7 +236,7 @@ fn replay(edit state: App, today: Day, is_playing: Bool) {
     highlight: Highlight { trail, color: :red },
   })
 
-  ui.column(height: :fixed(4), padding: (1, 0), () => narration(state, solution, today))
+  ui.column(height: :fixed(4), padding: (1, 0), () => narrate(state, solution, today))
 
   if today == end {
     key_line([
@@ -282,15 +283,12 @@ fn debrief_page(edit state: App, review: Review) {
 }
 
 // The latest infections while the season runs, and the verdict at its end.
-fn narration(state: App, solution: Solution, today: Day) {
+fn narrate(state: App, solution: Solution, today: Day) {
   season = state.game.valley
   accused = state.game.accused else panic("a solution follows an accusation")
   if today < season.end() {
-    ui.label(
-      "You accused {season.vineyards[accused].name}. This is what really happened.",
-      style: styles.strong,
-    )
-    for line in debrief.events(season, solution.truth, today).last_items(3) { ui.label(line) }
+    ui.label(narration.opening(season, accused), style: styles.strong)
+    for line in narration.events(season, solution.truth, today).last_items(3) { ui.label(line) }
     return
   }
 
@@ -300,9 +298,9 @@ fn narration(state: App, solution: Solution, today: Day) {
     :wrong => styles.blight
   }
 
-  ui.label(debrief.verdict(season, accused, solution), style: style)
-  ui.label(debrief.origin(season, solution.truth))
-  ui.text(debrief.sure_way(season, solution))
+  ui.label(narration.verdict(season, accused, solution), style: style)
+  ui.label(narration.origin(season, solution.truth))
+  ui.text(narration.sure_way(season, solution))
 }
 
 // The title, the timeline and its legend. `crossed_out` is the tool to show as the scrubbed one,
