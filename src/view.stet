@@ -1,22 +1,23 @@
 // What the screen shows, and what each key does.
 import extra/term_ui as ui
-import extra/tui { Run, Style }
+import extra/tui { Style }
 import ./app { App, Notice }
+import ./board
 import ./briefing
 import ./calendar
 import ./captions
+import ./controls { ask_to_quit, is_confirmed, is_typed, key_line, next_case_key }
 import ./debrief
 import ./evidence { fitting_tools }
 import ./forecast { Basis }
 import ./grading { Review }
-import ./levels { level_for }
 import ./mystery { Mystery, Solution }
 import ./narration
 import ./outbreak { Origin, spread }
 import ./styles
 import ./timeline { Highlight, Overlay, Replay }
 import ./trails
-import ./valley { Day, Tool }
+import ./valley { Day }
 
 const min_columns = 80
 const min_rows = 24
@@ -69,8 +70,6 @@ pub fn show(edit state: App) {
   })
 }
 
-fn is_typed(char: Char) -> Bool { ui.is_pressed(:char(char)) }
-
 // A question about a test or an accusation waits until there's room to read it.
 fn too_small(edit state: App, columns: Int, rows: Int) {
   if state.mode is :confirming_quit {
@@ -87,7 +86,7 @@ fn too_small(edit state: App, columns: Int, rows: Int) {
 // The board, with either a question or a caption below it.
 fn desk(state: App, question: Str?) {
   season = state.game.valley
-  board(state, crossed_out: state.supposed_scrubbed, overlay: Overlay {
+  board.show(state, crossed_out: state.supposed_scrubbed, overlay: Overlay {
     corner: "{state.game.tests_left().with_noun("test", "tests")} left",
     reports: state.game.reports,
     notes: state.notes,
@@ -166,12 +165,6 @@ fn ask(state: App, question: Str, action: Str) {
   key_line([("y", action), ("n", "go back")])
 }
 
-// Only y confirms, so a key that's pressed twice or held down can't spend anything.
-fn is_confirmed(edit state: App) -> Bool {
-  if is_typed('n') or ui.is_pressed(:escape) { state.mode = :investigating }
-  is_typed('y')
-}
-
 fn investigation_keys(edit state: App) {
   has_scrubbed_tool = state.game.valley.rules.has_scrubbed_tool
   var actions: List<(Str, Str)> = [
@@ -219,16 +212,11 @@ fn investigation_keys(edit state: App) {
   if is_typed('q') { ask_to_quit(edit state) }
 }
 
-// There's no need to ask if nothing would be lost.
-fn ask_to_quit(edit state: App) {
-  if state.has_work_to_lose() { state.mode = :confirming_quit } else { ui.quit() }
-}
-
 fn replay(edit state: App, today: Day, is_playing: Bool) {
   solution = state.game.solution() else panic("a replay follows an accusation")
   end = state.game.valley.end()
   trail = trails.downstream(state.game.valley, solution.truth, today)
-  board(state, crossed_out: solution.truth.origin.scrubbed, overlay: Overlay {
+  board.show(state, crossed_out: solution.truth.origin.scrubbed, overlay: Overlay {
     corner: calendar.date(today),
     reports: state.game.reports,
     notes: state.notes,
@@ -266,11 +254,6 @@ fn replay(edit state: App, today: Day, is_playing: Bool) {
   if is_typed('q') { ask_to_quit(edit state) }
 }
 
-fn next_case_key(state: App) -> (Str, Str) {
-  (_, number) = state.next_case()
-  ("n", if number > state.number { "next case" } else { "another valley" })
-}
-
 fn debrief_page(edit state: App, review: Review) {
   debrief.show(state.seed, state.number, state.game.valley, review)
   key_line([next_case_key(state), ("d Esc", "back to the verdict"), ("q", "quit")])
@@ -301,57 +284,4 @@ fn narrate(state: App, solution: Solution, today: Day) {
   ui.label(narration.verdict(season, accused, solution), style: style)
   ui.label(narration.origin(season, solution.truth))
   ui.text(narration.sure_way(season, solution))
-}
-
-// The title, the timeline and its legend. `crossed_out` is the tool to show as the scrubbed one,
-// which is the player's supposition at the desk, and the truth in a replay.
-fn board(state: App, crossed_out: Tool?, overlay: Overlay) {
-  var tools = List<Run>()
-  for tool in state.game.valley.rules.tools {
-    is_scrubbed = crossed_out == tool
-    tools.push(Run { text: "  " })
-    tools.push(Run {
-      text: "{if is_scrubbed { "×" } else { tool.letter }} {tool.name}",
-      style: Style { color: styles.tool_color(tool), strike: is_scrubbed },
-    })
-  }
-
-  ui.row(padding: (1, 0), () => {
-    ui.label("Case {state.number}: {level_for(state.number).title}", style: styles.strong)
-    ui.styled_text(tools, wraps: false, align: :right, width: :fill)
-  })
-
-  ui.canvas((edit frame) => timeline.draw(edit frame, state.game.valley, overlay))
-  ui.canvas(height: :fixed(1), (edit frame) => draw_legend(edit frame))
-}
-
-fn draw_legend(edit frame: tui.Frame) {
-  frame.put(0, 0, "═".repeat(frame.columns), styles.faint)
-  frame.put(2, 0, " ", styles.plain)
-  for (symbol, style, meaning) in [
-    ("○", styles.clean, "clean"),
-    ("●", styles.blight, "blighted"),
-    ("?", styles.plain, "unknown"),
-    ("*", styles.blight, "first spots"),
-    ("+", styles.lab_positive, ""),
-    ("-", styles.lab_clean, "lab"),
-    ("~", styles.attention, "hardy"),
-  ] {
-    frame.append(symbol, style)
-    frame.append(if meaning.is_empty() { "" } else { " {meaning}  " }, styles.faint)
-  }
-}
-
-fn key_line(keys: [(Str, Str)]) {
-  var runs = List<Run>()
-  for (key, action) in keys {
-    runs.push(Run {
-      text: if runs.is_empty() { " {key}" } else { "  {key}" },
-      style: styles.strong,
-    })
-
-    runs.push(Run { text: " {action}", style: styles.faint })
-  }
-
-  ui.row(height: :fixed(1), () => ui.styled_text(runs, wraps: false))
 }
