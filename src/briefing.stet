@@ -1,12 +1,24 @@
 // The page that opens each case. It has every rule that the outbreak obeys.
 import extra/term_ui as ui
+import ./app { App }
+import ./controls { ask_to_quit, is_typed, key_line }
 import ./levels { CaseNumber, level_for }
 import ./mystery { Mystery }
 import ./page { entry, heading }
 import ./phrases { start_weeks }
 import ./valley { Valley }
 
-pub fn show(number: CaseNumber, game: Mystery) {
+pub fn show(edit state: App) {
+  draw(state.number, state.game)
+  key_line([("Space", "go to the valley"), ("q", "quit")])
+  if is_typed(' ') or is_typed('?') or ui.is_pressed(:enter) or ui.is_pressed(:escape) {
+    state.mode = :investigating
+  }
+
+  if is_typed('q') { ask_to_quit(edit state) }
+}
+
+fn draw(number: CaseNumber, game: Mystery) {
   level = level_for(number)
   page.show("TRACE THE VINEYARD BLIGHT   Case {number}: {level.title}", () => {
     ui.text(level.twist)

@@ -1,5 +1,4 @@
 // The rules page that opens each case, and the reminders of its rules below the board.
-import ./app { App }
 import ./model { possible_stories, sources_in, truth_of }
 import ./outbreak { Origin }
 import ./player { Player, open_case }

@@ -1,5 +1,7 @@
 // The page that grades the player's tests, which opens from the verdict.
 import extra/term_ui as ui
+import ./app { App }
+import ./controls { ask_to_quit, is_typed, key_line, next_case_key }
 import ./grading { GradedTest, Review }
 import ./levels { CaseNumber }
 import ./page { entry, heading }
@@ -7,7 +9,18 @@ import ./parting
 import ./phrases { sample_name, with_result }
 import ./valley { Sample, Valley }
 
-pub fn show(seed: Int, number: CaseNumber, season: Valley, review: Review) {
+pub fn show(edit state: App, review: Review) {
+  draw(state.seed, state.number, state.game.valley, review)
+  key_line([next_case_key(state), ("d Esc", "back to the verdict"), ("q", "quit")])
+  if is_typed('d') or ui.is_pressed(:escape) {
+    state.show_day(state.game.valley.end(), is_playing: false)
+  }
+
+  if is_typed('n') { state.open_next_case() }
+  if is_typed('q') { ask_to_quit(edit state) }
+}
+
+fn draw(seed: Int, number: CaseNumber, season: Valley, review: Review) {
   page.show("DEBRIEF   Your tests", () => {
     ui.label(" ")
     if review.tests.is_empty() { ui.label("You made no tests.") }

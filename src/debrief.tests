@@ -1,5 +1,4 @@
 // The page that d opens at the verdict. grading.tests checks its grades against the model.
-import ./app { App }
 import ./model { truth_of }
 import ./player { Player, desk_keys, open_case, pick_sample }
 import ./reader { between, flowed }

@@ -1,13 +1,11 @@
 // The replay that follows the accusation. timeline.tests reads back each day's drawing, and
 // verdict.tests has what's said at its end.
 import extra/tui { Run }
-import ./app { App }
 import ./levels { CaseNumber }
 import ./model { date_of, truth_of }
 import ./player { Player, desk_keys, open_case, open_small_case }
 import ./reader { between, read_board, read_caption, read_rings, read_row, read_top_line }
 import ./valley { Sample, Tool }
-import ./view { time_per_day }
 
 test "the true outbreak replays by itself, a day at a time, and ends in the verdict" {
   var player = open_small_case()
