@@ -41,15 +41,15 @@ fn draw(number: CaseNumber, game: Mystery) {
   })
 }
 
-fn spreading_rules(season: Valley) -> List<Text> {
-  rules = season.rules
+fn spreading_rules(valley: Valley) -> List<Text> {
+  rules = valley.rules
   var lines: List<Text> = [
     "It began at one vineyard {start_weeks(rules)}, in time for Monday's leaf sample.",
     "A vineyard that has it keeps it, and every tool that it lends on a later day infects the borrower at once. The blight travels no other way.",
     "Spots show {rules.min_delay} to {rules.max_delay} weeks after a vineyard's first positive sample, unless the season ends first.",
   ]
 
-  if season.vineyards.any(vineyard => vineyard.signs is :hardy) {
+  if valley.vineyards.any(vineyard => vineyard.signs is :hardy) {
     lines.push("But hardy vines (~) never show spots, even with the blight.")
   }
 

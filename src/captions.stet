@@ -9,20 +9,20 @@ import ./outbreak { Origin, spread }
 import ./phrases { sample_name, start_weeks }
 import ./valley { Loan, Place, Rules, Sample, Tool, Valley, sample_day, week_of }
 
-pub fn about_sample(season: Valley, reports: [Report], sample: Sample) -> Text {
-  state = match known_result(season, reports, sample) {
+pub fn about_sample(valley: Valley, reports: [Report], sample: Sample) -> Text {
+  state = match known_result(valley, reports, sample) {
     some(true) => "blighted"
     some(false) => "clean"
     none => "unknown"
   }
 
-  signs = match season.vineyards[sample.place].signs {
+  signs = match valley.vineyards[sample.place].signs {
     :spots(week) => "Spots showed in week {week}."
     :no_spots => "No spots all season."
     :hardy => "Hardy: never shows spots."
   }
 
-  "{sample_name(season, sample)} ({calendar.date(sample_day(sample.week))}): {state}. {signs}"
+  "{sample_name(valley, sample)} ({calendar.date(sample_day(sample.week))}): {state}. {signs}"
 }
 
 pub fn rules_in_brief(rules: Rules) -> Text {
@@ -30,9 +30,9 @@ pub fn rules_in_brief(rules: Rules) -> Text {
   "The blight began {start_weeks(rules)}. Spots show {rules.min_delay} to {rules.max_delay} weeks after a vineyard's first positive sample.{scrubbed}"
 }
 
-pub fn about_notice(season: Valley, notice: Notice) -> Text {
+pub fn about_notice(valley: Valley, notice: Notice) -> Text {
   match notice {
-    :reported(report) => about_report(season, report)
+    :reported(report) => about_report(valley, report)
     :refused(reason) => about_refusal(reason)
     :ringed(starts, vineyards) => about_rings(starts, vineyards)
     :undone => "Undone."
@@ -43,14 +43,14 @@ pub fn about_notice(season: Valley, notice: Notice) -> Text {
   }
 }
 
-fn about_report(season: Valley, report: Report) -> Text {
+fn about_report(valley: Valley, report: Report) -> Text {
   finding = if report.is_positive {
     "POSITIVE. It had the blight by then"
   } else {
     "CLEAN. The blight hadn't reached it"
   }
 
-  "The lab reports on {sample_name(season, report.sample)}: {finding}."
+  "The lab reports on {sample_name(valley, report.sample)}: {finding}."
 }
 
 table about_refusal(reason: Refusal) -> Str {
@@ -65,12 +65,12 @@ fn about_rings(starts: Int, vineyards: Int) -> Text {
   "Ringed {starts.with_noun("start", "starts")} in {vineyards.with_noun("vineyard", "vineyards")}."
 }
 
-pub fn test_question(season: Valley, sample: Sample) -> Text {
-  "Send the sample from {sample_name(season, sample)} to the lab?"
+pub fn test_question(valley: Valley, sample: Sample) -> Text {
+  "Send the sample from {sample_name(valley, sample)} to the lab?"
 }
 
-pub fn accusation_question(season: Valley, place: Place) -> Text {
-  "Accuse {season.vineyards[place].name} of starting the blight? You get only one accusation."
+pub fn accusation_question(valley: Valley, place: Place) -> Text {
+  "Accuse {valley.vineyards[place].name} of starting the blight? You get only one accusation."
 }
 
 pub const quit_question = "Leave this case? Your marks and lab reports won't be kept."
@@ -82,10 +82,10 @@ pub fn about_size(needed: (Int, Int), size: (Int, Int)) -> Text {
   "The valley needs a terminal of {needed.0} by {needed.1}, and this is {size.0} by {size.1}. Enlarge it, or press q to quit."
 }
 
-pub fn about_loan(season: Valley, loan: Loan) -> Text {
-  (lender, borrower) = (season.vineyards[loan.lender].name, season.vineyards[loan.borrower].name)
-  count = season.loans.count(other => other.tool == loan.tool)
-  number = season.loans.count(other => other.tool == loan.tool and other.day <= loan.day)
+pub fn about_loan(valley: Valley, loan: Loan) -> Text {
+  (lender, borrower) = (valley.vineyards[loan.lender].name, valley.vineyards[loan.borrower].name)
+  count = valley.loans.count(other => other.tool == loan.tool)
+  number = valley.loans.count(other => other.tool == loan.tool and other.day <= loan.day)
   "Following the {loan.tool.name}, loan {number} of {count}: from {lender} to {borrower} on {calendar.date(loan.day)}, after the samples of week {week_of(loan.day)}."
 }
 
@@ -115,13 +115,13 @@ fn about_starts(rules: Rules, sample: Sample, scrubbed: Tool?) -> Text {
 }
 
 // Says how an outbreak that began at this sample would square with the evidence.
-pub fn looking_forward(season: Valley, reports: [Report], start: Sample, scrubbed: Tool?) -> Text {
-  if start.week > season.rules.latest_start {
-    return "Blight here could spread along the heavy lines. But it can't have begun this late: it began {start_weeks(season.rules)}."
+pub fn looking_forward(valley: Valley, reports: [Report], start: Sample, scrubbed: Tool?) -> Text {
+  if start.week > valley.rules.latest_start {
+    return "Blight here could spread along the heavy lines. But it can't have begun this late: it began {start_weeks(valley.rules)}."
   }
 
-  if season.rules.has_scrubbed_tool and scrubbed is none {
-    var names: List<Text> = fitting_tools(season, reports, start).map(tool => tool.name)
+  if valley.rules.has_scrubbed_tool and scrubbed is none {
+    var names: List<Text> = fitting_tools(valley, reports, start).map(tool => tool.name)
     if names.is_empty() {
       return "Suppose it began here. That's RULED OUT, whichever tool was scrubbed. Press x to see why."
     }
@@ -137,8 +137,8 @@ pub fn looking_forward(season: Valley, reports: [Report], start: Sample, scrubbe
   }
 
   origin = Origin { source: start.place, week: start.week, scrubbed }
-  known = contradiction(season, reports, spread(season.loans, origin))
+  known = contradiction(valley, reports, spread(valley.loans, origin))
     else return "{supposing} That FITS all the evidence so far."
   (would_be, was) = if known.is_positive { ("clean", "blighted") } else { ("blighted", "clean") }
-  "{supposing} That's RULED OUT: {sample_name(season, known.sample)} would be {would_be}, but it was {was}."
+  "{supposing} That's RULED OUT: {sample_name(valley, known.sample)} would be {would_be}, but it was {was}."
 }

@@ -20,13 +20,13 @@ pub fn show(edit state: App, review: Review) {
   if is_typed('q') { ask_to_quit(edit state) }
 }
 
-fn draw(seed: Int, number: CaseNumber, season: Valley, review: Review) {
+fn draw(seed: Int, number: CaseNumber, valley: Valley, review: Review) {
   page.show("DEBRIEF   Your tests", () => {
     ui.label(" ")
     if review.tests.is_empty() { ui.label("You made no tests.") }
-    for graded in review.tests { ui.label(about_test(season, graded)) }
+    for graded in review.tests { ui.label(about_test(valley, graded)) }
     if review.missed is some(sample) {
-      ui.label("You could still have made sure. {advice(season, sample)}")
+      ui.label("You could still have made sure. {advice(valley, sample)}")
     }
 
     heading("The numbers")
@@ -49,16 +49,16 @@ fn draw(seed: Int, number: CaseNumber, season: Valley, review: Review) {
   })
 }
 
-fn about_test(season: Valley, graded: GradedTest) -> Text {
+fn about_test(valley: Valley, graded: GradedTest) -> Text {
   grade = match graded.grade {
     :not_needed => "NOT NEEDED."
     :too_late => "TOO LATE."
-    :wasted(better) => "WASTED. {advice(season, better)}"
-    :risky(better) => "RISKY. {advice(season, better)}"
+    :wasted(better) => "WASTED. {advice(valley, better)}"
+    :risky(better) => "RISKY. {advice(valley, better)}"
     :safe => "SAFE."
   }
 
-  "{with_result(season, graded.report)}: {graded.sources_before} to {graded.sources_after}. {grade}"
+  "{with_result(valley, graded.report)}: {graded.sources_before} to {graded.sources_after}. {grade}"
 }
 
-fn advice(season: Valley, sample: Sample) -> Text { "Try {sample_name(season, sample)}." }
+fn advice(valley: Valley, sample: Sample) -> Text { "Try {sample_name(valley, sample)}." }

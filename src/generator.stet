@@ -1,4 +1,4 @@
-// Invents cases. It proposes seasons that are hard enough, and `Mystery.of` accepts only those that
+// Invents cases. It proposes valleys that are hard enough, and `Mystery.of` accepts only those that
 // can be solved.
 import random { Rng }
 import ./evidence { allowed_origins, first_positive_week, stories, suspects }
@@ -29,7 +29,7 @@ const changes_per_draft = 5000
 // A try at lending a tool, given by its position in the rules.
 data Offer { tool: Size, borrower: Place }
 
-// The choices that a season is built from. Any of them can change, and it's still a valid season.
+// The choices that a valley is built from. Any of them can change, and it's still a valid valley.
 data Draft {
   first_holders: List<Place>,
   offers: List<Offer>,
@@ -47,11 +47,11 @@ pub fn generate(seed: Int, number: CaseNumber) -> Mystery {
   }
 }
 
-// In most random seasons the spots give the source away. So this changes a draft a little at a
+// In most random valleys the spots give the source away. So this changes a draft a little at a
 // time, and keeps each change that leaves it no worse.
 fn propose(level: Level, edit rng: Rng) -> Mystery? {
   // The truth is always a fresh draw, and never the example that the spots were made from.
-  claim before Mystery.of(season, truth, _) { last pick_origin(season, _) returned truth }
+  claim before Mystery.of(valley, truth, _) { last pick_origin(valley, _) returned truth }
 
   empty = empty_valley(level, edit rng)
   origins = allowed_origins(empty)
@@ -73,7 +73,7 @@ fn propose(level: Level, edit rng: Rng) -> Mystery? {
   none
 }
 
-// How far a season is from making a good case. It needs enough suspects, spots across the valley,
+// How far a valley is from making a good case. It needs enough suspects, spots across the valley,
 // and every tool and vineyard taking part.
 fn shortfall(level: Level, proposed: Valley) -> Int {
   missing_suspects = level.min_suspects - suspects(stories(proposed)).size
@@ -90,8 +90,8 @@ fn shortfall(level: Level, proposed: Valley) -> Int {
 
 // The truth is drawn afresh from the stories, with each suspect as likely as the next, so that
 // knowing this generator's habits is no help.
-fn pick_origin(season: Valley, edit rng: Rng) -> Origin {
-  candidates = stories(season)
+fn pick_origin(valley: Valley, edit rng: Rng) -> Origin {
+  candidates = stories(valley)
   source = rng.choice(suspects(candidates)) else panic("a valley fits the outbreak that made it")
   from_source = candidates.filter(story => story.origin.source == source)
   from_source[rng.below(from_source.size)].origin
@@ -141,15 +141,15 @@ fn with_one_change(take draft: Draft, level: Level, origins: [Origin], edit rng:
 }
 
 fn build(empty: Valley, draft: Draft) -> Valley {
-  var season = Valley { ..empty, loans: ledger(empty.rules, draft) }
-  example = spread(season.loans, draft.example)
+  var valley = Valley { ..empty, loans: ledger(empty.rules, draft) }
+  example = spread(valley.loans, draft.example)
   for place, delay in draft.delays {
-    if season.vineyards[place].signs is :hardy { continue }
+    if valley.vineyards[place].signs is :hardy { continue }
     first = first_positive_week(example, place) else continue
-    if first + delay <= season.rules.weeks { season.vineyards[place].signs = :spots(first + delay) }
+    if first + delay <= valley.rules.weeks { valley.vineyards[place].signs = :spots(first + delay) }
   }
 
-  season
+  valley
 }
 
 // Each tool is lent on by whoever borrowed it last.

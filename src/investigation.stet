@@ -27,7 +27,7 @@ pub fn ask(state: App, question: Str, action: Str) {
 
 // The board, with either a question or a caption below it.
 fn draw(state: App, question: Str?) {
-  season = state.game.valley
+  valley = state.game.valley
   board.show(state, crossed_out: state.supposed_scrubbed, overlay: Overlay {
     corner: "{state.game.tests_left().with_noun("test", "tests")} left",
     reports: state.game.reports,
@@ -37,31 +37,31 @@ fn draw(state: App, question: Str?) {
   })
 
   ui.column(height: :fixed(3), padding: (1, 0), () => {
-    ui.label(captions.about_sample(season, state.game.reports, state.cursor), style: styles.strong)
+    ui.label(captions.about_sample(valley, state.game.reports, state.cursor), style: styles.strong)
     if question is some(text) { ui.text(text, style: styles.attention) } else { caption(state) }
   })
 }
 
 fn highlight(state: App) -> Highlight? {
-  season = state.game.valley
+  valley = state.game.valley
   match state.lens {
     :off => none
     :tool(loan) => Highlight {
-      trail: trails.route(season, loan.tool),
+      trail: trails.route(valley, loan.tool),
       color: styles.tool_color(loan.tool),
       focus: loan,
     }
     :back => Highlight {
-      trail: trails.upstream(season, state.cursor, state.supposed_scrubbed),
+      trail: trails.upstream(valley, state.cursor, state.supposed_scrubbed),
       color: :yellow,
     }
     :forward => {
       // Until a tool is supposed, this draws the first one that the caption says would fit.
       scrubbed =
-        state.supposed_scrubbed else fitting_tools(season, state.game.reports, state.cursor).first()
+        state.supposed_scrubbed else fitting_tools(valley, state.game.reports, state.cursor).first()
       origin = Origin { source: state.cursor.place, week: state.cursor.week, scrubbed }
       Highlight {
-        trail: trails.downstream(season, spread(season.loans, origin), season.end()),
+        trail: trails.downstream(valley, spread(valley.loans, origin), valley.end()),
         color: :magenta,
       }
     }
@@ -83,13 +83,13 @@ fn notice_style(notice: Notice) -> Style {
 }
 
 fn lens_caption(state: App) -> Text {
-  season = state.game.valley
+  valley = state.game.valley
   match state.lens {
-    :off => captions.rules_in_brief(season.rules)
-    :tool(loan) => captions.about_loan(season, loan)
+    :off => captions.rules_in_brief(valley.rules)
+    :tool(loan) => captions.about_loan(valley, loan)
     :back => captions.looking_back(
       Basis {
-        valley: season,
+        valley,
         reports: state.game.reports,
         notes: state.notes,
         supposed: state.supposed_scrubbed,
@@ -97,7 +97,7 @@ fn lens_caption(state: App) -> Text {
       state.cursor,
     )
     :forward =>
-      captions.looking_forward(season, state.game.reports, state.cursor, state.supposed_scrubbed)
+      captions.looking_forward(valley, state.game.reports, state.cursor, state.supposed_scrubbed)
   }
 }
 

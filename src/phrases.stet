@@ -2,13 +2,13 @@
 import ./evidence { Report }
 import ./valley { Rules, Sample, Valley }
 
-pub fn sample_name(season: Valley, sample: Sample) -> Text {
-  "{season.vineyards[sample.place].name}, week {sample.week}"
+pub fn sample_name(valley: Valley, sample: Sample) -> Text {
+  "{valley.vineyards[sample.place].name}, week {sample.week}"
 }
 
 // Such as "Ash, week 2 (+)".
-pub fn with_result(season: Valley, report: Report) -> Text {
-  "{sample_name(season, report.sample)} ({if report.is_positive { "+" } else { "-" }})"
+pub fn with_result(valley: Valley, report: Report) -> Text {
+  "{sample_name(valley, report.sample)} ({if report.is_positive { "+" } else { "-" }})"
 }
 
 pub fn start_weeks(rules: Rules) -> Text {

@@ -58,11 +58,11 @@ pub fn show(edit state: App, today: Day, is_playing: Bool) {
 
 // The latest infections while the season runs, and the verdict at its end.
 fn narrate(state: App, solution: Solution, today: Day) {
-  season = state.game.valley
+  valley = state.game.valley
   accused = state.game.accused else panic("a solution follows an accusation")
-  if today < season.end() {
-    ui.label(narration.opening(season, accused), style: styles.strong)
-    for line in narration.events(season, solution.truth, today).last_items(3) { ui.label(line) }
+  if today < valley.end() {
+    ui.label(narration.opening(valley, accused), style: styles.strong)
+    for line in narration.events(valley, solution.truth, today).last_items(3) { ui.label(line) }
     return
   }
 
@@ -72,7 +72,7 @@ fn narrate(state: App, solution: Solution, today: Day) {
     :wrong => styles.blight
   }
 
-  ui.label(narration.verdict(season, accused, solution), style: style)
-  ui.label(narration.origin(season, solution.truth))
-  ui.text(narration.sure_way(season, solution))
+  ui.label(narration.verdict(valley, accused, solution), style: style)
+  ui.label(narration.origin(valley, solution.truth))
+  ui.text(narration.sure_way(valley, solution))
 }

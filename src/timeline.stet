@@ -1,4 +1,4 @@
-// Draws the season, with a row for each vineyard and an arrow for each loan.
+// Draws the valley, with a row for each vineyard and an arrow for each loan.
 import extra/tui { Color, Frame, Style }
 import ./calendar
 import ./evidence { Report, known_result }
@@ -33,12 +33,12 @@ const max_row_gap = 5
 // The timeline stretches to fill its frame.
 data Grid { week_columns: Int, top: Int, row_gap: Int }
 
-fn Grid.of(frame: Frame, season: Valley) -> Grid {
-  gaps = max(season.vineyards.size - 1, 1)
+fn Grid.of(frame: Frame, valley: Valley) -> Grid {
+  gaps = max(valley.vineyards.size - 1, 1)
   spare_rows = frame.rows - header_rows - 1
   row_gap = min(spare_rows / gaps, max_row_gap)
   Grid {
-    week_columns: (frame.columns - label_columns - right_margin) / max(season.rules.weeks - 1, 1),
+    week_columns: (frame.columns - label_columns - right_margin) / max(valley.rules.weeks - 1, 1),
     top: (spare_rows - row_gap * gaps) / 2,
     row_gap,
   }
@@ -51,16 +51,16 @@ fn Grid.column(self, day: Day) -> Int {
 
 fn Grid.row(self, place: Place) -> Int { @top + header_rows + place * @row_gap }
 
-pub fn draw(edit frame: Frame, season: Valley, overlay: Overlay) {
-  grid = Grid.of(frame, season)
-  draw_header(edit frame, grid, season, overlay)
-  if overlay.replay is some(replay) and replay.today < season.end() {
-    for row in grid.row(0)..grid.row(season.vineyards.size - 1) {
+pub fn draw(edit frame: Frame, valley: Valley, overlay: Overlay) {
+  grid = Grid.of(frame, valley)
+  draw_header(edit frame, grid, valley, overlay)
+  if overlay.replay is some(replay) and replay.today < valley.end() {
+    for row in grid.row(0)..grid.row(valley.vineyards.size - 1) {
       frame.put(grid.column(replay.today), row, "┊", styles.strong)
     }
   }
 
-  for place in 0..season.vineyards.size { draw_row(edit frame, grid, season, overlay, place) }
+  for place in 0..valley.vineyards.size { draw_row(edit frame, grid, valley, overlay, place) }
   if overlay.highlight is some(lit) {
     for span in lit.trail.spans {
       draw_line(
@@ -74,21 +74,21 @@ pub fn draw(edit frame: Frame, season: Valley, overlay: Overlay) {
     }
   }
 
-  for loan in season.loans { draw_loan(edit frame, grid, overlay.highlight, loan) }
+  for loan in valley.loans { draw_loan(edit frame, grid, overlay.highlight, loan) }
 
-  struck = overlay.notes.struck_rings(season, overlay.reports)
-  for sample in season.samples() {
-    draw_sample(edit frame, grid, season, overlay, sample, is_struck: struck.has(sample))
+  struck = overlay.notes.struck_rings(valley, overlay.reports)
+  for sample in valley.samples() {
+    draw_sample(edit frame, grid, valley, overlay, sample, is_struck: struck.has(sample))
   }
 }
 
 // The weeks in which the blight could have begun stand out.
-fn draw_header(edit frame: Frame, grid: Grid, season: Valley, overlay: Overlay) {
+fn draw_header(edit frame: Frame, grid: Grid, valley: Valley, overlay: Overlay) {
   frame.put(1, grid.top + 1, overlay.corner, styles.attention)
   frame.put(label_columns - 7, grid.top, "Week", styles.faint)
-  for week in 1..=season.rules.weeks {
+  for week in 1..=valley.rules.weeks {
     column = grid.column(sample_day(week))
-    style = if week <= season.rules.latest_start {
+    style = if week <= valley.rules.latest_start {
       Style { ..styles.attention, underline: true }
     } else {
       styles.plain
@@ -100,8 +100,8 @@ fn draw_header(edit frame: Frame, grid: Grid, season: Valley, overlay: Overlay) 
   }
 }
 
-fn draw_row(edit frame: Frame, grid: Grid, season: Valley, overlay: Overlay, place: Place) {
-  vineyard = season.vineyards[place]
+fn draw_row(edit frame: Frame, grid: Grid, valley: Valley, overlay: Overlay, place: Place) {
+  vineyard = valley.vineyards[place]
   row = grid.row(place)
   (mark, style) = match overlay.notes.marks[place] {
     :unmarked => (" ", styles.plain)
@@ -112,7 +112,7 @@ fn draw_row(edit frame: Frame, grid: Grid, season: Valley, overlay: Overlay, pla
   frame.put(0, row, mark, style)
   frame.put(2, row, vineyard.name, Style { ..style, reverse: overlay.cursor?.place == place })
   if vineyard.signs is :hardy { frame.append(" ~", styles.attention) }
-  draw_line(edit frame, row, label_columns, grid.column(season.end()), "─", styles.faint)
+  draw_line(edit frame, row, label_columns, grid.column(valley.end()), "─", styles.faint)
 }
 
 fn draw_line(edit frame: Frame, row: Int, from: Int, to: Int, stroke: Str, style: Style) {
@@ -138,13 +138,13 @@ fn draw_loan(edit frame: Frame, grid: Grid, highlight: Highlight?, loan: Loan) {
 fn draw_sample(
   edit frame: Frame,
   grid: Grid,
-  season: Valley,
+  valley: Valley,
   overlay: Overlay,
   sample: Sample,
   is_struck: Bool,
 ) {
   (column, row) = (grid.column(sample_day(sample.week)), grid.row(sample.place))
-  (symbol, style) = sample_symbol(season, overlay, sample)
+  (symbol, style) = sample_symbol(valley, overlay, sample)
   has_ring = overlay.notes.rings.has(sample)
   if overlay.cursor == sample {
     framed = if is_struck { "×{symbol}×" } else if has_ring { "({symbol})" } else { "[{symbol}]" }
@@ -163,15 +163,15 @@ fn draw_sample(
   frame.put(column, row, symbol, style)
 }
 
-fn sample_symbol(season: Valley, overlay: Overlay, sample: Sample) -> (Str, Style) {
+fn sample_symbol(valley: Valley, overlay: Overlay, sample: Sample) -> (Str, Style) {
   if overlay.reports.first_where(report => report.sample == sample) is some(report) {
     return if report.is_positive { ("+", styles.lab_positive) } else { ("-", styles.lab_clean) }
   }
 
-  if season.vineyards[sample.place].signs == :spots(sample.week) { return ("*", styles.blight) }
+  if valley.vineyards[sample.place].signs == :spots(sample.week) { return ("*", styles.blight) }
   result: Bool? = match overlay.replay {
     some(replay) if sample_day(sample.week) <= replay.today => replay.truth.is_positive(sample)
-    else => known_result(season, overlay.reports, sample)
+    else => known_result(valley, overlay.reports, sample)
   }
 
   match result {

@@ -8,15 +8,15 @@ pub data Span { place: Place, from: Day, to: Day }
 pub data Trail { spans: List<Span> = [], loans: List<Loan> = [] }
 
 // Everywhere that a tool has been, from the start of the season to its end.
-pub fn route(season: Valley, tool: Tool) -> Trail {
-  var trail = Trail { loans: season.loans.filter(loan => loan.tool == tool) }, from: Day = 0
+pub fn route(valley: Valley, tool: Tool) -> Trail {
+  var trail = Trail { loans: valley.loans.filter(loan => loan.tool == tool) }, from: Day = 0
   for loan in trail.loans {
     trail.spans.push(Span { place: loan.lender, from, to: loan.day })
     from = loan.day
   }
 
   if trail.loans.last() is some(last) {
-    trail.spans.push(Span { place: last.borrower, from, to: season.end() })
+    trail.spans.push(Span { place: last.borrower, from, to: valley.end() })
   }
 
   trail
@@ -28,11 +28,11 @@ pub fn Trail.covers(self, sample: Sample) -> Bool {
 
 // Every place and time from which blight would reach this sample, and the loans that would bring
 // it.
-pub fn upstream(season: Valley, sample: Sample, scrubbed: Tool?) -> Trail {
+pub fn upstream(valley: Valley, sample: Sample, scrubbed: Tool?) -> Trail {
   // Going back through the ledger, a vineyard's first loan that leads here is its last chance.
   var last_chance: [Day?; max_vineyards] = [none; max_vineyards], trail = Trail {}
   last_chance[sample.place] = sample_day(sample.week)
-  for _, loan in reverse season.loans {
+  for _, loan in reverse valley.loans {
     if scrubbed != loan.tool and last_chance[loan.borrower] is some(day) and loan.day < day {
       trail.loans.push(loan)
       if last_chance[loan.lender] is none { last_chance[loan.lender] = loan.day }
@@ -47,9 +47,9 @@ pub fn upstream(season: Valley, sample: Sample, scrubbed: Tool?) -> Trail {
 }
 
 // An outbreak as far as this day, with the loan that brought it to each vineyard.
-pub fn downstream(season: Valley, story: Outbreak, today: Day) -> Trail {
+pub fn downstream(valley: Valley, story: Outbreak, today: Day) -> Trail {
   var trail = Trail {
-    loans: season.loans.filter(
+    loans: valley.loans.filter(
       loan => loan.day <= today
         and story.is_carried_by(loan)
         and story.caught_on[loan.borrower] == loan.day

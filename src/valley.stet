@@ -1,4 +1,4 @@
-// What everyone knows about a season: the vineyards, the calendar and the ledger of loans.
+// What everyone knows about a valley: its vineyards, the calendar and the ledger of loans.
 
 // This many rows and weeks fit on a terminal of 80 by 24.
 pub const max_vineyards = 8
