@@ -71,7 +71,7 @@ test "so does a case with any other rules" (
   has_scrubbed_tool: Bool,
   allowance: Tests,
 ) {
-  season = Valley {
+  valley = Valley {
     rules: Rules {
       weeks: 11,
       latest_start,
@@ -85,7 +85,7 @@ test "so does a case with any other rules" (
   }
 
   origin = Origin { source: 0, week: 1, scrubbed: if has_scrubbed_tool { :shears } else { none } }
-  game = Mystery.of(season, origin, allowance) else panic("there's only one suspect")
+  game = Mystery.of(valley, origin, allowance) else panic("there's only one suspect")
   check_shown_rules(App { seed: 0, number: 1, game })
 }
 
@@ -102,9 +102,9 @@ test "case 3 doesn't say that week 1 clears nobody, where that's just what solve
 }
 
 // Some sample is reached by half of the suspects, give or take one.
-fn can_be_halved(season: Valley) -> Bool {
-  stories = possible_stories(season, [])
-  season.samples().any(
+fn can_be_halved(valley: Valley) -> Bool {
+  stories = possible_stories(valley, [])
+  valley.samples().any(
     sample => (2 * stories.count(story => story.is_positive(sample)) - stories.size).abs() <= 2
   )
 }

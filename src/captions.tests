@@ -20,10 +20,10 @@ test "each sample's caption gives its place, date and spots, and only what's kno
   set_time_limit(120s)
 
   var player = scene.open()
-  (season, reports) = (copy player.state.game.valley, copy player.state.game.reports)
-  for sample in season.samples() {
-    vineyard = season.vineyards[sample.place]
-    result = own_result(season, reports, sample)
+  (valley, reports) = (copy player.state.game.valley, copy player.state.game.reports)
+  for sample in valley.samples() {
+    vineyard = valley.vineyards[sample.place]
+    result = own_result(valley, reports, sample)
     word = if result == true { "blighted" } else if result == false { "clean" } else { "unknown" }
     signs = match vineyard.signs {
       :spots(week) => "Spots showed in week {week}."

@@ -57,14 +57,14 @@ test "the bounds say just what the rule for spots does" {
 
 test "a story is contradicted just when it doesn't fit the spots or the reports" {
   var game = generate(0, each(1..=6))
-  season = game.valley
+  valley = game.valley
   for _ in 0..3 {
-    unknown = season.samples().filter(sample => known_result(season, game.reports, sample) is none)
+    unknown = valley.samples().filter(sample => known_result(valley, game.reports, sample) is none)
     _ = game.send_to_lab(unknown[unknown.size / 2])
-    for origin in allowed_origins(season) {
-      story = spread(season.loans, origin)
-      fits = fits_signs(season, story) and fits_reports(story, game.reports)
-      expect (contradiction(season, game.reports, story) is none) == fits
+    for origin in allowed_origins(valley) {
+      story = spread(valley.loans, origin)
+      fits = fits_signs(valley, story) and fits_reports(story, game.reports)
+      expect (contradiction(valley, game.reports, story) is none) == fits
     }
   }
 }

@@ -87,15 +87,15 @@ test "turning round skips no borrower, even at the end of a tool's route" {
 
 test "following a tool names each of its loans in turn, and draws them heavy" {
   fresh = open_case(each(1..=6), seed: each(0..3))
-  season = fresh.state.game.valley
-  for position, tool in season.rules.tools {
+  valley = fresh.state.game.valley
+  for position, tool in valley.rules.tools {
     var player = copy fresh
-    loans = season.loans.filter(loan => loan.tool == tool)
+    loans = valley.loans.filter(loan => loan.tool == tool)
     for at, loan in loans {
       // From the lender's sample, the first ] only crosses the loan that t picked.
       if at == 1 and player.state.cursor == loans[0].sample_before() { _ = player.press("]") }
       screen = player.press(if at == 0 { "t".repeat(position + 1) } else { "]" })
-      (lender, borrower) = (season.vineyards[loan.lender], season.vineyards[loan.borrower])
+      (lender, borrower) = (valley.vineyards[loan.lender], valley.vineyards[loan.borrower])
       expect read_caption(screen).ends_with(
         "Following the {tool.name}, loan {at + 1} of {loans.size}: from {lender.name} to {borrower.name} on {date_of(loan.day)}, after the samples of week {loan.day / 7 + 1}."
       )
@@ -152,9 +152,9 @@ fn loans_ahead(state: App, goes_on: Bool) -> List<Loan> {
 
 test "from every sample, with any loan followed or none, [ and ] cross the next loan that way" {
   var state = App.new(1, each(1..=6))
-  season = copy state.game.valley
-  for lens in season.loans.map(loan => Lens.tool(loan)) + [:off, :back, :forward] {
-    for sample in season.samples() {
+  valley = copy state.game.valley
+  for lens in valley.loans.map(loan => Lens.tool(loan)) + [:off, :back, :forward] {
+    for sample in valley.samples() {
       for goes_on in [true, false] {
         (state.lens, state.cursor) = (lens, sample)
         expected = match loans_ahead(state, goes_on).first() {

@@ -121,10 +121,10 @@ test "the forecast is the model's, on a sample of any week" (scene: Scene, place
   set_time_limit(120s)
 
   var player = scene.open()
-  season = copy player.state.game.valley
+  valley = copy player.state.game.valley
   _ = player.press("b")
-  for week in 1..=season.rules.weeks {
-    sample = Sample { place: places[week - 1] % season.vineyards.size, week }
+  for week in 1..=valley.rules.weeks {
+    sample = Sample { place: places[week - 1] % valley.vineyards.size, week }
     caption = read_caption(player.press_at(sample))
     if model_forecast(player.state, sample) is some(forecast) {
       expect caption.ends_with(". {forecast}")
@@ -155,13 +155,13 @@ test "after g, the forecast for the result that comes back is how many sources a
   set_time_limit(120s)
 
   var player = open_case(number, seed)
-  season = copy player.state.game.valley
+  valley = copy player.state.game.valley
   _ = player.press("gb")
 
   // One g at the start serves for every test, since reports only ever rule starts out.
   for choice in choices[..player.state.game.allowance] {
-    unknown = season.samples()
-      .filter(sample => own_result(season, player.state.game.reports, sample) is none)
+    unknown = valley.samples()
+      .filter(sample => own_result(valley, player.state.game.reports, sample) is none)
     sample = unknown[choice % unknown.size]
     forecast = read_caption(player.press_at(sample))
     promised = if player.press("\ry").contains("POSITIVE") {
@@ -170,7 +170,7 @@ test "after g, the forecast for the result that comes back is how many sources a
       between(forecast, " if positive, ", " if clean.")
     }
 
-    sources = sources_in(possible_stories(season, player.state.game.reports))
+    sources = sources_in(possible_stories(valley, player.state.game.reports))
     expect promised == "{sources.size}"
   }
 }

@@ -20,15 +20,15 @@ fn play(take game: Mystery, plan: Plan, truth: Story) -> Mystery {
 
 test "one plan proves the source of every outbreak that the model can fit to a case" {
   game = generate(each(0..4), each(1..=6))
-  season = game.valley
-  (plan, _) = shortest_plan(season, stories(season), game.allowance) else panic("it has no plan")
-  fitting = possible_stories(season, [])
+  valley = game.valley
+  (plan, _) = shortest_plan(valley, stories(valley), game.allowance) else panic("it has no plan")
+  fitting = possible_stories(valley, [])
   for story in fitting {
-    other = Mystery.of(season, story.origin, game.allowance) else panic("it was refused")
+    other = Mystery.of(valley, story.origin, game.allowance) else panic("it was refused")
     expect play(other, plan, story).solution()?.verdict == :proved
   }
 
-  expect fitting.size == stories(season).size
+  expect fitting.size == stories(valley).size
 }
 
 test "a case is as hard as its level says, and its tools go from borrower to borrower" {
@@ -90,31 +90,31 @@ fn is_fair_count(count: Int, tries: Int, one_in: Int) -> Bool {
 }
 
 test "each suspect is drawn as often as the next, however many stories begin there" {
-  var season = small_valley(), rng = random.new(1)
-  season.rules.latest_start = 3
-  sources = stories(season).map(story => story.origin.source)
+  var valley = small_valley(), rng = random.new(1)
+  valley.rules.latest_start = 3
+  sources = stories(valley).map(story => story.origin.source)
   expect sources == [0, 1, 1, 2, 2, 2]
 
-  drawn = List.filled_by(3000, _ => pick_origin(season, edit rng))
+  drawn = List.filled_by(3000, _ => pick_origin(valley, edit rng))
   for place in 0..3 {
     expect is_fair_count(drawn.count(origin => origin.source == place), drawn.size, one_in: 3)
   }
 
-  expect stories(season).all(story => drawn.has(story.origin))
+  expect stories(valley).all(story => drawn.has(story.origin))
 }
 
 test "no rule of thumb finds the source of generated cases more or less often than chance" {
   var by_row = [0; 4], first_to_show = 0, busiest = 0, cases = 0
   for seed in 0..300 {
     game = generate(seed, 1)
-    season = game.valley
-    places = suspects(stories(season))
+    valley = game.valley
+    places = suspects(stories(valley))
     if places.size != by_row.size { continue }
     source = truth_of(game).origin.source
     cases += 1
     by_row[places.find(source) else panic("the source is a suspect")] += 1
-    if places.min_by(place => first_spots(season.vineyards[place])) == source { first_to_show += 1 }
-    if places.max_by(place => season.loans.count(loan => loan.lender == place)) == source {
+    if places.min_by(place => first_spots(valley.vineyards[place])) == source { first_to_show += 1 }
+    if places.max_by(place => valley.loans.count(loan => loan.lender == place)) == source {
       busiest += 1
     }
   }

@@ -8,19 +8,19 @@ const birch = Sample { place: 1, week: 1 }
 const dale = Sample { place: 3, week: 7 }
 
 test "a test gets the first grade that applies" {
-  small = small_valley()
-  expect grade(small, [Report { sample: ash, is_positive: true }], dale, 1) == :not_needed
-  expect grade(small, [], each(ash, dale), 1) == :too_late
-  expect grade(small, [], dale, each(2, 3)) == :wasted(ash)
-  expect grade(small, [], birch, 2) == :safe
+  valley = small_valley()
+  expect grade(valley, [Report { sample: ash, is_positive: true }], dale, 1) == :not_needed
+  expect grade(valley, [], each(ash, dale), 1) == :too_late
+  expect grade(valley, [], dale, each(2, 3)) == :wasted(ash)
+  expect grade(valley, [], birch, 2) == :safe
 }
 
 test "a sure way is missed only with several sources possible and enough tests left" {
-  small = small_valley()
-  expect review(small, [], 2) == Review { tests: [], missed: ash }
-  expect review(small, [], each(0, 1)).missed is none
-  expect review(small, [Report { sample: ash, is_positive: false }], 2).missed == birch
-  expect review(small, [Report { sample: ash, is_positive: true }], 2).missed is none
+  valley = small_valley()
+  expect review(valley, [], 2) == Review { tests: [], missed: ash }
+  expect review(valley, [], each(0, 1)).missed is none
+  expect review(valley, [Report { sample: ash, is_positive: false }], 2).missed == birch
+  expect review(valley, [Report { sample: ash, is_positive: true }], 2).missed is none
 }
 
 // The grades as the debrief's page words them, by the slow model.
@@ -45,22 +45,22 @@ test "every sample gets the model's grade, and each review agrees, as a case is 
   set_time_limit(120s)
 
   var game = generate(seed, number)
-  season = copy game.valley
-  var planner = Planner { season }, graded = List<GradedTest>()
+  valley = copy game.valley
+  var planner = Planner { valley }, graded = List<GradedTest>()
   loop {
-    (stories, tests) = (possible_stories(season, game.reports), game.tests_left())
+    (stories, tests) = (possible_stories(valley, game.reports), game.tests_left())
     missed = if sources_in(stories).size > 1 {
       planner.first_safe_test(stories, tests)
     } else {
       none
     }
 
-    expect review(season, game.reports, game.allowance) == Review { tests: graded, missed }
+    expect review(valley, game.reports, game.allowance) == Review { tests: graded, missed }
     if tests == 0 { return }
 
-    samples = season.samples().filter(sample => game.refusal(sample) is none)
+    samples = valley.samples().filter(sample => game.refusal(sample) is none)
     grades = samples.map(sample => model_grade(edit planner, stories, sample, tests))
-    expect samples.map(sample => grade(season, game.reports, sample, tests)) == grades
+    expect samples.map(sample => grade(valley, game.reports, sample, tests)) == grades
 
     // Most samples lose the case, so half of the tests are safe ones, to reach the later grades.
     choice = choices[tests - 1]
@@ -75,7 +75,7 @@ test "every sample gets the model's grade, and each review agrees, as a case is 
     graded.push(GradedTest {
       report,
       sources_before: sources_in(stories).size,
-      sources_after: sources_in(possible_stories(season, game.reports)).size,
+      sources_after: sources_in(possible_stories(valley, game.reports)).size,
       grade: model_grade(edit planner, stories, sample, tests),
     })
   }

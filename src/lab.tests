@@ -67,13 +67,13 @@ test "it refuses one that a report has settled too, but gives its other reasons 
 
 test "the lab takes just the unknown samples, names each one, and reports on it truly" {
   fresh = open_case(each(2, 6))
-  season = fresh.state.game.valley
+  valley = fresh.state.game.valley
   truth = truth_of(fresh.state.game)
-  for sample in season.samples() {
+  for sample in valley.samples() {
     var player = copy fresh
-    name = "{season.vineyards[sample.place].name}, week {sample.week}"
+    name = "{valley.vineyards[sample.place].name}, week {sample.week}"
     question = read_caption(player.press_at(sample, "\r"))
-    is_known = own_result(season, [], sample) is not none
+    is_known = own_result(valley, [], sample) is not none
     expect question.contains("Send the sample from {name} to the lab?") == not is_known
     expect question.contains("You already know") == is_known
     if is_known { continue }

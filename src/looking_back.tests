@@ -30,16 +30,16 @@ test "looking back points to just the starts that would make the sample positive
   set_time_limit(120s)
 
   var player = scene.open()
-  season = copy player.state.game.valley
-  (samples, supposed) = (season.samples(), player.state.supposed_scrubbed)
+  valley = copy player.state.game.valley
+  (samples, supposed) = (valley.samples(), player.state.supposed_scrubbed)
   _ = player.press("b")
-  for week in 1..=season.rules.weeks {
-    sample = Sample { place: places[week - 1] % season.vineyards.size, week }
+  for week in 1..=valley.rules.weeks {
+    sample = Sample { place: places[week - 1] % valley.vineyards.size, week }
     screen = player.press_at(sample)
     caption = read_caption(screen)
     starts = samples.filter(start => {
       origin = Origin { source: start.place, week: start.week, scrubbed: supposed }
-      story_from(season, origin).is_positive(sample)
+      story_from(valley, origin).is_positive(sample)
     })
 
     // The caption points either to the cursor alone or to the heavy lines.
@@ -52,7 +52,7 @@ test "looking back points to just the starts that would make the sample positive
     expect heavy == starts
 
     // While any tool could be the scrubbed one, a heavy line doesn't promise a positive.
-    is_open = season.rules.has_scrubbed_tool and supposed is none
+    is_open = valley.rules.has_scrubbed_tool and supposed is none
     expect caption.contains("positive if the blight began on a heavy line") == not is_open
     expect caption.contains("It's clean unless the blight began on a heavy line") == is_open
     if supposed is some(tool) { expect caption.contains("With the {tool.name} scrubbed,") }

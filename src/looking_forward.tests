@@ -18,10 +18,10 @@ test "f says whether the blight could have begun at the cursor" {
 test "x tries each tool as the scrubbed one, in a case that has one" {
   expect open_small_case().press("fx") == open_small_case().press("f")
 
-  var season = small_valley()
-  season.rules.has_scrubbed_tool = true
+  var valley = small_valley()
+  valley.rules.has_scrubbed_tool = true
   origin = Origin { source: 1, week: 1, scrubbed: :bins }
-  game = Mystery.of(season, origin, 2) else panic("it's solvable")
+  game = Mystery.of(valley, origin, 2) else panic("it's solvable")
   var player = Player(App { ..open_small_case().state, game })
   expect read_caption(player.press("f")).contains("if the scrubbed tool was the bins (drawn).")
   expect player.press("x").contains("with the shears scrubbed. That's RULED OUT")
@@ -68,19 +68,19 @@ test "looking forward says that a start fits just when it does, and draws its ou
   set_time_limit(120s)
 
   var player = scene.open()
-  (season, reports) = (copy player.state.game.valley, copy player.state.game.reports)
+  (valley, reports) = (copy player.state.game.valley, copy player.state.game.reports)
   supposed = player.state.supposed_scrubbed
-  possible = possible_stories(season, reports).map(story => story.origin)
+  possible = possible_stories(valley, reports).map(story => story.origin)
   _ = player.press("f")
-  for start in season.samples().filter(sample => sample.week <= season.rules.latest_start) {
+  for start in valley.samples().filter(sample => sample.week <= valley.rules.latest_start) {
     screen = player.press_at(start)
     caption = read_caption(screen)
     fitting = possible.filter(origin => origin.source == start.place and origin.week == start.week)
-    is_open = season.rules.has_scrubbed_tool and supposed is none
+    is_open = valley.rules.has_scrubbed_tool and supposed is none
     scrubbed = if is_open and fitting.first() is some(first) { first.scrubbed } else { supposed }
-    story = story_from(season, Origin { source: start.place, week: start.week, scrubbed })
+    story = story_from(valley, Origin { source: start.place, week: start.week, scrubbed })
     expect read_heavy_samples(screen, player.state.cursor)
-      == season.samples().filter(sample => story.is_positive(sample))
+      == valley.samples().filter(sample => story.is_positive(sample))
 
     fits = if is_open { not fitting.is_empty() } else { fitting.has(story.origin) }
     expect caption.contains("That FITS") == fits and caption.contains("RULED OUT") == not fits
@@ -96,7 +96,7 @@ test "looking forward says that a start fits just when it does, and draws its ou
       // The reason that it gives is a sample which this outbreak really gets wrong.
       cited = read_board(screen).sample_named(between(caption, "RULED OUT: ", " would be"))
       would_be = story.is_positive(cited)
-      expect own_result(season, reports, cited) == not would_be
+      expect own_result(valley, reports, cited) == not would_be
       expect caption.ends_with(
         if would_be {
           "would be blighted, but it was clean."
@@ -110,14 +110,14 @@ test "looking forward says that a start fits just when it does, and draws its ou
 
 test "a start that's too late is drawn with no tool scrubbed, even if one would suit the samples" {
   var player = open_case(each(5, 6), seed: each(0..4))
-  season = copy player.state.game.valley
+  valley = copy player.state.game.valley
   _ = player.press("f")
-  for start in season.samples().filter(sample => sample.week > season.rules.latest_start) {
+  for start in valley.samples().filter(sample => sample.week > valley.rules.latest_start) {
     screen = player.press_at(start)
-    story = story_from(season, Origin { source: start.place, week: start.week })
+    story = story_from(valley, Origin { source: start.place, week: start.week })
     expect read_caption(screen).contains("can't have begun this late")
     expect read_heavy_samples(screen, player.state.cursor).filter(sample => sample != start)
-      == season.samples().filter(sample => story.is_positive(sample) and sample != start)
+      == valley.samples().filter(sample => story.is_positive(sample) and sample != start)
   }
 }
 
@@ -127,18 +127,18 @@ test "an outbreak that FITS is drawn over every blighted sample, and no clean on
 
   // Few scenes are drawn, so each is also tried at a level that has a scrubbed tool.
   var player = Scene { ..scene, number: each(scene.number, 5) }.open()
-  season = copy player.state.game.valley
+  valley = copy player.state.game.valley
   _ = player.press("f")
-  for start in season.samples().filter(sample => sample.week <= season.rules.latest_start) {
+  for start in valley.samples().filter(sample => sample.week <= valley.rules.latest_start) {
     _ = player.press_at(start)
 
     // That's each tool that can be supposed, and none.
-    suppositions = if season.rules.has_scrubbed_tool { season.rules.tools.size } else { 0 }
+    suppositions = if valley.rules.has_scrubbed_tool { valley.rules.tools.size } else { 0 }
     for _ in 0..=suppositions {
       screen = player.press("x")
       if not screen.contains("FITS") { continue }
       board = read_board(screen)
-      for sample in season.samples().filter(sample => board.symbol(sample) != '?') {
+      for sample in valley.samples().filter(sample => board.symbol(sample) != '?') {
         expect board.is_on_heavy_line(sample, start) == (board.symbol(sample) is '●' | '*' | '+')
       }
     }

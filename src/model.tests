@@ -10,16 +10,16 @@ import ./valley { Loan, Place, Rules, Sample, Signs, Tool, Valley }
 pub data Story { origin: Origin, first_weeks: List<Int>, carriers: List<Loan> }
 
 // Walks the season a week at a time.
-pub fn story_from(season: Valley, origin: Origin) -> Story {
+pub fn story_from(valley: Valley, origin: Origin) -> Story {
   var sick = Set<Int>()
-  var story = Story { origin, first_weeks: List.filled(season.vineyards.size, 0), carriers: [] }
-  for week in 1..=season.rules.weeks {
+  var story = Story { origin, first_weeks: List.filled(valley.vineyards.size, 0), carriers: [] }
+  for week in 1..=valley.rules.weeks {
     if week == origin.week { sick.add(origin.source) }
     for place in sick {
       if story.first_weeks[place] == 0 { story.first_weeks[place] = week }
     }
 
-    for loan in season.loans {
+    for loan in valley.loans {
       if loan.day / 7 + 1 == week and sick.has(loan.lender) and origin.scrubbed != loan.tool {
         if not sick.has(loan.borrower) { story.carriers.push(loan) }
         sick.add(loan.borrower)
@@ -50,19 +50,19 @@ fn can_show(rules: Rules, first_week: Int, signs: Signs) -> Bool {
 }
 
 // Every story that fits the spots and these reports.
-pub fn possible_stories(season: Valley, reports: [Report]) -> List<Story> {
+pub fn possible_stories(valley: Valley, reports: [Report]) -> List<Story> {
   var choices: List<Tool?> = [none], found = List<Story>()
-  if season.rules.has_scrubbed_tool { choices = season.rules.tools.map(tool => some(tool)) }
+  if valley.rules.has_scrubbed_tool { choices = valley.rules.tools.map(tool => some(tool)) }
   for scrubbed in choices {
-    for source in 0..season.vineyards.size {
-      for week in 1..=season.rules.latest_start {
-        found.push(story_from(season, Origin { source, week, scrubbed }))
+    for source in 0..valley.vineyards.size {
+      for week in 1..=valley.rules.latest_start {
+        found.push(story_from(valley, Origin { source, week, scrubbed }))
       }
     }
   }
 
-  for place, vineyard in season.vineyards {
-    found.retain(story => can_show(season.rules, story.first_weeks[place], vineyard.signs))
+  for place, vineyard in valley.vineyards {
+    found.retain(story => can_show(valley.rules, story.first_weeks[place], vineyard.signs))
   }
 
   for report in reports {
@@ -73,11 +73,11 @@ pub fn possible_stories(season: Valley, reports: [Report]) -> List<Story> {
 }
 
 // The sample's result, if that vineyard's own spots and reports settle it.
-pub fn own_result(season: Valley, reports: [Report], sample: Sample) -> Bool? {
+pub fn own_result(valley: Valley, reports: [Report], sample: Sample) -> Bool? {
   own_reports = reports.filter(report => report.sample.place == sample.place)
   var results = Set<Bool>()
-  for first in 0..=season.rules.weeks {
-    if can_show(season.rules, first, season.vineyards[sample.place].signs)
+  for first in 0..=valley.rules.weeks {
+    if can_show(valley.rules, first, valley.vineyards[sample.place].signs)
         and own_reports.all(report => report.is_positive == (0 < first <= report.sample.week)) {
       results.add(0 < first <= sample.week)
     }
@@ -108,7 +108,7 @@ pub fn split_by(stories: [Story], sample: Sample) -> (List<Story>, List<Story>) 
 }
 
 // Remembers its answers, since many orders of tests leave the same stories.
-pub data Planner { season: Valley, answers: Map<(List<Origin>, Int), Bool> = Map() }
+pub data Planner { valley: Valley, answers: Map<(List<Origin>, Int), Bool> = Map() }
 
 // Tries every sample, with none of the solver's shortcuts.
 pub fn Planner.has_sure_way(edit self, stories: [Story], tests: Int) -> Bool {
@@ -131,8 +131,8 @@ pub fn Planner.is_safe(edit self, stories: [Story], sample: Sample, tests: Int) 
 
 pub fn Planner.first_safe_test(edit self, stories: [Story], tests: Int) -> Sample? {
   if tests == 0 { return none }
-  for place in 0..@season.vineyards.size {
-    for week in 1..=@season.rules.weeks {
+  for place in 0..@valley.vineyards.size {
+    for week in 1..=@valley.rules.weeks {
       if @is_safe(stories, Sample { place, week }, tests) { return Sample { place, week } }
     }
   }

@@ -153,21 +153,21 @@ test "just the rings where nothing that fits begins are struck out, at the desk 
   set_time_limit(120s)
 
   var player = open_case(number, seed)
-  season = copy player.state.game.valley
+  valley = copy player.state.game.valley
   _ = player.press("g")
   for (place, week) in steps {
     // The early weeks' samples are the ones that tell most.
     screen = player.press_at(pick_sample(place, week, latest: 5), "o\ryx")
     check_rings(screen, player.state, player.state.cursor, [])
 
-    reaching = season.samples().filter(start => {
+    reaching = valley.samples().filter(start => {
       origin = Origin {
         source: start.place,
         week: start.week,
         scrubbed: player.state.supposed_scrubbed,
       }
 
-      story_from(season, origin).is_positive(player.state.cursor)
+      story_from(valley, origin).is_positive(player.state.cursor)
     })
 
     check_rings(player.press("b"), player.state, player.state.cursor, reaching)
@@ -175,6 +175,6 @@ test "just the rings where nothing that fits begins are struck out, at the desk 
   }
 
   truth = truth_of(player.state.game)
-  blighted = season.samples().filter(sample => truth.is_positive(sample))
+  blighted = valley.samples().filter(sample => truth.is_positive(sample))
   check_rings(player.press("ay\r"), player.state, none, blighted)
 }

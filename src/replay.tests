@@ -58,11 +58,11 @@ test "at the verdict, Space and the right arrow do nothing, and the left arrow s
 
 test "the replay tells each infection on its day, and ends with the true origin" {
   var player = open_case(each(1..=6), seed: each(0..3))
-  (season, truth) = (copy player.state.game.valley, truth_of(player.state.game))
-  names = season.vineyards.map(vineyard => vineyard.name)
+  (valley, truth) = (copy player.state.game.valley, truth_of(player.state.game))
+  names = valley.vineyards.map(vineyard => vineyard.name)
   start = 7 * (truth.origin.week - 1)
   var told = List<Text>()
-  for today in 0..season.end() {
+  for today in 0..valley.end() {
     if today == start {
       told.push("{date_of(today)}: the blight appears at {names[truth.origin.source]}.")
     }
@@ -163,7 +163,7 @@ test "each day of a replay crosses out the scrubbed tool, and shows no suppositi
 ) {
   var player = open_case(number, seed)
   fresh = copy player.state
-  season = fresh.game.valley
+  valley = fresh.game.valley
   keys = choices[..].map(choice => desk_keys[choice % desk_keys.size]).join("")
 
   // Space closes the rules, and n declines a question that the keys left open.
@@ -171,10 +171,10 @@ test "each day of a replay crosses out the scrubbed tool, and shows no suppositi
 
   // This one has the same lab reports, marks and rings, and has done nothing else.
   var plain = Player(App { ..fresh, game: player.state.game, notes: player.state.notes })
-  sample = Sample { place: accused % season.vineyards.size, week: 1 }
+  sample = Sample { place: accused % valley.vineyards.size, week: 1 }
   _ = player.press_at(sample, "a")
   _ = plain.press_at(sample, "a")
-  for day in 0..=season.end() {
+  for day in 0..=valley.end() {
     key = if day == 0 { "y" } else { "l" }
     _ = player.press(key)
     _ = plain.press(key)

@@ -75,17 +75,17 @@ test "any outbreak that would get the same lab reports gives the same screens" (
 // Drawn keys seldom come to the true start with the true tool supposed, where a leak is likeliest.
 test "nothing sets the true start or the scrubbed tool apart, with any highlight or question" {
   fresh = App.new(each(1..4), each(1..=6))
-  (season, truth) = (fresh.game.valley, truth_of(fresh.game).origin)
+  (valley, truth) = (fresh.game.valley, truth_of(fresh.game).origin)
   var script = List<Text>()
-  for _ in 0..=season.rules.tools.size {
+  for _ in 0..=valley.rules.tools.size {
     script.extend([
       "f", "b", "\x1b", "s", "o", "g", "b", "u", "\r", "n", "a", "n", "q", "n", "?", " ", "x",
     ])
   }
 
-  for _ in season.rules.tools { script.push("t") }
+  for _ in valley.rules.tools { script.push("t") }
 
-  other = possible_stories(season, []).max_by(
+  other = possible_stories(valley, []).max_by(
     story => (
       story.origin.source != truth.source,
       story.origin.scrubbed != truth.scrubbed,

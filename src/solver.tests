@@ -3,9 +3,9 @@ import ./fixtures { small_valley }
 import ./outbreak { Origin, spread }
 
 test "three suspects take two tests" {
-  small = small_valley()
-  expect solve(small, stories(small), 1) is none
-  (plan, tests) = shortest_plan(small, stories(small), 4) else panic("it has no plan")
+  valley = small_valley()
+  expect solve(valley, stories(valley), 1) is none
+  (plan, tests) = shortest_plan(valley, stories(valley), 4) else panic("it has no plan")
   expect tests == 2
   expect plan == :test(
     Sample { place: 0, week: 1 },
@@ -15,34 +15,34 @@ test "three suspects take two tests" {
 }
 
 test "one suspect takes no test, however many stories begin there" {
-  small = small_valley()
-  both = [1, 2].map(week => spread(small.loans, Origin { source: 2, week }))
-  expect shortest_plan(small, both, 3) == (:accuse(2), 0)
+  valley = small_valley()
+  both = [1, 2].map(week => spread(valley.loans, Origin { source: 2, week }))
+  expect shortest_plan(valley, both, 3) == (:accuse(2), 0)
 }
 
 test "two sources that leave the same samples can't be told apart" {
-  small = small_valley()
+  valley = small_valley()
   from_ash = Outbreak {
     origin: Origin { source: 0, week: 1 },
     caught_on: [7, 7, none, none, none, none, none, none],
   }
 
   from_birch = Outbreak { ..from_ash, origin: Origin { source: 1, week: 1 } }
-  expect shortest_plan(small, [from_ash, from_birch], 9) is none
+  expect shortest_plan(valley, [from_ash, from_birch], 9) is none
 }
 
 test "there's no plan if no story fits" { expect solve(small_valley(), [], 3) is none }
 
 // This tries every sample, with none of the solver's shortcuts.
-fn can_be_solved(small: Valley, candidates: [Outbreak], tests: Int) -> Bool {
+fn can_be_solved(valley: Valley, candidates: [Outbreak], tests: Int) -> Bool {
   if candidates.all(story => story.origin.source == candidates[0].origin.source) { return true }
   if tests == 0 { return false }
-  for place in 0..small.vineyards.size {
-    for week in 1..=small.rules.weeks {
+  for place in 0..valley.vineyards.size {
+    for week in 1..=valley.rules.weeks {
       sample = Sample { place, week }
-      if can_be_solved(small, candidates.filter(story => story.is_positive(sample)), tests - 1)
+      if can_be_solved(valley, candidates.filter(story => story.is_positive(sample)), tests - 1)
           and can_be_solved(
-            small,
+            valley,
             candidates.filter(story => not story.is_positive(sample)),
             tests - 1,
           ) {
@@ -57,12 +57,13 @@ fn can_be_solved(small: Valley, candidates: [Outbreak], tests: Int) -> Bool {
 type Start { source: Int, week: Int } where 0 <= source < 4 and 1 <= week <= 4
 
 test "the shortcuts lose no plan" (first: Start, more: List<Start>) {
-  small = small_valley()
+  valley = small_valley()
   candidates = ([first] + more.first_items(6)).map(start => {
-    spread(small.loans, Origin { source: start.source, week: start.week })
+    spread(valley.loans, Origin { source: start.source, week: start.week })
   })
 
   for tests in 0..=2 {
-    expect (solve(small, candidates, tests) is not none) == can_be_solved(small, candidates, tests)
+    expect (solve(valley, candidates, tests) is not none)
+      == can_be_solved(valley, candidates, tests)
   }
 }

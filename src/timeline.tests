@@ -12,20 +12,20 @@ fn in_drawn_order(loans: [Loan]) -> List<Loan> {
   loans.sorted_by(loan => (loan.day, loan.borrower))
 }
 
-fn check_rows_and_arrows(board: Board, season: Valley) {
-  expect board.mondays.size == season.rules.weeks
-  expect board.tools.map(entry => entry.1) == season.rules.tools
-  expect board.rows.map(row => row.name) == season.vineyards.map(vineyard => vineyard.name)
+fn check_rows_and_arrows(board: Board, valley: Valley) {
+  expect board.mondays.size == valley.rules.weeks
+  expect board.tools.map(entry => entry.1) == valley.rules.tools
+  expect board.rows.map(row => row.name) == valley.vineyards.map(vineyard => vineyard.name)
   expect board.rows.map(row => row.is_hardy)
-    == season.vineyards.map(vineyard => vineyard.signs is :hardy)
-  expect board.arrows().map(arrow => arrow.loan) == in_drawn_order(season.loans)
+    == valley.vineyards.map(vineyard => vineyard.signs is :hardy)
+  expect board.arrows().map(arrow => arrow.loan) == in_drawn_order(valley.loans)
 }
 
 // What the legend says to draw for a sample whose result is known to be this.
-fn legend_symbol(season: Valley, reports: [Report], sample: Sample, result: Bool?) -> Char {
+fn legend_symbol(valley: Valley, reports: [Report], sample: Sample, result: Bool?) -> Char {
   if reports.has(Report { sample, is_positive: true }) { return '+' }
   if reports.has(Report { sample, is_positive: false }) { return '-' }
-  if season.vineyards[sample.place].signs == :spots(sample.week) { return '*' }
+  if valley.vineyards[sample.place].signs == :spots(sample.week) { return '*' }
   match result {
     some(true) => '●'
     some(false) => '○'
@@ -34,11 +34,11 @@ fn legend_symbol(season: Valley, reports: [Report], sample: Sample, result: Bool
 }
 
 fn check_desk(screen: Str, state: App) {
-  (board, season, reports) = (read_board(screen), state.game.valley, state.game.reports)
-  check_rows_and_arrows(board, season)
-  for sample in season.samples() {
+  (board, valley, reports) = (read_board(screen), state.game.valley, state.game.reports)
+  check_rows_and_arrows(board, valley)
+  for sample in valley.samples() {
     expect board.symbol(sample)
-      == legend_symbol(season, reports, sample, own_result(season, reports, sample))
+      == legend_symbol(valley, reports, sample, own_result(valley, reports, sample))
   }
 
   expect screen.contains(" {state.game.allowance - reports.size} test")
@@ -100,18 +100,18 @@ test "each day of a replay draws the true outbreak as far as that day" (
 
   var player = open_case(number, seed)
   _ = player.press_at(pick_sample(tested.0, tested.1), "\ryay")
-  (season, reports) = (copy player.state.game.valley, copy player.state.game.reports)
+  (valley, reports) = (copy player.state.game.valley, copy player.state.game.reports)
   truth = truth_of(player.state.game)
-  for today in 0..=season.end() {
+  for today in 0..=valley.end() {
     board = read_board(player.press(if today == 0 { "h" } else { "l" }))
-    check_rows_and_arrows(board, season)
+    check_rows_and_arrows(board, valley)
     expect board.arrows().filter(arrow => arrow.is_heavy).map(arrow => arrow.loan)
       == in_drawn_order(truth.carriers.filter(loan => loan.day <= today))
 
-    for sample in season.samples() {
+    for sample in valley.samples() {
       is_past = 7 * (sample.week - 1) <= today
-      result = if is_past { truth.is_positive(sample) } else { own_result(season, reports, sample) }
-      expect board.symbol(sample) == legend_symbol(season, reports, sample, result)
+      result = if is_past { truth.is_positive(sample) } else { own_result(valley, reports, sample) }
+      expect board.symbol(sample) == legend_symbol(valley, reports, sample, result)
     }
   }
 }

@@ -14,14 +14,14 @@ test "a tool's route has each stay and each loan" {
 }
 
 test "looking back and looking forward both agree with how blight spreads" {
-  season = generate(each(0..2), each(2, 6)).valley
-  for scrubbed in scrubbed_choices(season.rules) {
-    looks_back = season.samples().map(sample => upstream(season, sample, scrubbed))
-    for start in season.samples() {
-      story = spread(season.loans, Origin { source: start.place, week: start.week, scrubbed })
-      forward = downstream(season, story, season.end())
+  valley = generate(each(0..2), each(2, 6)).valley
+  for scrubbed in scrubbed_choices(valley.rules) {
+    looks_back = valley.samples().map(sample => upstream(valley, sample, scrubbed))
+    for start in valley.samples() {
+      story = spread(valley.loans, Origin { source: start.place, week: start.week, scrubbed })
+      forward = downstream(valley, story, valley.end())
       expect forward.loans.size == forward.spans.size - 1
-      for at, sample in season.samples() {
+      for at, sample in valley.samples() {
         expect looks_back[at].covers(start) == story.is_positive(sample)
         expect forward.covers(sample) == story.is_positive(sample)
       }

@@ -28,20 +28,20 @@ test "the verdict on each vineyard says just what the player's evidence had left
   set_time_limit(120s)
 
   var player = open_case(number, seed)
-  (season, truth) = (copy player.state.game.valley, truth_of(player.state.game))
+  (valley, truth) = (copy player.state.game.valley, truth_of(player.state.game))
 
   // The early weeks' samples are the ones that tell most.
   for (place, week) in tested {
     _ = player.press_at(pick_sample(place, week, latest: 5), "\ry")
   }
 
-  rivals = sources_in(possible_stories(season, player.state.game.reports))
+  rivals = sources_in(possible_stories(valley, player.state.game.reports))
     .filter(place => place != truth.origin.source)
-  for place, vineyard in season.vineyards {
+  for place, vineyard in valley.vineyards {
     var accuser = copy player
     question = accuser.press_at(Sample { place, week: 1 }, "a")
     expect question.contains("Accuse {vineyard.name} of starting the blight?")
-    expected = match rivals.map(rival => season.vineyards[rival].name)[..] {
+    expected = match rivals.map(rival => valley.vineyards[rival].name)[..] {
       _ if place != truth.origin.source =>
         "WRONG. You accused {vineyard.name}, which didn't start it."
       [] => "SOLVED. You accused {vineyard.name}, and your evidence left no doubt."
@@ -73,13 +73,13 @@ test "the sure way on the screen gets those results from the lab, and solves the
 
   var guesser = open_case(number, seed)
   var follower = copy guesser
-  (season, truth) = (copy guesser.state.game.valley, truth_of(guesser.state.game))
+  (valley, truth) = (copy guesser.state.game.valley, truth_of(guesser.state.game))
   sure_way = read_sure_way(guesser.press("ay\r"))
 
   for step in sure_way { _ = follower.press_at(step.sample, "\ry") }
 
   expect follower.state.game.reports == sure_way
-  expect sources_in(possible_stories(season, sure_way)) == Set.of([truth.origin.source])
+  expect sources_in(possible_stories(valley, sure_way)) == Set.of([truth.origin.source])
   verdict = follower.press_at(Sample { place: truth.origin.source, week: 1 }, "ay\r")
   expect read_caption(verdict).starts_with("SOLVED")
 }

@@ -11,8 +11,8 @@ test "all six cases can be solved from the keyboard, by what the screen reports"
   var player = Player(App.new(each(10, 20), 1))
   for number in 1..=6 {
     expect player.press(" ").contains("Case {number}:")
-    season = player.state.game.valley
-    (plan, _) = shortest_plan(season, stories(season), player.state.game.allowance)
+    valley = player.state.game.valley
+    (plan, _) = shortest_plan(valley, stories(valley), player.state.game.allowance)
       else panic("it has no plan")
     var step = plan
     while step is :test(sample, if_positive, if_clean) {
@@ -32,8 +32,8 @@ test "a player who has only the screen can always solve the case" (number: CaseN
 
   var player = Player(App.new(seed, number))
   page = read_rules_page(player.screen())
-  season = read_valley(page, read_board(player.press(" ")))
-  (plan, _) = shortest_plan(season, stories(season), page.allowance) else panic("it has no plan")
+  valley = read_valley(page, read_board(player.press(" ")))
+  (plan, _) = shortest_plan(valley, stories(valley), page.allowance) else panic("it has no plan")
   var step = plan
   while step is :test(sample, if_positive, if_clean) {
     board = read_board(player.press_at(sample, "\ry"))
