@@ -1,6 +1,6 @@
 // The inspector's desk: the open case, and all that the player can do to it. This module knows
 // nothing about the screen.
-import ./evidence { Report, could_be_start, starts_after, suspects_after }
+import ./evidence { Report, could_be_start, sources_after, starts_after }
 import ./generator
 import ./grading { Review, is_fair, review }
 import ./levels { CaseNumber, last_case }
@@ -123,7 +123,7 @@ pub fn App.ring_fitting_starts(edit self) {
 
   starts = starts_after(@game.valley, @game.reports)
   @make_move((edit notes) => notes.add_rings(starts))
-  @notice = :ringed(starts.size, suspects_after(@game.valley, @game.reports).size)
+  @notice = :ringed(starts.size, sources_after(@game.valley, @game.reports).size)
 }
 
 pub fn App.set_lens(edit self, lens: Lens) {

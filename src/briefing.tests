@@ -85,7 +85,7 @@ test "so does a case with any other rules" (
   }
 
   origin = Origin { source: 0, week: 1, scrubbed: if has_scrubbed_tool { :shears } else { none } }
-  game = Mystery.of(valley, origin, allowance) else panic("there's only one suspect")
+  game = Mystery.of(valley, origin, allowance) else panic("there's only one vineyard")
   check_shown_rules(App { seed: 0, number: 1, game })
 }
 
@@ -101,7 +101,7 @@ test "case 3 doesn't say that week 1 clears nobody, where that's just what solve
   expect not page.contains("no longer clears anyone")
 }
 
-// Some sample is reached by half of the suspects, give or take one.
+// Some sample is reached by half of the possible sources, give or take one.
 fn can_be_halved(valley: Valley) -> Bool {
   stories = possible_stories(valley, [])
   valley.samples().any(

@@ -262,7 +262,7 @@ pub spec fn count_sources(candidates: [Outbreak]) -> Int {
 }
 
 // The vineyards in which one of these stories begins.
-pub fn suspects(candidates: [Outbreak]) -> List<Place> {
+pub fn sources_of(candidates: [Outbreak]) -> List<Place> {
   claim every place: Place {
     result.has(place) == any story in candidates { story.origin.source == place }
   }
@@ -318,10 +318,10 @@ pub fn starts_after(valley: Valley, reports: [Report]) -> List<Sample> {
 }
 
 // The vineyards that the spots and these reports haven't cleared.
-pub fn suspects_after(valley: Valley, reports: [Report]) -> List<Place> {
+pub fn sources_after(valley: Valley, reports: [Report]) -> List<Place> {
   claim every place: Place { result.has(place) == could_be_source(valley, reports, place) }
   claim every place in result { result.count_of(place) == 1 }
   claim result.size == source_count(valley, reports)
 
-  suspects(stories_after(valley, reports))
+  sources_of(stories_after(valley, reports))
 }

@@ -1,22 +1,22 @@
 import ./fixtures { small_valley }
 import ./generator { generate }
 
-test "the spots leave three suspects in the small valley" {
-  expect suspects(stories(small_valley())) == [0, 1, 2]
+test "the spots leave three possible sources in the small valley" {
+  expect sources_of(stories(small_valley())) == [0, 1, 2]
 }
 
 test "early spots rule out a story in which the blight came too late" {
   var changed = small_valley()
   changed.vineyards[0].signs = :spots(5)
-  expect suspects(stories(changed)) == [0]
+  expect sources_of(stories(changed)) == [0]
 }
 
 test "having no spots rules out an early infection, unless the vines are hardy" {
   var changed = small_valley()
   changed.vineyards[1].signs = :no_spots
-  expect suspects(stories(changed)) == [2]
+  expect sources_of(stories(changed)) == [2]
   changed.vineyards[1].signs = :hardy
-  expect suspects(stories(changed)) == [0, 1, 2]
+  expect sources_of(stories(changed)) == [0, 1, 2]
 }
 
 test "a late start and a scrubbed tool each add origins" {
@@ -29,7 +29,7 @@ test "a late start and a scrubbed tool each add origins" {
 
 test "a report rules out the stories that disagree with it" {
   reports = [Report { sample: Sample { place: 1, week: 2 }, is_positive: true }]
-  expect suspects(stories(small_valley()).filter(story => fits_reports(story, reports))) == [0, 1]
+  expect sources_of(stories(small_valley()).filter(story => fits_reports(story, reports))) == [0, 1]
 }
 
 test "reports narrow the bounds of their own vineyard" {

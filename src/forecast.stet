@@ -1,7 +1,7 @@
 // Says how many of the player's candidates each result of a test would leave.
 import ./evidence {
-  Report, could_be_source, could_be_start, count_sources, is_possible, source_count, stories_after,
-  suspects,
+  Report, could_be_source, could_be_start, count_sources, is_possible, source_count, sources_of,
+  stories_after,
 }
 import ./notebook { Notebook }
 import ./outbreak { Origin, Outbreak, had_blight_by }
@@ -43,7 +43,7 @@ pub fn Basis.forecast(self, sample: Sample) -> Forecast? {
   clean = candidates.filter(story => not story.is_positive(sample))
   proof counts_sources_left(self, Report { sample, is_positive: true }, positive)
   proof counts_sources_left(self, Report { sample, is_positive: false }, clean)
-  Forecast { is_of_rings, if_positive: suspects(positive).size, if_clean: suspects(clean).size }
+  Forecast { is_of_rings, if_positive: sources_of(positive).size, if_clean: sources_of(clean).size }
 }
 
 // A ring stands unless it's struck out.

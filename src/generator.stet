@@ -1,7 +1,7 @@
 // Invents cases. It proposes valleys that are hard enough, and `Mystery.of` accepts only those that
 // can be solved.
 import random { Rng }
-import ./evidence { allowed_origins, first_positive_week, stories, suspects }
+import ./evidence { allowed_origins, first_positive_week, sources_of, stories }
 import ./levels { CaseNumber, Level, level_for }
 import ./mystery { Mystery }
 import ./outbreak { Origin, spread }
@@ -73,10 +73,10 @@ fn propose(level: Level, edit rng: Rng) -> Mystery? {
   none
 }
 
-// How far a valley is from making a good case. It needs enough suspects, spots across the valley,
-// and every tool and vineyard taking part.
+// How far a valley is from making a good case. It needs enough possible sources, spots across
+// the valley, and every tool and vineyard taking part.
 fn shortfall(level: Level, proposed: Valley) -> Int {
-  missing_suspects = level.min_suspects - suspects(stories(proposed)).size
+  missing_sources = level.min_sources - sources_of(stories(proposed)).size
   missing_spots = proposed.vineyards.count(vineyard => vineyard.signs is :no_spots) - 1
   idle_tools = level.rules.tools.count(tool => proposed.loans.count(loan => loan.tool == tool) < 3)
   var dealings = List.filled(level.vineyards, 0)
@@ -85,14 +85,14 @@ fn shortfall(level: Level, proposed: Valley) -> Int {
     dealings[loan.borrower] += 1
   }
 
-  max(missing_suspects, 0) + max(missing_spots, 0) + idle_tools + dealings.count(count => count < 2)
+  max(missing_sources, 0) + max(missing_spots, 0) + idle_tools + dealings.count(count => count < 2)
 }
 
-// The truth is drawn afresh from the stories, with each suspect as likely as the next, so that
-// knowing this generator's habits is no help.
+// The truth is drawn afresh from the stories, with each possible source as likely as the next, so
+// that knowing this generator's habits is no help.
 fn pick_origin(valley: Valley, edit rng: Rng) -> Origin {
   candidates = stories(valley)
-  source = rng.choice(suspects(candidates)) else panic("a valley fits the outbreak that made it")
+  source = rng.choice(sources_of(candidates)) else panic("a valley fits the outbreak that made it")
   from_source = candidates.filter(story => story.origin.source == source)
   from_source[rng.below(from_source.size)].origin
 }

@@ -35,7 +35,7 @@ test "a case is as hard as its level says, and its tools go from borrower to bor
   number = each(1..=6)
   game = generate(each(-1, Int.max_value()), number)
   level = level_for(number)
-  expect suspects(stories(game.valley)).size >= level.min_suspects
+  expect sources_of(stories(game.valley)).size >= level.min_sources
   expect level.par == game.par and game.par <= game.allowance
   expect game.valley.vineyards.count(vineyard => vineyard.signs is :hardy) == level.hardy_vineyards
 
@@ -89,7 +89,7 @@ fn is_fair_count(count: Int, tries: Int, one_in: Int) -> Bool {
   (count * one_in - tries).pow(2) <= 16 * tries * (one_in - 1)
 }
 
-test "each suspect is drawn as often as the next, however many stories begin there" {
+test "each possible source is drawn as often as the next, however many stories begin there" {
   var valley = small_valley(), rng = random.new(1)
   valley.rules.latest_start = 3
   sources = stories(valley).map(story => story.origin.source)
@@ -108,11 +108,11 @@ test "no rule of thumb finds the source of generated cases more or less often th
   for seed in 0..300 {
     game = generate(seed, 1)
     valley = game.valley
-    places = suspects(stories(valley))
+    places = sources_of(stories(valley))
     if places.size != by_row.size { continue }
     source = truth_of(game).origin.source
     cases += 1
-    by_row[places.find(source) else panic("the source is a suspect")] += 1
+    by_row[places.find(source) else panic("the true source is possible")] += 1
     if places.min_by(place => first_spots(valley.vineyards[place])) == source { first_to_show += 1 }
     if places.max_by(place => valley.loans.count(loan => loan.lender == place)) == source {
       busiest += 1

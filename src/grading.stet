@@ -1,6 +1,6 @@
 // Grades the player's tests. It sees only the valley and the lab's reports, and never the truth.
 import ./evidence {
-  Report, could_be_source, is_possible, leaves_only, source_count, stories_after, suspects_after,
+  Report, could_be_source, is_possible, leaves_only, source_count, sources_after, stories_after,
 }
 import ./outbreak { Outbreak }
 import ./solver {
@@ -125,8 +125,8 @@ pub fn review(valley: Valley, reports: [Report], allowance: Tests) -> Review {
     proof fewer_reports_can_happen(valley, reports, at)
     tests.push(GradedTest {
       report,
-      sources_before: suspects_after(valley, reports[..at]).size,
-      sources_after: suspects_after(valley, reports[..at + 1]).size,
+      sources_before: sources_after(valley, reports[..at]).size,
+      sources_after: sources_after(valley, reports[..at + 1]).size,
       grade: grade(valley, reports[..at], report.sample, allowance - at),
     })
   }
@@ -140,8 +140,8 @@ fn grade(valley: Valley, earlier: [Report], sample: Sample, tests: Tests) -> Gra
     is_deserved(valley, earlier, tests, sample, result)
   }
 
-  proof one_suspect_settles_it(valley, earlier, suspects_after(valley, earlier))
-  if suspects_after(valley, earlier).size == 1 { return :not_needed }
+  proof one_source_settles_it(valley, earlier, sources_after(valley, earlier))
+  if sources_after(valley, earlier).size == 1 { return :not_needed }
   better = first_safe_test(valley, earlier, tests) else return :too_late
 
   possible = stories_after(valley, earlier)

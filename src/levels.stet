@@ -12,8 +12,8 @@ pub data Level {
   rules: Rules,
   vineyards: Size,
   hardy_vineyards: Size = 0,
-  // The spots have to leave at least this many suspects.
-  min_suspects: Size,
+  // The spots have to leave at least this many possible sources.
+  min_sources: Size,
   // The best plan takes this many tests at worst. The rest of the allowance is spare.
   par: Tests,
   allowance: Tests,
@@ -31,7 +31,7 @@ const levels: List<Level> = [
       tools: [:shears, :sprayer, :bins],
     },
     vineyards: 5,
-    min_suspects: 4,
+    min_sources: 4,
     par: 2,
     allowance: 3,
   },
@@ -46,7 +46,7 @@ const levels: List<Level> = [
       tools: [:shears, :sprayer, :bins],
     },
     vineyards: 6,
-    min_suspects: 5,
+    min_sources: 5,
     par: 3,
     allowance: 3,
   },
@@ -61,7 +61,7 @@ const levels: List<Level> = [
       tools: [:shears, :sprayer, :bins, :ladder],
     },
     vineyards: 7,
-    min_suspects: 5,
+    min_sources: 5,
     par: 3,
     allowance: 4,
   },
@@ -77,7 +77,7 @@ const levels: List<Level> = [
     },
     vineyards: 7,
     hardy_vineyards: 2,
-    min_suspects: 6,
+    min_sources: 6,
     par: 3,
     allowance: 3,
   },
@@ -93,7 +93,7 @@ const levels: List<Level> = [
       has_scrubbed_tool: true,
     },
     vineyards: 8,
-    min_suspects: 6,
+    min_sources: 6,
     par: 3,
     allowance: 4,
   },
@@ -110,7 +110,7 @@ const levels: List<Level> = [
     },
     vineyards: 8,
     hardy_vineyards: 2,
-    min_suspects: 7,
+    min_sources: 7,
     par: 4,
     allowance: 4,
   },

@@ -2,7 +2,7 @@
 // module, which gives it out only as lab reports until the player has accused someone.
 import ./evidence {
   Report, could_be_source, explains_reports, is_allowed, is_possible, is_story, known_result,
-  leaves_only, obeys_delay, stories, suspects_after,
+  leaves_only, obeys_delay, sources_after, stories,
 }
 import ./notebook { Notebook }
 import ./outbreak { Origin, Outbreak, obeys_rules }
@@ -173,7 +173,7 @@ pub fn Mystery.solution(self) -> Solution? {
 
 fn Mystery.verdict(self, accused: Place) -> Verdict {
   if accused != @truth.origin.source { return :wrong }
-  rivals = suspects_after(@valley, @reports).filter(place => place != accused)
+  rivals = sources_after(@valley, @reports).filter(place => place != accused)
   if rivals.is_empty() { :proved } else { :lucky(rivals) }
 }
 
@@ -217,7 +217,7 @@ pub spec fn are_twins(a: Mystery, b: Mystery) -> Bool {
 }
 
 // A valley is accepted with each of its stories as the truth, or with none. So the generator's
-// retries favor no suspect, and neither the par nor the plan can hint at the source.
+// retries favor no vineyard, and neither the par nor the plan can hint at the source.
 pub proof fn truth_does_not_shape_case(valley: Valley, a: Outbreak, b: Outbreak, allowance: Tests) {
   require is_story(valley, a) and is_story(valley, b)
   claim match (Mystery.of(valley, a.origin, allowance), Mystery.of(valley, b.origin, allowance)) {

@@ -91,7 +91,7 @@ test "nothing sets the true start or the scrubbed tool apart, with any highlight
       story.origin.scrubbed != truth.scrubbed,
       story.origin.week != truth.week,
     )
-  ) else panic("there are suspects")
+  ) else panic("some outbreak fits")
 
   route = [(Sample { place: truth.source, week: truth.week }, script)]
   var player = Player(fresh), twin = twin_of(fresh, other.origin)

@@ -1,5 +1,5 @@
 // Finds a way to name the source for certain. It sees only what the player does.
-import ./evidence { Report, count_sources, has_source, suspects }
+import ./evidence { Report, count_sources, has_source, sources_of }
 import ./outbreak { Outbreak, had_blight_by }
 import ./valley { Place, Sample, Valley, max_vineyards }
 
@@ -96,9 +96,9 @@ pub fn solve(valley: Valley, stories: [Outbreak], tests: Tests) -> Plan? {
   source = (try stories.first()).origin.source
   if stories.all(story => story.origin.source == source) { return :accuse(source) }
 
-  // Each test has two results, so it can at best halve the suspects.
+  // Each test has two results, so it can at best halve the possible sources.
   proof what_a_win_takes(valley, stories, tests)
-  if tests == 0 or suspects(stories).size > 1 << tests { return none }
+  if tests == 0 or sources_of(stories).size > 1 << tests { return none }
 
   samples = telling_samples(valley, stories)
   proof telling_samples_suffice(valley, stories, tests)

@@ -2,7 +2,7 @@ import ./evidence { stories }
 import ./fixtures { small_valley }
 import ./outbreak { Origin, spread }
 
-test "three suspects take two tests" {
+test "three possible sources take two tests" {
   valley = small_valley()
   expect solve(valley, stories(valley), 1) is none
   (plan, tests) = shortest_plan(valley, stories(valley), 4) else panic("it has no plan")
@@ -14,7 +14,7 @@ test "three suspects take two tests" {
   )
 }
 
-test "one suspect takes no test, however many stories begin there" {
+test "one possible source takes no test, however many stories begin there" {
   valley = small_valley()
   both = [1, 2].map(week => spread(valley.loans, Origin { source: 2, week }))
   expect shortest_plan(valley, both, 3) == (:accuse(2), 0)

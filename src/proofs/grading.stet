@@ -47,7 +47,7 @@ proof fn safe_keeps_a_win(
   )
 }
 
-proof fn one_suspect_settles_it(valley: Valley, reports: [Report], places: [Place]) {
+proof fn one_source_settles_it(valley: Valley, reports: [Report], places: [Place]) {
   require every place: Place { places.has(place) == could_be_source(valley, reports, place) }
   require every place in places { places.count_of(place) == 1 }
   claim (places.size == 1) == is_settled(valley, reports)
