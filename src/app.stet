@@ -2,7 +2,7 @@
 // nothing about the screen.
 import ./evidence { Report, could_be_start, sources_after, starts_after }
 import ./generator
-import ./grading { Review, is_fair, review }
+import ./grading { Debrief, debrief_of, is_fair }
 import ./levels { CaseNumber, last_case }
 import ./mystery { Mystery, Refusal }
 import ./notebook { Notebook }
@@ -18,7 +18,7 @@ pub type Mode =
   | confirming_accusation
   | confirming_quit
   | replay(today: Day, is_playing: Bool)
-  | debrief(Review)
+  | debrief(Debrief)
 
 // The answer to the last key, which stays until the cursor moves. Undo's also give way to a move.
 pub type Notice =
@@ -160,7 +160,7 @@ pub fn App.show_day(edit self, day: Int, is_playing: Bool) {
 pub fn App.open_debrief(edit self) {
   claim @mode is :debrief(shown) and is_fair(@game.valley, @game.reports, @game.allowance, shown)
 
-  @mode = :debrief(review(@game.valley, @game.reports, @game.allowance))
+  @mode = :debrief(debrief_of(@game.valley, @game.reports, @game.allowance))
 }
 
 // Returns the seed and number of the case to play next, which is this one until it's closed. A

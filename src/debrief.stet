@@ -2,15 +2,15 @@
 import extra/term_ui as ui
 import ./app { App }
 import ./controls { ask_to_quit, is_typed, key_line, next_case_key }
-import ./grading { GradedTest, Review }
+import ./grading { Debrief, GradedTest }
 import ./levels { CaseNumber }
 import ./page { entry, heading }
 import ./parting
 import ./phrases { sample_name, with_result }
 import ./valley { Sample, Valley }
 
-pub fn show(edit state: App, review: Review) {
-  draw(state.seed, state.number, state.game.valley, review)
+pub fn show(edit state: App, debrief: Debrief) {
+  draw(state.seed, state.number, state.game.valley, debrief)
   key_line([next_case_key(state), ("d Esc", "back to the verdict"), ("q", "quit")])
   if is_typed('d') or ui.is_pressed(:escape) {
     state.show_day(state.game.valley.end(), is_playing: false)
@@ -20,12 +20,12 @@ pub fn show(edit state: App, review: Review) {
   if is_typed('q') { ask_to_quit(edit state) }
 }
 
-fn draw(seed: Int, number: CaseNumber, valley: Valley, review: Review) {
+fn draw(seed: Int, number: CaseNumber, valley: Valley, debrief: Debrief) {
   page.show("DEBRIEF   Your tests", () => {
     ui.label(" ")
-    if review.tests.is_empty() { ui.label("You made no tests.") }
-    for graded in review.tests { ui.label(about_test(valley, graded)) }
-    if review.missed is some(sample) {
+    if debrief.tests.is_empty() { ui.label("You made no tests.") }
+    for graded in debrief.tests { ui.label(about_test(valley, graded)) }
+    if debrief.missed is some(sample) {
       ui.label("You could still have made sure. {advice(valley, sample)}")
     }
 

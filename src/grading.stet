@@ -16,7 +16,7 @@ pub type Grade = not_needed | too_late | wasted(better: Sample) | risky(better: 
 pub data GradedTest { report: Report, sources_before: Size, sources_after: Size, grade: Grade }
 
 // `missed` is a safe test that was left, if several sources were still possible at the end.
-pub data Review { tests: List<GradedTest>, missed: Sample? }
+pub data Debrief { tests: List<GradedTest>, missed: Sample? }
 
 spec fn can_happen(valley: Valley, reports: [Report]) -> Bool {
   any story: Outbreak { is_possible(valley, reports, story) }
@@ -104,13 +104,13 @@ spec fn is_fair_line(
     and is_deserved(valley, reports[..at], allowance - at, reports[at].sample, line.grade)
 }
 
-pub spec fn is_fair(valley: Valley, reports: [Report], allowance: Int, shown: Review) -> Bool {
+pub spec fn is_fair(valley: Valley, reports: [Report], allowance: Int, shown: Debrief) -> Bool {
   shown.tests.size == reports.size
     and (every at, line in shown.tests { is_fair_line(valley, reports, allowance, at, line) })
     and is_sound_advice(valley, reports, allowance - reports.size, shown.missed)
 }
 
-pub fn review(valley: Valley, reports: [Report], allowance: Tests) -> Review {
+pub fn debrief_of(valley: Valley, reports: [Report], allowance: Tests) -> Debrief {
   require reports.size <= allowance
   claim result.tests.size == reports.size
   claim if are_real(valley, reports) { is_fair(valley, reports, allowance, result) }
@@ -131,7 +131,7 @@ pub fn review(valley: Valley, reports: [Report], allowance: Tests) -> Review {
     })
   }
 
-  Review { tests, missed: first_safe_test(valley, reports, allowance - reports.size) }
+  Debrief { tests, missed: first_safe_test(valley, reports, allowance - reports.size) }
 }
 
 // Grades a test by what was known before it. `tests` is how many were left, counting this one.
@@ -183,5 +183,6 @@ pub proof fn grade_takes_no_hindsight(
   require at < a.size <= allowance and at < b.size <= allowance
   require are_real(valley, a) and are_real(valley, b)
   require a[..at] == b[..at] and a[at].sample == b[at].sample
-  claim review(valley, a, allowance).tests[at].grade == review(valley, b, allowance).tests[at].grade
+  claim debrief_of(valley, a, allowance).tests[at].grade
+    == debrief_of(valley, b, allowance).tests[at].grade
 }

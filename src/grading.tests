@@ -17,10 +17,10 @@ test "a test gets the first grade that applies" {
 
 test "a sure way is missed only with several sources possible and enough tests left" {
   valley = small_valley()
-  expect review(valley, [], 2) == Review { tests: [], missed: ash }
-  expect review(valley, [], each(0, 1)).missed is none
-  expect review(valley, [Report { sample: ash, is_positive: false }], 2).missed == birch
-  expect review(valley, [Report { sample: ash, is_positive: true }], 2).missed is none
+  expect debrief_of(valley, [], 2) == Debrief { tests: [], missed: ash }
+  expect debrief_of(valley, [], each(0, 1)).missed is none
+  expect debrief_of(valley, [Report { sample: ash, is_positive: false }], 2).missed == birch
+  expect debrief_of(valley, [Report { sample: ash, is_positive: true }], 2).missed is none
 }
 
 // The grades as the debrief's page words them, by the slow model.
@@ -37,7 +37,7 @@ fn model_grade(edit planner: Planner, stories: [Story], sample: Sample, tests: I
   :safe
 }
 
-test "every sample gets the model's grade, and each review agrees, as a case is played" (
+test "every sample gets the model's grade, and each debrief agrees, as a case is played" (
   number: CaseNumber,
   seed: Int,
   choices: [u8; 4],
@@ -55,7 +55,7 @@ test "every sample gets the model's grade, and each review agrees, as a case is 
       none
     }
 
-    expect review(valley, game.reports, game.allowance) == Review { tests: graded, missed }
+    expect debrief_of(valley, game.reports, game.allowance) == Debrief { tests: graded, missed }
     if tests == 0 { return }
 
     samples = valley.samples().filter(sample => game.refusal(sample) is none)

@@ -48,7 +48,7 @@ pub fn show(edit state: App) {
         if is_confirmed(edit state) { ui.quit() }
       }
       :replay(today, is_playing) => replay.show(edit state, today, is_playing)
-      :debrief(review) => debrief.show(edit state, review)
+      :debrief(shown) => debrief.show(edit state, shown)
     }
   })
 }
