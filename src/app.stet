@@ -1,4 +1,4 @@
-// The inspector's desk: the open case, and all that the player can do to it. This module knows
+// The state of the game: the case in play, and all that the player can do to it. This module knows
 // nothing about the screen.
 import ./evidence { Report, could_be_start, sources_after, starts_after }
 import ./generator

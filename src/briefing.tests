@@ -8,7 +8,7 @@ import ./reader {
 import ./solver { Tests }
 import ./valley { Rules, Sample, Vineyard, Week }
 
-// The rules page, and each reminder of it at the desk, has to give this case's own numbers.
+// The rules page, and each reminder of it below the board, has to give this case's own numbers.
 fn check_shown_rules(state: App) {
   var player = Player(state)
   rules = state.game.valley.rules
@@ -21,10 +21,10 @@ fn check_shown_rules(state: App) {
     allowance: state.game.allowance,
   }
 
-  desk = flowed(player.press(" "))
-  expect read_weeks(between(desk, "The blight began ", ".")) == page.start_weeks
-  expect read_delay(desk) == page.delay
-  expect desk.contains("One tool carried nothing.") == page.has_scrubbed_tool
+  reminder = flowed(player.press(" "))
+  expect read_weeks(between(reminder, "The blight began ", ".")) == page.start_weeks
+  expect read_delay(reminder) == page.delay
+  expect reminder.contains("One tool carried nothing.") == page.has_scrubbed_tool
 
   underlined = player.styled_screen().flat_map(line => line.filter(run => run.style.underline))
   expect underlined.map(run => number(run.text)) == page.start_weeks
@@ -48,8 +48,8 @@ test "each case opens with all of its rules, which fit on the smallest screen" {
   expect screen.contains("hardy vines (~)") == (number is 4 | 6)
   expect screen.contains("always scrubbed") == (number is 5 | 6)
 
-  desk_screen = player.press(" ")
-  expect desk_screen.contains("q quit") and not desk_screen.contains("…")
+  board_screen = player.press(" ")
+  expect board_screen.contains("q quit") and not board_screen.contains("…")
   expect player.press("?") == screen
 }
 

@@ -1,6 +1,6 @@
 // The page that d opens at the verdict. grading.tests checks its grades against the model.
 import ./model { truth_of }
-import ./player { Player, desk_keys, open_case, pick_sample }
+import ./player { Player, investigation_keys, open_case, pick_sample }
 import ./reader { between, flowed }
 
 // The verdict of a case, after these tests and an accusation.
@@ -166,8 +166,11 @@ test "rings, marks, suppositions and the vineyard that's accused play no part in
   var player = open_case(number, seed)
   var plain = copy player
   for (place, week, key) in steps {
-    // Space and n lead back to the desk from the rules or a question.
-    _ = player.press_at(pick_sample(place, week, latest: 5), "{desk_keys[key % desk_keys.size]} n")
+    // Space and n lead back to the board from the rules or a question.
+    _ = player.press_at(
+      pick_sample(place, week, latest: 5),
+      "{investigation_keys[key % investigation_keys.size]} n",
+    )
   }
 
   for report in player.state.game.reports { _ = plain.press_at(report.sample, "\ry") }

@@ -1,6 +1,6 @@
 // Following a tool with t, [ and ].
 import ./model { date_of }
-import ./player { Player, desk_keys, open_case, open_small_case }
+import ./player { Player, investigation_keys, open_case, open_small_case }
 import ./reader { between, read_board, read_caption, read_row }
 
 // The cursor's sample, and the loan or the caption that this key leaves below it.
@@ -116,8 +116,8 @@ test "after any keys, turning round crosses back over the loan that was just cro
   for (choice, goes_on) in steps {
     (key, opposite) = if goes_on { ("]", "[") } else { ("[", "]") }
 
-    // Space and n lead back to the desk from the rules or a question.
-    crossed = player.press(" {desk_keys[choice % desk_keys.size]} n{key}")
+    // Space and n lead back to the board from the rules or a question.
+    crossed = player.press(" {investigation_keys[choice % investigation_keys.size]} n{key}")
     if crossed.contains("loan to follow.") { continue }
 
     loan = between(read_caption(crossed), "Following the ", ", after the samples")

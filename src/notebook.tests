@@ -46,7 +46,7 @@ test "g counts just the starts that the reports have left" {
   expect read_caption(open_case(1).press("gjjjj\ryg")).ends_with("Ringed 1 start in 1 vineyard.")
 }
 
-test "g and ×?× are on the rules page, and g is among the desk's keys" {
+test "g and ×?× are on the rules page, and g is among the keys below the board" {
   var player = Player(App.new(0, each(1..=6)))
   expect player.screen()
     .contains(" g     Ring all starts that fit the evidence. ×?× is a ring that's ruled out.")
@@ -145,7 +145,7 @@ fn check_rings(screen: Str, state: App, cursor: Sample?, heavy: [Sample]) {
   expect not board.framed(Sample { place: truth.source, week: truth.week }).contains("×")
 }
 
-test "just the rings where nothing that fits begins are struck out, at the desk and in the replay" (
+test "just the rings where nothing that fits begins are struck out, while investigating and in the replay" (
   number: CaseNumber,
   seed: Int,
   steps: [(u8, u8); 5],

@@ -9,7 +9,7 @@ import ./valley { Sample, Week, last_week, max_vineyards }
 import ./view
 
 // The keys that can be pressed before an accusation, and the Enter and y that make a test.
-pub const desk_keys: List<Text> = [
+pub const investigation_keys: List<Text> = [
   "h", "j", "k", "l", "b", "f", "x", "t", "[", "]", "s", "o", "g", "u", "\x1b", "?", "\r", "\ry",
   "n",
 ]

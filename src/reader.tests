@@ -168,7 +168,7 @@ pub fn read_caption(screen: Str) -> Text {
   lines = screen.lines()
   legend = lines.find_where(line => line.starts_with("══")) else panic("it has no legend")
 
-  // A replay has a line more for them than the desk has, and a line less of keys.
+  // The replay has a line more for them than the investigation has, and a line less of keys.
   end = lines.size - if lines[lines.size - 2].contains("arrows move") { 2 } else { 1 }
   flowed(lines[legend + 1..end].join(" "))
 }
@@ -199,7 +199,7 @@ pub fn read_heavy_samples(screen: Str, cursor: Sample) -> List<Sample> {
   samples.filter(sample => board.is_on_heavy_line(sample, cursor))
 }
 
-// All that the rules page and an untouched desk say about a case.
+// All that the rules page and an untouched board say about a case.
 pub fn read_valley(page: RulesPage, board: Board) -> Valley {
   var vineyards = List<Vineyard>()
   for place, row in board.rows {

@@ -3,7 +3,7 @@
 import extra/tui { Run }
 import ./levels { CaseNumber }
 import ./model { date_of, truth_of }
-import ./player { Player, desk_keys, open_case, open_small_case }
+import ./player { Player, investigation_keys, open_case, open_small_case }
 import ./reader { between, read_board, read_caption, read_rings, read_row, read_top_line }
 import ./valley { Sample, Tool }
 
@@ -164,7 +164,7 @@ test "each day of a replay crosses out the scrubbed tool, and shows no suppositi
   var player = open_case(number, seed)
   fresh = copy player.state
   valley = fresh.game.valley
-  keys = choices[..].map(choice => desk_keys[choice % desk_keys.size]).join("")
+  keys = choices[..].map(choice => investigation_keys[choice % investigation_keys.size]).join("")
 
   // Space closes the rules, and n declines a question that the keys left open.
   _ = player.press("{"x".repeat(suppositions % 6)}{keys} n")

@@ -6,7 +6,7 @@ import ./levels { CaseNumber }
 import ./model { possible_stories, truth_of }
 import ./mystery { Mystery }
 import ./outbreak { Origin }
-import ./player { Player, desk_keys, pick_sample }
+import ./player { Player, investigation_keys, pick_sample }
 import ./valley { Sample }
 
 const hardest_case = App { ..App.new(0, 6), mode: :investigating }
@@ -53,7 +53,7 @@ test "any outbreak that would get the same lab reports gives the same screens" (
   set_time_limit(120s)
 
   // The a only asks the question, since Space and n follow each of these.
-  keys = desk_keys + ["a", "d"]
+  keys = investigation_keys + ["a", "d"]
   fresh = App.new(seed, number)
   var route = List<(Sample, List<Text>)>()
   for (place, week, key) in steps {
@@ -106,7 +106,7 @@ test "two outbreaks look the same until a lab report tells them apart" (
 ) {
   var first = twin_of(hardest_case, pick_origin(a)), second = twin_of(hardest_case, pick_origin(b))
   for choice in choices {
-    keys = desk_keys[choice % desk_keys.size]
+    keys = investigation_keys[choice % investigation_keys.size]
     _ = first.press(keys)
     _ = second.press(keys)
     if first.state.game.reports != second.state.game.reports { return }
@@ -133,7 +133,7 @@ test "no keys change the outbreak, or make a caption that doesn't fit" (
 ) {
   var player = twin_of(hardest_case, pick_origin(story))
   var untouched = copy player.state.game
-  keys = desk_keys.filter(key => key != "n") + ["a", "y", " ", "r", "d"]
+  keys = investigation_keys.filter(key => key != "n") + ["a", "y", " ", "r", "d"]
   for choice in choices {
     expect not player.press(keys[choice % keys.size]).contains("…")
   }

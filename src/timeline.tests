@@ -2,7 +2,7 @@
 import ./app { App }
 import ./levels { CaseNumber }
 import ./model { own_result, truth_of }
-import ./player { desk_keys, open_case, open_small_case, pick_sample }
+import ./player { investigation_keys, open_case, open_small_case, pick_sample }
 import ./reader { Board, read_board, read_row }
 
 type Columns = Int where 80 <= it <= 200
@@ -33,7 +33,7 @@ fn legend_symbol(valley: Valley, reports: [Report], sample: Sample, result: Bool
   }
 }
 
-fn check_desk(screen: Str, state: App) {
+fn check_board(screen: Str, state: App) {
   (board, valley, reports) = (read_board(screen), state.game.valley, state.game.reports)
   check_rows_and_arrows(board, valley)
   for sample in valley.samples() {
@@ -62,12 +62,12 @@ test "the arrows are the loans and the symbols are the evidence, whatever the si
   set_time_limit(120s)
 
   var player = open_case(number, seed)
-  check_desk(player.screen(), player.state)
+  check_board(player.screen(), player.state)
   _ = player.resize(size)
   for (place, week, choice) in steps {
-    // Space and n lead back to the desk from the rules or a question.
-    keys = "{desk_keys[choice % desk_keys.size]} n"
-    check_desk(player.press_at(pick_sample(place, week), keys), player.state)
+    // Space and n lead back to the board from the rules or a question.
+    keys = "{investigation_keys[choice % investigation_keys.size]} n"
+    check_board(player.press_at(pick_sample(place, week), keys), player.state)
   }
 }
 
@@ -83,7 +83,7 @@ test "a test is spent on any ? and nothing else, and its report redraws just wha
       spent =
         tester.state.game.reports[player.state.game.reports.size..].map(report => report.sample)
       expect spent == unknown.filter(other => other == sample)
-      check_desk(screen, tester.state)
+      check_board(screen, tester.state)
     }
 
     next = unknown[unknown.size / 2]

@@ -81,7 +81,7 @@ spec fn is_recorded(before: App, after: App) -> Bool {
 }
 
 // Undoing a move gives back just the marks, rings and steps from before it, whatever has happened
-// to the rest of the desk since. So the next undo comes to the step before that.
+// to the rest of the App since. So the next undo comes to the step before that.
 pub proof fn undo_restores(before: App, moved: App, later: App, undone: App) {
   require is_recorded(before, moved) and moved.notes != before.notes
   require later.last_step == moved.last_step and is_one_move_after(later, undone)

@@ -1,5 +1,5 @@
 // Taking moves back with u.
-import ./player { Player, desk_keys, open_case, pick_sample }
+import ./player { Player, investigation_keys, open_case, pick_sample }
 import ./reader { flowed, read_board, read_caption, read_marks, read_rings }
 
 const test_stays = "A lab test can't be undone. The next u goes past it."
@@ -205,7 +205,7 @@ test "every other caption outlasts s and o" {
   expect read_caption(player.press(each("s", "o"))) == caption
 }
 
-test "u is on the rules page and among the desk's keys, and crowds nothing out" {
+test "u is on the rules page and among the keys below the board, and crowds nothing out" {
   var player = open_case(each(1..=6))
   expect player.screen().lines()[22]
     == " arrows move  b look back  f look forward  t tool  [ ] follow  Esc clear  u undo"
@@ -230,7 +230,7 @@ test "after any keys, u goes back through just the changes to marks and rings, a
   number: CaseNumber,
   choices: [u8; 60],
 ) {
-  keys = desk_keys + ["s", "o", "u", "u", "an", " n"]
+  keys = investigation_keys + ["s", "o", "u", "u", "an", " n"]
   var player = open_case(number), past = List<Notebook?>()
   for choice in choices {
     key = keys[choice % keys.size]
@@ -292,7 +292,7 @@ test "after any keys, a caption of u's shows only while the board and the next u
   number: CaseNumber,
   choices: [u8; 40],
 ) {
-  keys = desk_keys + ["s", "o", "u", "u", "u", "an", " n"]
+  keys = investigation_keys + ["s", "o", "u", "u", "u", "an", " n"]
   var player = open_case(number)
   var left_by_undo = copy player.state
   for choice in choices {

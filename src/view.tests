@@ -12,7 +12,7 @@ test "a small terminal is asked to grow, and any size can be drawn" (columns: u8
 test "a small terminal can't confirm a test or an accusation, and q replaces that question" {
   var player = open_case(1)
   fresh = copy player.state.game
-  desk_screen = player.press("jjjjs")
+  board_screen = player.press("jjjjs")
   question = player.press(each("a", "\r"))
   notice = player.resize((70, 20))
   expect player.press("y") == notice and player.resize((80, 24)) == question
@@ -23,7 +23,7 @@ test "a small terminal can't confirm a test or an accusation, and q replaces tha
     _ = player.press("y")
     expect player.has_quit()
   } else {
-    expect player.press("n") == notice and player.resize((80, 24)) == desk_screen
+    expect player.press("n") == notice and player.resize((80, 24)) == board_screen
   }
 
   expect player.state.game == fresh and player.state.next_case() == (1, 1)

@@ -2,7 +2,7 @@
 import ./app { App }
 import ./evidence { stories }
 import ./levels { CaseNumber }
-import ./player { Player, desk_keys, open_small_case }
+import ./player { Player, investigation_keys, open_small_case }
 import ./reader { read_board, read_rules_page, read_valley }
 import ./solver { shortest_plan }
 import ./valley { Sample }
@@ -46,7 +46,7 @@ test "a player who has only the screen can always solve the case" (number: CaseN
 
 test "no keys reopen a case, or get more from the lab than it promised" (choices: [u8; 40]) {
   var player = open_small_case()
-  keys = desk_keys.filter(key => key != "n") + ["l\ry", "j\ry", "ay", "y", " ", "r", "d"]
+  keys = investigation_keys.filter(key => key != "n") + ["l\ry", "j\ry", "ay", "y", " ", "r", "d"]
   for choice in choices {
     before = copy player.state.game
     screen = player.press(keys[choice % keys.size])
