@@ -5,8 +5,8 @@ import ./controls { ask_to_quit, is_typed, key_line }
 import ./levels { CaseNumber, level_for }
 import ./mystery { Mystery }
 import ./page { entry, heading }
-import ./phrases { start_weeks }
 import ./valley { Valley }
+import ./wording/phrases { start_weeks }
 
 pub fn show(edit state: App) {
   draw(state.number, state.game)

@@ -5,9 +5,9 @@ import ./controls { ask_to_quit, is_typed, key_line, next_case_key }
 import ./grading { Debrief, GradedTest }
 import ./levels { CaseNumber }
 import ./page { entry, heading }
-import ./parting
-import ./phrases { sample_name, with_result }
 import ./valley { Sample, Valley }
+import ./wording/parting
+import ./wording/phrases { sample_name, with_result }
 
 pub fn show(edit state: App, debrief: Debrief) {
   draw(state.seed, state.number, state.game.valley, debrief)

@@ -3,7 +3,6 @@ import extra/term_ui as ui
 import extra/tui { Style }
 import ./app { App, Notice }
 import ./board
-import ./captions
 import ./controls { ask_to_quit, is_typed, key_line }
 import ./evidence { fitting_tools }
 import ./forecast { Basis }
@@ -11,6 +10,7 @@ import ./outbreak { Origin, spread }
 import ./styles
 import ./timeline { Highlight, Overlay }
 import ./trails
+import ./wording/captions
 
 pub fn show(edit state: App) {
   draw(state, question: none)

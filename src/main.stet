@@ -8,8 +8,8 @@ import terminal
 import extra/term_ui as ui
 import ./app { App }
 import ./levels { CaseNumber }
-import ./parting
 import ./view
+import ./wording/parting
 
 // Trace the Vineyard Blight: follow a season of loans back to the vineyard where it began.
 data Options {

@@ -3,14 +3,14 @@ import extra/term_ui as ui
 import extra/tui { Style }
 import ./app { App }
 import ./board
-import ./calendar
 import ./controls { ask_to_quit, is_typed, key_line, next_case_key }
 import ./mystery { Solution }
-import ./narration
 import ./styles
 import ./timeline { Highlight, Overlay, Replay }
 import ./trails
 import ./valley { Day }
+import ./wording/calendar
+import ./wording/narration
 
 const time_per_day = 140ms
 

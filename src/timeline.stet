@@ -1,12 +1,12 @@
 // Draws the valley, with a row for each vineyard and an arrow for each loan.
 import extra/tui { Color, Frame, Style }
-import ./calendar
 import ./evidence { Report, known_result }
 import ./notebook { Notebook }
 import ./outbreak { Outbreak }
 import ./styles
 import ./trails { Trail }
 import ./valley { Day, Loan, Place, Sample, Valley, Week, sample_day }
+import ./wording/calendar
 
 // What's drawn over the valley.
 pub data Overlay {

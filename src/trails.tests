@@ -1,5 +1,5 @@
-import ./fixtures { small_valley }
 import ./evidence { scrubbed_choices }
+import ./fixtures { small_valley }
 import ./generator { generate }
 import ./outbreak { Origin, spread }
 

@@ -2,13 +2,13 @@
 import extra/term_ui as ui
 import ./app { App }
 import ./briefing
-import ./captions
 import ./controls { ask_to_quit, is_confirmed, is_typed }
 import ./debrief
 import ./investigation
 import ./mystery { Mystery }
 import ./replay
 import ./styles
+import ./wording/captions
 
 const min_columns = 80
 const min_rows = 24

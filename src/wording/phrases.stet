@@ -1,6 +1,6 @@
 // Words that more than one screen uses.
-import ./evidence { Report }
-import ./valley { Rules, Sample, Valley }
+import ../evidence { Report }
+import ../valley { Rules, Sample, Valley }
 
 pub fn sample_name(valley: Valley, sample: Sample) -> Text {
   "{valley.vineyards[sample.place].name}, week {sample.week}"

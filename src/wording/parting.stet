@@ -1,5 +1,5 @@
 // The lines that are printed on leaving, since nothing is saved. The debrief ends with the first.
-import ./levels { CaseNumber }
+import ../levels { CaseNumber }
 
 pub fn how_to_retry(seed: Int, number: CaseNumber) -> Text {
   "To retry this valley, run the game with --case {number} --seed {seed}"

@@ -1,5 +1,5 @@
 // Dates as the player reads them. Every season begins on Monday, May 3.
-import ./valley { Day, Week, sample_day }
+import ../valley { Day, Week, sample_day }
 
 fn month_and_day(day: Day) -> (Str, Int) {
   in_may = day + 3

@@ -1,8 +1,8 @@
 // The cursor, and the line about its sample. Every other caption is tested with its feature.
-import ./model { date_of, own_result }
-import ./player { open_small_case }
-import ./reader { read_caption }
-import ./scenes { Scene }
+import ../model { date_of, own_result }
+import ../player { open_small_case }
+import ../reader { read_caption }
+import ../scenes { Scene }
 
 test "arrows and letters move the cursor, which stops at the edges" {
   expect open_small_case()

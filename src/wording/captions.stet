@@ -1,13 +1,13 @@
 // The sentences below the board until the accusation, and those of a terminal that's too small.
 // They're made only from what the player may know.
-import ./app { Notice }
+import ../app { Notice }
+import ../evidence { Report, contradiction, fitting_tools, known_result }
+import ../forecast { Basis }
+import ../mystery { Refusal }
+import ../outbreak { Origin, spread }
+import ../valley { Loan, Place, Rules, Sample, Tool, Valley, sample_day, week_of }
 import ./calendar
-import ./evidence { Report, contradiction, fitting_tools, known_result }
-import ./forecast { Basis }
-import ./mystery { Refusal }
-import ./outbreak { Origin, spread }
 import ./phrases { sample_name, start_weeks }
-import ./valley { Loan, Place, Rules, Sample, Tool, Valley, sample_day, week_of }
 
 pub fn about_sample(valley: Valley, reports: [Report], sample: Sample) -> Text {
   state = match known_result(valley, reports, sample) {

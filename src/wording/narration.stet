@@ -1,11 +1,11 @@
 // The sentences below the board in the replay and at the verdict. Unlike the captions, these know
 // the truth.
+import ../mystery { Solution }
+import ../outbreak { Outbreak }
+import ../trails
+import ../valley { Day, Place, Valley, sample_day }
 import ./calendar
-import ./mystery { Solution }
-import ./outbreak { Outbreak }
 import ./phrases { with_result }
-import ./trails
-import ./valley { Day, Place, Valley, sample_day }
 
 pub fn opening(valley: Valley, accused: Place) -> Text {
   "You accused {valley.vineyards[accused].name}. This is what really happened."
