@@ -60,7 +60,7 @@ None.
   test, it changes nothing and says "A lab test can't be undone. The next u goes past it." That happens
   just once for each test, even with no move before it, and never for one that was refused or declined.
   It does nothing during a question, on the rules page, on a terminal that's too small, or after the
-  accusation.
+  accusation. Lab tests, the rules page, resizing and declined questions forget no moves.
 - **Captions.** `u`'s three captions and `g`'s count stay until the cursor moves or a key asks for
   another caption, as `b`, `f`, `t`, `x`, Esc and an arrow at the edge do. Only `u`'s give way to `s`
   and `o`, which bring back the highlight's caption, or the rules in brief, and never one that `u` had
@@ -68,11 +68,9 @@ None.
 - **The scrubbed tool.** Until the accusation is confirmed, the top line crosses out only the tool that
   the player supposes was scrubbed. From then on, win or lose, it crosses out only the one that really
   was, if any. Each case begins with none crossed out.
-- **The verdict** comes at the end of the replay, with tests that would have found the source. A right
-  accusation leads to the next case, even if it was a guess, whose verdict says that it was lucky. A
-  wrong one leads to a new valley at the same level. Case 6 repeats with new valleys.
-- **The debrief.** `d` or Esc goes back to the verdict, and `n` and `q` work as they do there. Rings,
-  marks and suppositions play no part in it. All of it shows at 80 by 24, for any seed.
+- **The debrief** opens only at the verdict. `d` or Esc goes back, and `n` and `q` work as they do
+  there. It lists each test in order, with its result and the possible sources before and after it.
+  Rings, marks and suppositions play no part. All of it shows at 80 by 24, for any seed.
 - **Grades.** There's a *sure way* if some plan, within the tests left, names the source of every
   outbreak that fits. A test's grade is the first that applies: NOT NEEDED if only one source was
   possible, TOO LATE if there was no sure way, WASTED if only one result was possible, RISKY if some
@@ -80,11 +78,10 @@ None.
   that would have been SAFE in its place, in the row nearest the top and then the earliest week. So
   does a last line, "You could still have made sure.", if the accusation came with several sources
   possible and a sure way left.
-- **Quitting.** `q` asks first only if there's something to lose. At full size, it does nothing while a
-  test or an accusation is being asked about. Nothing is saved, so leaving prints the options for the
-  case to play next. If the case is closed, the options to retry it come first, from any page, and
-  after Ctrl-C too.
-- **A terminal that's too small.** The question about quitting is "Quit? y/n", on one line that's cut
-  at the edge, in place of the notice about size. `y` quits, and `n` or Esc goes back to the notice. It
-  stays open through a resize, in the wording for the new size. A question about a test or an
-  accusation can't be answered until there's room again, and the one about quitting replaces it.
+- **Quitting.** At full size, `q` does nothing while a test or an accusation is being asked about. On a
+  terminal that's too small, its question is "Quit? y/n", on one line that's cut at the edge, in place
+  of the notice about size. `y` quits, and `n` or Esc goes back to the notice. It stays open through a
+  resize, in the wording for the new size. The parting lines are printed from any page, and after
+  Ctrl-C too.
+- **A terminal that's too small** can't answer a question about a test or an accusation. That comes
+  back when there's room, unless the question about quitting has replaced it.

@@ -3,9 +3,47 @@ import ./app { App }
 import ./evidence { stories }
 import ./levels { CaseNumber }
 import ./player { Player, investigation_keys, open_small_case }
-import ./reader { read_board, read_rules_page, read_valley }
+import ./reader { read_board, read_rings, read_rules_page, read_valley }
 import ./solver { shortest_plan }
 import ./valley { Sample }
+
+test "the README's first case leads to its picture, and on to SOLVED" {
+  var player = Player(App.new(1, 1))
+  picture = """
+     Case 1: First Spots                                S shears  P sprayer  B bins
+
+              Week   1       2       3       4       5       6       7       8
+     3 tests left  May 3     10      17      24      31    Jun 7     14      21
+      Elderfield     ○───────○───────○───────?─▲──S──?───────?───────?─▲─────?
+                                               │  │                    │
+                                               │  │                    │
+      Greystone     (?)▲──▲──?─P─────●─B─────●─│──│──*───────●─▲─────●─S──▲──●
+                       │  │    │       │       │  │            │          │
+                       │  │    │       │       │  │            │          │
+      Nightjar      (?)P──│──?─│──▲──?─▼──B──●─S──▼──●────S──*─│──▲──●────│──●
+                          │    │  │       │               │    │  │       │
+                          │    │  │       │               │    │  │       │
+      Stillwater    ┫?┣S──│──?─│──│──?────▼──●───────●─▲──▼──*─S──B──●────P──●
+                       ┃  │    │  │                    │
+                       ┃  │    │  │                    │
+      Underhill     ┫?┣▼━━B━[?]▼──S──?───────●───────●─P─────*───────●───────●
+
+    ══ ○ clean  ● blighted  ? unknown  * first spots  +- lab  ~ hardy  ═════════════
+     Underhill, week 2 (Mon May 10): unknown. Spots showed in week 6.
+     This sample is positive if the blight began on a heavy line, and clean if not.
+     Ringed vineyards left: 2 if positive, 2 if clean.
+     arrows move  b look back  f look forward  t tool  [ ] follow  Esc clear  u undo
+     s suspect  o ring  g ring all  Enter lab test  a accuse  ? rules  q quit
+    """
+  expect player.press(" jjjjlgb").lines() == picture.lines()
+
+  positive = player.press("\ry")
+  expect positive.contains("Underhill, week 2: POSITIVE")
+  expect read_rings(positive).first_items(2) == ["×?× Greystone 1", "×?× Nightjar 1"]
+  expect player.press("kh\ry").contains("Stillwater, week 1: CLEAN")
+  expect player.press("jay\r")
+    .contains("SOLVED. You accused Underhill, and your evidence left no doubt.")
+}
 
 test "all six cases can be solved from the keyboard, by what the screen reports" {
   var player = Player(App.new(each(10, 20), 1))
