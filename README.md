@@ -114,7 +114,7 @@ works out. That the keys ask for the right thing, and that the screen shows the 
    unless its tool was the scrubbed one, and any spots show within the case's delay. No test or
    accusation alters it.
 3. **The lab tells the truth.** Each report is true of its place and week. Until you accuse, the lab
-   takes any sample whose result isn't known, up to your allowance, and it takes no other.
+   takes any untested sample whose result isn't known, up to your allowance, and it takes no other.
 4. **The verdict is fair.** It's WRONG just when you named the wrong vineyard, and SOLVED just when your
    evidence leaves the accused and nobody else. The lab would take the tests of its "one sure way" in
    that order, and they leave only the source.
